@@ -35,6 +35,14 @@ pub fn Outcome.span(self) -> Span? {
   }
 }
 
+spec fn are_apart(span: Span, start: Int, end: Int, gap: Int) -> Bool {
+  span.end + gap <= start or end + gap <= span.start
+}
+
+spec fn avoids(quiet: [Span], start: Int, end: Int) -> Bool {
+  every stretch in quiet { stretch.end <= start or end <= stretch.start }
+}
+
 data Booking { id: Size, span: Span }
 
 // An obstacle, and the first time at which a prompt could start after it.
@@ -44,13 +52,32 @@ data Search { start: Int?, holdup: Holdup? }
 
 // The bookings are in order of time.
 type Voice { quiet: List<Span>, gap: Size, bookings: List<Booking> }
+  claim every booking in @bookings { booking.span.start < booking.span.end }
+  claim every j in 0..@bookings.size {
+    every i in 0..j { @bookings[i].span.end + @gap <= @bookings[j].span.start }
+  }
+
+spec fn Voice.has_room(self, start: Int, end: Int) -> Bool {
+  avoids(@quiet, start, end)
+    and every booking in @bookings { are_apart(booking.span, start, end, @gap) }
+}
 
 // Returns the index of the first booking that isn't over, along with its gap, by `time`.
 fn Voice.first_unfinished(self, time: Int) -> Size {
+  claim result <= @bookings.size
+  claim every i in 0..@bookings.size { (i < result) == (@bookings[i].span.end + @gap <= time) }
+
   @bookings.partition_point(booking => booking.span.end + @gap <= time)
 }
 
 fn Voice.clash(self, span: Span) -> Clash? {
+  claim if result is none { @has_room(span.start, span.end) }
+  claim if result is some(clash) {
+    clash.clears_at > span.start and every start in span.start..clash.clears_at {
+      not @has_room(start, start + span.end - span.start)
+    }
+  }
+
   if @quiet.find_where(stretch => stretch.start < span.end and span.start < stretch.end)
       is some(at) {
     return Clash { obstacle: :quiet(at), clears_at: @quiet[at].end }
@@ -63,8 +90,19 @@ fn Voice.clash(self, span: Span) -> Clash? {
 
 // Finds the earliest start in the request's window with room for `length`.
 fn Voice.search(self, request: Request, length: Length) -> Search {
+  claim if result.start is some(start) {
+    request.due <= start and start + length <= request.deadline and @has_room(start, start + length)
+  }
+
+  claim every start in request.due..=request.deadline - length {
+    if @has_room(start, start + length) { result.start is some(found) and found <= start }
+  }
+
   var start = request.due, holdup: Holdup? = none
   while start + length <= request.deadline {
+    invariant start >= request.due
+    invariant every tried in request.due..start { not @has_room(tried, tried + length) }
+
     clash = @clash(Span { start, end: start + length }) else return Search { start, holdup }
     holdup = extended(holdup, clash.obstacle)
     start = clash.clears_at
@@ -92,18 +130,117 @@ fn Voice.decide(self, request: Request) -> Decision {
 }
 
 fn Voice.book(edit self, booking: Booking) {
+  proved require booking.span.start < booking.span.end
+  proved require @has_room(booking.span.start, booking.span.end)
+  claim @gap == old @gap and @quiet == old @quiet
+  claim every start: Int, end: Int {
+    @has_room(start, end)
+      == ((old self).has_room(start, end) and are_apart(booking.span, start, end, @gap))
+  }
+
   @bookings.insert(@first_unfinished(booking.span.start), booking)
+}
+
+spec fn outranks(a: Request, b: Request) -> Bool {
+  a.priority > b.priority or (a.priority == b.priority and b.is_reminder and not a.is_reminder)
+}
+
+// Whether a prompt could be said from `start` to `end` without disturbing any of `decisions`.
+spec fn leaves_room(decisions: [Decision], quiet: [Span], gap: Int, start: Int, end: Int) -> Bool {
+  avoids(quiet, start, end) and every decision in decisions {
+    if decision.outcome.span() is some(span) { are_apart(span, start, end, gap) }
+  }
 }
 
 // Higher priority comes first, then cues before reminders, and then whichever was due sooner.
 fn ranked(requests: [Request]) -> List<Request> {
+  claim is_permutation(result, requests)
+  claim every j in 0..result.size {
+    every i in 0..j { not outranks(result[j], result[i]) }
+  }
+
   requests.sorted_by(request => (-request.priority, request.is_reminder, request.due, request.id))
+}
+
+spec fn is_whole_and_timely(decision: Decision) -> Bool {
+  request = decision.request
+  match decision.outcome {
+    :spoken(span) => is_in_window(span, request) and span.end - span.start == request.length
+    :shortened(span) => is_in_window(span, request)
+      and request.short_length is some(length)
+      and span.end - span.start == length
+    :missed => true
+  }
+}
+
+spec fn is_in_window(span: Span, request: Request) -> Bool {
+  request.due <= span.start and span.end <= request.deadline
+}
+
+// Wherever the full wording had room, it's said then or sooner. Wherever the short one had room,
+// the full one is said, or else the short one is said then or sooner.
+spec fn is_best(decision: Decision, rivals: [Decision], quiet: [Span], gap: Int) -> Bool {
+  request = decision.request
+  is_full_best = every start in request.due..=request.deadline - request.length {
+    if leaves_room(rivals, quiet, gap, start, start + request.length) {
+      decision.outcome is :spoken(span) and span.start <= start
+    }
+  }
+
+  length = request.short_length else return is_full_best
+  is_full_best and every start in request.due..=request.deadline - length {
+    if leaves_room(rivals, quiet, gap, start, start + length) {
+      decision.outcome is :spoken(_)
+        or (decision.outcome is :shortened(span) and span.start <= start)
+    }
+  }
 }
 
 // Decides what happens to each request. `gap` is the least silence between two prompts.
 pub fn schedule(requests: [Request], quiet: [Span], gap: Size) -> List<Decision> {
+  // Each prompt is accounted for, once.
+  claim is_permutation(result.map(decision => decision.request), requests)
+
+  // What's said is said whole, inside its window and outside the quiet stretches.
+  claim every decision in result { is_whole_and_timely(decision) }
+  claim every decision in result {
+    if decision.outcome.span() is some(span) { avoids(quiet, span.start, span.end) }
+  }
+
+  // No two prompts overlap, or come closer than the gap.
+  claim every j in 0..result.size {
+    every i in 0..j {
+      if result[i].outcome.span() is some(a) and result[j].outcome.span() is some(b) {
+        are_apart(a, b.start, b.end, gap)
+      }
+    }
+  }
+
+  // Each prompt does as well as those listed before it allow, and it outranks none of those. So
+  // nothing is delayed, shortened or missed for the sake of a less important prompt.
+  claim every j in 0..result.size { is_best(result[j], result[..j], quiet, gap) }
+  claim every j in 0..result.size {
+    every i in 0..j { not outranks(result[j].request, result[i].request) }
+  }
+
   var voice = Voice { quiet, gap, bookings: [] }, decisions = List<Decision>()
-  for request in ranked(requests) {
+  queue = ranked(requests)
+  for at, request in queue {
+    invariant voice.gap == gap and voice.quiet == quiet
+    invariant decisions.size == at and every j in 0..at { decisions[j].request == queue[j] }
+    invariant every start: Int, end: Int {
+      voice.has_room(start, end) == leaves_room(decisions, quiet, gap, start, end)
+    }
+
+    invariant every j in 0..at { is_whole_and_timely(decisions[j]) }
+    invariant every j in 0..at {
+      if decisions[j].outcome.span() is some(span) {
+        leaves_room(decisions[..j], quiet, gap, span.start, span.end)
+      }
+    }
+
+    invariant every j in 0..at { is_best(decisions[j], decisions[..j], quiet, gap) }
+
     decision = voice.decide(request)
     if decision.outcome.span() is some(span) { voice.book(Booking { id: request.id, span }) }
     decisions.push(decision)

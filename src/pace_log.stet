@@ -1,0 +1,198 @@
+// Where the runners were at each moment. Between two samples they keep a steady pace, and after the
+// last one they stand still.
+import ./amounts { Measure, Thousandths, Unit }
+import ./mistake { Mistake }
+import ./voice { Span }
+
+// Later than anything that can happen in a run.
+pub const end_of_time = 1 << 60
+
+// Milliseconds and millimetres from the start.
+pub data Point { time: Int, distance: Int }
+
+data Sample { time: Thousandths, distance: Thousandths }
+
+pub type PaceLog { samples: List<Sample> }
+  claim @samples.size > 0 and @samples[0] == Sample { time: 0, distance: 0 }
+  claim every j in 0..@samples.size {
+    every i in 0..j {
+      @samples[i].time < @samples[j].time and @samples[i].distance <= @samples[j].distance
+    }
+  }
+
+// Reads lines of `time,distance`. The start, at `0,0`, may be left out.
+pub fn parse(text: Str) -> PaceLog {
+  var log = PaceLog { samples: [Sample { time: 0, distance: 0 }] }
+  lines = text.lines()
+  for index, line in lines {
+    row = line.cut('#').0.trim()
+    if row.is_empty() { continue }
+    if log.samples.size == 1 and row.replace(" ", "").lower_ascii() == "time,distance" { continue }
+
+    sample = parse_sample(row, index + 1)
+    if log.samples.size == 1 and sample == log.last() { continue }
+    log.add(sample, index + 1)
+  }
+
+  if log.samples.size == 1 {
+    fail Mistake { line: max(lines.size, 1), message: "the log has no samples after the start" }
+  }
+
+  log
+}
+
+fn PaceLog.add(edit self, sample: Sample, line: Int) {
+  if sample.time == 0 and @samples.size == 1 {
+    fail Mistake { line, message: "the distance at time 0 has to be 0" }
+  }
+
+  if sample.time <= @last().time { fail Mistake { line, message: "the time has to go up" } }
+  if sample.distance < @last().distance {
+    fail Mistake { line, message: "the distance goes down, but it's the total since the start" }
+  }
+
+  @samples.push(sample)
+}
+
+fn parse_sample(row: Str, line: Int) -> Sample {
+  [time, distance] = row.split(',').list()
+    else fail Mistake { line, message: "expected a time and a distance, such as 1:30,400" }
+
+  Sample {
+    time: parse_cell(time.trim(), :s, line),
+    distance: parse_cell(distance.trim(), :m, line),
+  }
+}
+
+fn parse_cell(cell: Str, unit: Unit, line: Int) -> Thousandths {
+  amount = amounts.parse(cell, unit) catch problem {
+    fail Mistake { line, message: "`{cell}` {problem.message}" }
+  }
+
+  if amount.measure != unit.measure {
+    fail Mistake { line, message: "`{cell}` isn't a {unit.measure.name}" }
+  }
+
+  amount.value
+}
+
+fn PaceLog.last(self) -> Sample { @samples[@samples.size - 1] }
+
+pub fn PaceLog.end(self) -> Point { Point { time: @last().time, distance: @last().distance } }
+
+pub fn PaceLog.distance_at(self, time: Int) -> Int {
+  require time >= 0
+
+  next = @samples.partition_point(sample => sample.time <= time)
+  before = @samples[next - 1]
+  after = @samples.get(next) else return before.distance
+  covered =
+    (after.distance - before.distance).mul_div(time - before.time, after.time - before.time, :floor)
+  before.distance + (covered else panic("a part is no larger than the whole"))
+}
+
+// When the runners pass `distance` on their way from one sample to the next.
+fn crossing(before: Sample, after: Sample, distance: Int, rounding: Round) -> Int {
+  require before.time < after.time, before.distance < after.distance
+  require before.distance <= distance <= after.distance
+  claim before.time <= result <= after.time
+  claim every time in before.time..=after.time {
+    if rounding == :floor and has_reached(before, after, time, distance) { result <= time }
+  }
+
+  claim every time in before.time..=after.time {
+    if rounding == :ceiling and not has_passed(before, after, time, distance) { time <= result }
+  }
+
+  taken = (after.time - before.time).mul_div(
+    distance - before.distance,
+    after.distance - before.distance,
+    rounding,
+  )
+  before.time + (taken else panic("a part is no larger than the whole"))
+}
+
+// When the runners first reach `distance`, if they ever do.
+fn PaceLog.arrival(self, distance: Int, rounding: Round) -> Int? {
+  claim every i in 1..@samples.size {
+    every time in @samples[i - 1].time..=@samples[i].time {
+      if rounding == :floor and has_reached(@samples[i - 1], @samples[i], time, distance) {
+        result is some(arrived) and arrived <= time
+      }
+    }
+  } by {
+    stays_between_samples(@samples[i - 1], @samples[i], distance)
+  }
+
+  next = @samples.partition_point(sample => sample.distance < distance)
+  if next == 0 { return 0 }
+  crossing(@samples[next - 1], try @samples.get(next), distance, rounding)
+}
+
+// When the runners move beyond `distance`, which is later than their arrival if they stop there.
+fn PaceLog.departure(self, distance: Thousandths) -> Int {
+  claim every i in 1..@samples.size {
+    every time in @samples[i - 1].time..=@samples[i].time {
+      if not has_passed(@samples[i - 1], @samples[i], time, distance) { time <= result }
+    }
+  } by {
+    stays_between_samples(@samples[i - 1], @samples[i], distance)
+  }
+
+  next = @samples.partition_point(sample => sample.distance <= distance)
+  after = @samples.get(next) else return end_of_time
+  crossing(@samples[next - 1], after, distance, :ceiling)
+}
+
+// The point that's `amount` further on than `start`, or none for a distance that's never covered.
+// The measure that was asked for is exact, so ten steps of 400 m end at just 4 km.
+pub fn PaceLog.advance(self, start: Point, amount: amounts.Amount) -> Point? {
+  match amount.measure {
+    :time => {
+      time = start.time + amount.value
+      Point { time, distance: max(start.distance, @distance_at(time)) }
+    }
+    :distance => {
+      distance = start.distance + amount.value
+      Point { time: max(start.time, try @arrival(distance, :ceiling)), distance }
+    }
+  }
+}
+
+// All the time that the runners spend from one distance to another, including any that they spend
+// standing at either end. It's rounded outward.
+pub fn PaceLog.time_between(self, near: Thousandths, far: Thousandths) -> Span? {
+  claim every i in 1..@samples.size {
+    every time in @samples[i - 1].time..=@samples[i].time {
+      if has_reached(@samples[i - 1], @samples[i], time, near)
+          and not has_passed(@samples[i - 1], @samples[i], time, far) {
+        result is some(span) and span.start <= time and time <= span.end
+      }
+    }
+  }
+
+  Span { start: try @arrival(near, :floor), end: @departure(far) }
+}
+
+// These two say where a steady pace from `before` to `after` puts the runners at `time`. Both sides
+// are multiplied by the duration, so that nothing is rounded.
+spec fn has_reached(before: Sample, after: Sample, time: Int, distance: Int) -> Bool {
+  (after.distance - before.distance) * (time - before.time)
+    >= (distance - before.distance) * (after.time - before.time)
+}
+
+spec fn has_passed(before: Sample, after: Sample, time: Int, distance: Int) -> Bool {
+  (after.distance - before.distance) * (time - before.time)
+    > (distance - before.distance) * (after.time - before.time)
+}
+
+proof fn stays_between_samples(before: Sample, after: Sample, distance: Int) {
+  require before.time < after.time, before.distance <= after.distance
+  claim every time in before.time..=after.time {
+    if has_reached(before, after, time, distance) { distance <= after.distance }
+  }
+
+  claim every time in before.time..=after.time {
+    if distance < before.distance { has_passed(before, after, time, distance) }
+  }
+}

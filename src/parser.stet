@@ -1,0 +1,206 @@
+// Reads the workout language, which README.md describes.
+import scan
+import ./amounts { Amount, Measure, Thousandths, Unit }
+import ./mistake { Mistake }
+import ./workout { Block, Prompt, QuietStretch, Statement, Wording, Workout }
+
+const letters = ascii_set_where(c => c is 'a'..='z' | 'A'..='Z')
+const number_bytes = ascii_set("0123456789.:")
+const text_ends = ascii_set("\"\r\n")
+
+type Parser { input: scan.Scanner, lines: scan.LineIndex }
+
+pub fn parse(source: Str) -> Workout {
+  text = source.trim_prefix("\u{feff}")
+  var parser = Parser {
+    input: scan.new(text, scan.Comments { line: "#" }),
+    lines: scan.LineIndex.new(text),
+  }
+
+  parser.workout() catch TooDeep {} { fail parser.mistake("the blocks are nested too deeply") }
+}
+
+fn Parser.workout(edit self) -> Workout {
+  var gap: Thousandths? = none, quiet = List<QuietStretch>(), body = List<Statement>()
+  while @input.skip_to_token() is not none {
+    if @eat("gap") {
+      if gap is not none { fail @mistake("the gap is set twice") }
+      gap = @measured(:time)
+    } else if @eat("quiet") {
+      quiet.push(@quiet_stretch())
+    } else {
+      body.push(@statement())
+    }
+  }
+
+  if not body.any(statement => statement.takes_time()) {
+    fail Mistake { line: 1, message: "the workout has no `run` in it" }
+  }
+
+  Workout { gap: gap else workout.default_gap, quiet, body }
+}
+
+fn Parser.quiet_stretch(edit self) -> QuietStretch {
+  name = @quoted()
+  @require_word("from")
+  near = @measured(:distance)
+  @require_word("to")
+  far = @measured(:distance)
+  if far <= near { fail @mistake("a quiet stretch has to end after it begins") }
+  QuietStretch { name, near, far }
+}
+
+fn Parser.statement(edit self) -> Statement {
+  max_depth 200  // Far deeper than any workout, and well within the stack.
+
+  if @eat("say") { return :cue(@prompt(workout.cue_priority)) }
+  if @eat("run") { return :block(@block()) }
+  if @eat("gap") or @eat("quiet") { fail @mistake("`gap` and `quiet` go outside all blocks") }
+  if @eat("takes") {
+    fail @mistake("`takes` goes straight after the words that it times")
+  }
+
+  fail @expected("`say` or `run`")
+}
+
+fn Parser.block(edit self) -> Block {
+  line = @line()
+  name = if @input.skip_to_token() == '"' { some(@quoted()) } else { none }
+  var limits = List<Amount>(), body = List<Statement>()
+  while @eat(if limits.is_empty() { "for" } else { "or" }) { limits.push(@positive_amount()) }
+
+  if @input.eat_token("\{") {
+    while not @input.eat_token("}") {
+      if @input.is_at_end() {
+        fail Mistake { line, message: "this block has no closing `}`" }
+      }
+
+      body.push(@statement())
+    }
+  }
+
+  if limits.is_empty() and not body.any(statement => statement.takes_time()) {
+    fail Mistake {
+      line,
+      message: "a `run` needs a limit, such as `for 400m`, or a `run` inside it",
+    }
+  }
+
+  Block { name, limits, body }
+}
+
+fn Parser.prompt(edit self, default_priority: Int) -> Prompt {
+  line = @line()
+  full = @wording()
+  var short: Wording? = none, priority: Int? = none, window: Amount? = none
+  loop {
+    if @eat_option("short", short is not none) {
+      short = @wording()
+    } else if @eat_option("priority", priority is not none) {
+      priority = @whole_number()
+    } else if @eat_option("within", window is not none) {
+      window = @positive_amount()
+    } else {
+      break
+    }
+  }
+
+  if short is some(wording) and wording.length >= full.length {
+    fail Mistake { line, message: "the short form has to take less time than the full one" }
+  }
+
+  if window is some(amount)
+      and amount.measure == :time
+      and amount.value < (short?.length else full.length) {
+    fail Mistake { line, message: "this prompt takes longer to say than its window lasts" }
+  }
+
+  Prompt { line, full, short, priority: priority else default_priority, window }
+}
+
+fn Parser.wording(edit self) -> Wording {
+  text = @quoted()
+  if not @eat("takes") {
+    return Wording { length: workout.estimated_length(text), text }
+  }
+
+  length = @measured(:time)
+  if length == 0 { fail @mistake("a prompt has to take some time") }
+  Wording { text, length }
+}
+
+fn Parser.quoted(edit self) -> Text {
+  if not @input.eat_token("\"") { fail @expected("words in double quotes") }
+  text = @input.eat_until_one_of(text_ends)
+  if not @input.eat("\"") { fail @mistake("the closing quote is missing") }
+  if text.is_blank() { fail @mistake("there's nothing between the quotes") }
+  if text.char_list().any(c => c.is_unsafe_to_print()) {
+    fail @mistake("there's a control character between the quotes")
+  }
+
+  text
+}
+
+fn Parser.whole_number(edit self) -> Int {
+  digits = @input.eat_word(number_bytes)
+  if digits.is_empty() { fail @expected("a whole number") }
+  digits.to_int() else fail @mistake("`{digits}` isn't a whole number, or is too large")
+}
+
+fn Parser.amount(edit self) -> Amount {
+  number = @input.eat_word(number_bytes)
+  if number.is_empty() { fail @expected("a time or a distance, such as 90s or 400m") }
+
+  // A unit may follow a space, but any other word there belongs to what comes next.
+  var written: Text = "{number}{@input.eat_while(letters)}"
+  if written == number and Unit.from_name(@next_word()) is not none {
+    written.add(@input.eat_word(letters))
+  }
+
+  amounts.parse(written) catch problem { fail @mistake("`{written}` {problem.message}") }
+}
+
+fn Parser.positive_amount(edit self) -> Amount {
+  amount = @amount()
+  if amount.value == 0 {
+    fail @mistake("this {amount.measure.name} has to be more than 0")
+  }
+
+  amount
+}
+
+fn Parser.measured(edit self, measure: Measure) -> Thousandths {
+  amount = @amount()
+  if amount.measure != measure {
+    fail @mistake("expected a {measure.name}, but found a {amount.measure.name}")
+  }
+
+  amount.value
+}
+
+fn Parser.next_word(self) -> Text {
+  var ahead = copy @input
+  ahead.eat_word(letters)
+}
+
+fn Parser.eat(edit self, keyword: Str) -> Bool { @input.eat_keyword(keyword, letters) }
+
+fn Parser.eat_option(edit self, keyword: Str, is_given: Bool) -> Bool {
+  if not @eat(keyword) { return false }
+  if is_given { fail @mistake("`{keyword}` is given twice") }
+  true
+}
+
+fn Parser.require_word(edit self, keyword: Str) {
+  if not @eat(keyword) { fail @expected("`{keyword}`") }
+}
+
+fn Parser.line(self) -> Int { @lines.line_at(@input.offset()) }
+
+fn Parser.mistake(self, message: Str) -> Mistake { Mistake { line: @line(), message } }
+
+fn Parser.expected(edit self, wanted: Str) -> Mistake {
+  _ = @input.skip_to_token()
+  found = @input.rest.words().first() else return @mistake("expected {wanted}, but the file ends")
+  @mistake("expected {wanted}, but found `{found}`")
+}

@@ -1,0 +1,71 @@
+fn time(value: Thousandths) -> Amount { Amount { measure: :time, value } }
+fn distance(value: Thousandths) -> Amount { Amount { measure: :distance, value } }
+
+fn mistake_in(text: Str) -> Text {
+  _ = parse(text) catch mistake { return "{mistake.line}: {mistake.message}" }
+  "none"
+}
+
+test "a prompt has a length, a priority and a window, or else their defaults" {
+  parsed = parse("""
+    say "Easy jog"  # a comment
+    say "Go # hard" takes 2.5 s
+      within 50m short "Go" takes 0:01 priority 9
+    run for 1min
+    """)
+
+  easy = Wording { text: "Easy jog", length: 1500 }
+  expect parsed.gap == 1000
+  expect parsed.body[0]
+    == :cue(Prompt { line: 1, full: easy, short: none, priority: 5, window: none })
+  expect parsed.body[1] == :cue(Prompt {
+    line: 2,
+    full: Wording { text: "Go # hard", length: 2500 },
+    short: Wording { text: "Go", length: 1000 },
+    priority: 9,
+    window: distance(50_000),
+  })
+}
+
+test "blocks nest, and may have several limits" {
+  inner = Block { name: none, limits: [time(90_000), distance(400_000)], body: [] }
+  expect parse(`run "Main" { run for 1:30 or 400 m }`).body
+    == [:block(Block { name: "Main", limits: [], body: [:block(inner)] })]
+}
+
+test "the gap and quiet stretches" {
+  parsed = parse("\u{feff}gap 0s\r\nrun for 1km\r\nquiet \"Bridge\" from 0m to 0.2km\r\n")
+  expect parsed.gap == 0
+  expect parsed.quiet == [QuietStretch { name: "Bridge", near: 0, far: 200_000 }]
+}
+
+test "mistakes in the outline" {
+  expect mistake_in(each("", `say "Hi"`)) == "1: the workout has no `run` in it"
+  expect mistake_in("run for 1s\n\njog").starts_with("3: expected `say`")
+  expect mistake_in("\nrun for 1s \{\n\n") == "2: this block has no closing `}`"
+  expect mistake_in(each("run 400m", `run { say "Hi" }`)).starts_with("1: a `run` needs a limit")
+  expect mistake_in("run for 1s \{ gap 1s }") == "1: `gap` and `quiet` go outside all blocks"
+  expect mistake_in("gap 1s\ngap 2s") == "2: the gap is set twice"
+  expect mistake_in(`quiet "A" from 2m to 2m`) == "1: a quiet stretch has to end after it begins"
+  expect mistake_in(`quiet "A" from 2m`) == "1: expected `to`, but the file ends"
+  expect mistake_in("run \{".repeat(5000)) == "1: the blocks are nested too deeply"
+}
+
+test "mistakes in amounts" {
+  expect mistake_in("run for 400\nrun").starts_with("1: `400` needs one of the units")
+  expect mistake_in("run for 0km") == "1: this distance has to be more than 0"
+  expect mistake_in("run for -5s").ends_with("but found `-5s`")
+  expect mistake_in("gap 2m") == "1: expected a time, but found a distance"
+}
+
+test "mistakes in prompts" {
+  expect mistake_in("say \"Hi\nrun") == "1: the closing quote is missing"
+  expect mistake_in(`say " "`) == "1: there's nothing between the quotes"
+  expect mistake_in("say \"a\u{1b}[2J\"") == "1: there's a control character between the quotes"
+  expect mistake_in(`say "Hi" takes 0s`) == "1: a prompt has to take some time"
+  expect mistake_in(`say "Hi" priority 1 priority 2`) == "1: `priority` is given twice"
+  expect mistake_in(`say "Hi" priority 1.5`) == "1: `1.5` isn't a whole number, or is too large"
+  expect mistake_in(`say "Hi" priority 1 takes 2s`).starts_with("1: `takes` goes straight after")
+  expect mistake_in(`say "Hi" short "Hello"`).starts_with("1: the short form has to take less")
+  expect mistake_in(`say "Hi" takes 3s within 2s`).starts_with("1: this prompt takes longer")
+}

@@ -1,0 +1,28 @@
+// A workout as it's written, before it meets a pace log.
+import ./amounts { Amount, Thousandths }
+import ./voice { Length }
+
+pub data Workout { gap: Thousandths, quiet: List<QuietStretch>, body: List<Statement> }
+
+// Distances are from the start of the run.
+pub data QuietStretch { name: Text, near: Thousandths, far: Thousandths }
+
+pub type Statement = cue(Prompt) | block(Block)
+
+// A block ends at whichever of its limits comes first. If it has none, it ends with its body.
+pub data Block { name: Text?, limits: List<Amount>, body: List<Statement> }
+
+pub data Prompt { line: Int, full: Wording, short: Wording?, priority: Int, window: Amount? }
+
+pub data Wording { text: Text, length: Length }
+
+pub const default_gap = 1000
+pub const cue_priority = 5
+
+// How late a prompt may start if it has no window of its own.
+pub const default_patience = 10_000
+
+// An unhurried 120 words a minute, and half a second to draw breath.
+pub fn estimated_length(text: Str) -> Length { 500 + 500 * text.words().count() }
+
+pub fn Statement.takes_time(self) -> Bool { self is :block(_) }

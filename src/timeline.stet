@@ -1,0 +1,133 @@
+// Runs a workout against a pace log, to find when each prompt is due and when it stops being
+// useful.
+import ./pace_log { PaceLog, Point, end_of_time }
+import ./voice { Request, Span }
+import ./workout { Block, Prompt, Statement, Workout }
+
+// What set a prompt's deadline.
+pub type Closing = window | step_end
+
+// One time that a prompt comes due. Its request's id is its index in the timeline.
+pub data Occurrence { line: Int, text: Text, short_text: Text?, request: Request, closing: Closing }
+
+pub data Quiet { name: Text, span: Span }
+pub data Heading { at: Point, title: Text }
+
+pub data Timeline {
+  occurrences: List<Occurrence>,
+  quiet: List<Quiet>,
+  headings: List<Heading>,
+  end: Point,
+  is_finished: Bool,  // This is false if the log ran out first.
+}
+
+type Walk {
+  log: read PaceLog,
+  now: Point = Point { time: 0, distance: 0 },
+  occurrences: List<Occurrence> = [],
+  headings: List<Heading> = [],
+}
+
+pub fn build(plan: Workout, log: PaceLog) -> Timeline {
+  var walk = Walk { log }
+  is_finished = walk.scope(plan.body, log.end(), lasts_to_cutoff: false)
+  quiet = plan.quiet.filter_map(stretch => {
+    Quiet { name: stretch.name, span: try log.time_between(stretch.near, stretch.far) }
+  })
+
+  Timeline {
+    occurrences: walk.occurrences,
+    quiet,
+    headings: walk.headings,
+    end: walk.now,
+    is_finished,
+  }
+}
+
+fn earlier(a: Point, b: Point) -> Point {
+  if (a.time, a.distance) <= (b.time, b.distance) { a } else { b }
+}
+
+// Runs a block until it ends, or until `cutoff`, where a block around it or the log does. Returns
+// whether it came to its own end.
+fn Walk.block(edit self, block: Block, cutoff: Point) -> Bool {
+  own_end = block.limits
+    .filter_map(limit => @log.advance(@now, limit))
+    .min_by(end => (end.time, end.distance))
+  stop = earlier(own_end else cutoff, cutoff)
+  if block.name is some(title) { @headings.push(Heading { at: @now, title }) }
+
+  is_body_done = @scope(block.body, stop, lasts_to_cutoff: not block.limits.is_empty())
+  if block.limits.is_empty() { return is_body_done }
+  own_end is some(end) and end.time <= cutoff.time
+}
+
+// Runs statements in order, and returns whether it got through them all.
+fn Walk.scope(edit self, body: [Statement], cutoff: Point, lasts_to_cutoff: Bool) -> Bool {
+  last_step = body.find_last_where(statement => statement.takes_time()) else -1
+  var announcements = List<Size>(), is_done = true
+  for at, statement in body {
+    // A step that has no time left isn't announced. What follows the last step still happens.
+    is_done = at > last_step or @now.time < cutoff.time
+    if not is_done { break }
+
+    match statement {
+      :cue(prompt) => {
+        if prompt.window is none { announcements.push(@occurrences.size) }
+        @occurrences.push(@occurrence(prompt, @now))
+      }
+      :block(block) => {
+        is_done = @block(block, cutoff)
+        @expire(edit announcements)
+        if not is_done { break }
+      }
+    }
+  }
+
+  if lasts_to_cutoff { @now = cutoff }
+  @expire(edit announcements)
+  is_done
+}
+
+// A step has just ended, so "Sprint" mustn't be heard in the recovery that follows. A cue that's
+// only now due is about what has been done, and keeps its window.
+fn Walk.expire(edit self, edit announcements: List<Size>) {
+  now = @now.time
+  for id in announcements {
+    if @occurrences[id].request.due < now { @occurrences[id].close_by(now, :step_end) }
+  }
+
+  announcements.clear()
+}
+
+fn Occurrence.close_by(edit self, time: Int, closing: Closing) {
+  if time < @request.deadline {
+    @request.deadline = time
+    @closing = closing
+  }
+}
+
+// Makes the next occurrence, with all of its window.
+fn Walk.occurrence(self, prompt: Prompt, due: Point) -> Occurrence {
+  deadline = match prompt.window {
+    some(window) => @log.advance(due, window)?.time else end_of_time
+    none => due.time + workout.default_patience + prompt.full.length
+  }
+
+  request = Request {
+    id: @occurrences.size,
+    due: due.time,
+    deadline,
+    length: prompt.full.length,
+    short_length: prompt.short?.length,
+    priority: prompt.priority,
+  }
+
+  Occurrence {
+    line: prompt.line,
+    text: prompt.full.text,
+    short_text: prompt.short?.text,
+    request,
+    closing: :window,
+  }
+}

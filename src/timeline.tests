@@ -1,0 +1,61 @@
+import ./parser
+
+// 4 m a second, for 1,000 s.
+const steady = "1000,4000"
+
+fn timeline_of(source: Str, log: Str = steady) -> Timeline {
+  build(parser.parse(source), pace_log.parse(log))
+}
+
+// Lists each prompt in order of time, with the second at which it's due.
+fn dues(source: Str, log: Str = steady) -> Text {
+  in_order = timeline_of(source, log).occurrences.sorted_by(one => one.request.due)
+  in_order.map(one => "{one.text}@{F64(one.request.due) / 1000.0}").join(" ")
+}
+
+fn deadlines(source: Str) -> List<(Int, Closing)> {
+  timeline_of(source).occurrences.map(one => (one.request.deadline, one.closing))
+}
+
+test "steps end by time, by distance, or by whichever comes first" {
+  expect dues(`say "a" run for 30s say "b" run for 400m say "c"`) == "a@0 b@30 c@130"
+  expect dues(`run for 30s or 400m say "a" run for 5min or 400m say "b"`) == "a@30 b@130"
+}
+
+test "a run lasts to its limit, however long its body is" {
+  expect dues(`run for 60s { run for 10s say "a" } say "b"`) == "a@10 b@60"
+  expect dues(`run for 60s { run for 1km say "a" } say "b"`) == "b@60"
+  expect dues(`run { run for 10s run for 40m } say "a"`) == "a@20"
+}
+
+test "at a limit, a closing cue is still due, but the next step isn't announced" {
+  expect dues(`run for 40m { run for 10s say "done" }`) == "done@10"
+  expect dues(`run for 40m { run for 10s say "go" run for 5s }`) == ""
+}
+
+test "the workout stops where the log does" {
+  source = `say "a" run for 4km say "b"`
+  expect dues(source) == "a@0 b@1000" and timeline_of(source).is_finished
+  expect dues(source, "999,3999") == "a@0"
+
+  short = timeline_of(source, "999,3999")
+  expect not short.is_finished and short.end == Point { time: 999_000, distance: 3_999_000 }
+}
+
+test "a window is a time or a distance" {
+  expect deadlines(`say "a" within 5s say "b" within 100m say "c" within 5km run for 1s`)
+    == [(5000, :window), (25_000, :window), (end_of_time, :window)]
+}
+
+test "by default a cue may be 10 s late, but doesn't outlast the step that it announces" {
+  expect deadlines(`say "a" run for 60s`) == [(11_000, :window)]
+  expect deadlines(`say "a" run for 4s run for 60s`) == [(4000, :step_end)]
+  expect deadlines(`run for 4s { say "a" } run for 60s`) == [(4000, :step_end)]
+  expect deadlines(`run for 4s { run for 4s say "a" } run for 1s`) == [(15_000, :window)]
+}
+
+test "quiet stretches that are reached become spans of time" {
+  source = `quiet "a" from 40m to 80m quiet "b" from 5km to 6km run for 1s`
+  expect timeline_of(source).quiet
+    == [Quiet { name: "a", span: Span { start: 10_000, end: 20_000 } }]
+}

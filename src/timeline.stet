@@ -11,13 +11,13 @@ pub type Closing = window | step_end
 pub data Occurrence { line: Int, text: Text, short_text: Text?, request: Request, closing: Closing }
 
 pub data Quiet { name: Text, span: Span }
-pub data Heading { at: Point, title: Text }
+pub data Heading { time: Int, title: Text }
 
 pub data Timeline {
   occurrences: List<Occurrence>,
   quiet: List<Quiet>,
   headings: List<Heading>,
-  end: Point,
+  end: Int,
   is_finished: Bool,  // This is false if the log ran out first.
 }
 
@@ -39,7 +39,7 @@ pub fn build(plan: Workout, log: PaceLog) -> Timeline {
     occurrences: walk.occurrences,
     quiet,
     headings: walk.headings,
-    end: walk.now,
+    end: walk.now.time,
     is_finished,
   }
 }
@@ -55,7 +55,7 @@ fn Walk.block(edit self, block: Block, cutoff: Point) -> Bool {
     .filter_map(limit => @log.advance(@now, limit))
     .min_by(end => (end.time, end.distance))
   stop = earlier(own_end else cutoff, cutoff)
-  if block.name is some(title) { @headings.push(Heading { at: @now, title }) }
+  if block.name is some(title) { @headings.push(Heading { time: @now.time, title }) }
 
   is_body_done = @scope(block.body, stop, lasts_to_cutoff: not block.limits.is_empty())
   if block.limits.is_empty() { return is_body_done }

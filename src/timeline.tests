@@ -39,7 +39,7 @@ test "the workout stops where the log does" {
   expect dues(source, "999,3999") == "a@0"
 
   short = timeline_of(source, "999,3999")
-  expect not short.is_finished and short.end == Point { time: 999_000, distance: 3_999_000 }
+  expect not short.is_finished and short.end == 999_000
 }
 
 test "a window is a time or a distance" {

@@ -1,0 +1,52 @@
+import ./parser
+
+// By default the runners cover 4 m a second, for 1,000 s.
+fn script_of(source: Str, log: Str = "1000,4000") -> Text {
+  write(parser.parse(source), pace_log.parse(log))
+}
+
+test "each prompt says what became of it, and why" {
+  source = """
+    quiet "Gate" from 20m to 60m
+    say "Off we go" takes 3s
+    say "Keep left" takes 3s within 6s short "Left" takes 1s
+    say "Lovely day" takes 2s within 10s
+    say "Good luck" takes 2s within 20s
+    run "Warm-up" for 1min
+    """
+
+  expect script_of(source) == """
+    0:00.0    0 m  begin      Warm-up
+    0:00.0    0 m  spoken     "Off we go" until 0:03.0, on time (line 2)
+    0:00.0    0 m  dropped    "Lovely day" didn't fit before its window closed at 0:10.0, held up by "Off we go" at priority 5, then quiet stretch "Gate" (line 4)
+    0:04.0   16 m  shortened  "Left" until 0:05.0, 4.0 s late: "Keep left" didn't fit before its window closed at 0:06.0, held up by "Off we go" at priority 5 (line 3)
+    0:05.0   20 m  quiet      Gate, until 0:15.0
+    0:15.0   60 m  spoken     "Good luck" until 0:17.0, 15.0 s late, held up by "Off we go" at priority 5, then quiet stretch "Gate" (line 5)
+    1:00.0  240 m  end        The workout is complete
+
+    4 prompts: 2 spoken, 1 shortened, 1 dropped.
+
+    """
+}
+
+test "a log that ends in a quiet stretch leaves it quiet" {
+  source = `quiet "Gate" from 20m to 60m run for 6s say "Go" within 1km run for 1km`
+  expect script_of(source, "10,40") == """
+    0:05.0  20 m  quiet    Gate, until the log ends
+    0:06.0  24 m  dropped  "Go" didn't fit before the log ended, held up by quiet stretch "Gate" (line 1)
+    0:10.0  40 m  end      The log ends before the workout does
+
+    1 prompt: 0 spoken, 0 shortened, 1 dropped.
+
+    """
+}
+
+test "a long wait names its first and last causes" {
+  expect script_of(`say "a" say "b" say "c" say "d" run for 1min`)
+    .contains(`6.0 s late, held up by "a" at priority 5, then 1 more, then "c" at priority 5`)
+}
+
+test "a cue that's longer than its step is dropped" {
+  expect script_of(`say "Go" takes 3s run for 2s`)
+    .contains(`dropped  "Go" didn't fit before its step ended at 0:02.0 (line 1)`)
+}

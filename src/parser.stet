@@ -2,13 +2,13 @@
 import scan
 import ./amounts { Amount, Measure, Thousandths, Unit }
 import ./mistake { Mistake }
-import ./workout { Block, Prompt, QuietStretch, Statement, Wording, Workout }
+import ./workout { Block, Kind, Prompt, QuietStretch, Statement, Wording, Workout, round_marker }
 
 const letters = ascii_set_where(c => c is 'a'..='z' | 'A'..='Z')
 const number_bytes = ascii_set("0123456789.:")
 const text_ends = ascii_set("\"\r\n")
 
-type Parser { input: scan.Scanner, lines: scan.LineIndex }
+type Parser { input: scan.Scanner, lines: scan.LineIndex, is_in_repeat: Bool = false }
 
 pub fn parse(source: Str) -> Workout {
   text = source.trim_prefix("\u{feff}")
@@ -54,39 +54,70 @@ fn Parser.statement(edit self) -> Statement {
   max_depth 200  // Far deeper than any workout, and well within the stack.
 
   if @eat("say") { return :cue(@prompt(workout.cue_priority)) }
-  if @eat("run") { return :block(@block()) }
+  if @eat("run") { return :block(@block(:run)) }
+  if @eat("repeat") { return :block(@block(:repeat(none))) }
   if @eat("gap") or @eat("quiet") { fail @mistake("`gap` and `quiet` go outside all blocks") }
   if @eat("takes") {
     fail @mistake("`takes` goes straight after the words that it times")
   }
 
-  fail @expected("`say` or `run`")
+  fail @expected("`say`, `run` or `repeat`")
 }
 
-fn Parser.block(edit self) -> Block {
+fn Parser.block(edit self, kind: Kind) -> Block {
   line = @line()
   name = if @input.skip_to_token() == '"' { some(@quoted()) } else { none }
-  var limits = List<Amount>(), body = List<Statement>()
-  while @eat(if limits.is_empty() { "for" } else { "or" }) { limits.push(@positive_amount()) }
+  var block = Block { kind, name, limits: [], body: [] }
+  if @eat("for") {
+    @add_limit(edit block)
+    while @eat("or") { @add_limit(edit block) }
+  }
 
   if @input.eat_token("\{") {
+    was_in_repeat = @is_in_repeat
+    @is_in_repeat = was_in_repeat or kind is :repeat(_)
     while not @input.eat_token("}") {
       if @input.is_at_end() {
         fail Mistake { line, message: "this block has no closing `}`" }
       }
 
-      body.push(@statement())
+      block.body.push(@statement())
     }
+
+    @is_in_repeat = was_in_repeat
   }
 
-  if limits.is_empty() and not body.any(statement => statement.takes_time()) {
-    fail Mistake {
-      line,
-      message: "a `run` needs a limit, such as `for 400m`, or a `run` inside it",
-    }
+  if flaw(block) is some(message) { fail Mistake { line, message } }
+  block
+}
+
+// Every block has to take some time and have an end, or a repeat could go round forever.
+fn flaw(block: Block) -> Text? {
+  has_step = block.body.any(statement => statement.takes_time())
+  match block.kind {
+    :run if block.limits.is_empty() and not has_step =>
+      "a `run` needs a limit, such as `for 400m`, or a `run` inside it"
+    :repeat(none) if block.limits.is_empty() =>
+      "a `repeat` needs a limit, such as `for 6 rounds` or `for 20min`"
+    :repeat(_) if not has_step => "a `repeat` needs a `run` inside it"
+    else => none
+  }
+}
+
+fn Parser.add_limit(edit self, edit block: Block) {
+  var ahead = copy @input
+  _ = ahead.eat_word(number_bytes)
+  if ahead.eat_word(letters) is not "round" | "rounds" {
+    block.limits.push(@positive_amount())
+    return
   }
 
-  Block { name, limits, body }
+  if block.kind is :run { fail @mistake("only a `repeat` has rounds") }
+  if block.kind is :repeat(some(_)) { fail @mistake("the rounds are given twice") }
+  rounds = @whole_number()
+  if rounds == 0 { fail @mistake("a `repeat` needs at least 1 round") }
+  _ = @input.eat_word(letters)
+  block.kind = :repeat(rounds)
 }
 
 fn Parser.prompt(edit self, default_priority: Int) -> Prompt {
@@ -120,6 +151,14 @@ fn Parser.prompt(edit self, default_priority: Int) -> Prompt {
 
 fn Parser.wording(edit self) -> Wording {
   text = @quoted()
+  if text.replace(round_marker, "").has('{') {
+    fail @mistake("the only thing that can go in braces is {round_marker}")
+  }
+
+  if text.contains(round_marker) and not @is_in_repeat {
+    fail @mistake("{round_marker} only makes sense inside a `repeat`")
+  }
+
   if not @eat("takes") {
     return Wording { length: workout.estimated_length(text), text }
   }

@@ -28,9 +28,9 @@ test "a prompt has a length, a priority and a window, or else their defaults" {
 }
 
 test "blocks nest, and may have several limits" {
-  inner = Block { name: none, limits: [time(90_000), distance(400_000)], body: [] }
+  inner = Block { kind: :run, name: none, limits: [time(90_000), distance(400_000)], body: [] }
   expect parse(`run "Main" { run for 1:30 or 400 m }`).body
-    == [:block(Block { name: "Main", limits: [], body: [:block(inner)] })]
+    == [:block(Block { kind: :run, name: "Main", limits: [], body: [:block(inner)] })]
 }
 
 test "the gap and quiet stretches" {
@@ -68,4 +68,26 @@ test "mistakes in prompts" {
   expect mistake_in(`say "Hi" priority 1 takes 2s`).starts_with("1: `takes` goes straight after")
   expect mistake_in(`say "Hi" short "Hello"`).starts_with("1: the short form has to take less")
   expect mistake_in(`say "Hi" takes 3s within 2s`).starts_with("1: this prompt takes longer")
+}
+
+test "a repeat's limits may include its rounds" {
+  step = Block { kind: :run, name: none, limits: [time(1000)], body: [] }
+  expect parse("repeat for 2km or 6 rounds \{ run for 1s }").body == [
+    :block(Block {
+      kind: :repeat(6),
+      name: none,
+      limits: [distance(2_000_000)],
+      body: [:block(step)],
+    }),
+  ]
+}
+
+test "mistakes in repeats" {
+  expect mistake_in(`repeat { run for 1s }`).starts_with("1: a `repeat` needs a limit")
+  expect mistake_in(`repeat for 1h { say "Hi" }`) == "1: a `repeat` needs a `run` inside it"
+  expect mistake_in("repeat for 0 rounds") == "1: a `repeat` needs at least 1 round"
+  expect mistake_in("repeat for 1 round or 2 rounds") == "1: the rounds are given twice"
+  expect mistake_in("run for 2 rounds") == "1: only a `repeat` has rounds"
+  expect mistake_in(`say "{lap}"`).starts_with("1: the only thing that can go in braces")
+  expect mistake_in(`repeat for 1s { run for 1s } say "{round}"`).ends_with("inside a `repeat`")
 }

@@ -2,7 +2,7 @@
 // useful.
 import ./pace_log { PaceLog, Point, end_of_time }
 import ./voice { Request, Span }
-import ./workout { Block, Prompt, Statement, Workout }
+import ./workout { Block, Prompt, Statement, Wording, Workout }
 
 // What set a prompt's deadline.
 pub type Closing = window | step_end
@@ -24,6 +24,7 @@ pub data Timeline {
 type Walk {
   log: read PaceLog,
   now: Point = Point { time: 0, distance: 0 },
+  round: Int = 0,  // The round of the innermost repeat.
   occurrences: List<Occurrence> = [],
   headings: List<Heading> = [],
 }
@@ -55,11 +56,36 @@ fn Walk.block(edit self, block: Block, cutoff: Point) -> Bool {
     .filter_map(limit => @log.advance(@now, limit))
     .min_by(end => (end.time, end.distance))
   stop = earlier(own_end else cutoff, cutoff)
-  if block.name is some(title) { @headings.push(Heading { time: @now.time, title }) }
+  has_run_out = match block.kind {
+    :run => {
+      if block.name is some(title) { @headings.push(Heading { time: @now.time, title }) }
+      has_limit = not block.limits.is_empty()
+      is_body_done = @scope(block.body, stop, lasts_to_cutoff: has_limit)
+      is_body_done and not has_limit
+    }
+    :repeat(rounds) => @repeat(block, rounds, stop)
+  }
 
-  is_body_done = @scope(block.body, stop, lasts_to_cutoff: not block.limits.is_empty())
-  if block.limits.is_empty() { return is_body_done }
-  own_end is some(end) and end.time <= cutoff.time
+  has_run_out or (own_end is some(end) and end.time <= cutoff.time)
+}
+
+// Returns whether it got through all of its rounds.
+fn Walk.repeat(edit self, block: Block, rounds: Int?, cutoff: Point) -> Bool {
+  outer_round = @round
+  total: Text = if rounds is some(count) { " of {count}" } else { "" }
+  var completed = 0
+  while completed != rounds and @now.time < cutoff.time {
+    @round = completed + 1
+    if block.name is some(name) {
+      @headings.push(Heading { time: @now.time, title: "{name}, round {@round}{total}" })
+    }
+
+    if not @scope(block.body, cutoff, lasts_to_cutoff: false) { break }
+    completed += 1
+  }
+
+  @round = outer_round
+  completed == rounds
 }
 
 // Runs statements in order, and returns whether it got through them all.
@@ -125,9 +151,13 @@ fn Walk.occurrence(self, prompt: Prompt, due: Point) -> Occurrence {
 
   Occurrence {
     line: prompt.line,
-    text: prompt.full.text,
-    short_text: prompt.short?.text,
+    text: @words(prompt.full),
+    short_text: prompt.short.map(short => @words(short)),
     request,
     closing: :window,
   }
+}
+
+fn Walk.words(self, wording: Wording) -> Text {
+  wording.text.replace(workout.round_marker, "{@round}")
 }

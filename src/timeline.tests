@@ -59,3 +59,29 @@ test "quiet stretches that are reached become spans of time" {
   expect timeline_of(source).quiet
     == [Quiet { name: "a", span: Span { start: 10_000, end: 20_000 } }]
 }
+
+test "a repeat ends by rounds, by time or by distance, even partway through a round" {
+  round = `{ say "go{round}" run for 100m say "easy" run for 15s }`
+  expect dues(`repeat for 2 rounds ` + round + ` say "end"`)
+    == "go1@0 easy@25 go2@40 easy@65 end@80"
+  expect dues(`repeat for 65s ` + round + ` say "end"`) == "go1@0 easy@25 go2@40 end@65"
+  expect dues(`repeat for 9 rounds or 200m ` + round + ` say "end"`)
+    == "go1@0 easy@25 go2@40 end@50"
+  expect dues(`repeat for 1 round or 1h ` + round + ` say "end"`) == "go1@0 easy@25 end@40"
+}
+
+test "an outer repeat cuts an inner one short, and each counts its own rounds" {
+  source = `repeat for 35s { repeat for 2 rounds { say "in{round}" run for 10s } say "out{round}" }`
+  expect dues(source) == "in1@0 in2@10 out1@20 in1@20 in2@30"
+}
+
+test "steps by distance don't drift, at a pace that doesn't divide evenly" {
+  expect timeline_of("repeat for 700 rounds \{ run for 1m }", "233,700").is_finished
+}
+
+test "a repeat of very many rounds stops with the log" {
+  events = timeline_of(`repeat "Lap" for 9000000000000 rounds { run for 3km }`)
+  expect not events.is_finished
+  expect events.headings.map(heading => heading.time) == [0, 750_000]
+  expect events.headings[1].title == "Lap, round 2 of 9000000000000"
+}

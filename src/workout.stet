@@ -9,12 +9,19 @@ pub data QuietStretch { name: Text, near: Thousandths, far: Thousandths }
 
 pub type Statement = cue(Prompt) | block(Block)
 
-// A block ends at whichever of its limits comes first. If it has none, it ends with its body.
-pub data Block { name: Text?, limits: List<Amount>, body: List<Statement> }
+// A block ends at whichever of its limits comes first.
+pub data Block { kind: Kind, name: Text?, limits: List<Amount>, body: List<Statement> }
+
+pub type Kind =
+  | run  // Goes through its body once, and then carries on to its limit if it has one.
+  | repeat(rounds: Int?)  // Goes through its body again and again.
 
 pub data Prompt { line: Int, full: Wording, short: Wording?, priority: Int, window: Amount? }
 
 pub data Wording { text: Text, length: Length }
+
+// In a prompt, this stands for the round of the innermost repeat.
+pub const round_marker = "\{round}"
 
 pub const default_gap = 1000
 pub const cue_priority = 5

@@ -16,7 +16,7 @@ test "the log comes from a file or from standard input" with scenarios {
       0:00.0    0 m  spoken  "Go" until 0:01.0, on time (line 1)
       0:25.0  100 m  end     The workout is complete
 
-      1 prompt: 1 spoken, 0 shortened, 0 dropped.
+      1 prompt: 1 spoken, 0 shortened, 0 dropped, 0 cancelled.
 
       """
 

@@ -2,7 +2,9 @@
 import scan
 import ./amounts { Amount, Measure, Thousandths, Unit }
 import ./mistake { Mistake }
-import ./workout { Block, Kind, Prompt, QuietStretch, Statement, Wording, Workout, round_marker }
+import ./workout {
+  Block, Kind, Prompt, QuietStretch, Reminder, Statement, Wording, Workout, round_marker,
+}
 
 const letters = ascii_set_where(c => c is 'a'..='z' | 'A'..='Z')
 const number_bytes = ascii_set("0123456789.:")
@@ -54,14 +56,26 @@ fn Parser.statement(edit self) -> Statement {
   max_depth 200  // Far deeper than any workout, and well within the stack.
 
   if @eat("say") { return :cue(@prompt(workout.cue_priority)) }
+  if @eat("every") {
+    return :reminder(@reminder(@positive_amount(), recurs: true))
+  }
+
+  if @eat("after") {
+    return :reminder(@reminder(@positive_amount(), recurs: false))
+  }
+
   if @eat("run") { return :block(@block(:run)) }
   if @eat("repeat") { return :block(@block(:repeat(none))) }
   if @eat("gap") or @eat("quiet") { fail @mistake("`gap` and `quiet` go outside all blocks") }
+  if @eat("with") {
+    fail @mistake("`with` goes directly inside a `run` that has a limit")
+  }
+
   if @eat("takes") {
     fail @mistake("`takes` goes straight after the words that it times")
   }
 
-  fail @expected("`say`, `run` or `repeat`")
+  fail @expected("`say`, `run`, `repeat`, `every`, `after` or `with`")
 }
 
 fn Parser.block(edit self, kind: Kind) -> Block {
@@ -76,14 +90,20 @@ fn Parser.block(edit self, kind: Kind) -> Block {
   if @input.eat_token("\{") {
     was_in_repeat = @is_in_repeat
     @is_in_repeat = was_in_repeat or kind is :repeat(_)
+    var countdowns = List<Statement>()
     while not @input.eat_token("}") {
       if @input.is_at_end() {
         fail Mistake { line, message: "this block has no closing `}`" }
       }
 
-      block.body.push(@statement())
+      if kind is :run and @eat("with") {
+        countdowns.push(:reminder(@countdown(block.limits)))
+      } else {
+        block.body.push(@statement())
+      }
     }
 
+    block.body = countdowns + block.body
     @is_in_repeat = was_in_repeat
   }
 
@@ -118,6 +138,26 @@ fn Parser.add_limit(edit self, edit block: Block) {
   if rounds == 0 { fail @mistake("a `repeat` needs at least 1 round") }
   _ = @input.eat_word(letters)
   block.kind = :repeat(rounds)
+}
+
+fn Parser.reminder(edit self, delay: Amount, recurs: Bool) -> Reminder {
+  @require_word("say")
+  Reminder { delay, recurs, prompt: @prompt(workout.reminder_priority) }
+}
+
+// In a run of 400 m, `with 100m left` means `after 300m` at the top of the block.
+fn Parser.countdown(edit self, limits: [Amount]) -> Reminder {
+  left = @positive_amount()
+  @require_word("left")
+  measure = left.measure
+  limit = limits.filter(one => one.measure == measure).min_by(one => one.value)
+    else fail @mistake("this `run` has no {measure.name} limit to count down to")
+
+  if left.value >= limit.value {
+    fail @mistake("what's left has to be less than the whole `run`")
+  }
+
+  @reminder(Amount { measure, value: limit.value - left.value }, recurs: false)
 }
 
 fn Parser.prompt(edit self, default_priority: Int) -> Prompt {

@@ -91,3 +91,17 @@ test "mistakes in repeats" {
   expect mistake_in(`say "{lap}"`).starts_with("1: the only thing that can go in braces")
   expect mistake_in(`repeat for 1s { run for 1s } say "{round}"`).ends_with("inside a `repeat`")
 }
+
+test "a countdown is a reminder at the top of its block" {
+  expect parse(`run for 2min or 400m { run for 1s with 100m left say "Kick" }`)
+    == parse(`run for 2min or 400m { after 300m say "Kick" priority 3 run for 1s }`)
+}
+
+test "mistakes in reminders" {
+  expect mistake_in(`every 0s say "Hi"`) == "1: this time has to be more than 0"
+  expect mistake_in(`every 1min "Hi"`).starts_with("1: expected `say`, but found")
+  expect mistake_in(each("with 1s left", "repeat for 9s \{ with 1s left"))
+    .starts_with("1: `with` goes")
+  expect mistake_in("run for 9m \{ with 1s left").ends_with("has no time limit to count down to")
+  expect mistake_in("run for 9m \{ with 9m left").ends_with("less than the whole `run`")
+}

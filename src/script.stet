@@ -3,11 +3,11 @@
 import unicode
 import ./amounts { clock }
 import ./pace_log { PaceLog, end_of_time }
-import ./timeline { Occurrence, Timeline }
+import ./timeline { Occurrence, Timeline, Unreached }
 import ./voice { Decision, Holdup, Obstacle, Span }
 import ./workout { Workout }
 
-type Verdict = spoken | shortened | dropped
+type Verdict = spoken | shortened | dropped | cancelled
 
 data Row { time: Int, kind: Text, detail: Text }
 
@@ -21,6 +21,7 @@ pub fn write(plan: Workout, log: PaceLog) -> Text {
 
   var rows = outline_rows(events)
   for decision in decisions { rows.push(prompt_row(decision, events)) }
+  for reminder in events.unreached { rows.push(unreached_row(reminder)) }
   rows.sort_by(row => row.time)
 
   var cells = List<List<Text>>()
@@ -59,10 +60,11 @@ fn outline_rows(events: Timeline) -> List<Row> {
   rows
 }
 
-fn verdict(decision: Decision, _events: Timeline) -> Verdict {
+fn verdict(decision: Decision, events: Timeline) -> Verdict {
   match decision.outcome {
     :spoken(_) => :spoken
     :shortened(_) => :shortened
+    :missed if events.occurrences[decision.request.id].closing is :block_end => :cancelled
     :missed => :dropped
   }
 }
@@ -93,6 +95,14 @@ fn prompt_row(decision: Decision, events: Timeline) -> Row {
   }
 }
 
+fn unreached_row(reminder: Unreached) -> Row {
+  Row {
+    time: reminder.block_end,
+    kind: Verdict.cancelled.name,
+    detail: "\"{reminder.text}\" hadn't come due when its block ended (line {reminder.line})",
+  }
+}
+
 fn timing(span: Span, due: Int) -> Text {
   if span.start == due { return "until {clock(span.end)}, on time" }
   "until {clock(span.end)}, {amounts.seconds(span.start - due)} late"
@@ -104,6 +114,8 @@ fn misfit(occurrence: Occurrence) -> Text {
   event = match occurrence.closing {
     :window => "its window closed"
     :step_end => "its step ended"
+    :next_turn => "its next turn came"
+    :block_end => "its block ended"
   }
 
   "didn't fit before {event} at {clock(deadline)}"
@@ -130,9 +142,8 @@ fn obstacle(which: Obstacle, events: Timeline) -> Text {
 }
 
 fn summary(decisions: [Decision], events: Timeline) -> Text {
-  counts = Verdict.all.map(kind => {
-    "{decisions.count(decision => verdict(decision, events) == kind)} {kind.name}"
-  })
-
-  "{decisions.size.with_noun("prompt", "prompts")}: {counts.join(", ")}."
+  verdicts = decisions.map(decision => verdict(decision, events))
+    + List.filled(events.unreached.size, Verdict.cancelled)
+  counts = Verdict.all.map(kind => "{verdicts.count(one => one == kind)} {kind.name}")
+  "{verdicts.size.with_noun("prompt", "prompts")}: {counts.join(", ")}."
 }

@@ -24,7 +24,7 @@ test "each prompt says what became of it, and why" {
     0:15.0   60 m  spoken     "Good luck" until 0:17.0, 15.0 s late, held up by "Off we go" at priority 5, then quiet stretch "Gate" (line 5)
     1:00.0  240 m  end        The workout is complete
 
-    4 prompts: 2 spoken, 1 shortened, 1 dropped.
+    4 prompts: 2 spoken, 1 shortened, 1 dropped, 0 cancelled.
 
     """
 }
@@ -36,7 +36,7 @@ test "a log that ends in a quiet stretch leaves it quiet" {
     0:06.0  24 m  dropped  "Go" didn't fit before the log ended, held up by quiet stretch "Gate" (line 1)
     0:10.0  40 m  end      The log ends before the workout does
 
-    1 prompt: 0 spoken, 0 shortened, 1 dropped.
+    1 prompt: 0 spoken, 0 shortened, 1 dropped, 0 cancelled.
 
     """
 }
@@ -49,4 +49,28 @@ test "a long wait names its first and last causes" {
 test "a cue that's longer than its step is dropped" {
   expect script_of(`say "Go" takes 3s run for 2s`)
     .contains(`dropped  "Go" didn't fit before its step ended at 0:02.0 (line 1)`)
+}
+
+test "reminders give way to cues, and are cancelled with their block" {
+  source = """
+    run for 20s \{
+      every 6s say "Relax" takes 3s
+      after 1km say "Drink"
+      run for 8s
+      say "Kerb" takes 2s
+    }
+    run for 1min
+    """
+
+  expect script_of(source) == """
+    0:06.0   24 m  dropped    "Relax" didn't fit before its next turn came at 0:12.0, held up by "Kerb" at priority 5 (line 2)
+    0:08.0   32 m  spoken     "Kerb" until 0:10.0, on time (line 5)
+    0:12.0   48 m  spoken     "Relax" until 0:15.0, on time (line 2)
+    0:18.0   72 m  cancelled  "Relax" didn't fit before its block ended at 0:20.0 (line 2)
+    0:20.0   80 m  cancelled  "Drink" hadn't come due when its block ended (line 3)
+    1:20.0  320 m  end        The workout is complete
+
+    5 prompts: 2 spoken, 0 shortened, 1 dropped, 2 cancelled.
+
+    """
 }

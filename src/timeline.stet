@@ -2,10 +2,10 @@
 // useful.
 import ./pace_log { PaceLog, Point, end_of_time }
 import ./voice { Request, Span }
-import ./workout { Block, Prompt, Statement, Wording, Workout }
+import ./workout { Block, Prompt, Reminder, Statement, Wording, Workout }
 
 // What set a prompt's deadline.
-pub type Closing = window | step_end
+pub type Closing = window | step_end | next_turn | block_end
 
 // One time that a prompt comes due. Its request's id is its index in the timeline.
 pub data Occurrence { line: Int, text: Text, short_text: Text?, request: Request, closing: Closing }
@@ -13,8 +13,12 @@ pub data Occurrence { line: Int, text: Text, short_text: Text?, request: Request
 pub data Quiet { name: Text, span: Span }
 pub data Heading { time: Int, title: Text }
 
+// A reminder whose block ended before it ever came due.
+pub data Unreached { line: Int, text: Text, block_end: Int }
+
 pub data Timeline {
   occurrences: List<Occurrence>,
+  unreached: List<Unreached>,
   quiet: List<Quiet>,
   headings: List<Heading>,
   end: Int,
@@ -26,6 +30,7 @@ type Walk {
   now: Point = Point { time: 0, distance: 0 },
   round: Int = 0,  // The round of the innermost repeat.
   occurrences: List<Occurrence> = [],
+  unreached: List<Unreached> = [],
   headings: List<Heading> = [],
 }
 
@@ -38,6 +43,7 @@ pub fn build(plan: Workout, log: PaceLog) -> Timeline {
 
   Timeline {
     occurrences: walk.occurrences,
+    unreached: walk.unreached,
     quiet,
     headings: walk.headings,
     end: walk.now.time,
@@ -91,7 +97,7 @@ fn Walk.repeat(edit self, block: Block, rounds: Int?, cutoff: Point) -> Bool {
 // Runs statements in order, and returns whether it got through them all.
 fn Walk.scope(edit self, body: [Statement], cutoff: Point, lasts_to_cutoff: Bool) -> Bool {
   last_step = body.find_last_where(statement => statement.takes_time()) else -1
-  var announcements = List<Size>(), is_done = true
+  var announcements = List<Size>(), reminders = List<(Reminder, Point)>(), is_done = true
   for at, statement in body {
     // A step that has no time left isn't announced. What follows the last step still happens.
     is_done = at > last_step or @now.time < cutoff.time
@@ -102,6 +108,7 @@ fn Walk.scope(edit self, body: [Statement], cutoff: Point, lasts_to_cutoff: Bool
         if prompt.window is none { announcements.push(@occurrences.size) }
         @occurrences.push(@occurrence(prompt, @now))
       }
+      :reminder(reminder) => reminders.push((reminder, @now))
       :block(block) => {
         is_done = @block(block, cutoff)
         @expire(edit announcements)
@@ -112,7 +119,30 @@ fn Walk.scope(edit self, body: [Statement], cutoff: Point, lasts_to_cutoff: Bool
 
   if lasts_to_cutoff { @now = cutoff }
   @expire(edit announcements)
+  for (reminder, start) in reminders { @remind(reminder, start) }
   is_done
+}
+
+// Adds each turn of a reminder whose block has just ended.
+fn Walk.remind(edit self, reminder: Reminder, start: Point) {
+  block_end = @now.time
+  first_id = @occurrences.size
+  var next = @log.advance(start, reminder.delay)
+  while next is some(due) and due.time < block_end {
+    var occurrence = @occurrence(reminder.prompt, due)
+    occurrence.request.is_reminder = true
+    occurrence.close_by(block_end, :block_end)
+
+    // Turns that were held up would otherwise be said one straight after another.
+    next = if reminder.recurs { @log.advance(due, reminder.delay) } else { none }
+    if next is some(turn) { occurrence.close_by(turn.time, :next_turn) }
+    @occurrences.push(occurrence)
+  }
+
+  if @occurrences.size == first_id {
+    prompt = reminder.prompt
+    @unreached.push(Unreached { line: prompt.line, text: @words(prompt.full), block_end })
+  }
 }
 
 // A step has just ended, so "Sprint" mustn't be heard in the recovery that follows. A cue that's

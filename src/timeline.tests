@@ -85,3 +85,33 @@ test "a repeat of very many rounds stops with the log" {
   expect events.headings.map(heading => heading.time) == [0, 750_000]
   expect events.headings[1].title == "Lap, round 2 of 9000000000000"
 }
+
+test "timers and distance triggers run side by side, from where they're started" {
+  source = `every 20s say "t" run for 10s every 100m say "d" after 15s say "once" run for 55s`
+  expect dues(source) == "t@20 once@25 d@35 t@40 t@60 d@60"
+}
+
+test "a distance trigger waits while the runners stand, and a timer doesn't" {
+  source = `every 40m say "d" every 25s say "t" run for 60s`
+  expect dues(source, "10,40\n40,40\n60,120") == "d@10 t@25 d@50 t@50"
+}
+
+test "a block or a round cancels its own reminders, and no others" {
+  expect dues(`every 25s say "out" run for 30s { every 10s say "in" } run for 30s`)
+    == "in@10 in@20 out@25 out@50"
+  expect dues(`repeat for 2 rounds { every 10s say "r{round}" run for 25s }`)
+    == "r1@10 r1@20 r2@35 r2@45"
+  expect dues(`repeat for 15s { run for 60s { every 10s say "deep" } } run for 60s`) == "deep@10"
+}
+
+test "a reminder's window closes at its next turn, or at the end of its block" {
+  expect deadlines(`run for 12s { every 5s say "a" within 1min } run for 1min`)
+    == [(10_000, :next_turn), (12_000, :block_end)]
+}
+
+test "a reminder that never comes due is recorded" {
+  source = `run for 20s or 400m { with 100m left say "a" every 20s say "b" } run for 5min`
+  expect dues(source) == ""
+  expect timeline_of(source).unreached.map(one => "{one.text}@{one.block_end}")
+    == ["a@20000", "b@20000"]
+}

@@ -7,7 +7,7 @@ pub data Workout { gap: Thousandths, quiet: List<QuietStretch>, body: List<State
 // Distances are from the start of the run.
 pub data QuietStretch { name: Text, near: Thousandths, far: Thousandths }
 
-pub type Statement = cue(Prompt) | block(Block)
+pub type Statement = cue(Prompt) | reminder(Reminder) | block(Block)
 
 // A block ends at whichever of its limits comes first.
 pub data Block { kind: Kind, name: Text?, limits: List<Amount>, body: List<Statement> }
@@ -15,6 +15,9 @@ pub data Block { kind: Kind, name: Text?, limits: List<Amount>, body: List<State
 pub type Kind =
   | run  // Goes through its body once, and then carries on to its limit if it has one.
   | repeat(rounds: Int?)  // Goes through its body again and again.
+
+// A reminder runs alongside the statements after it, until the block or round that it's in ends.
+pub data Reminder { delay: Amount, recurs: Bool, prompt: Prompt }
 
 pub data Prompt { line: Int, full: Wording, short: Wording?, priority: Int, window: Amount? }
 
@@ -25,6 +28,7 @@ pub const round_marker = "\{round}"
 
 pub const default_gap = 1000
 pub const cue_priority = 5
+pub const reminder_priority = 3
 
 // How late a prompt may start if it has no window of its own.
 pub const default_patience = 10_000

@@ -78,7 +78,11 @@ fn parse_cell(cell: Str, unit: Unit, line: Int) -> Thousandths {
 
 fn PaceLog.last(self) -> Sample { @samples[@samples.size - 1] }
 
-pub fn PaceLog.end(self) -> Point { Point { time: @last().time, distance: @last().distance } }
+pub fn PaceLog.end(self) -> Point {
+  claim result.time >= 0
+
+  Point { time: @last().time, distance: @last().distance }
+}
 
 pub fn PaceLog.distance_at(self, time: Int) -> Int {
   require time >= 0
@@ -147,6 +151,8 @@ fn PaceLog.departure(self, distance: Thousandths) -> Int {
 // The point that's `amount` further on than `start`, or none for a distance that's never covered.
 // The measure that was asked for is exact, so ten steps of 400 m end at just 4 km.
 pub fn PaceLog.advance(self, start: Point, amount: amounts.Amount) -> Point? {
+  claim if result is some(point) { point.time >= start.time }
+
   match amount.measure {
     :time => {
       time = start.time + amount.value

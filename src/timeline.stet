@@ -51,6 +51,15 @@ pub fn build(plan: Workout, log: PaceLog) -> Timeline {
   }
 }
 
+// The reminders that were added have to be over by `end`, and those that were there are untouched.
+spec fn adds_only_ended_reminders(before: [Occurrence], after: [Occurrence], end: Int) -> Bool {
+  before.size <= after.size
+    and (every id in 0..before.size { after[id] == before[id] })
+    and every id in before.size..after.size {
+      if after[id].request.is_reminder { after[id].request.deadline <= end }
+    }
+}
+
 fn earlier(a: Point, b: Point) -> Point {
   if (a.time, a.distance) <= (b.time, b.distance) { a } else { b }
 }
@@ -58,6 +67,10 @@ fn earlier(a: Point, b: Point) -> Point {
 // Runs a block until it ends, or until `cutoff`, where a block around it or the log does. Returns
 // whether it came to its own end.
 fn Walk.block(edit self, block: Block, cutoff: Point) -> Bool {
+  proved require @now.time <= cutoff.time
+  claim (old @now.time) <= @now.time <= cutoff.time
+  claim adds_only_ended_reminders(old @occurrences, @occurrences, @now.time)
+
   own_end = block.limits
     .filter_map(limit => @log.advance(@now, limit))
     .min_by(end => (end.time, end.distance))
@@ -77,10 +90,17 @@ fn Walk.block(edit self, block: Block, cutoff: Point) -> Bool {
 
 // Returns whether it got through all of its rounds.
 fn Walk.repeat(edit self, block: Block, rounds: Int?, cutoff: Point) -> Bool {
+  proved require @now.time <= cutoff.time
+  claim (old @now.time) <= @now.time <= cutoff.time
+  claim adds_only_ended_reminders(old @occurrences, @occurrences, @now.time)
+
   outer_round = @round
   total: Text = if rounds is some(count) { " of {count}" } else { "" }
   var completed = 0
   while completed != rounds and @now.time < cutoff.time {
+    invariant (old @now.time) <= @now.time <= cutoff.time
+    invariant adds_only_ended_reminders(old @occurrences, @occurrences, @now.time)
+
     @round = completed + 1
     if block.name is some(name) {
       @headings.push(Heading { time: @now.time, title: "{name}, round {@round}{total}" })
@@ -96,9 +116,17 @@ fn Walk.repeat(edit self, block: Block, rounds: Int?, cutoff: Point) -> Bool {
 
 // Runs statements in order, and returns whether it got through them all.
 fn Walk.scope(edit self, body: [Statement], cutoff: Point, lasts_to_cutoff: Bool) -> Bool {
+  proved require @now.time <= cutoff.time
+  claim (old @now.time) <= @now.time <= cutoff.time
+  claim adds_only_ended_reminders(old @occurrences, @occurrences, @now.time)
+
   last_step = body.find_last_where(statement => statement.takes_time()) else -1
   var announcements = List<Size>(), reminders = List<(Reminder, Point)>(), is_done = true
   for at, statement in body {
+    invariant (old @now.time) <= @now.time <= cutoff.time
+    invariant adds_only_ended_reminders(old @occurrences, @occurrences, @now.time)
+    invariant every id in announcements { id >= (old @occurrences).size }
+
     // A step that has no time left isn't announced. What follows the last step still happens.
     is_done = at > last_step or @now.time < cutoff.time
     if not is_done { break }
@@ -125,6 +153,13 @@ fn Walk.scope(edit self, body: [Statement], cutoff: Point, lasts_to_cutoff: Bool
 
 // Adds each turn of a reminder whose block has just ended.
 fn Walk.remind(edit self, reminder: Reminder, start: Point) {
+  claim @now == old @now
+  claim every id in (old @occurrences).size..@occurrences.size {
+    @occurrences[id].request.is_reminder
+  }
+
+  claim adds_only_ended_reminders(old @occurrences, @occurrences, @now.time)
+
   block_end = @now.time
   first_id = @occurrences.size
   var next = @log.advance(start, reminder.delay)
@@ -148,6 +183,15 @@ fn Walk.remind(edit self, reminder: Reminder, start: Point) {
 // A step has just ended, so "Sprint" mustn't be heard in the recovery that follows. A cue that's
 // only now due is about what has been done, and keeps its window.
 fn Walk.expire(edit self, edit announcements: List<Size>) {
+  claim announcements.is_empty() and @now == old @now
+  claim @occurrences.size == (old @occurrences).size
+  claim every id, was in old @occurrences {
+    @occurrences[id] == was
+      or ((old announcements).has(id)
+        and @occurrences[id].request.is_reminder == was.request.is_reminder
+        and @occurrences[id].request.deadline <= @now.time)
+  }
+
   now = @now.time
   for id in announcements {
     if @occurrences[id].request.due < now { @occurrences[id].close_by(now, :step_end) }

@@ -1,3 +1,4 @@
+import ./model
 import ./parser
 
 // By default the runners cover 4 m a second, for 1,000 s.
@@ -73,4 +74,31 @@ test "reminders give way to cues, and are cancelled with their block" {
     5 prompts: 2 spoken, 0 shortened, 1 dropped, 2 cancelled.
 
     """
+}
+
+// Cuts each line of a script down to what the model predicts.
+fn gist(script: Str) -> List<Text> {
+  var lines = List<Text>()
+  for line in script.lines() {
+    if line.is_empty() { break }
+    words = line.words().list()
+    if words[3] != "quiet" {
+      lines.push(words[..if words[3] == "end" { 6 } else { 5 }].join(" "))
+    }
+  }
+
+  lines.sorted()
+}
+
+test "the script matches a second-by-second model" (seed: u32) {
+  session = model.Session(seed)
+  expect gist(script_of(session.workout(), session.log())) == session.expected()
+}
+
+test "the model's sessions reach every verdict and both endings" {
+  var lines = List<Text>()
+  for seed in 0..40 { lines.append(model.Session(u32(seed)).expected()) }
+  for kind in ["spoken", "shortened", "dropped", "cancelled", "The workout", "The log"] {
+    expect lines.count(line => line.contains(kind)) >= 5
+  }
 }

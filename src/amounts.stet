@@ -92,4 +92,4 @@ pub fn seconds(ms: Int) -> Text {
   "{tenths / 10}.{tenths % 10} s"
 }
 
-pub fn metres(mm: Int) -> Text { "{mm / 1000} m" }
+pub fn metres(mm: Int) -> Text { "{(mm + 500) / 1000} m" }

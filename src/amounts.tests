@@ -38,4 +38,4 @@ test "a time that's shown reads back to within a tenth of a second" (ms: Thousan
 
 expect clock(59_999) == "0:59.9" and clock(3_600_000) == "1:00:00.0"
 expect seconds(1) == "0.1 s" and seconds(2500) == "2.5 s"
-expect metres(1_200_999) == "1200 m"
+expect metres(679_999) == "680 m" and metres(1_200_499) == "1200 m"

@@ -2,6 +2,7 @@
 import scan
 import ./amounts { Amount, Measure, Thousandths, Unit }
 import ./mistake { Mistake }
+import ./voice { Length }
 import ./workout {
   Block, Kind, Prompt, QuietStretch, Reminder, Statement, Wording, Workout, round_marker,
 }
@@ -162,11 +163,13 @@ fn Parser.countdown(edit self, limits: [Amount]) -> Reminder {
 
 fn Parser.prompt(edit self, default_priority: Int) -> Prompt {
   line = @line()
-  full = @wording()
-  var short: Wording? = none, priority: Int? = none, window: Amount? = none
+  text = @spoken_text()
+  var length: Length? = none, short: Wording? = none, priority: Int? = none, window: Amount? = none
   loop {
-    if @eat_option("short", short is not none) {
-      short = @wording()
+    if short is none and @eat_option("takes", length is not none) {
+      length = @length()
+    } else if @eat_option("short", short is not none) {
+      short = wording(@spoken_text(), if @eat("takes") { @length() } else { none })
     } else if @eat_option("priority", priority is not none) {
       priority = @whole_number()
     } else if @eat_option("within", window is not none) {
@@ -176,7 +179,8 @@ fn Parser.prompt(edit self, default_priority: Int) -> Prompt {
     }
   }
 
-  if short is some(wording) and wording.length >= full.length {
+  full = wording(text, length)
+  if short is some(form) and form.length >= full.length {
     fail Mistake { line, message: "the short form has to take less time than the full one" }
   }
 
@@ -189,7 +193,15 @@ fn Parser.prompt(edit self, default_priority: Int) -> Prompt {
   Prompt { line, full, short, priority: priority else default_priority, window }
 }
 
-fn Parser.wording(edit self) -> Wording {
+fn wording(text: Str, length: Length?) -> Wording {
+  Wording { text, length: length else workout.estimated_length(text) }
+}
+
+fn Parser.length(edit self) -> Length {
+  Length.of(@measured(:time)) else fail @mistake("a prompt has to take some time")
+}
+
+fn Parser.spoken_text(edit self) -> Text {
   text = @quoted()
   if text.replace(round_marker, "").has('{') {
     fail @mistake("the only thing that can go in braces is {round_marker}")
@@ -199,13 +211,7 @@ fn Parser.wording(edit self) -> Wording {
     fail @mistake("{round_marker} only makes sense inside a `repeat`")
   }
 
-  if not @eat("takes") {
-    return Wording { length: workout.estimated_length(text), text }
-  }
-
-  length = @measured(:time)
-  if length == 0 { fail @mistake("a prompt has to take some time") }
-  Wording { text, length }
+  text
 }
 
 fn Parser.quoted(edit self) -> Text {

@@ -65,7 +65,8 @@ test "mistakes in prompts" {
   expect mistake_in(`say "Hi" takes 0s`) == "1: a prompt has to take some time"
   expect mistake_in(`say "Hi" priority 1 priority 2`) == "1: `priority` is given twice"
   expect mistake_in(`say "Hi" priority 1.5`) == "1: `1.5` isn't a whole number, or is too large"
-  expect mistake_in(`say "Hi" priority 1 takes 2s`).starts_with("1: `takes` goes straight after")
+  expect mistake_in(`say "Hi there" short "Hi" priority 1 takes 2s`)
+    .starts_with("1: `takes` goes straight after")
   expect mistake_in(`say "Hi" short "Hello"`).starts_with("1: the short form has to take less")
   expect mistake_in(`say "Hi" takes 3s within 2s`).starts_with("1: this prompt takes longer")
 }
@@ -104,4 +105,9 @@ test "mistakes in reminders" {
     .starts_with("1: `with` goes")
   expect mistake_in("run for 9m \{ with 1s left").ends_with("has no time limit to count down to")
   expect mistake_in("run for 9m \{ with 9m left").ends_with("less than the whole `run`")
+}
+
+test "`takes` may follow other options, until there's a short form that it could mean" {
+  expect parse(`say "Hi" priority 1 takes 2s run for 9s`)
+    == parse(`say "Hi" takes 2s priority 1 run for 9s`)
 }

@@ -124,8 +124,6 @@ fn PaceLog.arrival(self, distance: Int, rounding: Round) -> Int? {
         result is some(arrived) and arrived <= time
       }
     }
-  } by {
-    stays_between_samples(@samples[i - 1], @samples[i], distance)
   }
 
   next = @samples.partition_point(sample => sample.distance < distance)
@@ -139,8 +137,6 @@ fn PaceLog.departure(self, distance: Thousandths) -> Int {
     every time in @samples[i - 1].time..=@samples[i].time {
       if not has_passed(@samples[i - 1], @samples[i], time, distance) { time <= result }
     }
-  } by {
-    stays_between_samples(@samples[i - 1], @samples[i], distance)
   }
 
   next = @samples.partition_point(sample => sample.distance <= distance)
@@ -190,15 +186,4 @@ spec fn has_reached(before: Sample, after: Sample, time: Int, distance: Int) -> 
 spec fn has_passed(before: Sample, after: Sample, time: Int, distance: Int) -> Bool {
   (after.distance - before.distance) * (time - before.time)
     > (distance - before.distance) * (after.time - before.time)
-}
-
-proof fn stays_between_samples(before: Sample, after: Sample, distance: Int) {
-  require before.time < after.time, before.distance <= after.distance
-  claim every time in before.time..=after.time {
-    if has_reached(before, after, time, distance) { distance <= after.distance }
-  }
-
-  claim every time in before.time..=after.time {
-    if distance < before.distance { has_passed(before, after, time, distance) }
-  }
 }

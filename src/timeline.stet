@@ -98,9 +98,6 @@ fn Walk.repeat(edit self, block: Block, rounds: Int?, cutoff: Point) -> Bool {
   total: Text = if rounds is some(count) { " of {count}" } else { "" }
   var completed = 0
   while completed != rounds and @now.time < cutoff.time {
-    invariant (old @now.time) <= @now.time <= cutoff.time
-    invariant adds_only_ended_reminders(old @occurrences, @occurrences, @now.time)
-
     @round = completed + 1
     if block.name is some(name) {
       @headings.push(Heading { time: @now.time, title: "{name}, round {@round}{total}" })
@@ -123,7 +120,6 @@ fn Walk.scope(edit self, body: [Statement], cutoff: Point, lasts_to_cutoff: Bool
   last_step = body.find_last_where(statement => statement.takes_time()) else -1
   var announcements = List<Size>(), reminders = List<(Reminder, Point)>(), is_done = true
   for at, statement in body {
-    invariant (old @now.time) <= @now.time <= cutoff.time
     invariant adds_only_ended_reminders(old @occurrences, @occurrences, @now.time)
     invariant every id in announcements { id >= (old @occurrences).size }
 

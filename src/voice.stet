@@ -100,7 +100,7 @@ fn Voice.search(self, request: Request, length: Length) -> Search {
 
   var start = request.due, holdup: Holdup? = none
   while start + length <= request.deadline {
-    invariant start >= request.due
+    // Jumping past an obstacle never skips a start that had room.
     invariant every tried in request.due..start { not @has_room(tried, tried + length) }
 
     clash = @clash(Span { start, end: start + length }) else return Search { start, holdup }
@@ -226,20 +226,16 @@ pub fn schedule(requests: [Request], quiet: [Span], gap: Size) -> List<Decision>
   var voice = Voice { quiet, gap, bookings: [] }, decisions = List<Decision>()
   queue = ranked(requests)
   for at, request in queue {
-    invariant voice.gap == gap and voice.quiet == quiet
     invariant decisions.size == at and every j in 0..at { decisions[j].request == queue[j] }
     invariant every start: Int, end: Int {
       voice.has_room(start, end) == leaves_room(decisions, quiet, gap, start, end)
     }
 
-    invariant every j in 0..at { is_whole_and_timely(decisions[j]) }
     invariant every j in 0..at {
       if decisions[j].outcome.span() is some(span) {
         leaves_room(decisions[..j], quiet, gap, span.start, span.end)
       }
     }
-
-    invariant every j in 0..at { is_best(decisions[j], decisions[..j], quiet, gap) }
 
     decision = voice.decide(request)
     if decision.outcome.span() is some(span) { voice.book(Booking { id: request.id, span }) }

@@ -21,7 +21,7 @@
 - A reminder's turn that falls exactly at the end of its block doesn't come due.
 - When a limit is reached between two steps, the cue for the next step isn't given. Cues after a block's last step are given if that step finished, and keep their whole window.
 - Steps that are never reached, and the prompts in them, aren't listed.
-- Tied cues go in the order written. Tied reminders go innermost block first, and then in the order written, with `with … left` ahead of the others.
+- Tied cues are placed in the order written. Tied reminders are placed innermost block first, and then in the order written, with `with … left` ahead of the others.
 - A full wording that's late but inside its window is preferred to a short one on time, even if a later prompt then has no room.
 - A prompt that isn't said is listed at the time when it was due. "Held up by" names what its full wording ran into, and calls another prompt by its full wording.
 - A short form that's no shorter than the full one, or a time window too short for either, is a mistake in the workout.

@@ -29,6 +29,10 @@ pub data Holdup { first: Obstacle, last: Obstacle, count: Int }
 pub data Decision { request: Request, outcome: Outcome, holdup: Holdup? }
 
 pub fn Outcome.span(self) -> Span? {
+  // The claims about overlaps see prompts through this, so it mustn't hide one that's said.
+  claim (result is none) == (self is :missed)
+  claim if result is some(span) { self == :spoken(span) or self == :shortened(span) }
+
   match self {
     :spoken(span) | :shortened(span) => span
     :missed => none

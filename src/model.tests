@@ -15,53 +15,58 @@ type Item =
 // `strides` has the position at each second.
 pub type Session { items: List<Item>, gap: Int, quiet: List<(Int, Int)>, strides: List<Int> }
 
-fn draw_extent(edit rng: random.Rng, most: Int) -> Extent {
-  Extent { is_time: rng.below(2) == 0, count: 1 + rng.below(most) }
+type Dice { rng: random.Rng, names: Int = 0 }
+
+fn Dice.below(edit self, limit: Int) -> Int { @rng.below(limit) }
+
+fn Dice.extent(edit self, most: Int) -> Extent {
+  Extent { is_time: @below(2) == 0, count: 1 + @below(most) }
 }
 
-fn draw_speech(edit rng: random.Rng) -> Speech {
-  length = 1 + rng.below(4)
-  window = Extent { is_time: rng.below(2) == 0, count: length + rng.below(8) }
+fn Dice.speech(edit self) -> Speech {
+  @names += 1
+  length = 1 + @below(4)
+  window = Extent { is_time: @below(2) == 0, count: length + @below(8) }
   Speech {
-    name: rng.below(1000),
+    name: @names,
     length,
-    short: if length > 1 and rng.below(2) == 0 { 1 } else { none },
-    priority: rng.below(3),
-    window: if rng.below(3) > 0 { window } else { none },
+    short: if length > 1 and @below(2) == 0 { 1 } else { none },
+    priority: @below(3),
+    window: if @below(3) > 0 { window } else { none },
   }
 }
 
-fn draw_step(edit rng: random.Rng, depth: Int) -> Item {
-  limits = List.filled_by(rng.below(3), _ => draw_extent(edit rng, 10 + 15 * depth))
-  if depth == 0 { return :run(limits + [draw_extent(edit rng, 15)], []) }
-  body = draw_items(edit rng, depth - 1)
-  if rng.below(2) == 0 { :run(limits, body) } else { :repeat(1 + rng.below(4), limits, body) }
+fn Dice.step(edit self, depth: Int) -> Item {
+  limits = List.filled_by(@below(3), _ => @extent(10 + 15 * depth))
+  if depth == 0 { return :run(limits + [@extent(15)], []) }
+  body = @items(depth - 1)
+  if @below(2) == 0 { :run(limits, body) } else { :repeat(1 + @below(4), limits, body) }
 }
 
-fn draw_items(edit rng: random.Rng, depth: Int) -> List<Item> {
-  var items: List<Item> = [draw_step(edit rng, depth)]
-  for _ in 0..rng.below(5) {
-    item: Item = match rng.below(5) {
-      0 | 1 => :say(draw_speech(edit rng))
-      2 | 3 => :remind(draw_extent(edit rng, 14), rng.below(3) > 0, draw_speech(edit rng))
-      else => draw_step(edit rng, rng.below(depth + 1))
+fn Dice.items(edit self, depth: Int) -> List<Item> {
+  var items: List<Item> = [@step(depth)]
+  for _ in 0..@below(5) {
+    item: Item = match @below(5) {
+      0 | 1 => :say(@speech())
+      2 | 3 => :remind(@extent(14), @below(3) > 0, @speech())
+      else => @step(@below(depth + 1))
     }
 
-    items.insert(rng.below(items.size + 1), item)
+    items.insert(@below(items.size + 1), item)
   }
 
   items
 }
 
 pub fn Session.new(seed: u32) -> Session {
-  var rng = random.new(seed), strides: List<Int> = [0]
-  for second in 0..10 + rng.below(110) { strides.push(strides[second] + min(rng.below(4), 1)) }
-  quiet = List.filled_by(rng.below(4), _ => {
-    near = rng.below(40)
-    (near, near + 1 + rng.below(6))
+  var dice = Dice { rng: random.new(seed) }, strides: List<Int> = [0]
+  for second in 0..10 + dice.below(110) { strides.push(strides[second] + min(dice.below(4), 1)) }
+  quiet = List.filled_by(dice.below(4), _ => {
+    near = dice.below(40)
+    (near, near + 1 + dice.below(6))
   })
 
-  Session { items: draw_items(edit rng, 3), gap: rng.below(3), quiet, strides }
+  Session { items: dice.items(3), gap: dice.below(3), quiet, strides }
 }
 
 fn Extent.source(self) -> Text {
@@ -93,7 +98,11 @@ fn block_source(keyword: Str, limits: [Text], body: [Item]) -> Text {
 }
 
 pub fn Session.workout(self) -> Text {
-  quiet = @quiet.map(((near, far)) => "quiet \"q\" from {near * 5}m to {far * 5}m\n")
+  quiet = List.filled_by(@quiet.size, at => {
+    (near, far) = @quiet[at]
+    "quiet \"q{at}\" from {near * 5}m to {far * 5}m\n"
+  })
+
   "gap {@gap}s\n{quiet.join("")}{source_of(@items)}\n"
 }
 
@@ -109,7 +118,12 @@ fn Session.has_elapsed(self, extent: Extent, since: Int, now: Int) -> Bool {
 
 const horizon = 2000  // Long enough to say everything that's waiting when the log ends.
 
-data Call { speech: Speech, due: Int, deadline: Int, is_reminder: Bool, is_cancelled: Bool = false }
+data Call { speech: Speech, due: Int, deadline: Int, closing: Text, is_reminder: Bool }
+
+fn Call.close(edit self, time: Int, closing: Str) {
+  if time < @deadline { (@deadline, @closing) = (time, closing) }
+}
+
 data Timer { delay: Extent, recurs: Bool, speech: Speech, since: Int, fired: List<Int> = [] }
 
 type Player {
@@ -141,17 +155,20 @@ fn Player.call(self, speech: Speech, due: Int, is_reminder: Bool) -> Call {
   window = speech.window else Extent { is_time: true, count: speech.length + 10 }
   var deadline = due
   while deadline < horizon and not @session.has_elapsed(window, due, deadline) { deadline += 1 }
-  Call { speech, due, deadline, is_reminder }
+  Call { speech, due, deadline, closing: "its window closed", is_reminder }
 }
 
 fn Player.cancel(edit self, timer: Timer) {
   turns = timer.fired.filter(due => due < @now)
-  if turns.is_empty() { @note(@now, "cancelled \"p{timer.speech.name}\"") }
+  if turns.is_empty() {
+    story = "\"p{timer.speech.name}\" hadn't come due when its block ended"
+    @note(@now, "cancelled {story} {@session.line_of(timer.speech)}")
+  }
+
   for at, due in turns {
     var call = @call(timer.speech, due, true)
-    call.deadline = min(call.deadline, turns.get(at + 1) else horizon)
-    call.is_cancelled = @now < call.deadline
-    call.deadline = min(call.deadline, @now)
+    if turns.get(at + 1) is some(turn) { call.close(turn, "its next turn came") }
+    call.close(@now, "its block ended")
     @calls.push(call)
   }
 }
@@ -159,7 +176,7 @@ fn Player.cancel(edit self, timer: Timer) {
 fn Player.end_step(edit self, cues: [Int]) {
   for at in cues {
     edit call = @calls[at]
-    if call.speech.window is none and call.due < @now { call.deadline = min(call.deadline, @now) }
+    if call.speech.window is none and call.due < @now { call.close(@now, "its step ended") }
   }
 }
 
@@ -201,49 +218,121 @@ fn Player.block(edit self, rounds: Int, limits: [Extent], body: [Item], waits: B
   @has_reached(own_limits) or (done == rounds and not waits)
 }
 
+fn clock(second: Int) -> Text { "{second / 60}:{(second % 60).zero_pad(2)}.0" }
+
 fn Player.note(edit self, second: Int, what: Str) {
-  @lines.push(
-    "{second / 60}:{(second % 60).zero_pad(2)}.0 {@session.position(second) * 5} m {what}"
-  )
+  @lines.push("{clock(second)} {@session.position(second) * 5} m {what}")
 }
 
-fn Session.find_room(self, call: Call, length: Int, speaking: Set<Int>) -> Int? {
-  for start in call.due..=call.deadline - length {
-    var is_free = true
-    for second in start - @gap..start + length + @gap {
-      if speaking.has(second) { is_free = false }
-    }
+fn Session.line_of(self, speech: Speech) -> Text {
+  index = @workout().lines().find_where(line => line.contains("\"p{speech.name}\""))
+  "(line {1 + (index else panic("every prompt is in the workout"))})"
+}
 
-    for second in start..start + length {
-      if @quiet.any(((near, far)) => near <= @position(second) and @position(second + 1) <= far) {
-        is_free = false
+// Nothing may be said from `start` up to `end`.
+data Obstacle { name: Text, start: Int, end: Int }
+
+fn Obstacle.blocks(self, start: Int, length: Int) -> Bool {
+  @start < start + length and start < @end
+}
+
+// Lists the quiet stretches that begin before the workout ends, and returns all that are reached.
+fn Player.quiet_stretches(edit self) -> List<Obstacle> {
+  var obstacles = List<Obstacle>()
+  for at, (near, far) in copy @session.quiet {
+    var inside = List<Int>()
+    for second in 0..horizon {
+      if near <= @session.position(second) and @session.position(second + 1) <= far {
+        inside.push(second)
       }
     }
 
-    if is_free { return start }
+    start = inside.first() else continue
+    end = start + inside.size
+    obstacles.push(Obstacle { name: "quiet stretch \"q{at}\"", start, end })
+    until: Text = if end == horizon { "the log ends" } else { clock(end) }
+    if start < @now { @note(start, "quiet q{at}, until {until}") }
   }
 
-  none
+  obstacles
 }
 
-// The time, the distance, the verdict and the words of each prompt, and the end of the workout.
-pub fn Session.expected(self) -> List<Text> {
-  var player = Player { session: self }, speaking = Set<Int>()
-  is_whole = player.play(@items, waits: false)
-  player.note(player.now, if is_whole { "end The workout" } else { "end The log" })
-  for call in player.calls.sorted_by(call => (-call.speech.priority, call.is_reminder, call.due)) {
-    name = call.speech.name
-    if @find_room(call, call.speech.length, speaking) is some(start) {
-      for second in start..start + call.speech.length { speaking.add(second) }
-      player.note(start, "spoken \"p{name}\"")
-    } else if call.speech.short is some(length)
-        and @find_room(call, length, speaking) is some(start) {
-      for second in start..start + length { speaking.add(second) }
-      player.note(start, "shortened \"s{name}\"")
-    } else {
-      player.note(call.due, "{if call.is_cancelled { "cancelled" } else { "dropped" }} \"p{name}\"")
-    }
+// Tries each start in turn. It blames one obstacle for as long as that's in the way.
+fn find_room(call: Call, length: Int, obstacles: [Obstacle]) -> (Int?, List<Obstacle>) {
+  var blamed = List<Obstacle>()
+  for start in call.due..=call.deadline - length {
+    if blamed.last() is some(latest) and latest.blocks(start, length) { continue }
+    blamed.push(obstacles.first_where(one => one.blocks(start, length)) else return (start, blamed))
   }
 
-  player.lines.sorted()
+  (none, blamed)
+}
+
+fn blame(obstacles: [Obstacle]) -> Text {
+  var names = obstacles.map(obstacle => obstacle.name)
+  if names.size > 2 {
+    names = [names[0], "{names.size - 2} more", names[names.size - 1]]
+  }
+
+  if names.is_empty() { "" } else { ", held up by {names.join(", then ")}" }
+}
+
+fn Call.timing(self, start: Int, length: Int) -> Text {
+  delay: Text = if start == @due { "on time" } else { "{start - @due}.0 s late" }
+  "until {clock(start + length)}, {delay}"
+}
+
+// Notes what becomes of a call, and returns the time that it takes from others if it's said.
+fn Player.place(edit self, call: Call, obstacles: [Obstacle]) -> Obstacle? {
+  speech = call.speech
+  full = "\"p{speech.name}\""
+  (room, blamed) = find_room(call, speech.length, obstacles)
+  ending = "{blame(blamed)} {@session.line_of(speech)}"
+  misfit: Text = if call.deadline == horizon {
+    "{full} didn't fit before the log ended"
+  } else {
+    "{full} didn't fit before {call.closing} at {clock(call.deadline)}"
+  }
+
+  length = if room is none { speech.short else speech.length } else { speech.length }
+  start = (room else find_room(call, length, obstacles).0) else {
+    verdict = if call.closing == "its block ended" { "cancelled" } else { "dropped" }
+    @note(call.due, "{verdict} {misfit}{ending}")
+    return none
+  }
+
+  if room is none {
+    @note(start, "shortened \"s{speech.name}\" {call.timing(start, length)}: {misfit}{ending}")
+  } else {
+    @note(start, "spoken {full} {call.timing(start, length)}{ending}")
+  }
+
+  gap = @session.gap
+  Obstacle {
+    name: "{full} at priority {speech.priority}",
+    start: start - gap,
+    end: start + length + gap,
+  }
+}
+
+fn summary(lines: [Text]) -> Text {
+  verdicts = ["spoken", "shortened", "dropped", "cancelled"]
+  counts = verdicts.map(verdict => lines.count(line => line.contains(" m {verdict} ")))
+  parts = List.filled_by(4, at => "{counts[at]} {verdicts[at]}")
+  "{counts.sum()} prompt{if counts.sum() == 1 { "" } else { "s" }}: {parts.join(", ")}."
+}
+
+// Every line of the script, with single spaces and in alphabetical order.
+pub fn Session.expected(self) -> List<Text> {
+  var player = Player { session: self }, said = List<Obstacle>()
+  is_whole = player.play(@items, waits: false)
+  ending = if is_whole { "The workout is complete" } else { "The log ends before the workout does" }
+  player.note(player.now, "end {ending}")
+  quiet = player.quiet_stretches()
+  for call in player.calls.sorted_by(call => (-call.speech.priority, call.is_reminder, call.due)) {
+    said.push(player.place(call, quiet + said) else continue)
+    said.sort_by(obstacle => obstacle.start)
+  }
+
+  (player.lines + ["", summary(player.lines)]).sorted()
 }

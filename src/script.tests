@@ -76,31 +76,23 @@ test "reminders give way to cues, and are cancelled with their block" {
     """
 }
 
-// Cuts each line of a script down to what the model predicts.
-fn gist(script: Str) -> List<Text> {
-  var lines = List<Text>()
-  for line in script.lines() {
-    if line.is_empty() { break }
-    words = line.words().list()
-    if words[3] != "quiet" {
-      lines.push(words[..if words[3] == "end" { 6 } else { 5 }].join(" "))
-    }
-  }
-
-  lines.sorted()
-}
-
 test "the script matches a second-by-second model" (seed: u32) {
   session = model.Session(seed)
-  expect gist(script_of(session.workout(), session.log())) == session.expected()
+  lines = script_of(session.workout(), session.log()).lines().map(line => line.words().list())
+  expect lines.map(words => words.join(" ")).sorted() == session.expected()
+  expect lines[..lines.size - 2].map(words => amounts.parse(words[0]).value).is_sorted()
 }
 
-test "the model's sessions reach every verdict and both endings" {
+test "the model's sessions reach every verdict, every reason and both endings" {
   var lines = List<Text>()
   for seed in 0..40 { lines.append(model.Session(u32(seed)).expected()) }
-  for kind in ["spoken", "shortened", "dropped", "cancelled", "The workout", "The log"] {
-    expect lines.count(line => line.contains(kind)) >= 5
-  }
+  kinds = [
+    "m spoken", "m shortened", "m dropped", "m cancelled", "The workout", "The log",
+    "window closed", "step ended", "next turn came", "block ended at", "hadn't come due",
+    "by quiet stretch", "at priority", "more, then",
+  ]
+
+  expect kinds.filter(kind => lines.count(line => line.contains(kind)) < 5) == []
 }
 
 const example_workout: [u8] = embed "../examples/riverside.cues"

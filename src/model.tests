@@ -1,9 +1,8 @@
-// A slow, plain model of the rules in README.md, which goes through a run one second at a time. It
-// shares no code with the program. In each second the runners stand or cover one stride of 5 m, so
-// everything happens on a whole second.
+// A slow, plain model of the rules in README.md and NOTES.md, which goes through a run one
+// millisecond at a time. It shares no code with the program.
 import random
 
-data Extent { is_time: Bool, count: Int }  // Seconds or strides.
+data Extent { is_time: Bool, count: Int }  // Milliseconds or millimetres.
 data Speech { name: Int, length: Int, short: Int?, priority: Int, window: Extent? }
 
 type Item =
@@ -12,33 +11,61 @@ type Item =
   | run(List<Extent>, List<Item>)
   | repeat(Int, List<Extent>, List<Item>)
 
-// `strides` has the position at each second.
-pub type Session { items: List<Item>, gap: Int, quiet: List<(Int, Int)>, strides: List<Int> }
+fn Item.is_step(self) -> Bool { self is :run(_, _) | :repeat(_, _, _) }
 
-type Dice { rng: random.Rng, names: Int = 0 }
+data Mark { time: Int, distance: Int }
+
+pub type Session {
+  items: List<Item>,
+  gap: Int,
+  quiet: List<(Int, Int)>,
+  samples: List<Mark>,
+  positions: List<(Int, Int)>,  // The distance at each millisecond, rounded down and rounded up.
+}
+
+// Amounts are drawn as a number of beats or strides.
+pub table Grain | beat: Int | stride: Int | is_ragged: Bool {
+  whole         | 1000      | 5000        | false  // Things often happen at just the same time.
+  ragged        | 700       | 2500        | true   // A real run, where nothing divides evenly.
+  tiny          | 2         | 3           | true   // Rounding decides much of what happens.
+}
+
+type Dice { rng: random.Rng, grain: Grain, names: Int = 0 }
 
 fn Dice.below(edit self, limit: Int) -> Int { @rng.below(limit) }
 
-fn Dice.extent(edit self, most: Int) -> Extent {
-  Extent { is_time: @below(2) == 0, count: 1 + @below(most) }
+// `count` units, or on a ragged grain, up to one unit less.
+fn Dice.about(edit self, count: Int, unit: Int) -> Int {
+  count * unit - if @grain.is_ragged and count > 0 { @below(unit) } else { 0 }
+}
+
+fn Dice.time(edit self, beats: Int) -> Int { @about(beats, @grain.beat) }
+fn Dice.distance(edit self, strides: Int) -> Int { @about(strides, @grain.stride) }
+
+fn Dice.extent(edit self, least: Int, choices: Int) -> Extent {
+  count = least + @below(choices)
+  if @below(2) == 0 { return Extent { is_time: true, count: @time(count) } }
+  Extent { is_time: false, count: @distance(count) }
 }
 
 fn Dice.speech(edit self) -> Speech {
   @names += 1
-  length = 1 + @below(4)
-  window = Extent { is_time: @below(2) == 0, count: length + @below(8) }
+  beats = 1 + @below(4)
+  length = @time(beats)
+  var window = @extent(beats, 8)
+  if window.is_time { window.count = max(window.count, length) }
   Speech {
     name: @names,
     length,
-    short: if length > 1 and @below(2) == 0 { 1 } else { none },
+    short: if beats > 1 and @below(2) == 0 { @time(1) } else { none },
     priority: @below(3),
     window: if @below(3) > 0 { window } else { none },
   }
 }
 
 fn Dice.step(edit self, depth: Int) -> Item {
-  limits = List.filled_by(@below(3), _ => @extent(10 + 15 * depth))
-  if depth == 0 { return :run(limits + [@extent(15)], []) }
+  limits = List.filled_by(@below(3), _ => @extent(1, 10 + 15 * depth))
+  if depth == 0 { return :run(limits + [@extent(1, 15)], []) }
   body = @items(depth - 1)
   if @below(2) == 0 { :run(limits, body) } else { :repeat(1 + @below(4), limits, body) }
 }
@@ -48,7 +75,7 @@ fn Dice.items(edit self, depth: Int) -> List<Item> {
   for _ in 0..@below(5) {
     item: Item = match @below(5) {
       0 | 1 => :say(@speech())
-      2 | 3 => :remind(@extent(14), @below(3) > 0, @speech())
+      2 | 3 => :remind(@extent(1, 14), @below(3) > 0, @speech())
       else => @step(@below(depth + 1))
     }
 
@@ -58,24 +85,54 @@ fn Dice.items(edit self, depth: Int) -> List<Item> {
   items
 }
 
-pub fn Session.new(seed: u32) -> Session {
-  var dice = Dice { rng: random.new(seed) }, strides: List<Int> = [0]
-  for second in 0..10 + dice.below(110) { strides.push(strides[second] + min(dice.below(4), 1)) }
+// The runners stand for a quarter of the legs. On a ragged grain, the pace changes at each one.
+fn Dice.samples(edit self) -> List<Mark> {
+  var samples: List<Mark> = [Mark { time: 0, distance: 0 }]
+  for at in 0..5 + @below(55) {
+    beats = 1 + @below(3)
+    strides = if @grain.is_ragged { 1 + @below(4) } else { beats }
+    samples.push(Mark {
+      time: samples[at].time + @time(beats),
+      distance: samples[at].distance + if @below(4) == 0 { 0 } else { @distance(strides) },
+    })
+  }
+
+  samples
+}
+
+fn positions_of(samples: [Mark]) -> List<(Int, Int)> {
+  var positions: List<(Int, Int)> = [(0, 0)]
+  for leg in 1..samples.size {
+    from = samples[leg - 1]
+    duration = samples[leg].time - from.time
+    for elapsed in 1..=duration {
+      scaled = from.distance * (duration - elapsed) + samples[leg].distance * elapsed
+      positions.push((scaled / duration, (scaled + duration - 1) / duration))
+    }
+  }
+
+  positions
+}
+
+pub fn Session.new(seed: u32, grain: Grain) -> Session {
+  var dice = Dice { rng: random.new(seed), grain }
+  samples = dice.samples()
   quiet = List.filled_by(dice.below(4), _ => {
-    near = dice.below(40)
-    (near, near + 1 + dice.below(6))
+    near = dice.distance(dice.below(40))
+    (near, near + dice.distance(1 + dice.below(6)))
   })
 
-  Session { items: dice.items(3), gap: dice.below(3), quiet, strides }
+  gap = dice.time(dice.below(3))
+  Session { items: dice.items(3), gap, quiet, samples, positions: positions_of(samples) }
 }
 
-fn Extent.source(self) -> Text {
-  if @is_time { "{@count}s" } else { "{@count * 5}m" }
-}
+fn decimal(thousandths: Int) -> Text { "{thousandths / 1000}.{(thousandths % 1000).zero_pad(3)}" }
+
+fn Extent.source(self) -> Text { "{decimal(@count)}{if @is_time { "s" } else { "m" }}" }
 
 fn Speech.source(self) -> Text {
-  var text: Text = "say \"p{@name}\" takes {@length}s priority {@priority}"
-  if @short is some(length) { text.add(" short \"s{@name}\" takes {length}s") }
+  var text: Text = "say \"p{@name}\" takes {decimal(@length)}s priority {@priority}"
+  if @short is some(length) { text.add(" short \"s{@name}\" takes {decimal(length)}s") }
   if @window is some(window) { text.add(" within {window.source()}") }
   text
 }
@@ -100,23 +157,31 @@ fn block_source(keyword: Str, limits: [Text], body: [Item]) -> Text {
 pub fn Session.workout(self) -> Text {
   quiet = List.filled_by(@quiet.size, at => {
     (near, far) = @quiet[at]
-    "quiet \"q{at}\" from {near * 5}m to {far * 5}m\n"
+    "quiet \"q{at}\" from {decimal(near)}m to {decimal(far)}m\n"
   })
 
-  "gap {@gap}s\n{quiet.join("")}{source_of(@items)}\n"
+  "gap {decimal(@gap)}s\n{quiet.join("")}{source_of(@items)}\n"
 }
 
 pub fn Session.log(self) -> Text {
-  List.filled_by(@strides.size, second => "{second},{@strides[second] * 5}\n").join("")
+  @samples.map(sample => "{decimal(sample.time)},{decimal(sample.distance)}\n").join("")
 }
 
-fn Session.position(self, second: Int) -> Int { @strides[min(second, @strides.size - 1)] }
+const forever = 1 << 60
 
-fn Session.has_elapsed(self, extent: Extent, since: Int, now: Int) -> Bool {
-  extent.count <= if extent.is_time { now - since } else { @position(now) - @position(since) }
+fn Session.last_time(self) -> Int { @positions.size - 1 }
+fn Session.position(self, time: Int) -> Int { @positions[min(time, @last_time())].0 }
+fn Session.position_up(self, time: Int) -> Int { @positions[min(time, @last_time())].1 }
+
+// Whether an extent is over by `time`, and if so, the distance that the next one counts from.
+fn Session.completed(self, extent: Extent, since: Mark, time: Int) -> Int? {
+  goal = extent.count + if extent.is_time { since.time } else { since.distance }
+  if extent.is_time {
+    if time >= goal { @position(time) } else { none }
+  } else {
+    if @position(time) >= goal { goal } else { none }
+  }
 }
-
-const horizon = 2000  // Long enough to say everything that's waiting when the log ends.
 
 data Call { speech: Speech, due: Int, deadline: Int, closing: Text, is_reminder: Bool }
 
@@ -124,42 +189,65 @@ fn Call.close(edit self, time: Int, closing: Str) {
   if time < @deadline { (@deadline, @closing) = (time, closing) }
 }
 
-data Timer { delay: Extent, recurs: Bool, speech: Speech, since: Int, fired: List<Int> = [] }
+data Timer { delay: Extent, recurs: Bool, speech: Speech, since: Mark, fired: List<Mark> = [] }
 
 type Player {
   session: Session,
   now: Int = 0,
-  limits: List<(Extent, Int)> = [],  // The limits of the open blocks, with when each began.
+  distance: Int = 0,                  // Where the latest step ended.
+  limits: List<(Extent, Mark)> = [],  // The limits of the open blocks, with where each began.
   timers: List<Timer> = [],
   calls: List<Call> = [],
   lines: List<Text> = [],
+  timings: List<Text> = [],
 }
 
-fn Player.has_reached(self, limits: [(Extent, Int)]) -> Bool {
-  limits.any(((limit, since)) => @session.has_elapsed(limit, since, @now))
+fn Player.mark(self) -> Mark { Mark { time: @now, distance: @distance } }
+
+fn Player.has_reached(self, limits: [(Extent, Mark)]) -> Bool {
+  limits.any(((limit, since)) => @session.completed(limit, since, @now) is not none)
 }
 
-fn Player.must_stop(self) -> Bool { @now == @session.strides.size - 1 or @has_reached(@limits) }
+fn Player.must_stop(self) -> Bool { @now == @session.last_time() or @has_reached(@limits) }
 
-fn Player.tick(edit self) {
-  @now += 1
+// A distance can come round more than once in a millisecond.
+fn Player.fire_timers(edit self) {
   for edit timer in @timers {
-    is_live = timer.recurs or timer.fired.is_empty()
-    if is_live and @session.has_elapsed(timer.delay, timer.fired.last() else timer.since, @now) {
-      timer.fired.push(@now)
+    while timer.recurs or timer.fired.is_empty() {
+      since = timer.fired.last() else timer.since
+      distance = @session.completed(timer.delay, since, @now) else break
+      timer.fired.push(Mark { time: @now, distance })
     }
   }
 }
 
-fn Player.call(self, speech: Speech, due: Int, is_reminder: Bool) -> Call {
-  window = speech.window else Extent { is_time: true, count: speech.length + 10 }
-  var deadline = due
-  while deadline < horizon and not @session.has_elapsed(window, due, deadline) { deadline += 1 }
-  Call { speech, due, deadline, closing: "its window closed", is_reminder }
+// Runs on to the first limit that's reached.
+fn Player.wait(edit self) {
+  while not @must_stop() {
+    @fire_timers()
+    @now += 1
+  }
+
+  reached = @limits.filter_map(((limit, since)) => @session.completed(limit, since, @now))
+  @distance = reached.min() else @session.position(@now)
+}
+
+fn Player.call(self, speech: Speech, due: Mark, is_reminder: Bool) -> Call {
+  window = speech.window else Extent { is_time: true, count: speech.length + 10_000 }
+  var deadline = due.time
+  while deadline < forever and @session.completed(window, due, deadline) is none {
+    deadline = if window.is_time or deadline < @session.last_time() {
+      deadline + 1
+    } else {
+      forever
+    }
+  }
+
+  Call { speech, due: due.time, deadline, closing: "its window closed", is_reminder }
 }
 
 fn Player.cancel(edit self, timer: Timer) {
-  turns = timer.fired.filter(due => due < @now)
+  turns = timer.fired
   if turns.is_empty() {
     story = "\"p{timer.speech.name}\" hadn't come due when its block ended"
     @note(@now, "cancelled {story} {@session.line_of(timer.speech)}")
@@ -167,7 +255,7 @@ fn Player.cancel(edit self, timer: Timer) {
 
   for at, due in turns {
     var call = @call(timer.speech, due, true)
-    if turns.get(at + 1) is some(turn) { call.close(turn, "its next turn came") }
+    if turns.get(at + 1) is some(turn) { call.close(turn.time, "its next turn came") }
     call.close(@now, "its block ended")
     @calls.push(call)
   }
@@ -175,53 +263,60 @@ fn Player.cancel(edit self, timer: Timer) {
 
 fn Player.end_step(edit self, cues: [Int]) {
   for at in cues {
-    edit call = @calls[at]
-    if call.speech.window is none and call.due < @now { call.close(@now, "its step ended") }
+    if @calls[at].speech.window is none { @calls[at].close(@now, "its step ended") }
   }
 }
 
-// These two return false if they were cut off from outside.
+// These three return false if they were cut off from outside.
 fn Player.play(edit self, items: [Item], waits: Bool) -> Bool {
   outer_timers = @timers.size
   var cues = List<Int>(), is_whole = true
   for at, item in items {
-    if @must_stop() and items[at..].any(later => later is :run(_, _) | :repeat(_, _, _)) {
-      is_whole = false
-    }
+    if @must_stop() and items[at..].any(later => later.is_step()) { is_whole = false }
 
     if not is_whole { break }
     match item {
       :say(speech) => {
         cues.push(@calls.size)
-        @calls.push(@call(speech, @now, false))
+        @calls.push(@call(speech, @mark(), false))
       }
-      :remind(delay, recurs, speech) => @timers.push(Timer { delay, recurs, speech, since: @now })
-      :run(limits, body) => is_whole = @block(1, limits, body, waits: not limits.is_empty())
-      :repeat(rounds, limits, body) => is_whole = @block(rounds, limits, body, waits: false)
+      :remind(delay, recurs, speech) =>
+        @timers.push(Timer { delay, recurs, speech, since: @mark() })
+      :run(limits, body) => is_whole = @run(limits, body)
+      :repeat(rounds, limits, body) => is_whole = @repeat(rounds, limits, body)
     }
 
-    @end_step(cues)
+    if item.is_step() { @end_step(cues) }
   }
 
-  while waits and not @must_stop() { @tick() }
-  @end_step(cues)
+  if waits { @wait() }
+  @end_step(cues.filter(at => @calls[at].due < @now))
   for timer in @timers.split_off(outer_timers) { @cancel(timer) }
   is_whole
 }
 
-fn Player.block(edit self, rounds: Int, limits: [Extent], body: [Item], waits: Bool) -> Bool {
+fn Player.run(edit self, limits: [Extent], body: [Item]) -> Bool {
+  if limits.is_empty() { return @play(body, waits: false) }
   outer_limits = @limits.size
-  for limit in limits { @limits.push((limit, @now)) }
-  var done = 0
-  while done < rounds and not @must_stop() and @play(body, waits) { done += 1 }
-  own_limits = @limits.split_off(outer_limits)
-  @has_reached(own_limits) or (done == rounds and not waits)
+  for limit in limits { @limits.push((limit, @mark())) }
+  _ = @play(body, waits: true)
+  @has_reached(@limits.split_off(outer_limits))
 }
 
-fn clock(second: Int) -> Text { "{second / 60}:{(second % 60).zero_pad(2)}.0" }
+fn Player.repeat(edit self, rounds: Int, limits: [Extent], body: [Item]) -> Bool {
+  outer_limits = @limits.size
+  for limit in limits { @limits.push((limit, @mark())) }
+  var done = 0
+  while done < rounds and not @must_stop() and @play(body, waits: false) { done += 1 }
+  @has_reached(@limits.split_off(outer_limits)) or done == rounds
+}
 
-fn Player.note(edit self, second: Int, what: Str) {
-  @lines.push("{clock(second)} {@session.position(second) * 5} m {what}")
+fn clock(time: Int) -> Text {
+  "{time / 60_000}:{(time / 1000 % 60).zero_pad(2)}.{time % 1000 / 100}"
+}
+
+fn Player.note(edit self, time: Int, what: Str) {
+  @lines.push("{clock(time)} {(@session.position(time) + 500) / 1000} m {what}")
 }
 
 fn Session.line_of(self, speech: Speech) -> Text {
@@ -236,21 +331,25 @@ fn Obstacle.blocks(self, start: Int, length: Int) -> Bool {
   @start < start + length and start < @end
 }
 
+// Whether the runners are in a stretch at any instant between `time` and the next millisecond.
+fn Session.is_inside(self, near: Int, far: Int, time: Int) -> Bool {
+  (@position(time) >= near or @position_up(time + 1) > near)
+    and (@position(time) < far or @position_up(time + 1) <= far)
+}
+
 // Lists the quiet stretches that begin before the workout ends, and returns all that are reached.
 fn Player.quiet_stretches(edit self) -> List<Obstacle> {
   var obstacles = List<Obstacle>()
   for at, (near, far) in copy @session.quiet {
     var inside = List<Int>()
-    for second in 0..horizon {
-      if near <= @session.position(second) and @session.position(second + 1) <= far {
-        inside.push(second)
-      }
+    for time in 0..=@session.last_time() {
+      if @session.is_inside(near, far, time) { inside.push(time) }
     }
 
     start = inside.first() else continue
-    end = start + inside.size
+    end = if inside.last() == @session.last_time() { forever } else { start + inside.size }
     obstacles.push(Obstacle { name: "quiet stretch \"q{at}\"", start, end })
-    until: Text = if end == horizon { "the log ends" } else { clock(end) }
+    until: Text = if end == forever { "the log ends" } else { clock(end) }
     if start < @now { @note(start, "quiet q{at}, until {until}") }
   }
 
@@ -261,7 +360,11 @@ fn Player.quiet_stretches(edit self) -> List<Obstacle> {
 fn find_room(call: Call, length: Int, obstacles: [Obstacle]) -> (Int?, List<Obstacle>) {
   var blamed = List<Obstacle>()
   for start in call.due..=call.deadline - length {
-    if blamed.last() is some(latest) and latest.blocks(start, length) { continue }
+    if blamed.last() is some(latest) and latest.blocks(start, length) {
+      if latest.end == forever { break }
+      continue
+    }
+
     blamed.push(obstacles.first_where(one => one.blocks(start, length)) else return (start, blamed))
   }
 
@@ -278,7 +381,8 @@ fn blame(obstacles: [Obstacle]) -> Text {
 }
 
 fn Call.timing(self, start: Int, length: Int) -> Text {
-  delay: Text = if start == @due { "on time" } else { "{start - @due}.0 s late" }
+  tenths = (start - @due + 99) / 100
+  delay: Text = if start == @due { "on time" } else { "{tenths / 10}.{tenths % 10} s late" }
   "until {clock(start + length)}, {delay}"
 }
 
@@ -288,14 +392,17 @@ fn Player.place(edit self, call: Call, obstacles: [Obstacle]) -> Obstacle? {
   full = "\"p{speech.name}\""
   (room, blamed) = find_room(call, speech.length, obstacles)
   ending = "{blame(blamed)} {@session.line_of(speech)}"
-  misfit: Text = if call.deadline == horizon {
+  misfit: Text = if call.deadline == forever {
     "{full} didn't fit before the log ended"
   } else {
     "{full} didn't fit before {call.closing} at {clock(call.deadline)}"
   }
 
   length = if room is none { speech.short else speech.length } else { speech.length }
-  start = (room else find_room(call, length, obstacles).0) else {
+  found = room else find_room(call, length, obstacles).0
+  said: Text = if found is some(start) { "{start}..{start + length}" } else { "no time" }
+  @timings.push("p{speech.name} has {call.due}..{call.deadline} and takes {said}")
+  start = found else {
     verdict = if call.closing == "its block ended" { "cancelled" } else { "dropped" }
     @note(call.due, "{verdict} {misfit}{ending}")
     return none
@@ -319,11 +426,14 @@ fn summary(lines: [Text]) -> Text {
   verdicts = ["spoken", "shortened", "dropped", "cancelled"]
   counts = verdicts.map(verdict => lines.count(line => line.contains(" m {verdict} ")))
   parts = List.filled_by(4, at => "{counts[at]} {verdicts[at]}")
-  "{counts.sum()} prompt{if counts.sum() == 1 { "" } else { "s" }}: {parts.join(", ")}."
+  "{counts.sum().with_commas()} prompt{if counts.sum() == 1 { "" } else { "s" }}: {parts.join(", ")}."
 }
 
-// Every line of the script, with single spaces and in alphabetical order.
-pub fn Session.expected(self) -> List<Text> {
+// `lines` is the whole script, with single spaces. It only shows tenths of a second, so `timings`
+// gives each prompt's milliseconds. Both are in alphabetical order.
+pub data Expected { lines: List<Text>, timings: List<Text> }
+
+pub fn Session.expected(self) -> Expected {
   var player = Player { session: self }, said = List<Obstacle>()
   is_whole = player.play(@items, waits: false)
   ending = if is_whole { "The workout is complete" } else { "The log ends before the workout does" }
@@ -334,5 +444,8 @@ pub fn Session.expected(self) -> List<Text> {
     said.sort_by(obstacle => obstacle.start)
   }
 
-  (player.lines + ["", summary(player.lines)]).sorted()
+  Expected {
+    lines: (player.lines + ["", summary(player.lines)]).sorted(),
+    timings: player.timings.sorted(),
+  }
 }

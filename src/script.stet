@@ -3,6 +3,7 @@
 import unicode
 import ./amounts { clock }
 import ./pace_log { PaceLog, end_of_time }
+import ./rehearsal { Rehearsal }
 import ./timeline { Occurrence, Timeline, Unreached }
 import ./voice { Decision, Holdup, Obstacle, Span }
 import ./workout { Workout }
@@ -12,13 +13,7 @@ type Verdict = spoken | shortened | dropped | cancelled
 data Row { time: Int, kind: Text, detail: Text }
 
 pub fn write(plan: Workout, log: PaceLog) -> Text {
-  events = timeline.build(plan, log)
-  decisions = voice.schedule(
-    events.occurrences.map(occurrence => occurrence.request),
-    events.quiet.map(stretch => stretch.span),
-    plan.gap,
-  )
-
+  Rehearsal { events, decisions } = rehearsal.rehearse(plan, log)
   var rows = outline_rows(events)
   for decision in decisions { rows.push(prompt_row(decision, events)) }
   for reminder in events.unreached { rows.push(unreached_row(reminder)) }

@@ -76,16 +76,37 @@ test "reminders give way to cues, and are cancelled with their block" {
     """
 }
 
-test "the script matches a second-by-second model" (seed: u32) {
-  session = model.Session(seed)
+fn timings_of(source: Str, log: Str) -> List<Text> {
+  Rehearsal { events, decisions } = rehearsal.rehearse(parser.parse(source), pace_log.parse(log))
+  decisions.map(decision => {
+    request = decision.request
+    said: Text = if decision.outcome.span() is some(span) {
+      "{span.start}..{span.end}"
+    } else {
+      "no time"
+    }
+
+    "{events.occurrences[request.id].text} has {request.due}..{request.deadline} and takes {said}"
+  })
+}
+
+test "the script matches a model that goes a millisecond at a time" (seed: u32) {
+  session = model.Session(seed, each(model.Grain.all))
+  expected = session.expected()
+  expect timings_of(session.workout(), session.log()).sorted() == expected.timings
+
   lines = script_of(session.workout(), session.log()).lines().map(line => line.words().list())
-  expect lines.map(words => words.join(" ")).sorted() == session.expected()
+  expect lines.map(words => words.join(" ")).sorted() == expected.lines
   expect lines[..lines.size - 2].map(words => amounts.parse(words[0]).value).is_sorted()
 }
 
 test "the model's sessions reach every verdict, every reason and both endings" {
+  grain = each(model.Grain.all)
   var lines = List<Text>()
-  for seed in 0..40 { lines.append(model.Session(u32(seed)).expected()) }
+  for seed in 0..40 {
+    lines.append(model.Session(u32(seed), grain).expected().lines)
+  }
+
   kinds = [
     "m spoken", "m shortened", "m dropped", "m cancelled", "The workout", "The log",
     "window closed", "step ended", "next turn came", "block ended at", "hadn't come due",

@@ -141,8 +141,13 @@ fn Walk.scope(edit self, body: [Statement], cutoff: Point, lasts_to_cutoff: Bool
     }
   }
 
-  if lasts_to_cutoff { @now = cutoff }
-  @expire(edit announcements)
+  if lasts_to_cutoff {
+    // With no time left, a closing cue is about what has been done, and keeps its window.
+    if @now.time == cutoff.time { announcements.clear() }
+    @now = cutoff
+    @expire(edit announcements)
+  }
+
   for (reminder, start) in reminders { @remind(reminder, start) }
   is_done
 }
@@ -176,8 +181,7 @@ fn Walk.remind(edit self, reminder: Reminder, start: Point) {
   }
 }
 
-// A step has just ended, so "Sprint" mustn't be heard in the recovery that follows. A cue that's
-// only now due is about what has been done, and keeps its window.
+// A step has just ended, so "Sprint" mustn't be heard in the recovery that follows.
 fn Walk.expire(edit self, edit announcements: List<Size>) {
   claim announcements.is_empty() and @now == old @now
   claim @occurrences.size == (old @occurrences).size
@@ -188,11 +192,7 @@ fn Walk.expire(edit self, edit announcements: List<Size>) {
         and @occurrences[id].request.deadline <= @now.time)
   }
 
-  now = @now.time
-  for id in announcements {
-    if @occurrences[id].request.due < now { @occurrences[id].close_by(now, :step_end) }
-  }
-
+  for id in announcements { @occurrences[id].close_by(@now.time, :step_end) }
   announcements.clear()
 }
 

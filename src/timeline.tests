@@ -54,6 +54,10 @@ test "by default a cue may be 10 s late, but doesn't outlast the step that it an
   expect deadlines(`run for 4s { run for 4s say "a" } run for 1s`) == [(15_000, :window)]
 }
 
+test "a step that's over within a millisecond still ends the cue that announces it" {
+  expect deadlines(`run for 1.001m say "Sprint" run for 0.001m run for 1min`) == [(251, :step_end)]
+}
+
 test "quiet stretches that are reached become spans of time" {
   source = `quiet "a" from 40m to 80m quiet "b" from 5km to 6km run for 1s`
   expect timeline_of(source).quiet

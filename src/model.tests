@@ -308,6 +308,7 @@ fn Player.repeat(edit self, rounds: Int, limits: [Extent], body: [Item]) -> Bool
   for limit in limits { @limits.push((limit, @mark())) }
   var done = 0
   while done < rounds and not @must_stop() and @play(body, waits: false) { done += 1 }
+  if done < rounds { @wait() }
   @has_reached(@limits.split_off(outer_limits)) or done == rounds
 }
 

@@ -85,6 +85,8 @@ fn Walk.block(edit self, block: Block, cutoff: Point) -> Bool {
     :repeat(rounds) => @repeat(block, rounds, stop)
   }
 
+  // A limit can be a little further on within the same millisecond, and the next step starts there.
+  if not has_run_out { @now = stop }
   has_run_out or (own_end is some(end) and end.time <= cutoff.time)
 }
 

@@ -83,6 +83,15 @@ test "steps by distance don't drift, at a pace that doesn't divide evenly" {
   expect timeline_of("repeat for 700 rounds \{ run for 1m }", "233,700").is_finished
 }
 
+test "a repeat that's stopped by its limit ends at just that distance" {
+  // The inner step ends in the same millisecond as the repeat, but 1 mm sooner.
+  expect timeline_of(`repeat for 1m { run for 0.999m } run for 1.001m`).end == 501
+
+  // This went round forever, since the inner repeat had no time left and so didn't move on.
+  source = `run for 1.001m repeat for 1min { repeat for 0.001m { run for 1s } }`
+  expect timeline_of(source).end == 60_251
+}
+
 test "a repeat of very many rounds stops with the log" {
   events = timeline_of(`repeat "Lap" for 9000000000000 rounds { run for 3km }`)
   expect not events.is_finished

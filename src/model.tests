@@ -3,21 +3,30 @@
 import random
 
 data Extent { is_time: Bool, count: Int }  // Milliseconds or millimetres.
-data Speech { name: Int, length: Int, short: Int?, priority: Int, window: Extent? }
+data Phrase { words: List<Text>, takes: Int? }
+data Speech { full: Phrase, short: Phrase?, priority: Int?, window: Extent? }
+data Step { title: Text?, limits: List<Extent>, body: List<Item> }
 
 type Item =
   | say(Speech)
   | remind(Extent, Bool, Speech)
-  | run(List<Extent>, List<Item>)
-  | repeat(Int, List<Extent>, List<Item>)
+  | countdown(Extent, Speech)
+  | run(Step)
+  | repeat(Int?, Step)
 
-fn Item.is_step(self) -> Bool { self is :run(_, _) | :repeat(_, _, _) }
+fn Item.is_step(self) -> Bool { self is :run(_) | :repeat(_, _) }
+
+fn Phrase.length(self) -> Int { @takes else (500 * (@words.size + 1)) }
+
+fn Phrase.quoted(self, round: Str) -> Text {
+  "\"{@words.map(word => if word == `{round}` { copy round } else { copy word }).join(" ")}\""
+}
 
 data Mark { time: Int, distance: Int }
 
 pub type Session {
   items: List<Item>,
-  gap: Int,
+  gap: Int?,
   quiet: List<(Int, Int)>,
   samples: List<Mark>,
   positions: List<(Int, Int)>,  // The distance at each millisecond, rounded down and rounded up.
@@ -30,7 +39,7 @@ pub table Grain | beat: Int | stride: Int | is_ragged: Bool {
   tiny          | 2         | 3           | true   // Rounding decides much of what happens.
 }
 
-type Dice { rng: random.Rng, grain: Grain, names: Int = 0 }
+type Dice { rng: random.Rng, grain: Grain, names: Int = 0, open_repeats: Int = 0 }
 
 fn Dice.below(edit self, limit: Int) -> Int { @rng.below(limit) }
 
@@ -48,26 +57,76 @@ fn Dice.extent(edit self, least: Int, choices: Int) -> Extent {
   Extent { is_time: false, count: @distance(count) }
 }
 
-fn Dice.speech(edit self) -> Speech {
+// The default lengths and gap would crowd everything else out of a tiny session.
+fn Dice.takes_default(edit self) -> Bool {
+  @below(if @grain is :tiny { 30 } else { 3 }) == 0
+}
+
+fn Dice.phrase(edit self, most_beats: Int) -> Phrase {
   @names += 1
-  beats = 1 + @below(4)
-  length = @time(beats)
-  var window = @extent(beats, 8)
-  if window.is_time { window.count = max(window.count, length) }
+  var words: List<Text> = ["p{@names}"]
+  for _ in 0..@below(most_beats) {
+    words.push(if @open_repeats > 0 and @below(2) == 0 { `{round}` } else { "go" })
+  }
+
+  Phrase { words, takes: if @takes_default() { none } else { @time(1 + @below(most_beats)) } }
+}
+
+fn Dice.speech(edit self) -> Speech {
+  full = @phrase(4)
+  var short: Phrase? = @phrase(2), window = @extent(1, 11)
+  if short?.length() is some(length) and (length >= full.length() or @below(4) == 0) {
+    short = none
+  }
+
+  if window.is_time {
+    window.count = max(window.count, short?.length() else full.length())
+  }
+
   Speech {
-    name: @names,
-    length,
-    short: if beats > 1 and @below(2) == 0 { @time(1) } else { none },
-    priority: @below(3),
+    full,
+    short,
+    priority: if @below(2) == 0 { 2 + @below(5) } else { none },
     window: if @below(3) > 0 { window } else { none },
   }
 }
 
+fn nearest_limit(limits: [Extent], is_time: Bool) -> Int? {
+  limits.filter(limit => limit.is_time == is_time).map(limit => limit.count).min()
+}
+
+fn Dice.add_countdown(edit self, edit run: Step) {
+  left = @extent(1, 6)
+  if nearest_limit(run.limits, left.is_time) is some(limit) and left.count < limit {
+    run.body.insert(@below(run.body.size + 1), :countdown(left, @speech()))
+  }
+}
+
 fn Dice.step(edit self, depth: Int) -> Item {
-  limits = List.filled_by(@below(3), _ => @extent(1, 10 + 15 * depth))
-  if depth == 0 { return :run(limits + [@extent(1, 15)], []) }
-  body = @items(depth - 1)
-  if @below(2) == 0 { :run(limits, body) } else { :repeat(1 + @below(4), limits, body) }
+  @names += 1
+  var step = Step {
+    title: if @below(3) == 0 { "b{@names}" } else { none },
+    limits: List.filled_by(@below(3), _ => @extent(1, 10 + 15 * depth)),
+    body: [],
+  }
+
+  if depth > 0 and @below(2) == 0 {
+    @open_repeats += 1
+    step.body = @items(depth - 1)
+    @open_repeats -= 1
+    is_counted = step.limits.is_empty() or @below(2) == 0
+    return :repeat(if is_counted { 1 + @below(4) } else { none }, step)
+  }
+
+  if depth > 0 {
+    step.body = @items(depth - 1)
+  } else {
+    step.limits.push(@extent(1, 15))
+    step.body = List.filled_by(@below(2), _ => Item.say(@speech()))
+  }
+
+  for _ in 0..@below(3) { @add_countdown(edit step) }
+  :run(step)
 }
 
 fn Dice.items(edit self, depth: Int) -> List<Item> {
@@ -122,7 +181,7 @@ pub fn Session.new(seed: u32, grain: Grain) -> Session {
     (near, near + dice.distance(1 + dice.below(6)))
   })
 
-  gap = dice.time(dice.below(3))
+  gap: Int? = if dice.takes_default() { none } else { dice.time(dice.below(3)) }
   Session { items: dice.items(3), gap, quiet, samples, positions: positions_of(samples) }
 }
 
@@ -130,9 +189,15 @@ fn decimal(thousandths: Int) -> Text { "{thousandths / 1000}.{(thousandths % 100
 
 fn Extent.source(self) -> Text { "{decimal(@count)}{if @is_time { "s" } else { "m" }}" }
 
+fn Phrase.source(self) -> Text {
+  text = @quoted(`{round}`)
+  if @takes is some(length) { "{text} takes {decimal(length)}s" } else { text }
+}
+
 fn Speech.source(self) -> Text {
-  var text: Text = "say \"p{@name}\" takes {decimal(@length)}s priority {@priority}"
-  if @short is some(length) { text.add(" short \"s{@name}\" takes {decimal(length)}s") }
+  var text: Text = "say {@full.source()}"
+  if @priority is some(priority) { text.add(" priority {priority}") }
+  if @short is some(short) { text.add(" short {short.source()}") }
   if @window is some(window) { text.add(" within {window.source()}") }
   text
 }
@@ -142,16 +207,20 @@ fn source_of(items: [Item]) -> Text {
     :say(speech) => speech.source()
     :remind(delay, recurs, speech) =>
       "{if recurs { "every" } else { "after" }} {delay.source()} {speech.source()}"
-    :run(limits, body) => block_source("run", limits.map(limit => limit.source()), body)
-    :repeat(rounds, limits, body) =>
-      block_source("repeat", limits.map(limit => limit.source()) + ["{rounds} rounds"], body)
+    :countdown(left, speech) => "with {left.source()} left {speech.source()}"
+    :run(step) => step.source("run", none)
+    :repeat(rounds, step) => step.source("repeat", rounds)
   })
 
   lines.join("\n")
 }
 
-fn block_source(keyword: Str, limits: [Text], body: [Item]) -> Text {
-  "{keyword} {if limits.is_empty() { "" } else { "for" }} {limits.join(" or ")} \{\n{source_of(body)}\n}"
+fn Step.source(self, keyword: Str, rounds: Int?) -> Text {
+  var text: Text = keyword, limits = @limits.map(limit => limit.source())
+  if rounds is some(count) { limits.push("{count} rounds") }
+  if @title is some(title) { text.add(" \"{title}\"") }
+  if not limits.is_empty() { text.add(" for {limits.join(" or ")}") }
+  "{text} \{\n{source_of(@body)}\n}"
 }
 
 pub fn Session.workout(self) -> Text {
@@ -160,7 +229,8 @@ pub fn Session.workout(self) -> Text {
     "quiet \"q{at}\" from {decimal(near)}m to {decimal(far)}m\n"
   })
 
-  "gap {decimal(@gap)}s\n{quiet.join("")}{source_of(@items)}\n"
+  gap: Text = if @gap is some(time) { "gap {decimal(time)}s" } else { "" }
+  "{gap}\n{quiet.join("")}{source_of(@items)}\n"
 }
 
 pub fn Session.log(self) -> Text {
@@ -183,7 +253,11 @@ fn Session.completed(self, extent: Extent, since: Mark, time: Int) -> Int? {
   }
 }
 
-data Call { speech: Speech, due: Int, deadline: Int, closing: Text, is_reminder: Bool }
+data Call { speech: Speech, round: Text, due: Int, deadline: Int, closing: Text, is_reminder: Bool }
+
+fn Call.priority(self) -> Int {
+  @speech.priority else if @is_reminder { 3 } else { 5 }
+}
 
 fn Call.close(edit self, time: Int, closing: Str) {
   if time < @deadline { (@deadline, @closing) = (time, closing) }
@@ -196,6 +270,7 @@ type Player {
   now: Int = 0,
   distance: Int = 0,                  // Where the latest step ended.
   limits: List<(Extent, Mark)> = [],  // The limits of the open blocks, with where each began.
+  rounds: List<Int> = [0],            // The round of each open repeat.
   timers: List<Timer> = [],
   calls: List<Call> = [],
   lines: List<Text> = [],
@@ -203,6 +278,8 @@ type Player {
 }
 
 fn Player.mark(self) -> Mark { Mark { time: @now, distance: @distance } }
+
+fn Player.round(self) -> Text { "{@rounds[@rounds.size - 1]}" }
 
 fn Player.has_reached(self, limits: [(Extent, Mark)]) -> Bool {
   limits.any(((limit, since)) => @session.completed(limit, since, @now) is not none)
@@ -233,7 +310,7 @@ fn Player.wait(edit self) {
 }
 
 fn Player.call(self, speech: Speech, due: Mark, is_reminder: Bool) -> Call {
-  window = speech.window else Extent { is_time: true, count: speech.length + 10_000 }
+  window = speech.window else Extent { is_time: true, count: speech.full.length() + 10_000 }
   var deadline = due.time
   while deadline < forever and @session.completed(window, due, deadline) is none {
     deadline = if window.is_time or deadline < @session.last_time() {
@@ -243,13 +320,20 @@ fn Player.call(self, speech: Speech, due: Mark, is_reminder: Bool) -> Call {
     }
   }
 
-  Call { speech, due: due.time, deadline, closing: "its window closed", is_reminder }
+  Call {
+    speech,
+    round: @round(),
+    due: due.time,
+    deadline,
+    closing: "its window closed",
+    is_reminder,
+  }
 }
 
 fn Player.cancel(edit self, timer: Timer) {
   turns = timer.fired
   if turns.is_empty() {
-    story = "\"p{timer.speech.name}\" hadn't come due when its block ended"
+    story = "{timer.speech.full.quoted(@round())} hadn't come due when its block ended"
     @note(@now, "cancelled {story} {@session.line_of(timer.speech)}")
   }
 
@@ -282,8 +366,9 @@ fn Player.play(edit self, items: [Item], waits: Bool) -> Bool {
       }
       :remind(delay, recurs, speech) =>
         @timers.push(Timer { delay, recurs, speech, since: @mark() })
-      :run(limits, body) => is_whole = @run(limits, body)
-      :repeat(rounds, limits, body) => is_whole = @repeat(rounds, limits, body)
+      :countdown(_, _) => panic("a run turns its countdowns into reminders")
+      :run(step) => is_whole = @run(step)
+      :repeat(rounds, step) => is_whole = @repeat(rounds, step)
     }
 
     if item.is_step() { @end_step(cues) }
@@ -295,20 +380,36 @@ fn Player.play(edit self, items: [Item], waits: Bool) -> Bool {
   is_whole
 }
 
-fn Player.run(edit self, limits: [Extent], body: [Item]) -> Bool {
-  if limits.is_empty() { return @play(body, waits: false) }
+fn Player.run(edit self, step: Step) -> Bool {
+  if step.title is some(title) { @note(@now, "begin {title}") }
+  if step.limits.is_empty() { return @play(step.body, waits: false) }
+
+  var items = List<Item>()
+  for item in step.body {
+    :countdown(left, speech) = item else continue
+    limit = nearest_limit(step.limits, left.is_time) else panic("a countdown has a limit")
+    items.push(:remind(Extent { ..left, count: limit - left.count }, false, speech))
+  }
+
   outer_limits = @limits.size
-  for limit in limits { @limits.push((limit, @mark())) }
-  _ = @play(body, waits: true)
+  for limit in step.limits { @limits.push((limit, @mark())) }
+  _ = @play(items + step.body.filter(item => item is not :countdown(_, _)), waits: true)
   @has_reached(@limits.split_off(outer_limits))
 }
 
-fn Player.repeat(edit self, rounds: Int, limits: [Extent], body: [Item]) -> Bool {
+fn Player.repeat(edit self, rounds: Int?, step: Step) -> Bool {
   outer_limits = @limits.size
-  for limit in limits { @limits.push((limit, @mark())) }
+  for limit in step.limits { @limits.push((limit, @mark())) }
+  total: Text = if rounds is some(count) { " of {count}" } else { "" }
   var done = 0
-  while done < rounds and not @must_stop() and @play(body, waits: false) { done += 1 }
-  if done < rounds { @wait() }
+  while done != rounds and not @must_stop() {
+    @rounds.push(done + 1)
+    if step.title is some(title) { @note(@now, "begin {title}, round {done + 1}{total}") }
+    if @play(step.body, waits: false) { done += 1 }
+    _ = @rounds.pop()
+  }
+
+  if done != rounds { @wait() }
   @has_reached(@limits.split_off(outer_limits)) or done == rounds
 }
 
@@ -321,7 +422,7 @@ fn Player.note(edit self, time: Int, what: Str) {
 }
 
 fn Session.line_of(self, speech: Speech) -> Text {
-  index = @workout().lines().find_where(line => line.contains("\"p{speech.name}\""))
+  index = @workout().lines().find_where(line => line.contains(speech.full.quoted(`{round}`)))
   "(line {1 + (index else panic("every prompt is in the workout"))})"
 }
 
@@ -390,8 +491,8 @@ fn Call.timing(self, start: Int, length: Int) -> Text {
 // Notes what becomes of a call, and returns the time that it takes from others if it's said.
 fn Player.place(edit self, call: Call, obstacles: [Obstacle]) -> Obstacle? {
   speech = call.speech
-  full = "\"p{speech.name}\""
-  (room, blamed) = find_room(call, speech.length, obstacles)
+  full = speech.full.quoted(call.round)
+  (room, blamed) = find_room(call, speech.full.length(), obstacles)
   ending = "{blame(blamed)} {@session.line_of(speech)}"
   misfit: Text = if call.deadline == forever {
     "{full} didn't fit before the log ended"
@@ -399,10 +500,11 @@ fn Player.place(edit self, call: Call, obstacles: [Obstacle]) -> Obstacle? {
     "{full} didn't fit before {call.closing} at {clock(call.deadline)}"
   }
 
-  length = if room is none { speech.short else speech.length } else { speech.length }
+  phrase = if room is none { speech.short else speech.full } else { speech.full }
+  length = phrase.length()
   found = room else find_room(call, length, obstacles).0
   said: Text = if found is some(start) { "{start}..{start + length}" } else { "no time" }
-  @timings.push("p{speech.name} has {call.due}..{call.deadline} and takes {said}")
+  @timings.push("{full} has {call.due}..{call.deadline} and takes {said}")
   start = found else {
     verdict = if call.closing == "its block ended" { "cancelled" } else { "dropped" }
     @note(call.due, "{verdict} {misfit}{ending}")
@@ -410,14 +512,17 @@ fn Player.place(edit self, call: Call, obstacles: [Obstacle]) -> Obstacle? {
   }
 
   if room is none {
-    @note(start, "shortened \"s{speech.name}\" {call.timing(start, length)}: {misfit}{ending}")
+    @note(
+      start,
+      "shortened {phrase.quoted(call.round)} {call.timing(start, length)}: {misfit}{ending}",
+    )
   } else {
     @note(start, "spoken {full} {call.timing(start, length)}{ending}")
   }
 
-  gap = @session.gap
+  gap = @session.gap else 1000
   Obstacle {
-    name: "{full} at priority {speech.priority}",
+    name: "{full} at priority {call.priority()}",
     start: start - gap,
     end: start + length + gap,
   }
@@ -440,7 +545,7 @@ pub fn Session.expected(self) -> Expected {
   ending = if is_whole { "The workout is complete" } else { "The log ends before the workout does" }
   player.note(player.now, "end {ending}")
   quiet = player.quiet_stretches()
-  for call in player.calls.sorted_by(call => (-call.speech.priority, call.is_reminder, call.due)) {
+  for call in player.calls.sorted_by(call => (-call.priority(), call.is_reminder, call.due)) {
     said.push(player.place(call, quiet + said) else continue)
     said.sort_by(obstacle => obstacle.start)
   }

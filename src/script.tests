@@ -86,7 +86,7 @@ fn timings_of(source: Str, log: Str) -> List<Text> {
       "no time"
     }
 
-    "{events.occurrences[request.id].text} has {request.due}..{request.deadline} and takes {said}"
+    "\"{events.occurrences[request.id].text}\" has {request.due}..{request.deadline} and takes {said}"
   })
 }
 
@@ -114,6 +114,20 @@ test "the model's sessions reach every verdict, every reason and both endings" {
   ]
 
   expect kinds.filter(kind => lines.count(line => line.contains(kind)) < 5) == []
+}
+
+test "the model's workouts use all of the language" {
+  workouts = List.filled_by(40, seed => model.Session(u32(seed), :ragged).workout())
+  lines = workouts.join("").lines()
+  expect workouts.count(workout => not workout.starts_with("gap")) >= 5
+  expect lines.count(line => line.starts_with("repeat") and not line.contains("rounds")) >= 5
+  expect [" left ", `{round}`, `run "`, `repeat "`].all(
+    word => lines.count(line => line.contains(word)) >= 5
+  )
+
+  option = each("takes", "priority", "short", "within")
+  expect lines.count(line => line.contains("say") and line.contains(option)) >= 5
+  expect lines.count(line => line.contains("say") and not line.contains(option)) >= 5
 }
 
 const example_workout: [u8] = embed "../examples/riverside.cues"

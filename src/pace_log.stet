@@ -101,11 +101,13 @@ fn crossing(before: Sample, after: Sample, distance: Int, rounding: Round) -> In
   require before.distance <= distance <= after.distance
   claim before.time <= result <= after.time
   claim every time in before.time..=after.time {
-    if rounding == :floor and has_reached(before, after, time, distance) { result <= time }
+    if rounding == :floor { (lead(before, after, time, distance) > 0) == (result < time) }
   }
 
   claim every time in before.time..=after.time {
-    if rounding == :ceiling and not has_passed(before, after, time, distance) { time <= result }
+    if rounding == :ceiling {
+      (lead(before, after, time, distance) >= 0) == (result <= time)
+    }
   }
 
   taken = (after.time - before.time).mul_div(
@@ -118,28 +120,25 @@ fn crossing(before: Sample, after: Sample, distance: Int, rounding: Round) -> In
 
 // When the runners first reach `distance`, if they ever do.
 fn PaceLog.arrival(self, distance: Int, rounding: Round) -> Int? {
-  claim every i in 1..@samples.size {
-    every time in @samples[i - 1].time..=@samples[i].time {
-      if rounding == :floor and has_reached(@samples[i - 1], @samples[i], time, distance) {
-        result is some(arrived) and arrived <= time
-      }
+  claim if result is some(arrived) { 0 <= arrived <= @last().time }
+  claim every time in 0..end_of_time {
+    if rounding == :floor {
+      @gets_to(distance, time) == (result is some(arrived) and arrived <= time)
     }
   }
 
   next = @samples.partition_point(sample => sample.distance < distance)
+  proof @passes(next, distance)
   if next == 0 { return 0 }
   crossing(@samples[next - 1], try @samples.get(next), distance, rounding)
 }
 
 // When the runners move beyond `distance`, which is later than their arrival if they stop there.
 fn PaceLog.departure(self, distance: Thousandths) -> Int {
-  claim every i in 1..@samples.size {
-    every time in @samples[i - 1].time..=@samples[i].time {
-      if not has_passed(@samples[i - 1], @samples[i], time, distance) { time <= result }
-    }
-  }
+  claim every time in 0..end_of_time { @stays_within(distance, time) == (time < result) }
 
   next = @samples.partition_point(sample => sample.distance <= distance)
+  proof @passes(next, distance)
   after = @samples.get(next) else return end_of_time
   crossing(@samples[next - 1], after, distance, :ceiling)
 }
@@ -164,26 +163,71 @@ pub fn PaceLog.advance(self, start: Point, amount: amounts.Amount) -> Point? {
 // All the time that the runners spend from one distance to another, including any that they spend
 // standing at either end. It's rounded outward.
 pub fn PaceLog.time_between(self, near: Thousandths, far: Thousandths) -> Span? {
-  claim every i in 1..@samples.size {
-    every time in @samples[i - 1].time..=@samples[i].time {
-      if has_reached(@samples[i - 1], @samples[i], time, near)
-          and not has_passed(@samples[i - 1], @samples[i], time, far) {
-        result is some(span) and span.start <= time and time <= span.end
-      }
+  claim every time in 0..end_of_time {
+    @is_between(near, far, time) == (result is some(span) and span.start <= time < span.end)
+  }
+
+  claim every time in 0..end_of_time {
+    if @lead(time, near) >= 0 and @lead(time, far) <= 0 {
+      result is some(span) and span.start <= time <= span.end
     }
+  }
+
+  claim if result is some(span) {
+    0 <= span.start and span.end <= end_of_time and (near >= far or span.start < span.end)
   }
 
   Span { start: try @arrival(near, :floor), end: @departure(far) }
 }
 
-// These two say where a steady pace from `before` to `after` puts the runners at `time`. Both sides
-// are multiplied by the duration, so that nothing is rounded.
-spec fn has_reached(before: Sample, after: Sample, time: Int, distance: Int) -> Bool {
+// Positive if a steady pace from `before` to `after` puts the runners beyond `distance` at `time`,
+// and zero if it puts them just there. It's multiplied by the duration, so that nothing is rounded.
+spec fn lead(before: Sample, after: Sample, time: Int, distance: Int) -> Int {
   (after.distance - before.distance) * (time - before.time)
-    >= (distance - before.distance) * (after.time - before.time)
+    - (distance - before.distance) * (after.time - before.time)
 }
 
-spec fn has_passed(before: Sample, after: Sample, time: Int, distance: Int) -> Bool {
-  (after.distance - before.distance) * (time - before.time)
-    > (distance - before.distance) * (after.time - before.time)
+// The same, at any time. After the last sample, the runners stand still.
+pub spec fn PaceLog.lead(self, time: Int, distance: Int) -> Int {
+  next = @samples.find_where(sample => sample.time > time)
+    else return @samples[@samples.size - 1].distance - distance
+  if next == 0 { -distance } else { lead(@samples[next - 1], @samples[next], time, distance) }
+}
+
+// These three are about the instants between `time` and the next millisecond. At one of those, the
+// runners are at least as far as `near`, no further than `far`, or both.
+spec fn PaceLog.gets_to(self, near: Int, time: Int) -> Bool {
+  @lead(time, near) >= 0 or @lead(time + 1, near) > 0
+}
+
+spec fn PaceLog.stays_within(self, far: Int, time: Int) -> Bool {
+  @lead(time, far) < 0 or @lead(time + 1, far) <= 0
+}
+
+pub spec fn PaceLog.is_between(self, near: Int, far: Int, time: Int) -> Bool {
+  @gets_to(near, time) and @stays_within(far, time)
+}
+
+// Where the runners are before, during and after the leg that ends at the sample `next`.
+proof fn PaceLog.passes(self, next: Int, distance: Int) {
+  require 0 <= next <= @samples.size
+  claim every time in 0..=end_of_time {
+    if next > 0 and (next == @samples.size or time <= @samples[next - 1].time) {
+      (@samples[next - 1].distance >= distance or @lead(time, distance) < 0)
+        and (@samples[next - 1].distance > distance or @lead(time, distance) <= 0)
+    }
+  }
+
+  claim every time in 0..=end_of_time {
+    if next < @samples.size and time >= @samples[next].time {
+      (@samples[next].distance < distance or @lead(time, distance) >= 0)
+        and (@samples[next].distance <= distance or @lead(time, distance) > 0)
+    }
+  }
+
+  claim every time in 0..=end_of_time {
+    if 0 < next < @samples.size and @samples[next - 1].time <= time < @samples[next].time {
+      @lead(time, distance) == lead(@samples[next - 1], @samples[next], time, distance)
+    }
+  }
 }

@@ -79,13 +79,17 @@ fn parse_cell(cell: Str, unit: Unit, line: Int) -> Thousandths {
 fn PaceLog.last(self) -> Sample { @samples[@samples.size - 1] }
 
 pub fn PaceLog.end(self) -> Point {
-  claim result.time >= 0
+  claim 0 <= result.time < end_of_time
+  claim every time in result.time..end_of_time { @lead(time, result.distance) == 0 }
+  claim any sample in @samples { sample.time == result.time }
+  claim every sample in @samples { sample.time <= result.time }
 
   Point { time: @last().time, distance: @last().distance }
 }
 
 pub fn PaceLog.distance_at(self, time: Int) -> Int {
   require time >= 0
+  claim @is_at(time, result)
 
   next = @samples.partition_point(sample => sample.time <= time)
   before = @samples[next - 1]
@@ -127,6 +131,12 @@ fn PaceLog.arrival(self, distance: Int, rounding: Round) -> Int? {
     }
   }
 
+  claim every time in 0..end_of_time {
+    if rounding == :ceiling {
+      (@lead(time, distance) >= 0) == (result is some(arrived) and arrived <= time)
+    }
+  }
+
   next = @samples.partition_point(sample => sample.distance < distance)
   proof @passes(next, distance)
   if next == 0 { return 0 }
@@ -147,6 +157,19 @@ fn PaceLog.departure(self, distance: Thousandths) -> Int {
 // The measure that was asked for is exact, so ten steps of 400 m end at just 4 km.
 pub fn PaceLog.advance(self, start: Point, amount: amounts.Amount) -> Point? {
   claim if result is some(point) { point.time >= start.time }
+
+  // It's the first millisecond by which the amount has gone by.
+  claim every time in 0..end_of_time {
+    @has_gone_by(amount, start, time) == (result is some(point) and point.time <= time)
+  }
+
+  claim match amount.measure {
+    :time => result is some(point)
+      and point.time == start.time + amount.value
+      and (@is_at(point.time, point.distance)
+        or (point.distance == start.distance and @lead(point.time, start.distance) < 0))
+    :distance => if result is some(point) { point.distance == start.distance + amount.value }
+  }
 
   match amount.measure {
     :time => {
@@ -192,6 +215,19 @@ pub spec fn PaceLog.lead(self, time: Int, distance: Int) -> Int {
   next = @samples.find_where(sample => sample.time > time)
     else return @samples[@samples.size - 1].distance - distance
   if next == 0 { -distance } else { lead(@samples[next - 1], @samples[next], time, distance) }
+}
+
+// Whether `distance` is the runners' at `time`, rounded down to a millimetre.
+pub spec fn PaceLog.is_at(self, time: Int, distance: Int) -> Bool {
+  @lead(time, distance) >= 0 and @lead(time, distance + 1) < 0
+}
+
+// Whether the runners have gone `amount` further than `start` by `time`.
+pub spec fn PaceLog.has_gone_by(self, amount: amounts.Amount, start: Point, time: Int) -> Bool {
+  time >= start.time and match amount.measure {
+    :time => time - start.time >= amount.value
+    :distance => @lead(time, start.distance + amount.value) >= 0
+  }
 }
 
 // These three are about the instants between `time` and the next millisecond. At one of those, the

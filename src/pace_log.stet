@@ -79,17 +79,15 @@ fn parse_cell(cell: Str, unit: Unit, line: Int) -> Thousandths {
 fn PaceLog.last(self) -> Sample { @samples[@samples.size - 1] }
 
 pub fn PaceLog.end(self) -> Point {
-  claim 0 <= result.time < end_of_time
-  claim every time in result.time..end_of_time { @lead(time, result.distance) == 0 }
-  claim any sample in @samples { sample.time == result.time }
-  claim every sample in @samples { sample.time <= result.time }
+  claim 0 <= result.time < end_of_time and result == @end_point()
 
   Point { time: @last().time, distance: @last().distance }
 }
 
 pub fn PaceLog.distance_at(self, time: Int) -> Int {
   require time >= 0
-  claim @is_at(time, result)
+  claim result == @position(time)
+  claim @lead(time, result) >= 0 and @lead(time, result + 1) < 0
 
   next = @samples.partition_point(sample => sample.time <= time)
   before = @samples[next - 1]
@@ -163,13 +161,7 @@ pub fn PaceLog.advance(self, start: Point, amount: amounts.Amount) -> Point? {
     @has_gone_by(amount, start, time) == (result is some(point) and point.time <= time)
   }
 
-  claim match amount.measure {
-    :time => result is some(point)
-      and point.time == start.time + amount.value
-      and (@is_at(point.time, point.distance)
-        or (point.distance == start.distance and @lead(point.time, start.distance) < 0))
-    :distance => if result is some(point) { point.distance == start.distance + amount.value }
-  }
+  claim result == @point_after(start, amount)
 
   match amount.measure {
     :time => {
@@ -212,14 +204,53 @@ spec fn lead(before: Sample, after: Sample, time: Int, distance: Int) -> Int {
 
 // The same, at any time. After the last sample, the runners stand still.
 pub spec fn PaceLog.lead(self, time: Int, distance: Int) -> Int {
-  next = @samples.find_where(sample => sample.time > time)
-    else return @samples[@samples.size - 1].distance - distance
+  next =
+    @samples.find_where(sample => sample.time > time) else return @end_point().distance - distance
   if next == 0 { -distance } else { lead(@samples[next - 1], @samples[next], time, distance) }
 }
 
-// Whether `distance` is the runners' at `time`, rounded down to a millimetre.
-pub spec fn PaceLog.is_at(self, time: Int, distance: Int) -> Bool {
-  @lead(time, distance) >= 0 and @lead(time, distance + 1) < 0
+// How far the runners have gone at `time`, rounded down to a millimetre.
+spec fn PaceLog.position(self, time: Int) -> Int {
+  claim 0 <= result <= @end_point().distance
+
+  next = @samples.find_where(sample => sample.time > time) else return @end_point().distance
+  if next == 0 { return 0 }
+  (before, after) = (@samples[next - 1], @samples[next])
+  before.distance
+    + (after.distance - before.distance) * (time - before.time) / (after.time - before.time)
+}
+
+pub spec fn PaceLog.end_point(self) -> Point {
+  last = @samples[@samples.size - 1]
+  Point { time: last.time, distance: last.distance }
+}
+
+// The point that's `amount` further on than `start`, found by trying every millisecond.
+pub spec fn PaceLog.point_after(self, start: Point, amount: amounts.Amount) -> Point? {
+  opaque
+
+  claim if result is some(point) {
+    point.time >= start.time and point.distance >= start.distance and match amount.measure {
+      :time => point.time == start.time + amount.value
+      :distance =>
+        point.distance == start.distance + amount.value and point.distance <= @end_point().distance
+    }
+  }
+
+  match amount.measure {
+    :time => {
+      time = start.time + amount.value
+      if time > Int.max_value() { return none }
+      Point { time, distance: max(start.distance, @position(time)) }
+    }
+    :distance => {
+      distance = start.distance + amount.value
+      if distance > @end_point().distance { return none }
+      first =
+        try range_list(0, @end_point().time + 1).find_where(time => @lead(time, distance) >= 0)
+      Point { time: max(start.time, first), distance }
+    }
+  }
 }
 
 // Whether the runners have gone `amount` further than `start` by `time`.

@@ -4,7 +4,7 @@ import ./amounts { Amount, Measure, Thousandths, Unit }
 import ./mistake { Mistake }
 import ./voice { Length }
 import ./workout {
-  Block, Kind, Prompt, QuietStretch, Reminder, Statement, Wording, Workout, round_marker,
+  Block, Kind, Prompt, QuietStretch, Reminder, Rounds, Statement, Wording, Workout, round_marker,
 }
 
 const letters = ascii_set_where(c => c is 'a'..='z' | 'A'..='Z')
@@ -135,8 +135,7 @@ fn Parser.add_limit(edit self, edit block: Block) {
 
   if block.kind is :run { fail @mistake("only a `repeat` has rounds") }
   if block.kind is :repeat(some(_)) { fail @mistake("the rounds are given twice") }
-  rounds = @whole_number()
-  if rounds == 0 { fail @mistake("a `repeat` needs at least 1 round") }
+  rounds = Rounds.of(@whole_number()) else fail @mistake("a `repeat` needs at least 1 round")
   _ = @input.eat_word(letters)
   block.kind = :repeat(rounds)
 }

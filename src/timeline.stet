@@ -1,8 +1,9 @@
 // Runs a workout against a pace log, to find when each prompt is due and when it stops being
 // useful.
+import ./meaning { Ending }
 import ./pace_log { PaceLog, Point, end_of_time }
 import ./voice { Request, Span }
-import ./workout { Block, Prompt, Reminder, Statement, Wording, Workout }
+import ./workout { Block, Prompt, Reminder, Rounds, Statement, Wording, Workout }
 
 // What set a prompt's deadline.
 pub type Closing = window | step_end | next_turn | block_end
@@ -35,6 +36,9 @@ type Walk {
 }
 
 pub fn build(plan: Workout, log: PaceLog) -> Timeline {
+  claim result.end == meaning.workout_ending(plan, log).point.time
+  claim result.is_finished == meaning.workout_ending(plan, log).is_done
+
   var walk = Walk { log }
   is_finished = walk.scope(plan.body, log.end(), lasts_to_cutoff: false)
   quiet = plan.quiet.filter_map(stretch => {
@@ -67,13 +71,23 @@ fn earlier(a: Point, b: Point) -> Point {
 // Runs a block until it ends, or until `cutoff`, where a block around it or the log does. Returns
 // whether it came to its own end.
 fn Walk.block(edit self, block: Block, cutoff: Point) -> Bool {
-  proved require @now.time <= cutoff.time
+  proved require 0 <= @now.time <= cutoff.time
   claim (old @now.time) <= @now.time <= cutoff.time
   claim adds_only_ended_reminders(old @occurrences, @occurrences, @now.time)
+  claim @log == old @log
+  claim Ending { point: @now, is_done: result }
+    == meaning.block_ending(@log, block, old @now, cutoff)
+
+  // No limit goes by before the block ends, and a run that has any lasts until one does.
+  claim every limit in block.limits { not @log.has_gone_by(limit, old @now, @now.time - 1) }
+  claim if meaning.waits(block) and @now.time < cutoff.time {
+    any limit in block.limits { @log.has_gone_by(limit, old @now, @now.time) }
+  }
 
   own_end = block.limits
     .filter_map(limit => @log.advance(@now, limit))
     .min_by(end => (end.time, end.distance))
+  prove own_end == meaning.first_limit(@log, block.limits, @now)
   stop = earlier(own_end else cutoff, cutoff)
   has_run_out = match block.kind {
     :run => {
@@ -91,15 +105,27 @@ fn Walk.block(edit self, block: Block, cutoff: Point) -> Bool {
 }
 
 // Returns whether it got through all of its rounds.
-fn Walk.repeat(edit self, block: Block, rounds: Int?, cutoff: Point) -> Bool {
-  proved require @now.time <= cutoff.time
+fn Walk.repeat(edit self, block: Block, rounds: Rounds?, cutoff: Point) -> Bool {
+  proved require 0 <= @now.time <= cutoff.time
   claim (old @now.time) <= @now.time <= cutoff.time
   claim adds_only_ended_reminders(old @occurrences, @occurrences, @now.time)
+  claim @log == old @log
+  claim Ending { point: @now, is_done: result }
+    == meaning.rounds_ending(@log, block.body, meaning.rounds_of(rounds), old @now, cutoff)
 
   outer_round = @round
   total: Text = if rounds is some(count) { " of {count}" } else { "" }
   var completed = 0
   while completed != rounds and @now.time < cutoff.time {
+    invariant 0 <= completed <= meaning.rounds_of(rounds) and @log == old @log
+    invariant meaning.rounds_ending(
+      @log,
+      block.body,
+      meaning.rounds_of(rounds) - completed,
+      @now,
+      cutoff,
+    ) == meaning.rounds_ending(@log, block.body, meaning.rounds_of(rounds), old @now, cutoff)
+
     @round = completed + 1
     if block.name is some(name) {
       @headings.push(Heading { time: @now.time, title: "{name}, round {@round}{total}" })
@@ -115,14 +141,25 @@ fn Walk.repeat(edit self, block: Block, rounds: Int?, cutoff: Point) -> Bool {
 
 // Runs statements in order, and returns whether it got through them all.
 fn Walk.scope(edit self, body: [Statement], cutoff: Point, lasts_to_cutoff: Bool) -> Bool {
-  proved require @now.time <= cutoff.time
+  proved require 0 <= @now.time <= cutoff.time
   claim (old @now.time) <= @now.time <= cutoff.time
   claim adds_only_ended_reminders(old @occurrences, @occurrences, @now.time)
+  claim @log == old @log
+  claim result == meaning.steps_ending(@log, body, 0, old @now, cutoff).is_done
+  claim @now
+    == if lasts_to_cutoff {
+      cutoff
+    } else {
+      meaning.steps_ending(@log, body, 0, old @now, cutoff).point
+    }
 
   last_step = body.find_last_where(statement => statement.takes_time()) else -1
   var announcements = List<Size>(), reminders = List<(Reminder, Point)>(), is_done = true
   for at, statement in body {
     invariant adds_only_ended_reminders(old @occurrences, @occurrences, @now.time)
+    invariant is_done and @log == old @log
+    invariant meaning.steps_ending(@log, body, at, @now, cutoff)
+      == meaning.steps_ending(@log, body, 0, old @now, cutoff)
     invariant every id in announcements { id >= (old @occurrences).size }
 
     // A step that has no time left isn't announced. What follows the last step still happens.

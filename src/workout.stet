@@ -12,9 +12,11 @@ pub type Statement = cue(Prompt) | reminder(Reminder) | block(Block)
 // A block ends at whichever of its limits comes first.
 pub data Block { kind: Kind, name: Text?, limits: List<Amount>, body: List<Statement> }
 
+pub type Rounds = Int where it > 0
+
 pub type Kind =
   | run  // Goes through its body once, and then carries on to its limit if it has one.
-  | repeat(rounds: Int?)  // Goes through its body again and again.
+  | repeat(rounds: Rounds?)  // Goes through its body again and again.
 
 // A reminder runs alongside the statements after it, until the block or round that it's in ends.
 pub data Reminder { delay: Amount, recurs: Bool, prompt: Prompt }

@@ -1,0 +1,97 @@
+// What a workout means on a given run, for claims to compare the program with. None of it is built.
+import ./amounts { Amount }
+import ./pace_log { PaceLog, Point }
+import ./workout { Block, Rounds, Statement, Workout }
+
+// Where something stopped, and whether it came to its own end or was cut off from outside.
+pub spec data Ending { point: Point, is_done: Bool }
+
+pub const start_line = Point { time: 0, distance: 0 }
+
+pub spec fn is_no_later(a: Point, b: Point) -> Bool {
+  a.time < b.time or (a.time == b.time and a.distance <= b.distance)
+}
+
+// Where the first of some limits is reached, if any ever is.
+pub spec fn first_limit(log: PaceLog, limits: [Amount], start: Point) -> Point? {
+  claim if result is some(first) {
+    any limit in limits { log.point_after(start, limit) == first }
+  }
+
+  claim every limit in limits {
+    if log.point_after(start, limit) is some(end) {
+      result is some(first) and is_no_later(first, end)
+    }
+  }
+
+  last = limits.last() else return none
+  others = first_limit(log, limits[..limits.size - 1], start)
+  end = log.point_after(start, last) else return others
+  if others is some(other) and is_no_later(other, end) { other } else { end }
+}
+
+// The furthest that a block may go. `cutoff` is where the blocks around it, or the log, have to
+// end.
+pub spec fn stop(log: PaceLog, block: Block, start: Point, cutoff: Point) -> Point {
+  limit = first_limit(log, block.limits, start) else return cutoff
+  if is_no_later(limit, cutoff) { limit } else { cutoff }
+}
+
+// A `run` with a limit lasts until then, even if its body is over sooner.
+pub spec fn waits(block: Block) -> Bool { block.kind is :run and block.limits.size > 0 }
+
+// A block goes on to its stop, unless it runs out of steps or rounds first.
+pub spec fn block_ending(log: PaceLog, block: Block, start: Point, cutoff: Point) -> Ending {
+  last = stop(log, block, start, cutoff)
+  inside = match block.kind {
+    :run => steps_ending(log, block.body, 0, start, last)
+    :repeat(rounds) => rounds_ending(log, block.body, rounds_of(rounds), start, last)
+  }
+
+  if inside.is_done and not waits(block) { return inside }
+  is_done = first_limit(log, block.limits, start) is some(limit) and limit.time <= cutoff.time
+  Ending { point: last, is_done }
+}
+
+// A repeat with no count has more rounds than the program can count.
+pub spec fn rounds_of(rounds: Rounds?) -> Int {
+  if rounds is some(count) { count } else { 1 << 63 }
+}
+
+// Each round begins where the last one ended, while there's time.
+pub spec fn rounds_ending(
+  log: PaceLog,
+  body: [Statement],
+  rounds: Int,
+  start: Point,
+  cutoff: Point,
+) -> Ending {
+  if rounds <= 0 { return Ending { point: start, is_done: true } }
+  if start.time >= cutoff.time { return Ending { point: start, is_done: false } }
+  round = steps_ending(log, body, 0, start, cutoff)
+  if round.is_done { rounds_ending(log, body, rounds - 1, round.point, cutoff) } else { round }
+}
+
+// Once time is up, nothing more happens in a body, unless all of its steps are done.
+pub spec fn is_too_late(body: [Statement], at: Int, now: Point, cutoff: Point) -> Bool {
+  now.time >= cutoff.time and any later in max(at, 0)..body.size { body[later] is :block(_) }
+}
+
+// Each step from `at` on begins where the last one ended. Prompts take no time.
+pub spec fn steps_ending(
+  log: PaceLog,
+  body: [Statement],
+  at: Int,
+  now: Point,
+  cutoff: Point,
+) -> Ending {
+  if not (0 <= at < body.size) { return Ending { point: now, is_done: true } }
+  if is_too_late(body, at, now, cutoff) { return Ending { point: now, is_done: false } }
+  :block(block) = body[at] else return steps_ending(log, body, at + 1, now, cutoff)
+  step = block_ending(log, block, now, cutoff)
+  if step.is_done { steps_ending(log, body, at + 1, step.point, cutoff) } else { step }
+}
+
+pub spec fn workout_ending(plan: Workout, log: PaceLog) -> Ending {
+  steps_ending(log, plan.body, 0, start_line, log.end_point())
+}

@@ -1,7 +1,7 @@
 // What a workout means on a given run, for claims to compare the program with. None of it is built.
 import ./amounts { Amount }
-import ./pace_log { PaceLog, Point }
-import ./workout { Block, Rounds, Statement, Workout }
+import ./pace_log { PaceLog, Point, end_of_time }
+import ./workout { Block, Prompt, Reminder, Rounds, Statement, Workout }
 
 // Where something stopped, and whether it came to its own end or was cut off from outside.
 pub spec data Ending { point: Point, is_done: Bool }
@@ -94,4 +94,44 @@ pub spec fn steps_ending(
 
 pub spec fn workout_ending(plan: Workout, log: PaceLog) -> Ending {
   steps_ending(log, plan.body, 0, start_line, log.end_point())
+}
+
+// One time that a prompt comes due, with each thing that it has to be over by. Only a cue with no
+// window of its own has a `step_end`, and every reminder has a `block_end`.
+pub spec data Call {
+  prompt: Prompt,
+  due: Int,
+  window_end: Int,
+  step_end: Int? = none,
+  next_turn: Int? = none,
+  block_end: Int? = none,
+}
+
+pub spec fn Call.is_reminder(self) -> Bool { @block_end is not none }
+
+pub spec fn Call.deadline(self) -> Int {
+  latest = @window_end
+  min(min(latest, @step_end else latest), min(@next_turn else latest, @block_end else latest))
+}
+
+// A prompt with all of its window. A distance that's never covered leaves that open.
+pub spec fn call_at(log: PaceLog, prompt: Prompt, due: Point) -> Call {
+  window_end = match prompt.window {
+    none => due.time + prompt.full.length + workout.default_patience
+    some(window) => if log.point_after(due, window) is some(end) { end.time } else { end_of_time }
+  }
+
+  Call { prompt, due: due.time, window_end }
+}
+
+// A reminder's turns after `since`. Each is one interval on from the last, until its block ends.
+pub spec fn turns(log: PaceLog, reminder: Reminder, since: Point, block_end: Int) -> [Call] {
+  decreases (max(block_end - since.time, 0), max(log.end_point().distance - since.distance, 0))
+
+  due = log.point_after(since, reminder.delay) else return []
+  if due.time >= block_end { return [] }
+  call = Call { ..call_at(log, reminder.prompt, due), block_end }
+  if not reminder.recurs { return [call] }
+  next = log.point_after(due, reminder.delay) else return [call]
+  [Call { ..call, next_turn: next.time }] + turns(log, reminder, due, block_end)
 }

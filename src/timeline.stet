@@ -1,6 +1,6 @@
 // Runs a workout against a pace log, to find when each prompt is due and when it stops being
 // useful.
-import ./meaning { Ending }
+import ./meaning { Call, Ending }
 import ./pace_log { PaceLog, Point, end_of_time }
 import ./voice { Request, Span }
 import ./workout { Block, Prompt, Reminder, Rounds, Statement, Wording, Workout }
@@ -61,6 +61,36 @@ spec fn adds_only_ended_reminders(before: [Occurrence], after: [Occurrence], end
     and (every id in 0..before.size { after[id] == before[id] })
     and every id in before.size..after.size {
       if after[id].request.is_reminder { after[id].request.deadline <= end }
+    }
+}
+
+// Whether an occurrence has a call's prompt and times, and names a limit that does set its
+// deadline.
+pub spec fn Occurrence.is_for(self, call: Call) -> Bool {
+  prompt = call.prompt
+  limit: Int? = match @closing {
+    :window => call.window_end
+    :step_end => call.step_end
+    :next_turn => call.next_turn
+    :block_end => call.block_end
+  }
+
+  @line == prompt.line
+    and @request.length == prompt.full.length
+    and @request.short_length == prompt.short?.length
+    and @request.priority == prompt.priority
+    and @request.is_reminder == call.is_reminder()
+    and @request.due == call.due
+    and @request.deadline == call.deadline()
+    and limit == call.deadline()
+}
+
+// There's one new occurrence for each call, in order, and those that were there are untouched.
+spec fn adds(before: [Occurrence], after: [Occurrence], calls: [Call]) -> Bool {
+  after.size == before.size + calls.size
+    and (every id in 0..before.size { after[id] == before[id] })
+    and every id in before.size..after.size {
+      after[id].request.id == id and after[id].is_for(calls[id - before.size])
     }
 }
 
@@ -199,11 +229,24 @@ fn Walk.remind(edit self, reminder: Reminder, start: Point) {
   }
 
   claim adds_only_ended_reminders(old @occurrences, @occurrences, @now.time)
+  claim adds(old @occurrences, @occurrences, meaning.turns(@log, reminder, start, @now.time))
 
   block_end = @now.time
   first_id = @occurrences.size
   var next = @log.advance(start, reminder.delay)
+  spec all = meaning.turns(@log, reminder, start, block_end)
+  spec var since = start
   while next is some(due) and due.time < block_end {
+    spec done = @occurrences.size - first_id
+
+    invariant 0 <= done <= all.size and adds(old @occurrences, @occurrences, all[..done])
+    invariant if next is none {
+      done == all.size
+    } else {
+      next == @log.point_after(since, reminder.delay)
+        and all[done..] == meaning.turns(@log, reminder, since, block_end)
+    }
+
     var occurrence = @occurrence(reminder.prompt, due)
     occurrence.request.is_reminder = true
     occurrence.close_by(block_end, :block_end)
@@ -212,6 +255,7 @@ fn Walk.remind(edit self, reminder: Reminder, start: Point) {
     next = if reminder.recurs { @log.advance(due, reminder.delay) } else { none }
     if next is some(turn) { occurrence.close_by(turn.time, :next_turn) }
     @occurrences.push(occurrence)
+    spec since = due
   }
 
   if @occurrences.size == first_id {
@@ -244,6 +288,9 @@ fn Occurrence.close_by(edit self, time: Int, closing: Closing) {
 
 // Makes the next occurrence, with all of its window.
 fn Walk.occurrence(self, prompt: Prompt, due: Point) -> Occurrence {
+  claim result.is_for(meaning.call_at(@log, prompt, due))
+  claim result.request.id == @occurrences.size and result.closing is :window
+
   deadline = match prompt.window {
     some(window) => @log.advance(due, window)?.time else end_of_time
     none => due.time + workout.default_patience + prompt.full.length

@@ -19,7 +19,7 @@ pub type Kind =
   | repeat(rounds: Rounds?)  // Goes through its body again and again.
 
 // A reminder runs alongside the statements after it, until the block or round that it's in ends.
-pub data Reminder { delay: Amount, recurs: Bool, prompt: Prompt }
+pub data Reminder { delay: Amount, recurs: Bool, prompt: Prompt } where delay.value > 0
 
 pub data Prompt { line: Int, full: Wording, short: Wording?, priority: Int, window: Amount? }
 

@@ -124,6 +124,12 @@ pub spec fn call_at(log: PaceLog, prompt: Prompt, due: Point) -> Call {
   Call { prompt, due: due.time, window_end }
 }
 
+// A window of its own lets a cue outlast the step that it announces.
+pub spec fn cue_call(log: PaceLog, prompt: Prompt, due: Point, step_end: Int?) -> Call {
+  call = call_at(log, prompt, due)
+  if prompt.window is none { Call { ..call, step_end } } else { call }
+}
+
 // A reminder's turns after `since`. Each is one interval on from the last, until its block ends.
 pub spec fn turns(log: PaceLog, reminder: Reminder, since: Point, block_end: Int) -> [Call] {
   decreases (max(block_end - since.time, 0), max(log.end_point().distance - since.distance, 0))
@@ -134,4 +140,137 @@ pub spec fn turns(log: PaceLog, reminder: Reminder, since: Point, block_end: Int
   if not reminder.recurs { return [call] }
   next = log.point_after(due, reminder.delay) else return [call]
   [Call { ..call, next_turn: next.time }] + turns(log, reminder, due, block_end)
+}
+
+// A reminder whose block ended before its first turn.
+pub spec data Lapse { prompt: Prompt, block_end: Int }
+
+// All that a part of a workout has to say. Ties for the voice are settled in this order.
+pub spec data Agenda { calls: [Call] = [], lapses: [Lapse] = [] }
+
+pub spec fn Agenda.then(self, next: Agenda) -> Agenda {
+  Agenda { calls: @calls + next.calls, lapses: @lapses + next.lapses }
+}
+
+pub spec fn workout_agenda(plan: Workout, log: PaceLog) -> Agenda {
+  body_agenda(log, plan.body, start_line, log.end_point(), false)
+}
+
+pub spec fn block_agenda(log: PaceLog, block: Block, start: Point, cutoff: Point) -> Agenda {
+  last = stop(log, block, start, cutoff)
+  match block.kind {
+    :run => body_agenda(log, block.body, start, last, waits(block))
+    :repeat(rounds) => rounds_agenda(log, block.body, rounds_of(rounds), start, last)
+  }
+}
+
+pub spec fn rounds_agenda(
+  log: PaceLog,
+  body: [Statement],
+  rounds: Int,
+  start: Point,
+  cutoff: Point,
+) -> Agenda {
+  if rounds <= 0 or start.time >= cutoff.time { return Agenda {} }
+  first = body_agenda(log, body, start, cutoff, false)
+  round = steps_ending(log, body, 0, start, cutoff)
+  if not round.is_done { return first }
+  first.then(rounds_agenda(log, body, rounds - 1, round.point, cutoff))
+}
+
+// A body's cues and steps, and then its own reminders, which end when it does. If it `lasts`,
+// that's at the cutoff, even if its steps are done sooner.
+pub spec fn body_agenda(
+  log: PaceLog,
+  body: [Statement],
+  start: Point,
+  cutoff: Point,
+  lasts: Bool,
+) -> Agenda {
+  end = if lasts { cutoff } else { steps_ending(log, body, 0, start, cutoff).point }
+  steps_agenda(log, body, 0, start, cutoff, lasts)
+    .then(reminders_agenda(log, started(log, body, 0, start, cutoff), end.time))
+}
+
+pub spec fn steps_agenda(
+  log: PaceLog,
+  body: [Statement],
+  at: Int,
+  now: Point,
+  cutoff: Point,
+  lasts: Bool,
+) -> Agenda {
+  if not (0 <= at < body.size) or is_too_late(body, at, now, cutoff) { return Agenda {} }
+  match body[at] {
+    :cue(prompt) => {
+      call = cue_call(log, prompt, now, next_end(log, body, at + 1, now, cutoff, lasts))
+      Agenda { calls: [call] }.then(steps_agenda(log, body, at + 1, now, cutoff, lasts))
+    }
+    :reminder(_) => steps_agenda(log, body, at + 1, now, cutoff, lasts)
+    :block(block) => {
+      inside = block_agenda(log, block, now, cutoff)
+      step = block_ending(log, block, now, cutoff)
+      if not step.is_done { return inside }
+      inside.then(steps_agenda(log, body, at + 1, step.point, cutoff, lasts))
+    }
+  }
+}
+
+// The end of what a cue announces. That's the next step, or else what's left of a block that lasts.
+pub spec fn next_end(
+  log: PaceLog,
+  body: [Statement],
+  at: Int,
+  now: Point,
+  cutoff: Point,
+  lasts: Bool,
+) -> Int? {
+  if not (0 <= at < body.size) {
+    return if lasts and now.time < cutoff.time { cutoff.time } else { none }
+  }
+
+  :block(block) = body[at] else return next_end(log, body, at + 1, now, cutoff, lasts)
+  block_ending(log, block, now, cutoff).point.time
+}
+
+// The reminders that a body gets to from `at` on, and where.
+pub spec fn started(
+  log: PaceLog,
+  body: [Statement],
+  at: Int,
+  now: Point,
+  cutoff: Point,
+) -> [(Reminder, Point)] {
+  if not (0 <= at < body.size) or is_too_late(body, at, now, cutoff) { return [] }
+  match body[at] {
+    :cue(_) => started(log, body, at + 1, now, cutoff)
+    :reminder(reminder) => [(reminder, now)] + started(log, body, at + 1, now, cutoff)
+    :block(block) => {
+      step = block_ending(log, block, now, cutoff)
+      if step.is_done { started(log, body, at + 1, step.point, cutoff) } else { [] }
+    }
+  }
+}
+
+pub spec fn reminders_agenda(
+  log: PaceLog,
+  reminders: [(Reminder, Point)],
+  block_end: Int,
+) -> Agenda {
+  (reminder, start) = reminders.last() else return Agenda {}
+  reminders_agenda(log, reminders[..reminders.size - 1], block_end)
+    .then(reminder_agenda(log, reminder, start, block_end))
+}
+
+pub spec fn reminder_agenda(
+  log: PaceLog,
+  reminder: Reminder,
+  start: Point,
+  block_end: Int,
+) -> Agenda {
+  calls = turns(log, reminder, start, block_end)
+  Agenda {
+    calls,
+    lapses: if calls.size == 0 { [Lapse { prompt: reminder.prompt, block_end }] } else { [] },
+  }
 }

@@ -1,6 +1,6 @@
 // Runs a workout against a pace log, to find when each prompt is due and when it stops being
 // useful.
-import ./meaning { Call, Ending }
+import ./meaning { Agenda, Call, Ending, Lapse }
 import ./pace_log { PaceLog, Point, end_of_time }
 import ./voice { Request, Span }
 import ./workout { Block, Prompt, Reminder, Rounds, Statement, Wording, Workout }
@@ -39,6 +39,9 @@ pub fn build(plan: Workout, log: PaceLog) -> Timeline {
   claim result.end == meaning.workout_ending(plan, log).point.time
   claim result.is_finished == meaning.workout_ending(plan, log).is_done
 
+  // Every prompt that the workout gets to is listed, and no other.
+  claim result.lists(meaning.workout_agenda(plan, log))
+
   var walk = Walk { log }
   is_finished = walk.scope(plan.body, log.end(), lasts_to_cutoff: false)
   quiet = plan.quiet.filter_map(stretch => {
@@ -53,6 +56,10 @@ pub fn build(plan: Workout, log: PaceLog) -> Timeline {
     end: walk.now.time,
     is_finished,
   }
+}
+
+pub spec fn Timeline.lists(self, agenda: Agenda) -> Bool {
+  adds([], @occurrences, agenda.calls) and adds_lapses([], @unreached, agenda.lapses)
 }
 
 // The reminders that were added have to be over by `end`, and those that were there are untouched.
@@ -94,6 +101,26 @@ spec fn adds(before: [Occurrence], after: [Occurrence], calls: [Call]) -> Bool {
     }
 }
 
+spec fn Unreached.is_for(self, lapse: Lapse) -> Bool {
+  @line == lapse.prompt.line and @block_end == lapse.block_end
+}
+
+spec fn adds_lapses(before: [Unreached], after: [Unreached], lapses: [Lapse]) -> Bool {
+  after.size == before.size + lapses.size
+    and (every at in 0..before.size { after[at] == before[at] })
+    and every at in before.size..after.size { after[at].is_for(lapses[at - before.size]) }
+}
+
+spec fn Walk.has_added(self, before: Walk, agenda: Agenda) -> Bool {
+  adds(before.occurrences, @occurrences, agenda.calls)
+    and adds_lapses(before.unreached, @unreached, agenda.lapses)
+}
+
+// Whether a cue will be right for `call` once it's told that its step ends at `step_end`.
+spec fn Occurrence.awaits(self, call: Call, step_end: Int?) -> Bool {
+  @is_for(Call { ..call, step_end: none }) and call.step_end == step_end
+}
+
 fn earlier(a: Point, b: Point) -> Point {
   if (a.time, a.distance) <= (b.time, b.distance) { a } else { b }
 }
@@ -107,6 +134,7 @@ fn Walk.block(edit self, block: Block, cutoff: Point) -> Bool {
   claim @log == old @log
   claim Ending { point: @now, is_done: result }
     == meaning.block_ending(@log, block, old @now, cutoff)
+  claim @has_added(old self, meaning.block_agenda(@log, block, old @now, cutoff))
 
   // No limit goes by before the block ends, and a run that has any lasts until one does.
   claim every limit in block.limits { not @log.has_gone_by(limit, old @now, @now.time - 1) }
@@ -142,8 +170,14 @@ fn Walk.repeat(edit self, block: Block, rounds: Rounds?, cutoff: Point) -> Bool 
   claim @log == old @log
   claim Ending { point: @now, is_done: result }
     == meaning.rounds_ending(@log, block.body, meaning.rounds_of(rounds), old @now, cutoff)
+  claim @has_added(
+    old self,
+    meaning.rounds_agenda(@log, block.body, meaning.rounds_of(rounds), old @now, cutoff),
+  )
 
   outer_round = @round
+  spec all = meaning.rounds_agenda(@log, block.body, meaning.rounds_of(rounds), @now, cutoff)
+  spec var done = Agenda {}
   total: Text = if rounds is some(count) { " of {count}" } else { "" }
   var completed = 0
   while completed != rounds and @now.time < cutoff.time {
@@ -155,7 +189,12 @@ fn Walk.repeat(edit self, block: Block, rounds: Rounds?, cutoff: Point) -> Bool 
       @now,
       cutoff,
     ) == meaning.rounds_ending(@log, block.body, meaning.rounds_of(rounds), old @now, cutoff)
+    invariant @has_added(old self, done)
+    invariant done.then(
+      meaning.rounds_agenda(@log, block.body, meaning.rounds_of(rounds) - completed, @now, cutoff)
+    ) == all
 
+    spec done = done.then(meaning.body_agenda(@log, block.body, @now, cutoff, false))
     @round = completed + 1
     if block.name is some(name) {
       @headings.push(Heading { time: @now.time, title: "{name}, round {@round}{total}" })
@@ -183,6 +222,12 @@ fn Walk.scope(edit self, body: [Statement], cutoff: Point, lasts_to_cutoff: Bool
       meaning.steps_ending(@log, body, 0, old @now, cutoff).point
     }
 
+  claim @has_added(old self, meaning.body_agenda(@log, body, old @now, cutoff, lasts_to_cutoff))
+
+  // `done` is the part of `steps` that's behind us. Announcements don't have their step's end yet.
+  spec first = @occurrences.size
+  spec steps = meaning.steps_agenda(@log, body, 0, @now, cutoff, lasts_to_cutoff)
+  spec var done = Agenda {}
   last_step = body.find_last_where(statement => statement.takes_time()) else -1
   var announcements = List<Size>(), reminders = List<(Reminder, Point)>(), is_done = true
   for at, statement in body {
@@ -190,7 +235,27 @@ fn Walk.scope(edit self, body: [Statement], cutoff: Point, lasts_to_cutoff: Bool
     invariant is_done and @log == old @log
     invariant meaning.steps_ending(@log, body, at, @now, cutoff)
       == meaning.steps_ending(@log, body, 0, old @now, cutoff)
-    invariant every id in announcements { id >= (old @occurrences).size }
+    invariant every id in announcements { first <= id < @occurrences.size }
+    invariant done.then(meaning.steps_agenda(@log, body, at, @now, cutoff, lasts_to_cutoff))
+      == steps
+    invariant reminders + meaning.started(@log, body, at, @now, cutoff)
+      == meaning.started(@log, body, 0, old @now, cutoff)
+    invariant adds_lapses(old @unreached, @unreached, done.lapses)
+    invariant @occurrences.size == first + done.calls.size
+    invariant every id in 0..first { @occurrences[id] == (old @occurrences)[id] }
+    invariant every id in first..@occurrences.size {
+      @occurrences[id].request.id == id
+        and if announcements.has(id) {
+          @occurrences[id].awaits(
+            done.calls[id - first],
+            meaning.next_end(@log, body, at, @now, cutoff, lasts_to_cutoff),
+          )
+        } else {
+          @occurrences[id].is_for(done.calls[id - first])
+        }
+    }
+
+    invariant announcements.is_empty() or not meaning.is_too_late(body, at, @now, cutoff)
 
     // A step that has no time left isn't announced. What follows the last step still happens.
     is_done = at > last_step or @now.time < cutoff.time
@@ -198,11 +263,14 @@ fn Walk.scope(edit self, body: [Statement], cutoff: Point, lasts_to_cutoff: Bool
 
     match statement {
       :cue(prompt) => {
+        spec step_end = meaning.next_end(@log, body, at, @now, cutoff, lasts_to_cutoff)
+        spec done = done.then(Agenda { calls: [meaning.cue_call(@log, prompt, @now, step_end)] })
         if prompt.window is none { announcements.push(@occurrences.size) }
         @occurrences.push(@occurrence(prompt, @now))
       }
       :reminder(reminder) => reminders.push((reminder, @now))
       :block(block) => {
+        spec done = done.then(meaning.block_agenda(@log, block, @now, cutoff))
         is_done = @block(block, cutoff)
         @expire(edit announcements)
         if not is_done { break }
@@ -217,7 +285,17 @@ fn Walk.scope(edit self, body: [Statement], cutoff: Point, lasts_to_cutoff: Bool
     @expire(edit announcements)
   }
 
-  for (reminder, start) in reminders { @remind(reminder, start) }
+  prove done == steps and reminders == meaning.started(@log, body, 0, old @now, cutoff)
+  prove @has_added(old self, steps)
+  for at, (reminder, start) in reminders {
+    invariant @has_added(
+      old self,
+      steps.then(meaning.reminders_agenda(@log, reminders[..at], @now.time)),
+    )
+
+    @remind(reminder, start)
+  }
+
   is_done
 }
 
@@ -229,7 +307,7 @@ fn Walk.remind(edit self, reminder: Reminder, start: Point) {
   }
 
   claim adds_only_ended_reminders(old @occurrences, @occurrences, @now.time)
-  claim adds(old @occurrences, @occurrences, meaning.turns(@log, reminder, start, @now.time))
+  claim @has_added(old self, meaning.reminder_agenda(@log, reminder, start, @now.time))
 
   block_end = @now.time
   first_id = @occurrences.size
@@ -269,10 +347,16 @@ fn Walk.expire(edit self, edit announcements: List<Size>) {
   claim announcements.is_empty() and @now == old @now
   claim @occurrences.size == (old @occurrences).size
   claim every id, was in old @occurrences {
-    @occurrences[id] == was
-      or ((old announcements).has(id)
-        and @occurrences[id].request.is_reminder == was.request.is_reminder
-        and @occurrences[id].request.deadline <= @now.time)
+    @occurrences[id]
+      == if (old announcements).has(id) and @now.time < was.request.deadline {
+        Occurrence {
+          ..was,
+          request: Request { ..was.request, deadline: @now.time },
+          closing: :step_end,
+        }
+      } else {
+        was
+      }
   }
 
   for id in announcements { @occurrences[id].close_by(@now.time, :step_end) }

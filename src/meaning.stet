@@ -1,7 +1,7 @@
 // What a workout means on a given run, for claims to compare the program with. None of it is built.
 import ./amounts { Amount }
 import ./pace_log { PaceLog, Point, end_of_time }
-import ./workout { Block, Prompt, Reminder, Rounds, Statement, Workout }
+import ./workout { Block, Prompt, QuietStretch, Reminder, Rounds, Statement, Workout }
 
 // Where something stopped, and whether it came to its own end or was cut off from outside.
 pub spec data Ending { point: Point, is_done: Bool }
@@ -94,6 +94,17 @@ pub spec fn steps_ending(
 
 pub spec fn workout_ending(plan: Workout, log: PaceLog) -> Ending {
   steps_ending(log, plan.body, 0, start_line, log.end_point())
+}
+
+// Whether the runners are in a quiet stretch at any instant from `start` up to `end`.
+pub spec fn is_ever_quiet(plan: Workout, log: PaceLog, start: Int, end: Int) -> Bool {
+  any stretch in plan.quiet { is_ever_in(stretch, log, start, end) }
+}
+
+pub spec fn is_ever_in(stretch: QuietStretch, log: PaceLog, start: Int, end: Int) -> Bool {
+  any time in 0..end_of_time {
+    start <= time < end and log.is_between(stretch.near, stretch.far, time)
+  }
 }
 
 // One time that a prompt comes due, with each thing that it has to be over by. Only a cue with no

@@ -1,13 +1,72 @@
 // Joins the timeline to the voice, to decide what becomes of each prompt in a workout.
+import ./meaning { Call }
 import ./pace_log { PaceLog }
 import ./timeline { Timeline }
-import ./voice { Decision }
+import ./voice { Decision, Outcome, Request }
 import ./workout { Workout }
 
 // A decision's request has the index of its occurrence as its id.
 pub data Rehearsal { events: Timeline, decisions: List<Decision> }
 
 pub fn rehearse(plan: Workout, log: PaceLog) -> Rehearsal {
+  spec agenda = meaning.workout_agenda(plan, log)
+  spec calls = agenda.calls
+
+  // Each time that a prompt comes due, there's one decision about it.
+  claim result.events.lists(agenda)
+  claim result.decisions.size == calls.size
+  claim every id in 0..calls.size {
+    any decision in result.decisions { decision.request.id == id }
+  }
+
+  claim every decision in result.decisions {
+    decision.request.id < calls.size
+      and decision.request == result.events.occurrences[decision.request.id].request
+  }
+
+  // Rule 1: no two prompts overlap, or come closer than the workout's gap.
+  claim every j in 0..result.decisions.size {
+    every i in 0..j {
+      if result.decisions[i].outcome.span() is some(a)
+          and result.decisions[j].outcome.span() is some(b) {
+        a.end + plan.gap <= b.start or b.end + plan.gap <= a.start
+      }
+    }
+  }
+
+  // Rule 2: nothing is said in a quiet stretch.
+  claim every decision in result.decisions {
+    if decision.outcome.span() is some(span) {
+      not meaning.is_ever_quiet(plan, log, span.start, span.end)
+    }
+  }
+
+  // Rules 3 and 5: what's said is said whole, in its window, and before its step or block ends.
+  claim every decision in result.decisions {
+    is_in_time(decision.outcome, calls[decision.request.id])
+  }
+
+  // Rules 4 and 6: wherever there was room for a prompt, it did at least that well.
+  claim every decision in result.decisions {
+    prompt = calls[decision.request.id].prompt
+    every start: Int {
+      if result.had_room(plan, log, decision.request, start, start + prompt.full.length) {
+        decision.outcome is :spoken(span) and span.start <= start
+      }
+    }
+  }
+
+  claim every decision in result.decisions {
+    prompt = calls[decision.request.id].prompt
+    every start: Int {
+      if prompt.short is some(short)
+          and result.had_room(plan, log, decision.request, start, start + short.length) {
+        decision.outcome is :spoken(_)
+          or (decision.outcome is :shortened(span) and span.start <= start)
+      }
+    }
+  }
+
   events = timeline.build(plan, log)
   decisions = voice.schedule(
     events.occurrences.map(occurrence => occurrence.request),
@@ -15,5 +74,57 @@ pub fn rehearse(plan: Workout, log: PaceLog) -> Rehearsal {
     plan.gap,
   )
 
+  spec quiet = events.quiet.map(stretch => stretch.span)
+  prove every j in 0..decisions.size {
+    every i in 0..j { decisions[i].request.id != decisions[j].request.id }
+  }
+
+  prove every j in 0..decisions.size {
+    every start: Int, end: Int {
+      if start < end
+          and Rehearsal { events, decisions }.had_room(
+            plan,
+            log,
+            decisions[j].request,
+            start,
+            end,
+          ) {
+        voice.leaves_room(decisions[..j], quiet, plan.gap, start, end)
+      }
+    }
+  }
+
   Rehearsal { events, decisions }
+}
+
+spec fn is_in_time(outcome: Outcome, call: Call) -> Bool {
+  span = outcome.span() else return true
+  length = if outcome is :spoken(_) { call.prompt.full.length } else { call.prompt.short?.length }
+  span.end - span.start == length
+    and call.due <= span.start
+    and span.end <= call.window_end
+    and (if call.step_end is some(end) { span.end <= end })
+    and (if call.next_turn is some(end) { span.end <= end })
+    and (if call.block_end is some(end) { span.end <= end })
+}
+
+// Whether a prompt could have been said from `start` to `end`, if all that it outranks made way.
+spec fn Rehearsal.had_room(
+  self,
+  plan: Workout,
+  log: PaceLog,
+  request: Request,
+  start: Int,
+  end: Int,
+) -> Bool {
+  request.due <= start
+    and end <= request.deadline
+    and not meaning.is_ever_quiet(plan, log, start, end)
+    and every rival in @decisions {
+      if rival.request.id != request.id
+          and not voice.outranks(request, rival.request)
+          and rival.outcome.span() is some(span) {
+        voice.are_apart(span, start, end, plan.gap)
+      }
+    }
 }

@@ -3,7 +3,7 @@
 import ./meaning { Agenda, Call, Ending, Lapse }
 import ./pace_log { PaceLog, Point, end_of_time }
 import ./voice { Request, Span }
-import ./workout { Block, Prompt, Reminder, Rounds, Statement, Wording, Workout }
+import ./workout { Block, Prompt, QuietStretch, Reminder, Rounds, Statement, Wording, Workout }
 
 // What set a prompt's deadline.
 pub type Closing = window | step_end | next_turn | block_end
@@ -42,20 +42,42 @@ pub fn build(plan: Workout, log: PaceLog) -> Timeline {
   // Every prompt that the workout gets to is listed, and no other.
   claim result.lists(meaning.workout_agenda(plan, log))
 
+  // A prompt keeps clear of the quiet times just when the runners are in none of the stretches.
+  claim every start: Int, end: Int {
+    if start < end {
+      voice.avoids(result.quiet.map(stretch => stretch.span), start, end)
+        == not meaning.is_ever_quiet(plan, log, start, end)
+    }
+  }
+
   var walk = Walk { log }
   is_finished = walk.scope(plan.body, log.end(), lasts_to_cutoff: false)
-  quiet = plan.quiet.filter_map(stretch => {
-    Quiet { name: stretch.name, span: try log.time_between(stretch.near, stretch.far) }
-  })
-
   Timeline {
     occurrences: walk.occurrences,
     unreached: walk.unreached,
-    quiet,
+    quiet: plan.quiet.filter_map(stretch => quiet_time(stretch, log)),
     headings: walk.headings,
     end: walk.now.time,
     is_finished,
   }
+}
+
+fn quiet_time(stretch: QuietStretch, log: PaceLog) -> Quiet? {
+  claim every start: Int, end: Int {
+    if start < end {
+      meaning.is_ever_in(stretch, log, start, end)
+        == (result is some(quiet) and quiet.span.start < end and start < quiet.span.end)
+    }
+  }
+
+  span = try log.time_between(stretch.near, stretch.far)
+  prove every start: Int {
+    if start < span.end {
+      log.is_between(stretch.near, stretch.far, max(start, span.start))
+    }
+  }
+
+  Quiet { name: stretch.name, span }
 }
 
 pub spec fn Timeline.lists(self, agenda: Agenda) -> Bool {

@@ -39,11 +39,11 @@ pub fn Outcome.span(self) -> Span? {
   }
 }
 
-spec fn are_apart(span: Span, start: Int, end: Int, gap: Int) -> Bool {
+pub spec fn are_apart(span: Span, start: Int, end: Int, gap: Int) -> Bool {
   span.end + gap <= start or end + gap <= span.start
 }
 
-spec fn avoids(quiet: [Span], start: Int, end: Int) -> Bool {
+pub spec fn avoids(quiet: [Span], start: Int, end: Int) -> Bool {
   every stretch in quiet { stretch.end <= start or end <= stretch.start }
 }
 
@@ -145,12 +145,18 @@ fn Voice.book(edit self, booking: Booking) {
   @bookings.insert(@first_unfinished(booking.span.start), booking)
 }
 
-spec fn outranks(a: Request, b: Request) -> Bool {
+pub spec fn outranks(a: Request, b: Request) -> Bool {
   a.priority > b.priority or (a.priority == b.priority and b.is_reminder and not a.is_reminder)
 }
 
 // Whether a prompt could be said from `start` to `end` without disturbing any of `decisions`.
-spec fn leaves_room(decisions: [Decision], quiet: [Span], gap: Int, start: Int, end: Int) -> Bool {
+pub spec fn leaves_room(
+  decisions: [Decision],
+  quiet: [Span],
+  gap: Int,
+  start: Int,
+  end: Int,
+) -> Bool {
   avoids(quiet, start, end) and every decision in decisions {
     if decision.outcome.span() is some(span) { are_apart(span, start, end, gap) }
   }
@@ -166,7 +172,7 @@ fn ranked(requests: [Request]) -> List<Request> {
   requests.sorted_by(request => (-request.priority, request.is_reminder, request.due, request.id))
 }
 
-spec fn is_whole_and_timely(decision: Decision) -> Bool {
+pub spec fn is_whole_and_timely(decision: Decision) -> Bool {
   request = decision.request
   match decision.outcome {
     :spoken(span) => is_in_window(span, request) and span.end - span.start == request.length
@@ -183,7 +189,7 @@ spec fn is_in_window(span: Span, request: Request) -> Bool {
 
 // Wherever the full wording had room, it's said then or sooner. Wherever the short one had room,
 // the full one is said, or else the short one is said then or sooner.
-spec fn is_best(decision: Decision, rivals: [Decision], quiet: [Span], gap: Int) -> Bool {
+pub spec fn is_best(decision: Decision, rivals: [Decision], quiet: [Span], gap: Int) -> Bool {
   request = decision.request
   is_full_best = every start in request.due..=request.deadline - request.length {
     if leaves_room(rivals, quiet, gap, start, start + request.length) {

@@ -5,7 +5,7 @@ import ./voice { Length }
 pub data Workout { gap: Thousandths, quiet: List<QuietStretch>, body: List<Statement> }
 
 // Distances are from the start of the run.
-pub data QuietStretch { name: Text, near: Thousandths, far: Thousandths }
+pub data QuietStretch { name: Text, near: Thousandths, far: Thousandths } where near < far
 
 pub type Statement = cue(Prompt) | reminder(Reminder) | block(Block)
 

@@ -74,7 +74,18 @@ fn Voice.first_unfinished(self, time: Int) -> Size {
   @bookings.partition_point(booking => booking.span.end + @gap <= time)
 }
 
+// Whether `obstacle` takes up some of the time from `start` to `end`.
+spec fn Voice.is_blocked_by(self, obstacle: Obstacle, start: Int, end: Int) -> Bool {
+  match obstacle {
+    :quiet(at) => at < @quiet.size and @quiet[at].start < end and start < @quiet[at].end
+    :prompt(id) => any booking in @bookings {
+      booking.id == id and not are_apart(booking.span, start, end, @gap)
+    }
+  }
+}
+
 fn Voice.clash(self, span: Span) -> Clash? {
+  claim if result is some(clash) { @is_blocked_by(clash.obstacle, span.start, span.end) }
   claim if result is none { @has_room(span.start, span.end) }
   claim if result is some(clash) {
     clash.clears_at > span.start and every start in span.start..clash.clears_at {
@@ -102,10 +113,23 @@ fn Voice.search(self, request: Request, length: Length) -> Search {
     if @has_room(start, start + length) { result.start is some(found) and found <= start }
   }
 
+  claim (result.holdup is none)
+    == (result.start == request.due or request.due + length > request.deadline)
+  claim if result.holdup is some(holdup) {
+    @is_blocked_by(holdup.first, request.due, request.due + length)
+      and @is_blocked_by(holdup.last, request.due, request.deadline)
+  }
+
   var start = request.due, holdup: Holdup? = none
   while start + length <= request.deadline {
     // Jumping past an obstacle never skips a start that had room.
     invariant every tried in request.due..start { not @has_room(tried, tried + length) }
+    invariant (holdup is none) == (start == request.due)
+    invariant if holdup is some(so_far) {
+      request.due + length <= request.deadline
+        and @is_blocked_by(so_far.first, request.due, request.due + length)
+        and @is_blocked_by(so_far.last, request.due, request.deadline)
+    }
 
     clash = @clash(Span { start, end: start + length }) else return Search { start, holdup }
     holdup = extended(holdup, clash.obstacle)
@@ -141,6 +165,8 @@ fn Voice.book(edit self, booking: Booking) {
     @has_room(start, end)
       == ((old self).has_room(start, end) and are_apart(booking.span, start, end, @gap))
   }
+
+  claim every one in @bookings { one == booking or (old @bookings).has(one) }
 
   @bookings.insert(@first_unfinished(booking.span.start), booking)
 }
@@ -206,6 +232,35 @@ pub spec fn is_best(decision: Decision, rivals: [Decision], quiet: [Span], gap: 
   }
 }
 
+// A prompt that isn't said in full and on time names what held it up, unless its window was too
+// short in any case. What it names first was in the way when it was due.
+spec fn is_explained(decision: Decision, rivals: [Decision], quiet: [Span], gap: Int) -> Bool {
+  Request { due, deadline, length, .. } = decision.request
+  is_on_time = decision.outcome is :spoken(span) and span.start == due
+  holdup = decision.holdup else return is_on_time or due + length > deadline
+  not is_on_time
+    and is_in_the_way(holdup.first, rivals, quiet, gap, due, due + length)
+    and is_in_the_way(holdup.last, rivals, quiet, gap, due, deadline)
+}
+
+spec fn is_in_the_way(
+  obstacle: Obstacle,
+  rivals: [Decision],
+  quiet: [Span],
+  gap: Int,
+  start: Int,
+  end: Int,
+) -> Bool {
+  match obstacle {
+    :quiet(at) => at < quiet.size and quiet[at].start < end and start < quiet[at].end
+    :prompt(id) => any rival in rivals {
+      rival.request.id == id
+        and rival.outcome.span() is some(span)
+        and not are_apart(span, start, end, gap)
+    }
+  }
+}
+
 // Decides what happens to each request. `gap` is the least silence between two prompts.
 pub fn schedule(requests: [Request], quiet: [Span], gap: Size) -> List<Decision> {
   // Each prompt is accounted for, once.
@@ -233,6 +288,9 @@ pub fn schedule(requests: [Request], quiet: [Span], gap: Size) -> List<Decision>
     every i in 0..j { not outranks(result[j].request, result[i].request) }
   }
 
+  // The reasons are true.
+  claim every j in 0..result.size { is_explained(result[j], result[..j], quiet, gap) }
+
   var voice = Voice { quiet, gap, bookings: [] }, decisions = List<Decision>()
   queue = ranked(requests)
   for at, request in queue {
@@ -246,6 +304,14 @@ pub fn schedule(requests: [Request], quiet: [Span], gap: Size) -> List<Decision>
         leaves_room(decisions[..j], quiet, gap, span.start, span.end)
       }
     }
+
+    invariant every booking in voice.bookings {
+      any decision in decisions {
+        decision.request.id == booking.id and decision.outcome.span() == booking.span
+      }
+    }
+
+    invariant every j in 0..at { is_explained(decisions[j], decisions[..j], quiet, gap) }
 
     decision = voice.decide(request)
     if decision.outcome.span() is some(span) { voice.book(Booking { id: request.id, span }) }

@@ -125,6 +125,11 @@ pub spec fn Call.deadline(self) -> Int {
   min(min(latest, @step_end else latest), min(@next_turn else latest, @block_end else latest))
 }
 
+// Whether the end of its block takes away some of a reminder's window, before its next turn does.
+pub spec fn Call.is_cut_short(self) -> Bool {
+  @block_end == @deadline() and @deadline() < @window_end
+}
+
 // A prompt with all of its window. A distance that's never covered leaves that open.
 pub spec fn call_at(log: PaceLog, prompt: Prompt, due: Point) -> Call {
   window_end = match prompt.window {

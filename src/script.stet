@@ -2,6 +2,7 @@
 // words with no symbols or rules, so that they make sense through a screen reader.
 import unicode
 import ./amounts { clock }
+import ./meaning { Agenda, Call }
 import ./pace_log { PaceLog, end_of_time }
 import ./rehearsal { Rehearsal }
 import ./timeline { Occurrence, Timeline, Unreached }
@@ -10,26 +11,87 @@ import ./workout { Workout }
 
 type Verdict = spoken | shortened | dropped | cancelled
 
-data Row { time: Int, kind: Text, detail: Text }
+// A row is a landmark of the run, or says what became of the prompt on a line of the workout.
+type Subject = begin | quiet | end | prompt(line: Int, verdict: Verdict)
+
+data Row { time: Int, subject: Subject, detail: Text }
 
 pub fn write(plan: Workout, log: PaceLog) -> Text {
-  Rehearsal { events, decisions } = rehearsal.rehearse(plan, log)
-  var rows = outline_rows(events)
-  for decision in decisions { rows.push(prompt_row(decision, events)) }
-  for reminder in events.unreached { rows.push(unreached_row(reminder)) }
-  rows.sort_by(row => row.time)
-
+  rows = rows_of(plan, log)
+  totals = summary(rows)
   var cells = List<List<Text>>()
-  for row in take rows {
-    cells.push([clock(row.time), amounts.metres(log.distance_at(row.time)), row.kind, row.detail])
+  for row in take rows { cells.push(cells_of(row, log)) }
+  "{unicode.format_table(cells, [:right, :right, :left, :left])}\n{totals}\n"
+}
+
+fn rows_of(plan: Workout, log: PaceLog) -> List<Row> {
+  // There's one row for each prompt, which tells what the rehearsal decided.
+  spec agenda = meaning.workout_agenda(plan, log)
+  claim is_permutation(listed(result), listing(rehearsal.rehearse(plan, log).decisions, agenda))
+  claim every j in 0..result.size {
+    every i in 0..j { result[i].time <= result[j].time }
   }
 
-  "{unicode.format_table(cells, [:right, :right, :left, :left])}\n{summary(decisions, events)}\n"
+  Rehearsal { events, decisions } = rehearsal.rehearse(plan, log)
+  decided = decisions.map(decision => prompt_row(decision, events))
+  lapsed = events.unreached.map(reminder => unreached_row(reminder))
+  outline = outline_rows(events)
+  prove decided.map(row => (row.time, row.subject))
+    == decisions.map(decision => entry(decision, agenda.calls))
+  prove listed(decided) == decisions.map(decision => entry(decision, agenda.calls))
+  prove listed(lapsed)
+    == agenda.lapses.map(lapse => (lapse.block_end, Subject.prompt(lapse.prompt.line, :cancelled)))
+  prove listed(outline) == []
+  var rows = outline + decided + lapsed
+  prove listed(rows) == listing(decisions, agenda)
+  spec unsorted = rows
+  rows.sort_by(row => row.time)
+  proof permutation_filter(rows, unsorted, row => row.subject is :prompt(_, _))
+  proof permutation_map(
+    rows.filter(row => row.subject is :prompt(_, _)),
+    unsorted.filter(row => row.subject is :prompt(_, _)),
+    row => (row.time, row.subject),
+  )
+  rows
+}
+
+spec fn listed(rows: [Row]) -> [(Int, Subject)] {
+  rows.filter(row => row.subject is :prompt(_, _)).map(row => (row.time, row.subject))
+}
+
+// When each prompt is to be listed, and as what.
+spec fn listing(decisions: [Decision], agenda: Agenda) -> [(Int, Subject)] {
+  decisions.map(decision => entry(decision, agenda.calls))
+    + agenda.lapses.map(lapse => (lapse.block_end, Subject.prompt(lapse.prompt.line, :cancelled)))
+}
+
+spec fn entry(decision: Decision, calls: [Call]) -> (Int, Subject) {
+  call = calls.get(decision.request.id) else return (0, :end)
+  line = call.prompt.line
+  match decision.outcome {
+    :spoken(span) => (span.start, :prompt(line, :spoken))
+    :shortened(span) => (span.start, :prompt(line, :shortened))
+    :missed => (call.due, :prompt(line, if call.is_cut_short() { :cancelled } else { :dropped }))
+  }
+}
+
+fn cells_of(take row: Row, log: PaceLog) -> List<Text> {
+  (time, distance) = (clock(row.time), amounts.metres(log.distance_at(row.time)))
+  match row.subject {
+    :prompt(line, verdict) => [time, distance, verdict.name, "{row.detail} (line {line})"]
+    else => [time, distance, row.subject.name, row.detail]
+  }
 }
 
 fn outline_rows(events: Timeline) -> List<Row> {
-  var rows =
-    events.headings.map(heading => Row { time: heading.time, kind: "begin", detail: heading.title })
+  claim every row in result { row.subject is not :prompt(_, _) }
+
+  var rows = events.headings.map(heading => Row {
+    time: heading.time,
+    subject: :begin,
+    detail: heading.title,
+  })
+
   for stretch in events.quiet {
     if stretch.span.start >= events.end { continue }
     end: Text = if stretch.span.end == end_of_time {
@@ -40,7 +102,7 @@ fn outline_rows(events: Timeline) -> List<Row> {
 
     rows.push(Row {
       time: stretch.span.start,
-      kind: "quiet",
+      subject: :quiet,
       detail: "{stretch.name}, until {end}",
     })
   }
@@ -51,7 +113,7 @@ fn outline_rows(events: Timeline) -> List<Row> {
     "The log ends before the workout does"
   }
 
-  rows.push(Row { time: events.end, kind: "end", detail: ending })
+  rows.push(Row { time: events.end, subject: :end, detail: ending })
   rows
 }
 
@@ -85,16 +147,16 @@ fn prompt_row(decision: Decision, events: Timeline) -> Row {
 
   Row {
     time: decision.outcome.span()?.start else due,
-    kind: verdict(decision, events).name,
-    detail: "{story} (line {occurrence.line})",
+    subject: :prompt(occurrence.line, verdict(decision, events)),
+    detail: story,
   }
 }
 
 fn unreached_row(reminder: Unreached) -> Row {
   Row {
     time: reminder.block_end,
-    kind: Verdict.cancelled.name,
-    detail: "\"{reminder.text}\" hadn't come due when its block ended (line {reminder.line})",
+    subject: :prompt(reminder.line, :cancelled),
+    detail: "\"{reminder.text}\" hadn't come due when its block ended",
   }
 }
 
@@ -136,9 +198,8 @@ fn obstacle(which: Obstacle, events: Timeline) -> Text {
   }
 }
 
-fn summary(decisions: [Decision], events: Timeline) -> Text {
-  verdicts = decisions.map(decision => verdict(decision, events))
-    + List.filled(events.unreached.size, Verdict.cancelled)
+fn summary(rows: [Row]) -> Text {
+  verdicts = rows.filter_map(row => if row.subject is :prompt(_, verdict) { verdict } else { none })
   counts = Verdict.all.map(kind => "{verdicts.count(one => one == kind)} {kind.name}")
   "{verdicts.size.with_noun("prompt", "prompts")}: {counts.join(", ")}."
 }

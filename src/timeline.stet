@@ -112,6 +112,7 @@ pub spec fn Occurrence.is_for(self, call: Call) -> Bool {
     and @request.due == call.due
     and @request.deadline == call.deadline()
     and limit == call.deadline()
+    and (@closing is :block_end) == call.is_cut_short()
 }
 
 // There's one new occurrence for each call, in order, and those that were there are untouched.

@@ -74,6 +74,8 @@ pub fn rehearse(plan: Workout, log: PaceLog) -> Rehearsal {
     plan.gap,
   )
 
+  // Those placed before a prompt are other prompts that it doesn't outrank, so they're its rivals.
+  spec whole = Rehearsal { events, decisions }
   spec quiet = events.quiet.map(stretch => stretch.span)
   prove every j in 0..decisions.size {
     every i in 0..j { decisions[i].request.id != decisions[j].request.id }
@@ -81,14 +83,7 @@ pub fn rehearse(plan: Workout, log: PaceLog) -> Rehearsal {
 
   prove every j in 0..decisions.size {
     every start: Int, end: Int {
-      if start < end
-          and Rehearsal { events, decisions }.had_room(
-            plan,
-            log,
-            decisions[j].request,
-            start,
-            end,
-          ) {
+      if start < end and whole.had_room(plan, log, decisions[j].request, start, end) {
         voice.leaves_room(decisions[..j], quiet, plan.gap, start, end)
       }
     }

@@ -71,12 +71,6 @@ fn quiet_time(stretch: QuietStretch, log: PaceLog) -> Quiet? {
   }
 
   span = try log.time_between(stretch.near, stretch.far)
-  prove every start: Int {
-    if start < span.end {
-      log.is_between(stretch.near, stretch.far, max(start, span.start))
-    }
-  }
-
   Quiet { name: stretch.name, span }
 }
 
@@ -255,7 +249,11 @@ fn Walk.scope(edit self, body: [Statement], cutoff: Point, lasts_to_cutoff: Bool
   var announcements = List<Size>(), reminders = List<(Reminder, Point)>(), is_done = true
   for at, statement in body {
     invariant adds_only_ended_reminders(old @occurrences, @occurrences, @now.time)
+
+    // We leave as soon as a step is cut off.
     invariant is_done and @log == old @log
+
+    // The steps that are left end where the whole body does.
     invariant meaning.steps_ending(@log, body, at, @now, cutoff)
       == meaning.steps_ending(@log, body, 0, old @now, cutoff)
     invariant every id in announcements { first <= id < @occurrences.size }

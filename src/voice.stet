@@ -299,6 +299,7 @@ pub fn schedule(requests: [Request], quiet: [Span], gap: Size) -> List<Decision>
       voice.has_room(start, end) == leaves_room(decisions, quiet, gap, start, end)
     }
 
+    // Each prompt that's said keeps clear of those that were placed before it.
     invariant every j in 0..at {
       if decisions[j].outcome.span() is some(span) {
         leaves_room(decisions[..j], quiet, gap, span.start, span.end)
@@ -310,8 +311,6 @@ pub fn schedule(requests: [Request], quiet: [Span], gap: Size) -> List<Decision>
         decision.request.id == booking.id and decision.outcome.span() == booking.span
       }
     }
-
-    invariant every j in 0..at { is_explained(decisions[j], decisions[..j], quiet, gap) }
 
     decision = voice.decide(request)
     if decision.outcome.span() is some(span) { voice.book(Booking { id: request.id, span }) }

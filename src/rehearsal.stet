@@ -46,6 +46,13 @@ pub fn rehearse(plan: Workout, log: PaceLog) -> Rehearsal {
     is_in_time(decision.outcome, calls[decision.request.id])
   }
 
+  // However the times were worked out, we aren't still being reminded once the workout is over.
+  claim every decision in result.decisions {
+    if decision.request.is_reminder and decision.outcome.span() is some(span) {
+      span.end <= result.events.end
+    }
+  }
+
   // Rules 4 and 6: wherever there was room for a prompt, it did at least that well.
   claim every decision in result.decisions {
     prompt = calls[decision.request.id].prompt

@@ -42,6 +42,11 @@ pub fn build(plan: Workout, log: PaceLog) -> Timeline {
   // Every prompt that the workout gets to is listed, and no other.
   claim result.lists(meaning.workout_agenda(plan, log))
 
+  // No reminder outlasts the workout.
+  claim every occurrence in result.occurrences {
+    if occurrence.request.is_reminder { occurrence.request.deadline <= result.end }
+  }
+
   // A prompt keeps clear of the quiet times just when the runners are in none of the stretches.
   claim every start: Int, end: Int {
     if start < end {

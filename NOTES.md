@@ -17,13 +17,15 @@
 ## Other rules that a user would notice
 - After the log's last line, the runners are taken to stand still. So a closing cue can still be said, unless they stopped in a quiet stretch.
 - Standing exactly at either end of a quiet stretch counts as being in it. Stretches may overlap, and the gap isn't kept at their edges.
-- A distance counts as reached when the runners first get there, even if they then stop.
+- A distance counts as reached when the runners first get there, even if they then stop. That time is rounded up to a millisecond, and a quiet stretch's is rounded outward.
+- A step or a repeat that's ended by a distance ends at just that distance, and the next step counts from there.
 - A reminder's turn that falls exactly at the end of its block doesn't come due.
-- When a limit is reached between two steps, the cue for the next step isn't given. Cues after a block's last step are given if that step finished, and keep their whole window.
+- When a limit is reached between two steps, the cue for the next step isn't given. Cues after a block's last step are given if that step finished, and keep their whole window if nothing is left of the block.
+- A step that's over within a millisecond still ends the cue that announces it, so that cue is dropped.
 - Steps that are never reached, and the prompts in them, aren't listed.
 - Tied cues are placed in the order written. Tied reminders are placed innermost block first, and then in the order written, with `with … left` ahead of the others.
 - A full wording that's late but inside its window is preferred to a short one on time, even if a later prompt then has no room.
-- A prompt that isn't said is listed at the time when it was due. "Held up by" names what its full wording ran into, and calls another prompt by its full wording.
+- A prompt that isn't said is listed at the time when it was due. "Held up by" names what its full wording ran into, and calls another prompt by its full wording. Where several things are in the way at once, it names the quiet stretch that's written first, or else the earliest prompt.
 - A short form that's no shorter than the full one, or a time window too short for either, is a mistake in the workout.
 - In the log, times have to go up, distances can't go down, and the distance at time 0 is 0. No header but `time,distance` is accepted, so that kilometres aren't read as metres.
 - Amounts are kept to the millisecond and millimetre, up to 31 years and a million kilometres. Blocks nest up to about 200 deep.

@@ -93,13 +93,23 @@ Prompts are placed in order of priority. At equal priority, cues go before remin
 
 ## What's proved, and what's tested
 
-Given each prompt's due time, deadline, lengths and priority, and the times of the quiet stretches, these are proved of the schedule:
-- No two prompts overlap or come closer than the gap, and none is said during a quiet time.
-- Every prompt gets exactly one outcome. One that's said is said whole, in its full or short form, inside its window.
-- A prompt is late, shortened or left out only if quiet times and prompts of at least its own priority left no room to do better. So a reminder never displaces a higher-priority cue, nor an equal one.
+**Proved**, for any workout and any pace log once they've been read:
+- Each time that a prompt comes due, it gets exactly one outcome, and nothing else is said.
+- No two prompts overlap, or come closer than the workout's gap.
+- Nothing is said while the log puts the runners in a quiet stretch, even if it ends with them standing in one.
+- A prompt that's said is said whole, in its full or short form, inside its window. A cue with no `within` is over by the end of its step. A reminder is over by its next turn, and by the end of its block and of every block around that.
+- A prompt is late, shortened or left out only if the quiet stretches and prompts of at least its own priority left no room to do better. So a reminder never displaces a higher-priority cue, nor an equal one.
+- A prompt that isn't said in full and on time is given something that held it up, unless its full wording was too long for the time that it had. The first and last that are given did take up some of that time.
+- The script has one row for each outcome, with its line, time and verdict, and one for each reminder that never came due. Its rows are in order of time.
 
-Two things that feed the schedule are proved as well:
-- The time that's worked out for a quiet stretch covers every millisecond at which the log puts the runners inside it.
-- A reminder's deadline is never later than the end of a block that it was started in.
+When a block ends, when a prompt is due and when its window closes are all defined in [src/meaning.stet](src/meaning.stet), to the millisecond, and the program is proved to agree with that. It's also proved that no block runs past one of its limits, and that a `run` with limits lasts until one is reached, unless it's cut off from outside. That those definitions say what this page does is only tested.
 
-The rest is only tested: reading the two files, working out when blocks end and when prompts are due and their windows close, handing all that to the schedule, and printing the script with its reasons. The tests compare the prompts in the scripts of generated sessions with a second-by-second model, and run a crowded 24-hour session through the built program.
+**The proofs stop** at the two ends of the program, and these are only tested:
+- Reading the two files. That includes the defaults, and turning `with … left` into a reminder.
+- Turning the rows into text: the words of a prompt and its `{round}`, the wording of its reason, the times and distances as they're shown, and the totals. So are the rows that begin a block, mark a quiet stretch or end the run.
+- Which of two equally important prompts goes first, and the count in "then 2 more".
+- That the program finishes. The proofs are about the runs that do.
+
+The tests compare whole scripts, and each prompt's exact times, with a model that shares no code with the program and goes a millisecond at a time. Its generated sessions use every kind of statement and option, at paces that don't divide evenly. The tests also damage the example's files, and run a crowded 24-hour session through the built program.
+
+**Checked at run time:** a workout or a log that breaks the rules of its format is refused, with its line. None of the rules above relies on a check at run time.

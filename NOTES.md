@@ -21,7 +21,7 @@
 - A step or a repeat that's ended by a distance ends at just that distance, and the next step counts from there.
 - A reminder's turn that falls exactly at the end of its block doesn't come due.
 - When a limit is reached between two steps, the cue for the next step isn't given. Cues after a block's last step are given if that step finished, and keep their whole window if nothing is left of the block.
-- A step that's over within a millisecond still ends the cue that announces it, so that cue is dropped.
+- A step that's over within a millisecond still ends the cue that announces it.
 - Steps that are never reached, and the prompts in them, aren't listed.
 - Tied cues are placed in the order written. Tied reminders are placed innermost block first, and then in the order written, with `with … left` ahead of the others.
 - A full wording that's late but inside its window is preferred to a short one on time, even if a later prompt then has no room.

@@ -46,6 +46,16 @@ pub fn rehearse(plan: Workout, log: PaceLog) -> Rehearsal {
     is_in_time(decision.outcome, calls[decision.request.id])
   }
 
+  // Rule 3: what's named as holding a prompt up was in its way.
+  claim every j in 0..result.decisions.size {
+    voice.is_explained(
+      result.decisions[j],
+      result.decisions[..j],
+      result.events.quiet.map(stretch => stretch.span),
+      plan.gap,
+    )
+  }
+
   // However the times were worked out, we aren't still being reminded once the workout is over.
   claim every decision in result.decisions {
     if decision.request.is_reminder and decision.outcome.span() is some(span) {

@@ -234,7 +234,7 @@ pub spec fn is_best(decision: Decision, rivals: [Decision], quiet: [Span], gap: 
 
 // A prompt that isn't said in full and on time names what held it up, unless its window was too
 // short in any case. What it names first was in the way when it was due.
-spec fn is_explained(decision: Decision, rivals: [Decision], quiet: [Span], gap: Int) -> Bool {
+pub spec fn is_explained(decision: Decision, rivals: [Decision], quiet: [Span], gap: Int) -> Bool {
   Request { due, deadline, length, .. } = decision.request
   is_on_time = decision.outcome is :spoken(span) and span.start == due
   holdup = decision.holdup else return is_on_time or due + length > deadline

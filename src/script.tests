@@ -52,6 +52,27 @@ test "a cue that's longer than its step is dropped" {
     .contains(`dropped  "Go" didn't fit before its step ended at 0:02.0 (line 1)`)
 }
 
+test "what keeps a short form from being said on time is named" {
+  // The full wording takes 3.5 s, so only "Go" could ever fit.
+  cue = `say "Sprint to the next lamp post" short "Go" run for 3s`
+  expect script_of("quiet \"Road\" from 0m to 40m {cue}")
+    .contains(`its step ended at 0:03.0, held up by quiet stretch "Road" (line 1)`)
+  expect script_of("quiet \"Road\" from 0m to 4m {cue}")
+    .contains(`its step ended at 0:03.0, held up by quiet stretch "Road" (line 1)`)
+}
+
+test "a dropped prompt names what took its last chance" {
+  // "Kerb" rules out the full wording, but without the road there'd be room for "Go".
+  source = """
+    quiet "Road" from 14m to 80m
+    say "Kerb" takes 2s priority 9
+    say "Sprint to the next lamp post" short "Go" within 5s
+    run for 1min
+    """
+
+  expect script_of(source).contains(`held up by "Kerb" at priority 9, then quiet stretch "Road"`)
+}
+
 test "reminders give way to cues, and are cancelled with their block" {
   source = """
     run for 20s \{

@@ -492,8 +492,7 @@ fn Call.timing(self, start: Int, length: Int) -> Text {
 fn Player.place(edit self, call: Call, obstacles: [Obstacle]) -> Obstacle? {
   speech = call.speech
   full = speech.full.quoted(call.round)
-  (room, blamed) = find_room(call, speech.full.length(), obstacles)
-  ending = "{blame(blamed)} {@session.line_of(speech)}"
+  (room, met_in_full) = find_room(call, speech.full.length(), obstacles)
   misfit: Text = if call.deadline == forever {
     "{full} didn't fit before the log ended"
   } else {
@@ -502,7 +501,9 @@ fn Player.place(edit self, call: Call, obstacles: [Obstacle]) -> Obstacle? {
 
   phrase = if room is none { speech.short else speech.full } else { speech.full }
   length = phrase.length()
-  found = room else find_room(call, length, obstacles).0
+  (found, met) = find_room(call, length, obstacles)
+  blamed = if found is none or met_in_full.is_empty() { met } else { met_in_full }
+  ending = "{blame(blamed)} {@session.line_of(speech)}"
   said: Text = if found is some(start) { "{start}..{start + length}" } else { "no time" }
   @timings.push("{full} has {call.due}..{call.deadline} and takes {said}")
   start = found else {

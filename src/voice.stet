@@ -232,15 +232,30 @@ pub spec fn is_best(decision: Decision, rivals: [Decision], quiet: [Span], gap: 
   }
 }
 
-// A prompt that isn't said in full and on time names what held it up, unless its window was too
-// short in any case. What it names first was in the way when it was due.
+// A prompt names what held it up just when it would have done better with the voice to itself. What
+// it names first was in the way when it was due. If it isn't said, what's named left no room for
+// even its shortest wording, at the start of its window and at the end.
 pub spec fn is_explained(decision: Decision, rivals: [Decision], quiet: [Span], gap: Int) -> Bool {
-  Request { due, deadline, length, .. } = decision.request
-  is_on_time = decision.outcome is :spoken(span) and span.start == due
-  holdup = decision.holdup else return is_on_time or due + length > deadline
-  not is_on_time
-    and is_in_the_way(holdup.first, rivals, quiet, gap, due, due + length)
-    and is_in_the_way(holdup.last, rivals, quiet, gap, due, deadline)
+  Request { due, deadline, length, short_length, .. } = decision.request
+  is_unhindered = decision.outcome == outcome_alone(decision.request)
+  holdup = decision.holdup else return is_unhindered
+  shortest = short_length else length
+  not is_unhindered
+    and if decision.outcome is :missed {
+      is_in_the_way(holdup.first, rivals, quiet, gap, due, due + shortest)
+        and is_in_the_way(holdup.last, rivals, quiet, gap, deadline - shortest, deadline)
+    } else {
+      is_in_the_way(holdup.first, rivals, quiet, gap, due, due + length)
+        and is_in_the_way(holdup.last, rivals, quiet, gap, due, deadline)
+    }
+}
+
+// What would become of a prompt if there were no others, and no quiet stretches.
+spec fn outcome_alone(request: Request) -> Outcome {
+  Request { due, deadline, length, short_length, .. } = request
+  if due + length <= deadline { return :spoken(Span { start: due, end: due + length }) }
+  short = short_length else return :missed
+  if due + short <= deadline { :shortened(Span { start: due, end: due + short }) } else { :missed }
 }
 
 spec fn is_in_the_way(

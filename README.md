@@ -99,7 +99,7 @@ Prompts are placed in order of priority. At equal priority, cues go before remin
 - Nothing is said while the log puts the runners in a quiet stretch, even if it ends with them standing in one.
 - A prompt that's said is said whole, in its full or short form, inside its window. A cue with no `within` is over by the end of its step. A reminder is over by its next turn, and by the end of its block and of every block around that.
 - A prompt is late, shortened or left out only if the quiet stretches and prompts of at least its own priority left no room to do better. So a reminder never displaces a higher-priority cue, nor an equal one.
-- A prompt that isn't said in full and on time is given something that held it up, unless its full wording was too long for the time that it had. The first and last that are given did take up some of that time.
+- A prompt is given something that held it up just when it would have done better with the voice to itself. The first and last that are given did take up some of its time. If it isn't said, they took its first and last chance, even in its short form.
 - The script has one row for each outcome, with its line, time and verdict, and one for each reminder that never came due. Its rows are in order of time.
 
 When a block ends, when a prompt is due and when its window closes are all defined in [src/meaning.stet](src/meaning.stet), to the millisecond, and the program is proved to agree with that. It's also proved that no block runs past one of its limits, and that a `run` with limits lasts until one is reached, unless it's cut off from outside. That those definitions say what this page does is only tested.

@@ -23,7 +23,7 @@ pub type Outcome = spoken(Span) | shortened(Span) | missed
 // A quiet stretch, by its index, or a prompt, by its id.
 pub type Obstacle = quiet(Size) | prompt(Size)
 
-// What the full wording ran into while it looked for room.
+// What a wording ran into while it looked for room.
 pub data Holdup { first: Obstacle, last: Obstacle, count: Int }
 
 pub data Decision { request: Request, outcome: Outcome, holdup: Holdup? }
@@ -120,6 +120,10 @@ fn Voice.search(self, request: Request, length: Length) -> Search {
       and @is_blocked_by(holdup.last, request.due, request.deadline)
   }
 
+  claim if result.start is none and result.holdup is some(holdup) {
+    @is_blocked_by(holdup.last, request.deadline - length, request.deadline)
+  }
+
   var start = request.due, holdup: Holdup? = none
   while start + length <= request.deadline {
     // Jumping past an obstacle never skips a start that had room.
@@ -128,7 +132,7 @@ fn Voice.search(self, request: Request, length: Length) -> Search {
     invariant if holdup is some(so_far) {
       request.due + length <= request.deadline
         and @is_blocked_by(so_far.first, request.due, request.due + length)
-        and @is_blocked_by(so_far.last, request.due, request.deadline)
+        and @is_blocked_by(so_far.last, start - 1, request.deadline)
     }
 
     clash = @clash(Span { start, end: start + length }) else return Search { start, holdup }
@@ -146,15 +150,21 @@ fn extended(holdup: Holdup?, obstacle: Obstacle) -> Holdup {
 
 fn Voice.decide(self, request: Request) -> Decision {
   full = @search(request, request.length)
-  outcome: Outcome = if full.start is some(start) {
-    :spoken(Span { start, end: start + request.length })
-  } else if request.short_length is some(length) and @search(request, length).start is some(start) {
-    :shortened(Span { start, end: start + length })
-  } else {
-    :missed
+  if full.start is some(start) {
+    span = Span { start, end: start + request.length }
+    return Decision { request, outcome: :spoken(span), holdup: full.holdup }
   }
 
-  Decision { request, outcome, holdup: full.holdup }
+  length = request.short_length
+    else return Decision { request, outcome: :missed, holdup: full.holdup }
+  short = @search(request, length)
+  if short.start is some(start) {
+    span = Span { start, end: start + length }
+    return Decision { request, outcome: :shortened(span), holdup: full.holdup else short.holdup }
+  }
+
+  // What leaves no room for the short form leaves none for the full one, so it's the whole reason.
+  Decision { request, outcome: :missed, holdup: short.holdup else full.holdup }
 }
 
 fn Voice.book(edit self, booking: Booking) {

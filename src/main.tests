@@ -50,3 +50,11 @@ test "a missing file or operand exits with 2" with scenarios {
     expect run_command("--help").stdout.contains("WORKOUT LOG")
   })
 }
+
+test "a comment ends with its line, even if that's at a lone CR" with scenarios {
+  with_tool(() => {
+    write_file("plan", "say \"Go\" run for 100m  # hard\rquiet \"Road\" from 0m to 90m\r")
+    expect run_command("plan log").stdout.contains("0 spoken, 0 shortened, 1 dropped")
+    expect run_command("plan -", input: "10,40  # lap\r25,100\r").stdout.contains("is complete")
+  })
+}

@@ -58,3 +58,22 @@ test "a comment ends with its line, even if that's at a lone CR" with scenarios 
     expect run_command("plan -", input: "10,40  # lap\r25,100\r").stdout.contains("is complete")
   })
 }
+
+test "it makes no difference how each line ends" with scenarios {
+  with_tool(() => {
+    ends: List<Text> = ["\n", "\r\n", "\r", "\u{85}", "\u{2028}", "\u{2029}"]
+    (first, second) = (ends[each(0..6)], ends[each(0..6)])
+    (name, lines) = each(
+      ("plan", [`run for 50m  # easy`, `quiet "Road" from 0m to 60m`, `say "Go" run for 50m`]),
+      ("plan", ["# Tuesday", "run for 50m  # easy", "jog"]),
+      ("plan", ["run for 50m", `say "Go`, `on"`]),
+      ("log", ["time,distance", "10,40  # lap", "25,100"]),
+      ("log", ["# Tuesday", "10,40  # lap", "25,30"]),
+    )
+
+    write_file(name, "{lines[0]}\n{lines[1]}\n{lines[2]}")
+    expected = run_command("plan log")
+    write_file(name, "{lines[0]}{first}{lines[1]}{second}{lines[2]}")
+    expect run_command("plan log") == expected
+  })
+}

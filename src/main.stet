@@ -6,6 +6,7 @@ import ./mistake { Mistake }
 import ./pace_log
 import ./parser
 import ./script
+import ./text_file
 
 // Runs a workout against a pace log, and prints when each prompt would be spoken, shortened or
 // dropped, and why.
@@ -30,7 +31,7 @@ fn load<T: Owned>(path: Path?, name: Str, parse: fn(Str) -> T fails Mistake) -> 
   }
 
   text = bytes.utf8() else fail Failure { problem: :mistake, message: "{name}: isn't UTF-8 text" }
-  parse(text) catch e {
+  parse(text_file.with_lf_line_ends(text)) catch e {
     fail Failure { problem: :mistake, message: "{name}:{e.line}: {e.message}" }
   }
 }

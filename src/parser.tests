@@ -111,3 +111,9 @@ test "`takes` may follow other options, until there's a short form that it could
   expect parse(`say "Hi" priority 1 takes 2s run for 9s`)
     == parse(`say "Hi" takes 2s priority 1 run for 9s`)
 }
+
+test "any kind of space separates the words that a default length counts" {
+  words =
+    ["Keep", "left", "at", "the", "gate"].join(each(" ", "  ", "\u{a0}", "\u{2009}", "\u{3000}"))
+  expect parse("say \"{words}\" run for 9s").body[0] is :cue(prompt) and prompt.full.length == 3000
+}

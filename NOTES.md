@@ -26,6 +26,7 @@
 - Tied cues are placed in the order written. Tied reminders are placed innermost block first, and then in the order written, with `with … left` ahead of the others.
 - A full wording that's late but inside its window is preferred to a short one on time, even if a later prompt then has no room.
 - A prompt that isn't said is listed at the time when it was due. "Held up by" then names what its shortest wording ran into. For a prompt that's said, it names what the full wording ran into, or the short form if the full one could never have fitted. It calls another prompt by its full wording. Where several things are in the way at once, it names the quiet stretch that's written first, or else the earliest prompt.
+- For a default length, a word is whatever stands between spaces of any kind. So a long number, or a language that's written without spaces, needs a `takes`.
 - A short form that's no shorter than the full one, or a time window too short for either, is a mistake in the workout.
 - In the log, times have to go up, distances can't go down, and the distance at time 0 is 0. No header but `time,distance` is accepted, so that kilometres aren't read as metres.
 - In both files, a line ends at LF, CR LF, CR, or Unicode's next-line, line or paragraph separator.

@@ -1,4 +1,5 @@
 // A workout as it's written, before it meets a pace log.
+import unicode
 import ./amounts { Amount, Thousandths }
 import ./voice { Length }
 
@@ -36,6 +37,6 @@ pub const reminder_priority = 3
 pub const default_patience = 10_000
 
 // An unhurried 120 words a minute, and half a second to draw breath.
-pub fn estimated_length(text: Str) -> Length { 500 + 500 * text.words().count() }
+pub fn estimated_length(text: Str) -> Length { 500 + 500 * unicode.words(text).size }
 
 pub fn Statement.takes_time(self) -> Bool { self is :block(_) }

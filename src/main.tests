@@ -77,3 +77,14 @@ test "it makes no difference how each line ends" with scenarios {
     expect run_command("plan log") == expected
   })
 }
+
+test "a byte that isn't UTF-8 is refused with its line" with scenarios {
+  with_tool(() => {
+    (name, end, before) = (each("plan", "log"), each("\n", "\r\n", "\r"), each(0..3))
+    write_file(name, concat(["# café{end}".repeat(before), [u8(0xe9)], end, [u8(0xff)]]))
+    expect run_command("plan log") == CommandResult {
+      exit_code: 1,
+      stderr: "cues: {name}:{before + 1}: this line isn't UTF-8 text\n",
+    }
+  })
+}

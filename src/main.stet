@@ -30,8 +30,7 @@ fn load<T: Owned>(path: Path?, name: Str, parse: fn(Str) -> T fails Mistake) -> 
     fail Failure { problem: :unreadable, message: "{e}" }
   }
 
-  text = bytes.utf8() else fail Failure { problem: :mistake, message: "{name}: isn't UTF-8 text" }
-  parse(text_file.with_lf_line_ends(text)) catch e {
+  parse(text_file.decode(bytes)) catch e {
     fail Failure { problem: :mistake, message: "{name}:{e.line}: {e.message}" }
   }
 }

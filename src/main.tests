@@ -38,7 +38,7 @@ test "a mistake names its file and line, and exits with 1" with scenarios {
 
     write_file("plan", [u8(0xff)])
     expect run_command("plan log")
-      == CommandResult { exit_code: 1, stderr: "cues: plan: isn't UTF-8 text\n" }
+      == CommandResult { exit_code: 1, stderr: "cues: plan:1: this line isn't UTF-8 text\n" }
   })
 }
 

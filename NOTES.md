@@ -4,7 +4,12 @@
 - **Is a window for starting a prompt, or for finishing it?** For finishing. Half of an instruction is no use, so a prompt is never cut off: it's said whole, said in its short form, or not said.
 - **May the voice look ahead?** Yes. The whole pace log is known, so a reminder isn't begun if it would run into a quiet stretch or a more important cue. A live device could only estimate that.
 - **Does a reminder that outranks a cue displace it?** Yes, but only if its writer gave it the higher priority. At equal priority the cue wins.
-- **What if the log ends before the workout?** The workout stops there, and the script says so. It isn't an error.
+- **What if the log ends before the workout?** The workout stops there, and the script says so. It isn't an error. The steps and blocks that were open end there too, and a prompt's reason calls that the end of its step or block.
+- **May cues be heard out of order?** Today, yes. With `say "Turn left at the next gate" say "Then right"` 2 s before a quiet stretch, the second fits before it and the first comes after. And a "Go hard" with `within 30s` can come after the next step's "Stop". The alternative is to keep cues in order, and drop more of them.
+- **Should `with … left` count down to an outer limit?** Today it counts only to its own `run`'s. In `repeat for 500m { run for 400m { with 350m left say "350 to go" } }`, that's heard again with 50 m to go. The alternative is to cancel it in a step that will be cut off.
+- **Should a limit that's missed by a millimetre count as reached?** Today, no. Each change between distance and time is rounded, which can tip an exact tie. `run for 2km run for 30min run for 3.5km say "Well done"` just fills the log `1h,11km`, but the script says that the log ends first, and leaves out the cue. A slightly longer log avoids that. The alternative is a tolerance, whose size would have to be chosen.
+- **Should a distance window close while the runners stand?** Today, no, so a cue with `within 10m` can be said ten minutes late after a long wait. The alternative is a time limit as well.
+- **Should the number of prompts be limited?** Today it isn't. `every 0.001s` takes over 1 GB for each hour of the run, and a backlog of 40,000 cues with hours-long windows takes about 15 s.
 
 ## Rules that must always hold
 1. We never hear two prompts at once, and the guide always gets her gap between them.
@@ -22,12 +27,13 @@
 - A reminder's turn that falls exactly at the end of its block doesn't come due.
 - When a limit is reached between two steps, the cue for the next step isn't given. Cues after a block's last step are given if that step finished, and keep their whole window if nothing is left of the block.
 - A step that's over within a millisecond still ends the cue that announces it.
-- Steps that are never reached, and the prompts in them, aren't listed.
+- Steps that are never reached, and the prompts in them, aren't listed. Nor is a quiet stretch that begins once the workout is over, though it can hold up a closing cue.
 - Tied cues are placed in the order written. Tied reminders are placed innermost block first, and then in the order written, with `with … left` ahead of the others.
 - A full wording that's late but inside its window is preferred to a short one on time, even if a later prompt then has no room.
 - A prompt that isn't said is listed at the time when it was due. "Held up by" then names what its shortest wording ran into. For a prompt that's said, it names what the full wording ran into, or the short form if the full one could never have fitted. It calls another prompt by its full wording. Where several things are in the way at once, it names the quiet stretch that's written first, or else the earliest prompt.
 - For a default length, a word is whatever stands between spaces of any kind. So a long number, or a language that's written without spaces, needs a `takes`.
 - A short form that's no shorter than the full one, or a time window too short for either, is a mistake in the workout.
+- A tab, another control character or a mark that changes the direction of text is a mistake between quotes. In a block's name, `{round}` stays as it's written.
 - In the log, times have to go up, distances can't go down, and the distance at time 0 is 0. No header but `time,distance` is accepted, so that kilometres aren't read as metres.
 - In both files, a line ends at LF, CR LF, CR, or Unicode's next-line, line or paragraph separator.
 - Amounts are kept to the millisecond and millimetre, up to 31 years and a million kilometres. Blocks nest up to about 200 deep.

@@ -5,7 +5,7 @@
     stet build -o tmp/cues
     tmp/cues examples/riverside.cues examples/riverside.csv
 
-It exits with 0 once it has printed a script, even if prompts were dropped, with 1 for a mistake in either file, with 2 for a wrong command line or a file that can't be read, and with 3 if output was lost.
+It exits with 0 once it has printed a script, even if prompts were dropped, with 1 for a mistake in either file, with 2 for a wrong command line or a file that can't be read, and with 3 if output was lost. A closed pipe, as with `| head`, ends it quietly with 141.
 
 ## An example
 
@@ -106,7 +106,7 @@ When a block ends, when a prompt is due and when its window closes are all defin
 
 **The proofs stop** at the two ends of the program, and these are only tested:
 - Reading the two files. That includes the defaults, and turning `with … left` into a reminder.
-- Turning the rows into text: the words of a prompt and its `{round}`, the wording of its reason, the times and distances as they're shown, and the totals. So are the rows that begin a block, mark a quiet stretch or end the run.
+- Turning the rows into text: the words of a prompt and its `{round}`, the wording of its reason and the names in it, the times and distances as they're shown, and the totals. So are the rows that begin a block, mark a quiet stretch or end the run.
 - Which of two equally important prompts goes first, and the count in "then 2 more".
 - That the program finishes. The proofs are about the runs that do.
 

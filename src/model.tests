@@ -529,6 +529,19 @@ fn Player.place(edit self, call: Call, obstacles: [Obstacle]) -> Obstacle? {
   }
 }
 
+// What a call that's been placed at `taken` keeps from another. Two cues keep the order in which
+// they were reached, unless they're due together and the second has the higher priority.
+fn Player.kept_from(self, at: Int, placed: Int, taken: Obstacle) -> Obstacle {
+  (first, second) = (@calls[min(at, placed)], @calls[max(at, placed)])
+  if first.is_reminder or second.is_reminder { return taken }
+  if first.due == second.due and second.priority() > first.priority() { return taken }
+  if placed < at {
+    Obstacle { ..taken, start: -forever }
+  } else {
+    Obstacle { ..taken, end: forever }
+  }
+}
+
 fn summary(lines: [Text]) -> Text {
   verdicts = ["spoken", "shortened", "dropped", "cancelled"]
   counts = verdicts.map(verdict => lines.count(line => line.contains(" m {verdict} ")))
@@ -541,14 +554,19 @@ fn summary(lines: [Text]) -> Text {
 pub data Expected { lines: List<Text>, timings: List<Text> }
 
 pub fn Session.expected(self) -> Expected {
-  var player = Player { session: self }, said = List<Obstacle>()
+  var player = Player { session: self }, said = List<(Int, Obstacle)>()
   is_whole = player.play(@items, waits: false)
   ending = if is_whole { "The workout is complete" } else { "The log ends before the workout does" }
   player.note(player.now, "end {ending}")
   quiet = player.quiet_stretches()
-  for call in player.calls.sorted_by(call => (-call.priority(), call.is_reminder, call.due)) {
-    said.push(player.place(call, quiet + said) else continue)
-    said.sort_by(obstacle => obstacle.start)
+  calls = player.calls
+  queue = List
+    .filled_by(calls.size, at => at)
+    .sorted_by(at => (-calls[at].priority(), calls[at].is_reminder, calls[at].due))
+  for at in queue {
+    prompts = said.map(((placed, taken)) => player.kept_from(at, placed, taken))
+    said.push((at, player.place(calls[at], quiet + prompts) else continue))
+    said.sort_by(((_, taken)) => taken.start)
   }
 
   Expected {

@@ -84,6 +84,23 @@ pub fn rehearse(plan: Workout, log: PaceLog) -> Rehearsal {
     }
   }
 
+  // Rule 7: we never hear a cue after one that the workout reaches later, unless they were due
+  // together and that one has the higher priority. The agenda has cues in the order they're
+  // reached.
+  claim every heard_first in result.decisions {
+    every heard_next in result.decisions {
+      (first, next) = (calls[heard_first.request.id], calls[heard_next.request.id])
+      if heard_first.outcome.span() is some(a)
+          and heard_next.outcome.span() is some(b)
+          and a.start < b.end
+          and heard_first.request.id > heard_next.request.id
+          and not first.is_reminder()
+          and not next.is_reminder() {
+        first.due == next.due and first.prompt.priority > next.prompt.priority
+      }
+    }
+  }
+
   events = timeline.build(plan, log)
   decisions = voice.schedule(
     events.occurrences.map(occurrence => occurrence.request),

@@ -47,6 +47,8 @@ pub fn build(plan: Workout, log: PaceLog) -> Timeline {
     if occurrence.request.is_reminder { occurrence.request.deadline <= result.end }
   }
 
+  claim has_cues_in_order(result.occurrences, result.end)
+
   // A prompt keeps clear of the quiet times just when the runners are in none of the stretches.
   claim every start: Int, end: Int {
     if start < end {
@@ -90,6 +92,17 @@ spec fn adds_only_ended_reminders(before: [Occurrence], after: [Occurrence], end
     and every id in before.size..after.size {
       if after[id].request.is_reminder { after[id].request.deadline <= end }
     }
+}
+
+// No cue is due before one that was reached earlier, or after `now`.
+spec fn has_cues_in_order(occurrences: [Occurrence], now: Int) -> Bool {
+  every j in 0..occurrences.size {
+    later = occurrences[j].request
+    later.is_reminder
+      or (later.due <= now and every i in 0..j {
+        occurrences[i].request.is_reminder or occurrences[i].request.due <= later.due
+      })
+  }
 }
 
 // Whether an occurrence has a call's prompt and times, and names a limit that does set its
@@ -151,6 +164,8 @@ fn earlier(a: Point, b: Point) -> Point {
 // whether it came to its own end.
 fn Walk.block(edit self, block: Block, cutoff: Point) -> Bool {
   proved require 0 <= @now.time <= cutoff.time
+  proved require has_cues_in_order(@occurrences, @now.time)
+  claim has_cues_in_order(@occurrences, @now.time)
   claim (old @now.time) <= @now.time <= cutoff.time
   claim adds_only_ended_reminders(old @occurrences, @occurrences, @now.time)
   claim @log == old @log
@@ -187,6 +202,8 @@ fn Walk.block(edit self, block: Block, cutoff: Point) -> Bool {
 // Returns whether it got through all of its rounds.
 fn Walk.repeat(edit self, block: Block, rounds: Rounds?, cutoff: Point) -> Bool {
   proved require 0 <= @now.time <= cutoff.time
+  proved require has_cues_in_order(@occurrences, @now.time)
+  claim has_cues_in_order(@occurrences, @now.time)
   claim (old @now.time) <= @now.time <= cutoff.time
   claim adds_only_ended_reminders(old @occurrences, @occurrences, @now.time)
   claim @log == old @log
@@ -212,6 +229,7 @@ fn Walk.repeat(edit self, block: Block, rounds: Rounds?, cutoff: Point) -> Bool 
       cutoff,
     ) == meaning.rounds_ending(@log, block.body, meaning.rounds_of(rounds), old @now, cutoff)
     invariant @has_added(old self, done)
+    invariant has_cues_in_order(@occurrences, @now.time)
     invariant done.then(
       meaning.rounds_agenda(@log, block.body, meaning.rounds_of(rounds) - completed, @now, cutoff)
     ) == all
@@ -233,6 +251,8 @@ fn Walk.repeat(edit self, block: Block, rounds: Rounds?, cutoff: Point) -> Bool 
 // Runs statements in order, and returns whether it got through them all.
 fn Walk.scope(edit self, body: [Statement], cutoff: Point, lasts_to_cutoff: Bool) -> Bool {
   proved require 0 <= @now.time <= cutoff.time
+  proved require has_cues_in_order(@occurrences, @now.time)
+  claim has_cues_in_order(@occurrences, @now.time)
   claim (old @now.time) <= @now.time <= cutoff.time
   claim adds_only_ended_reminders(old @occurrences, @occurrences, @now.time)
   claim @log == old @log
@@ -254,6 +274,7 @@ fn Walk.scope(edit self, body: [Statement], cutoff: Point, lasts_to_cutoff: Bool
   var announcements = List<Size>(), reminders = List<(Reminder, Point)>(), is_done = true
   for at, statement in body {
     invariant adds_only_ended_reminders(old @occurrences, @occurrences, @now.time)
+    invariant has_cues_in_order(@occurrences, @now.time)
 
     // We leave as soon as a step is cut off.
     invariant is_done and @log == old @log
@@ -314,6 +335,7 @@ fn Walk.scope(edit self, body: [Statement], cutoff: Point, lasts_to_cutoff: Bool
   prove done == steps and reminders == meaning.started(@log, body, 0, old @now, cutoff)
   prove @has_added(old self, steps)
   for at, (reminder, start) in reminders {
+    invariant has_cues_in_order(@occurrences, @now.time)
     invariant @has_added(
       old self,
       steps.then(meaning.reminders_agenda(@log, reminders[..at], @now.time)),

@@ -9,7 +9,7 @@ pub data Span { start: Int, end: Int }
 pub type Length = Int where it > 0
 
 pub data Request {
-  id: Size,  // The caller's name for the prompt. It also settles the last ties.
+  id: Size,  // The caller's name for the prompt. It also orders prompts that are due together.
   due: Int,
   deadline: Int,  // The prompt has to be over by then.
   length: Length,
@@ -185,6 +185,13 @@ pub spec fn outranks(a: Request, b: Request) -> Bool {
   a.priority > b.priority or (a.priority == b.priority and b.is_reminder and not a.is_reminder)
 }
 
+// Whether `a` has to be heard before `b`, if both are said.
+pub spec fn precedes(a: Request, b: Request) -> Bool {
+  not a.is_reminder
+    and not b.is_reminder
+    and (a.due < b.due or (a.due == b.due and a.id < b.id and a.priority >= b.priority))
+}
+
 // Whether a prompt could be said from `start` to `end` without disturbing any of `decisions`.
 pub spec fn leaves_room(
   decisions: [Decision],
@@ -302,6 +309,17 @@ pub fn schedule(requests: [Request], quiet: [Span], gap: Size) -> List<Decision>
     every i in 0..j {
       if result[i].outcome.span() is some(a) and result[j].outcome.span() is some(b) {
         are_apart(a, b.start, b.end, gap)
+      }
+    }
+  }
+
+  // Cues are heard in order.
+  claim every first in result {
+    every second in result {
+      if precedes(first.request, second.request)
+          and first.outcome.span() is some(a)
+          and second.outcome.span() is some(b) {
+        a.end <= b.start
       }
     }
   }

@@ -5,7 +5,6 @@
 - **May the voice look ahead?** Yes. The whole pace log is known, so a reminder isn't begun if it would run into a quiet stretch or a more important cue. A live device could only estimate that.
 - **Does a reminder that outranks a cue displace it?** Yes, but only if its writer gave it the higher priority. At equal priority the cue wins.
 - **What if the log ends before the workout?** The workout stops there, and the script says so. It isn't an error. The steps and blocks that were open end there too, and a prompt's reason calls that the end of its step or block.
-- **May cues be heard out of order?** Today, yes. With `say "Turn left at the next gate" say "Then right"` 2 s before a quiet stretch, the second fits before it and the first comes after. And a "Go hard" with `within 30s` can come after the next step's "Stop". The alternative is to keep cues in order, and drop more of them.
 - **Should `with … left` count down to an outer limit?** Today it counts only to its own `run`'s. In `repeat for 500m { run for 400m { with 350m left say "350 to go" } }`, that's heard again with 50 m to go. The alternative is to cancel it in a step that will be cut off.
 - **Should a limit that's missed by a millimetre count as reached?** Today, no. Each change between distance and time is rounded, which can tip an exact tie. `run for 2km run for 30min run for 3.5km say "Well done"` just fills the log `1h,11km`, but the script says that the log ends first, and leaves out the cue. A slightly longer log avoids that. The alternative is a tolerance, whose size would have to be chosen.
 - **Should a distance window close while the runners stand?** Today, no, so a cue with `within 10m` can be said ten minutes late after a long wait. The alternative is a time limit as well.
@@ -17,7 +16,8 @@
 3. A prompt is said within its window or not at all, and one that isn't said is listed with the reason.
 4. A reminder never delays, shortens or drops a cue of higher priority.
 5. Once a block has ended, we hear none of the reminders that were started inside it.
-6. A prompt isn't dropped, shortened or late if there was room for it.
+6. A prompt isn't dropped, shortened or late if there was room for it. For a cue, that's room that keeps its order.
+7. We never hear a cue after one that the workout reaches later, unless they were due together and that one has the higher priority.
 
 ## Other rules that a user would notice
 - After the log's last line, the runners are taken to stand still. So a closing cue can still be said, unless they stopped in a quiet stretch.
@@ -30,7 +30,7 @@
 - Steps that are never reached, and the prompts in them, aren't listed. Nor is a quiet stretch that begins once the workout is over, though it can hold up a closing cue.
 - Tied cues are placed in the order written. Tied reminders are placed innermost block first, and then in the order written, with `with … left` ahead of the others.
 - A full wording that's late but inside its window is preferred to a short one on time, even if a later prompt then has no room.
-- A prompt that isn't said is listed at the time when it was due. "Held up by" then names what its shortest wording ran into. For a prompt that's said, it names what the full wording ran into, or the short form if the full one could never have fitted. It calls another prompt by its full wording. Where several things are in the way at once, it names the quiet stretch that's written first, or else the earliest prompt.
+- A prompt that isn't said is listed at the time when it was due. "Held up by" then names what its shortest wording ran into. For a prompt that's said, it names what the full wording ran into, or the short form if the full one could never have fitted. It calls another prompt by its full wording. Where several things are in the way at once, it names the quiet stretch that's written first, or else the earliest prompt, and goes on to another only once that one is out of the way. A cue that has to be heard later never is.
 - For a default length, a word is whatever stands between spaces of any kind. So a long number, or a language that's written without spaces, needs a `takes`.
 - A short form that's no shorter than the full one, or a time window too short for either, is a mistake in the workout.
 - A tab, another control character or a mark that changes the direction of text is a mistake between quotes. In a block's name, `{round}` stays as it's written.

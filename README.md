@@ -91,6 +91,8 @@ Each line is `time,distance`, both counted from the start, as in `2:30,380`. Bar
 
 Prompts are placed in order of priority. At equal priority, cues go before reminders, and then whichever was due first. Each takes the earliest time in its window that's clear of quiet stretches and of the prompts already placed. If there's none, its short form is tried in the same way. If that fails too, it's **dropped**, or **cancelled** if it's a reminder whose window was cut short by the end of its block. A reminder that never came due is listed as cancelled too.
 
+Cues are heard in the order in which the workout reaches them, across steps, rounds and blocks. The one exception is that of two cues that are due at the same moment, the one with higher priority may go first. A prompt never moves once it's placed, so a cue has room only where it keeps its order with the cues already placed, and is late, shortened or dropped accordingly. Its reason then says that it was held up by the other cue. A dropped cue holds nothing back, and reminders have no order to keep.
+
 ## What's proved, and what's tested
 
 **Proved**, for any workout and any pace log once they've been read:
@@ -98,8 +100,9 @@ Prompts are placed in order of priority. At equal priority, cues go before remin
 - No two prompts overlap, or come closer than the workout's gap.
 - Nothing is said while the log puts the runners in a quiet stretch, even if it ends with them standing in one.
 - A prompt that's said is said whole, in its full or short form, inside its window. A cue with no `within` is over by the end of its step. A reminder is over by its next turn, and by the end of its block and of every block around that.
-- A prompt is late, shortened or left out only if the quiet stretches and prompts of at least its own priority left no room to do better. So a reminder never displaces a higher-priority cue, nor an equal one.
-- A prompt is given something that held it up just when it would have done better with the voice to itself. The first and last that are given did take up some of its time. If it isn't said, they took its first and last chance, even in its short form.
+- No cue is heard after one that the workout reaches later, unless they were due together and that one has the higher priority.
+- A prompt is late, shortened or left out only if the quiet stretches and prompts of at least its own priority left no room to do better. For a cue, that's room that keeps its order. So a reminder never displaces a higher-priority cue, nor an equal one.
+- A prompt is given something that held it up just when it would have done better with the voice to itself. The first and last that are given did take up some of its time, or would have been out of order with it then. If it isn't said, they took its first and last chance, even in its short form.
 - The script has one row for each outcome, with its line, time and verdict, and one for each reminder that never came due. Its rows are in order of time.
 
 When a block ends, when a prompt is due and when its window closes are all defined in [src/meaning.stet](src/meaning.stet), to the millisecond, and the program is proved to agree with that. It's also proved that no block runs past one of its limits, and that a `run` with limits lasts until one is reached, unless it's cut off from outside. That those definitions say what this page does is only tested.
@@ -107,7 +110,7 @@ When a block ends, when a prompt is due and when its window closes are all defin
 **The proofs stop** at the two ends of the program, and these are only tested:
 - Reading the two files. That includes the defaults, and turning `with … left` into a reminder.
 - Turning the rows into text: the words of a prompt and its `{round}`, the wording of its reason and the names in it, the times and distances as they're shown, and the totals. So are the rows that begin a block, mark a quiet stretch or end the run.
-- Which of two equally important prompts goes first, and the count in "then 2 more".
+- Which of two equally important prompts is placed first, which is named of several things that are in the way at once, and the count in "then 2 more".
 - That the program finishes. The proofs are about the runs that do.
 
 The tests compare whole scripts, and each prompt's exact times, with a model that shares no code with the program and goes a millisecond at a time. Its generated sessions use every kind of statement and option, at paces that don't divide evenly. The tests also damage the example's files, and run a crowded 24-hour session through the built program.

@@ -130,6 +130,14 @@ pub spec fn Call.is_cut_short(self) -> Bool {
   @block_end == @deadline() and @deadline() < @window_end
 }
 
+// Whether the call at `first` has to be heard before the one at `second`.
+pub spec fn stays_ahead(calls: [Call], first: Int, second: Int) -> Bool {
+  if not (0 <= first < second < calls.size) { return false }
+  (a, b) = (calls[first], calls[second])
+  may_overtake = a.due == b.due and b.prompt.priority > a.prompt.priority
+  not (a.is_reminder() or b.is_reminder() or may_overtake)
+}
+
 // A prompt with all of its window. A distance that's never covered leaves that open.
 pub spec fn call_at(log: PaceLog, prompt: Prompt, due: Point) -> Call {
   window_end = match prompt.window {
@@ -161,7 +169,8 @@ pub spec fn turns(log: PaceLog, reminder: Reminder, since: Point, block_end: Int
 // A reminder whose block ended before its first turn.
 pub spec data Lapse { prompt: Prompt, block_end: Int }
 
-// All that a part of a workout has to say. Ties for the voice are settled in this order.
+// All that a part of a workout has to say. Its cues are in the order that they're reached, and ties
+// for the voice are settled in this order.
 pub spec data Agenda { calls: [Call] = [], lapses: [Lapse] = [] }
 
 pub spec fn Agenda.then(self, next: Agenda) -> Agenda {

@@ -63,6 +63,14 @@ pub fn rehearse(plan: Workout, log: PaceLog) -> Rehearsal {
     }
   }
 
+  // The order that a prompt is made to keep is that of two cues, and no more than rule 7 asks for.
+  claim every one in result.decisions {
+    every other in result.decisions {
+      voice.precedes(one.request, other.request)
+        == meaning.stays_ahead(calls, one.request.id, other.request.id)
+    }
+  }
+
   // Rules 4 and 6: wherever there was room for a prompt, it did at least that well.
   claim every decision in result.decisions {
     prompt = calls[decision.request.id].prompt
@@ -118,7 +126,7 @@ pub fn rehearse(plan: Workout, log: PaceLog) -> Rehearsal {
   prove every j in 0..decisions.size {
     every start: Int, end: Int {
       if start < end and whole.had_room(plan, log, decisions[j].request, start, end) {
-        voice.leaves_room(decisions[..j], quiet, plan.gap, start, end)
+        voice.leaves_room(decisions[..j], quiet, plan.gap, decisions[j].request, start, end)
       }
     }
   }
@@ -137,7 +145,8 @@ spec fn is_in_time(outcome: Outcome, call: Call) -> Bool {
     and (if call.block_end is some(end) { span.end <= end })
 }
 
-// Whether a prompt could have been said from `start` to `end`, if all that it outranks made way.
+// Whether a prompt could have been said from `start` to `end`, and in order, if all that it
+// outranks made way.
 spec fn Rehearsal.had_room(
   self,
   plan: Workout,
@@ -153,7 +162,7 @@ spec fn Rehearsal.had_room(
       if rival.request.id != request.id
           and not voice.outranks(request, rival.request)
           and rival.outcome.span() is some(span) {
-        voice.are_apart(span, start, end, plan.gap)
+        voice.can_share(rival.request, span, request, start, end, plan.gap)
       }
     }
 }

@@ -1,7 +1,8 @@
 // Shares one voice among competing prompts. All times are milliseconds from the start of the run.
 //
 // Prompts are placed one at a time, most important first, and a prompt that has been placed never
-// moves. That order is what keeps a reminder from displacing a cue of higher priority.
+// moves. That order is what keeps a reminder from displacing a cue of higher priority. A cue
+// only has room where it keeps its order with the cues that have been placed.
 
 // The time from `start` up to, but not including, `end`.
 pub data Span { start: Int, end: Int }
@@ -47,49 +48,133 @@ pub spec fn avoids(quiet: [Span], start: Int, end: Int) -> Bool {
   every stretch in quiet { stretch.end <= start or end <= stretch.start }
 }
 
-data Booking { id: Size, span: Span }
+// Whether `a` has to be heard before `b`, if both are said.
+pub fn precedes(a: Request, b: Request) -> Bool {
+  not a.is_reminder
+    and not b.is_reminder
+    and (a.due < b.due or (a.due == b.due and a.id < b.id and a.priority >= b.priority))
+}
+
+// Whether `request` could be said from `start` to `end`, given that `rival` is said in `span`.
+pub spec fn can_share(
+  rival: Request,
+  span: Span,
+  request: Request,
+  start: Int,
+  end: Int,
+  gap: Int,
+) -> Bool {
+  (span.end + gap <= start and not precedes(request, rival))
+    or (end + gap <= span.start and not precedes(rival, request))
+}
+
+data Booking { request: Request, span: Span }
 
 // An obstacle, and the first time at which a prompt could start after it.
 data Clash { obstacle: Obstacle, clears_at: Int }
 
 data Search { start: Int?, holdup: Holdup? }
 
-// The bookings are in order of time.
-type Voice { quiet: List<Span>, gap: Size, bookings: List<Booking> }
-  claim every booking in @bookings { booking.span.start < booking.span.end }
-  claim every j in 0..@bookings.size {
-    every i in 0..j { @bookings[i].span.end + @gap <= @bookings[j].span.start }
+// The cues among the bookings are also kept apart, so that a cue finds its neighbours without going
+// through the reminders between them. Both lists are in order of time, and hold pointers because an
+// insertion moves all that follows it.
+type Voice {
+  quiet: List<Span>,
+  gap: Size,
+  bookings: List<Frozen<Booking>>,
+  cues: List<Frozen<Booking>>,
+}
+  claim is_spaced(@bookings, @gap) and is_spaced(@cues, @gap)
+  claim every cue in @cues { not cue.request.is_reminder and @bookings.has(cue) }
+  claim every booking in @bookings { booking.request.is_reminder or @cues.has(booking) }
+  claim every j in 0..@cues.size {
+    every i in 0..j { @cues[i].request.due <= @cues[j].request.due }
   }
 
-spec fn Voice.has_room(self, start: Int, end: Int) -> Bool {
-  avoids(@quiet, start, end)
-    and every booking in @bookings { are_apart(booking.span, start, end, @gap) }
+spec fn is_spaced(bookings: [Frozen<Booking>], gap: Int) -> Bool {
+  (every booking in bookings { booking.span.start < booking.span.end })
+    and every j in 0..bookings.size {
+      every i in 0..j { bookings[i].span.end + gap <= bookings[j].span.start }
+    }
+}
+
+spec fn Voice.has_room(self, request: Request, start: Int, end: Int) -> Bool {
+  avoids(@quiet, start, end) and every booking in @bookings {
+    can_share(booking.request, booking.span, request, start, end, @gap)
+  }
 }
 
 // Returns the index of the first booking that isn't over, along with its gap, by `time`.
-fn Voice.first_unfinished(self, time: Int) -> Size {
-  claim result <= @bookings.size
-  claim every i in 0..@bookings.size { (i < result) == (@bookings[i].span.end + @gap <= time) }
+fn first_unfinished(bookings: [Frozen<Booking>], gap: Size, time: Int) -> Size {
+  proved require is_spaced(bookings, gap)
+  claim result <= bookings.size
+  claim every i in 0..bookings.size { (i < result) == (bookings[i].span.end + gap <= time) }
 
-  @bookings.partition_point(booking => booking.span.end + @gap <= time)
+  bookings.partition_point(booking => booking.span.end + gap <= time)
 }
 
-// Whether `obstacle` takes up some of the time from `start` to `end`.
-spec fn Voice.is_blocked_by(self, obstacle: Obstacle, start: Int, end: Int) -> Bool {
+// The earliest cue that has to be heard after `request`.
+fn Voice.successor(self, request: Request) -> Frozen<Booking>? {
+  claim @is_successor(result, request)
+
+  if request.is_reminder { return none }
+  first = @cues.partition_point(cue => cue.request.due < request.due)
+  @cues[first..].first_where(cue => precedes(request, cue.request))
+}
+
+spec fn Voice.is_successor(self, found: Frozen<Booking>?, request: Request) -> Bool {
+  (if found is some(cue) { @bookings.has(cue) and precedes(request, cue.request) })
+    and every booking in @bookings {
+      if precedes(request, booking.request) {
+        found is some(cue) and cue.span.start <= booking.span.start
+      }
+    }
+}
+
+// The earliest cue that has to be heard before `request`, and isn't over by `time`.
+fn Voice.unfinished_predecessor(self, request: Request, time: Int) -> Frozen<Booking>? {
+  claim if result is some(cue) {
+    @bookings.has(cue) and precedes(cue.request, request) and time < cue.span.end + @gap
+  }
+
+  claim every booking in @bookings {
+    if result is none and precedes(booking.request, request) { booking.span.end + @gap <= time }
+  }
+
+  if request.is_reminder { return none }
+  due = @cues[..@cues.partition_point(cue => cue.request.due <= request.due)]
+  due[first_unfinished(due, @gap, time)..].first_where(cue => precedes(cue.request, request))
+}
+
+// Whether `obstacle` keeps `request` from being said from `start` to `end`.
+spec fn Voice.is_blocked_by(
+  self,
+  obstacle: Obstacle,
+  request: Request,
+  start: Int,
+  end: Int,
+) -> Bool {
   match obstacle {
     :quiet(at) => at < @quiet.size and @quiet[at].start < end and start < @quiet[at].end
     :prompt(id) => any booking in @bookings {
-      booking.id == id and not are_apart(booking.span, start, end, @gap)
+      booking.request.id == id
+        and not can_share(booking.request, booking.span, request, start, end, @gap)
     }
   }
 }
 
-fn Voice.clash(self, span: Span) -> Clash? {
-  claim if result is some(clash) { @is_blocked_by(clash.obstacle, span.start, span.end) }
-  claim if result is none { @has_room(span.start, span.end) }
+// Names a quiet stretch that's in the way, or else the earliest prompt that is.
+fn Voice.clash(self, request: Request, successor: Frozen<Booking>?, span: Span) -> Clash? {
+  proved require @is_successor(successor, request)
+  proved require span.start < span.end <= request.deadline
+  claim if result is some(clash) {
+    @is_blocked_by(clash.obstacle, request, span.start, span.end)
+  }
+
+  claim if result is none { @has_room(request, span.start, span.end) }
   claim if result is some(clash) {
     clash.clears_at > span.start and every start in span.start..clash.clears_at {
-      not @has_room(start, start + span.end - span.start)
+      not @has_room(request, start, start + span.end - span.start)
     }
   }
 
@@ -98,44 +183,60 @@ fn Voice.clash(self, span: Span) -> Clash? {
     return Clash { obstacle: :quiet(at), clears_at: @quiet[at].end }
   }
 
-  next = try @bookings.get(@first_unfinished(span.start))
-  if span.end + @gap <= next.span.start { return none }
-  Clash { obstacle: :prompt(next.id), clears_at: next.span.end + @gap }
+  next = @bookings.get(first_unfinished(@bookings, @gap, span.start))
+
+  // A cue that has to be heard later is in the way for all the rest of the window.
+  if successor is some(cue)
+      and cue.span.start < span.end + @gap
+      and not (next is some(sooner) and sooner.span.start < cue.span.start) {
+    return Clash { obstacle: :prompt(cue.request.id), clears_at: request.deadline }
+  }
+
+  if next is some(booking) and booking.span.start < span.end + @gap {
+    return Clash { obstacle: :prompt(booking.request.id), clears_at: booking.span.end + @gap }
+  }
+
+  earlier = try @unfinished_predecessor(request, span.start)
+  Clash { obstacle: :prompt(earlier.request.id), clears_at: earlier.span.end + @gap }
 }
 
 // Finds the earliest start in the request's window with room for `length`.
 fn Voice.search(self, request: Request, length: Length) -> Search {
   claim if result.start is some(start) {
-    request.due <= start and start + length <= request.deadline and @has_room(start, start + length)
+    request.due <= start
+      and start + length <= request.deadline
+      and @has_room(request, start, start + length)
   }
 
   claim every start in request.due..=request.deadline - length {
-    if @has_room(start, start + length) { result.start is some(found) and found <= start }
+    if @has_room(request, start, start + length) { result.start is some(found) and found <= start }
   }
 
   claim (result.holdup is none)
     == (result.start == request.due or request.due + length > request.deadline)
   claim if result.holdup is some(holdup) {
-    @is_blocked_by(holdup.first, request.due, request.due + length)
-      and @is_blocked_by(holdup.last, request.due, request.deadline)
+    @is_blocked_by(holdup.first, request, request.due, request.due + length)
+      and @is_blocked_by(holdup.last, request, request.due, request.deadline)
   }
 
   claim if result.start is none and result.holdup is some(holdup) {
-    @is_blocked_by(holdup.last, request.deadline - length, request.deadline)
+    @is_blocked_by(holdup.last, request, request.deadline - length, request.deadline)
   }
 
+  successor = @successor(request)
   var start = request.due, holdup: Holdup? = none
   while start + length <= request.deadline {
     // Jumping past an obstacle never skips a start that had room.
-    invariant every tried in request.due..start { not @has_room(tried, tried + length) }
+    invariant every tried in request.due..start { not @has_room(request, tried, tried + length) }
     invariant (holdup is none) == (start == request.due)
     invariant if holdup is some(so_far) {
       request.due + length <= request.deadline
-        and @is_blocked_by(so_far.first, request.due, request.due + length)
-        and @is_blocked_by(so_far.last, start - 1, request.deadline)
+        and @is_blocked_by(so_far.first, request, request.due, request.due + length)
+        and @is_blocked_by(so_far.last, request, start - 1, request.deadline)
     }
 
-    clash = @clash(Span { start, end: start + length }) else return Search { start, holdup }
+    clash = @clash(request, successor, Span { start, end: start + length })
+      else return Search { start, holdup }
     holdup = extended(holdup, clash.obstacle)
     start = clash.clears_at
   }
@@ -167,41 +268,40 @@ fn Voice.decide(self, request: Request) -> Decision {
   Decision { request, outcome: :missed, holdup: short.holdup else full.holdup }
 }
 
-fn Voice.book(edit self, booking: Booking) {
+fn Voice.book(edit self, booking: Frozen<Booking>) {
   proved require booking.span.start < booking.span.end
-  proved require @has_room(booking.span.start, booking.span.end)
+  proved require @has_room(booking.request, booking.span.start, booking.span.end)
   claim @gap == old @gap and @quiet == old @quiet
-  claim every start: Int, end: Int {
-    @has_room(start, end)
-      == ((old self).has_room(start, end) and are_apart(booking.span, start, end, @gap))
+  claim every request: Request, start: Int, end: Int {
+    @has_room(request, start, end)
+      == ((old self).has_room(request, start, end)
+        and can_share(booking.request, booking.span, request, start, end, @gap))
   }
 
   claim every one in @bookings { one == booking or (old @bookings).has(one) }
 
-  @bookings.insert(@first_unfinished(booking.span.start), booking)
+  start = booking.span.start
+  @bookings.insert(first_unfinished(@bookings, @gap, start), booking)
+  if not booking.request.is_reminder { @cues.insert(first_unfinished(@cues, @gap, start), booking) }
 }
 
 pub spec fn outranks(a: Request, b: Request) -> Bool {
   a.priority > b.priority or (a.priority == b.priority and b.is_reminder and not a.is_reminder)
 }
 
-// Whether `a` has to be heard before `b`, if both are said.
-pub spec fn precedes(a: Request, b: Request) -> Bool {
-  not a.is_reminder
-    and not b.is_reminder
-    and (a.due < b.due or (a.due == b.due and a.id < b.id and a.priority >= b.priority))
-}
-
-// Whether a prompt could be said from `start` to `end` without disturbing any of `decisions`.
+// Whether `request` could be said from `start` to `end` without disturbing any of `decisions`.
 pub spec fn leaves_room(
   decisions: [Decision],
   quiet: [Span],
   gap: Int,
+  request: Request,
   start: Int,
   end: Int,
 ) -> Bool {
   avoids(quiet, start, end) and every decision in decisions {
-    if decision.outcome.span() is some(span) { are_apart(span, start, end, gap) }
+    if decision.outcome.span() is some(span) {
+      can_share(decision.request, span, request, start, end, gap)
+    }
   }
 }
 
@@ -235,14 +335,14 @@ spec fn is_in_window(span: Span, request: Request) -> Bool {
 pub spec fn is_best(decision: Decision, rivals: [Decision], quiet: [Span], gap: Int) -> Bool {
   request = decision.request
   is_full_best = every start in request.due..=request.deadline - request.length {
-    if leaves_room(rivals, quiet, gap, start, start + request.length) {
+    if leaves_room(rivals, quiet, gap, request, start, start + request.length) {
       decision.outcome is :spoken(span) and span.start <= start
     }
   }
 
   length = request.short_length else return is_full_best
   is_full_best and every start in request.due..=request.deadline - length {
-    if leaves_room(rivals, quiet, gap, start, start + length) {
+    if leaves_room(rivals, quiet, gap, request, start, start + length) {
       decision.outcome is :spoken(_)
         or (decision.outcome is :shortened(span) and span.start <= start)
     }
@@ -253,17 +353,18 @@ pub spec fn is_best(decision: Decision, rivals: [Decision], quiet: [Span], gap: 
 // it names first was in the way when it was due. If it isn't said, what's named left no room for
 // even its shortest wording, at the start of its window and at the end.
 pub spec fn is_explained(decision: Decision, rivals: [Decision], quiet: [Span], gap: Int) -> Bool {
-  Request { due, deadline, length, short_length, .. } = decision.request
-  is_unhindered = decision.outcome == outcome_alone(decision.request)
+  request = decision.request
+  Request { due, deadline, length, short_length, .. } = request
+  is_unhindered = decision.outcome == outcome_alone(request)
   holdup = decision.holdup else return is_unhindered
   shortest = short_length else length
   not is_unhindered
     and if decision.outcome is :missed {
-      is_in_the_way(holdup.first, rivals, quiet, gap, due, due + shortest)
-        and is_in_the_way(holdup.last, rivals, quiet, gap, deadline - shortest, deadline)
+      is_in_the_way(holdup.first, rivals, quiet, gap, request, due, due + shortest)
+        and is_in_the_way(holdup.last, rivals, quiet, gap, request, deadline - shortest, deadline)
     } else {
-      is_in_the_way(holdup.first, rivals, quiet, gap, due, due + length)
-        and is_in_the_way(holdup.last, rivals, quiet, gap, due, deadline)
+      is_in_the_way(holdup.first, rivals, quiet, gap, request, due, due + length)
+        and is_in_the_way(holdup.last, rivals, quiet, gap, request, due, deadline)
     }
 }
 
@@ -280,6 +381,7 @@ spec fn is_in_the_way(
   rivals: [Decision],
   quiet: [Span],
   gap: Int,
+  request: Request,
   start: Int,
   end: Int,
 ) -> Bool {
@@ -288,7 +390,7 @@ spec fn is_in_the_way(
     :prompt(id) => any rival in rivals {
       rival.request.id == id
         and rival.outcome.span() is some(span)
-        and not are_apart(span, start, end, gap)
+        and not can_share(rival.request, span, request, start, end, gap)
     }
   }
 }
@@ -334,29 +436,29 @@ pub fn schedule(requests: [Request], quiet: [Span], gap: Size) -> List<Decision>
   // The reasons are true.
   claim every j in 0..result.size { is_explained(result[j], result[..j], quiet, gap) }
 
-  var voice = Voice { quiet, gap, bookings: [] }, decisions = List<Decision>()
+  var voice = Voice { quiet, gap, bookings: [], cues: [] }, decisions = List<Decision>()
   queue = ranked(requests)
   for at, request in queue {
     invariant decisions.size == at and every j in 0..at { decisions[j].request == queue[j] }
-    invariant every start: Int, end: Int {
-      voice.has_room(start, end) == leaves_room(decisions, quiet, gap, start, end)
+    invariant every other: Request, start: Int, end: Int {
+      voice.has_room(other, start, end) == leaves_room(decisions, quiet, gap, other, start, end)
     }
 
     // Each prompt that's said keeps clear of those that were placed before it.
     invariant every j in 0..at {
       if decisions[j].outcome.span() is some(span) {
-        leaves_room(decisions[..j], quiet, gap, span.start, span.end)
+        leaves_room(decisions[..j], quiet, gap, decisions[j].request, span.start, span.end)
       }
     }
 
     invariant every booking in voice.bookings {
       any decision in decisions {
-        decision.request.id == booking.id and decision.outcome.span() == booking.span
+        decision.request == booking.request and decision.outcome.span() == booking.span
       }
     }
 
     decision = voice.decide(request)
-    if decision.outcome.span() is some(span) { voice.book(Booking { id: request.id, span }) }
+    if decision.outcome.span() is some(span) { voice.book(Frozen.of(Booking { request, span })) }
     decisions.push(decision)
   }
 

@@ -1,6 +1,6 @@
 // What a workout means on a given run, for claims to compare the program with. None of it is built.
 import ./amounts { Amount }
-import ./pace_log { PaceLog, Point, end_of_time }
+import ./pace_log { Cutoff, PaceLog, Point, end_of_time }
 import ./workout { Block, Prompt, QuietStretch, Reminder, Rounds, Statement, Workout }
 
 // Where something stopped, and whether it came to its own end or was cut off from outside.
@@ -32,16 +32,20 @@ pub spec fn first_limit(log: PaceLog, limits: [Amount], start: Point) -> Point? 
 
 // The furthest that a block may go. `cutoff` is where the blocks around it, or the log, have to
 // end.
-pub spec fn stop(log: PaceLog, block: Block, start: Point, cutoff: Point) -> Point {
+pub spec fn stop(log: PaceLog, block: Block, start: Point, cutoff: Cutoff) -> Cutoff {
   limit = first_limit(log, block.limits, start) else return cutoff
-  if is_no_later(limit, cutoff) { limit } else { cutoff }
+  if limit.time > cutoff.point.time { return cutoff }
+  Cutoff {
+    point: if is_no_later(limit, cutoff.point) { limit } else { cutoff.point },
+    is_limit: true,
+  }
 }
 
 // A `run` with a limit lasts until then, even if its body is over sooner.
 pub spec fn waits(block: Block) -> Bool { block.kind is :run and block.limits.size > 0 }
 
 // A block goes on to its stop, unless it runs out of steps or rounds first.
-pub spec fn block_ending(log: PaceLog, block: Block, start: Point, cutoff: Point) -> Ending {
+pub spec fn block_ending(log: PaceLog, block: Block, start: Point, cutoff: Cutoff) -> Ending {
   last = stop(log, block, start, cutoff)
   inside = match block.kind {
     :run => steps_ending(log, block.body, 0, start, last)
@@ -49,8 +53,8 @@ pub spec fn block_ending(log: PaceLog, block: Block, start: Point, cutoff: Point
   }
 
   if inside.is_done and not waits(block) { return inside }
-  is_done = first_limit(log, block.limits, start) is some(limit) and limit.time <= cutoff.time
-  Ending { point: last, is_done }
+  is_done = first_limit(log, block.limits, start) is some(limit) and limit.time <= cutoff.point.time
+  Ending { point: last.point, is_done }
 }
 
 // A repeat with no count has more rounds than the program can count.
@@ -64,17 +68,17 @@ pub spec fn rounds_ending(
   body: [Statement],
   rounds: Int,
   start: Point,
-  cutoff: Point,
+  cutoff: Cutoff,
 ) -> Ending {
   if rounds <= 0 { return Ending { point: start, is_done: true } }
-  if start.time >= cutoff.time { return Ending { point: start, is_done: false } }
+  if start.time >= cutoff.point.time { return Ending { point: start, is_done: false } }
   round = steps_ending(log, body, 0, start, cutoff)
   if round.is_done { rounds_ending(log, body, rounds - 1, round.point, cutoff) } else { round }
 }
 
 // Once time is up, nothing more happens in a body, unless all of its steps are done.
-pub spec fn is_too_late(body: [Statement], at: Int, now: Point, cutoff: Point) -> Bool {
-  now.time >= cutoff.time and any later in max(at, 0)..body.size { body[later] is :block(_) }
+pub spec fn is_too_late(body: [Statement], at: Int, now: Point, cutoff: Cutoff) -> Bool {
+  now.time >= cutoff.point.time and any later in max(at, 0)..body.size { body[later] is :block(_) }
 }
 
 // Each step from `at` on begins where the last one ended. Prompts take no time.
@@ -83,7 +87,7 @@ pub spec fn steps_ending(
   body: [Statement],
   at: Int,
   now: Point,
-  cutoff: Point,
+  cutoff: Cutoff,
 ) -> Ending {
   if not (0 <= at < body.size) { return Ending { point: now, is_done: true } }
   if is_too_late(body, at, now, cutoff) { return Ending { point: now, is_done: false } }
@@ -92,8 +96,12 @@ pub spec fn steps_ending(
   if step.is_done { steps_ending(log, body, at + 1, step.point, cutoff) } else { step }
 }
 
+pub spec fn log_cutoff(log: PaceLog) -> Cutoff {
+  Cutoff { point: log.end_point(), is_limit: false }
+}
+
 pub spec fn workout_ending(plan: Workout, log: PaceLog) -> Ending {
-  steps_ending(log, plan.body, 0, start_line, log.end_point())
+  steps_ending(log, plan.body, 0, start_line, log_cutoff(log))
 }
 
 // Whether the runners are in a quiet stretch at any instant from `start` up to `end`.
@@ -161,7 +169,7 @@ pub spec fn turns(log: PaceLog, reminder: Reminder, since: Point, block_end: Int
   due = log.point_after(since, reminder.delay) else return []
   if due.time >= block_end { return [] }
   call = Call { ..call_at(log, reminder.prompt, due), block_end }
-  if not reminder.recurs { return [call] }
+  if reminder.trigger is not :recurring { return [call] }
   next = log.point_after(due, reminder.delay) else return [call]
   [Call { ..call, next_turn: next.time }] + turns(log, reminder, due, block_end)
 }
@@ -178,10 +186,10 @@ pub spec fn Agenda.then(self, next: Agenda) -> Agenda {
 }
 
 pub spec fn workout_agenda(plan: Workout, log: PaceLog) -> Agenda {
-  body_agenda(log, plan.body, start_line, log.end_point(), false)
+  body_agenda(log, plan.body, start_line, log_cutoff(log), false)
 }
 
-pub spec fn block_agenda(log: PaceLog, block: Block, start: Point, cutoff: Point) -> Agenda {
+pub spec fn block_agenda(log: PaceLog, block: Block, start: Point, cutoff: Cutoff) -> Agenda {
   last = stop(log, block, start, cutoff)
   match block.kind {
     :run => body_agenda(log, block.body, start, last, waits(block))
@@ -194,9 +202,9 @@ pub spec fn rounds_agenda(
   body: [Statement],
   rounds: Int,
   start: Point,
-  cutoff: Point,
+  cutoff: Cutoff,
 ) -> Agenda {
-  if rounds <= 0 or start.time >= cutoff.time { return Agenda {} }
+  if rounds <= 0 or start.time >= cutoff.point.time { return Agenda {} }
   first = body_agenda(log, body, start, cutoff, false)
   round = steps_ending(log, body, 0, start, cutoff)
   if not round.is_done { return first }
@@ -209,10 +217,10 @@ pub spec fn body_agenda(
   log: PaceLog,
   body: [Statement],
   start: Point,
-  cutoff: Point,
+  cutoff: Cutoff,
   lasts: Bool,
 ) -> Agenda {
-  end = if lasts { cutoff } else { steps_ending(log, body, 0, start, cutoff).point }
+  end = if lasts { cutoff.point } else { steps_ending(log, body, 0, start, cutoff).point }
   steps_agenda(log, body, 0, start, cutoff, lasts)
     .then(reminders_agenda(log, started(log, body, 0, start, cutoff), end.time))
 }
@@ -222,7 +230,7 @@ pub spec fn steps_agenda(
   body: [Statement],
   at: Int,
   now: Point,
-  cutoff: Point,
+  cutoff: Cutoff,
   lasts: Bool,
 ) -> Agenda {
   if not (0 <= at < body.size) or is_too_late(body, at, now, cutoff) { return Agenda {} }
@@ -247,11 +255,11 @@ pub spec fn next_end(
   body: [Statement],
   at: Int,
   now: Point,
-  cutoff: Point,
+  cutoff: Cutoff,
   lasts: Bool,
 ) -> Int? {
   if not (0 <= at < body.size) {
-    return if lasts and now.time < cutoff.time { cutoff.time } else { none }
+    return if lasts and now.time < cutoff.point.time { cutoff.point.time } else { none }
   }
 
   :block(block) = body[at] else return next_end(log, body, at + 1, now, cutoff, lasts)
@@ -264,7 +272,7 @@ pub spec fn started(
   body: [Statement],
   at: Int,
   now: Point,
-  cutoff: Point,
+  cutoff: Cutoff,
 ) -> [(Reminder, Point)] {
   if not (0 <= at < body.size) or is_too_late(body, at, now, cutoff) { return [] }
   match body[at] {

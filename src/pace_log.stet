@@ -10,6 +10,10 @@ pub const end_of_time = 1 << 60
 // Milliseconds and millimetres from the start.
 pub data Point { time: Int, distance: Int }
 
+// Where a block has to end. That's at a limit, its own or one around it, or else where the log
+// does.
+pub data Cutoff { point: Point, is_limit: Bool }
+
 data Sample { time: Thousandths, distance: Thousandths }
 
 pub type PaceLog { samples: List<Sample> }

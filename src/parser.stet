@@ -4,7 +4,8 @@ import ./amounts { Amount, Measure, Thousandths, Unit }
 import ./mistake { Mistake }
 import ./voice { Length }
 import ./workout {
-  Block, Kind, Prompt, QuietStretch, Reminder, Rounds, Statement, Wording, Workout, round_marker,
+  Block, Kind, Prompt, QuietStretch, Reminder, Rounds, Statement, Trigger, Wording, Workout,
+  round_marker,
 }
 
 const letters = ascii_set_where(c => c is 'a'..='z' | 'A'..='Z')
@@ -57,13 +58,9 @@ fn Parser.statement(edit self) -> Statement {
   max_depth 200  // Far deeper than any workout, and well within the stack.
 
   if @eat("say") { return :cue(@prompt(workout.cue_priority)) }
-  if @eat("every") {
-    return :reminder(@reminder(@positive_amount(), recurs: true))
-  }
+  if @eat("every") { return :reminder(@reminder(@positive_amount(), :recurring)) }
 
-  if @eat("after") {
-    return :reminder(@reminder(@positive_amount(), recurs: false))
-  }
+  if @eat("after") { return :reminder(@reminder(@positive_amount(), :once)) }
 
   if @eat("run") { return :block(@block(:run)) }
   if @eat("repeat") { return :block(@block(:repeat(none))) }
@@ -140,12 +137,12 @@ fn Parser.add_limit(edit self, edit block: Block) {
   block.kind = :repeat(rounds)
 }
 
-fn Parser.reminder(edit self, delay: Amount, recurs: Bool) -> Reminder {
+fn Parser.reminder(edit self, delay: Amount, trigger: Trigger) -> Reminder {
   @require_word("say")
-  Reminder { delay, recurs, prompt: @prompt(workout.reminder_priority) }
+  Reminder { delay, trigger, prompt: @prompt(workout.reminder_priority) }
 }
 
-// In a run of 400 m, `with 100m left` means `after 300m` at the top of the block.
+// In a run of 400 m, `with 100m left` is due 300 m after the top of the block.
 fn Parser.countdown(edit self, limits: [Amount]) -> Reminder {
   left = @positive_amount()
   @require_word("left")
@@ -157,7 +154,7 @@ fn Parser.countdown(edit self, limits: [Amount]) -> Reminder {
     fail @mistake("what's left has to be less than the whole `run`")
   }
 
-  @reminder(Amount { measure, value: limit.value - left.value }, recurs: false)
+  @reminder(Amount { measure, value: limit.value - left.value }, :countdown(limit))
 }
 
 fn Parser.prompt(edit self, default_priority: Int) -> Prompt {

@@ -93,9 +93,13 @@ test "mistakes in repeats" {
   expect mistake_in(`repeat for 1s { run for 1s } say "{round}"`).ends_with("inside a `repeat`")
 }
 
-test "a countdown is a reminder at the top of its block" {
-  expect parse(`run for 2min or 400m { run for 1s with 100m left say "Kick" }`)
-    == parse(`run for 2min or 400m { after 300m say "Kick" priority 3 run for 1s }`)
+test "a countdown is a reminder at the top of its block, and knows its limit" {
+  var expected = parse(`run for 2min or 400m { after 300m say "Kick" priority 3 run for 1s }`)
+  if edit expected.body[0] is :block(run) and edit run.body[0] is :reminder(reminder) {
+    reminder.trigger = :countdown(distance(400_000))
+  }
+
+  expect parse(`run for 2min or 400m { run for 1s with 100m left say "Kick" }`) == expected
 }
 
 test "mistakes in reminders" {

@@ -1,7 +1,7 @@
 // Runs a workout against a pace log, to find when each prompt is due and when it stops being
 // useful.
 import ./meaning { Agenda, Call, Ending, Lapse }
-import ./pace_log { PaceLog, Point, end_of_time }
+import ./pace_log { Cutoff, PaceLog, Point, end_of_time }
 import ./voice { Request, Span }
 import ./workout { Block, Prompt, QuietStretch, Reminder, Rounds, Statement, Wording, Workout }
 
@@ -58,7 +58,8 @@ pub fn build(plan: Workout, log: PaceLog) -> Timeline {
   }
 
   var walk = Walk { log }
-  is_finished = walk.scope(plan.body, log.end(), lasts_to_cutoff: false)
+  is_finished =
+    walk.scope(plan.body, Cutoff { point: log.end(), is_limit: false }, lasts_to_cutoff: false)
   Timeline {
     occurrences: walk.occurrences,
     unreached: walk.unreached,
@@ -162,11 +163,11 @@ fn earlier(a: Point, b: Point) -> Point {
 
 // Runs a block until it ends, or until `cutoff`, where a block around it or the log does. Returns
 // whether it came to its own end.
-fn Walk.block(edit self, block: Block, cutoff: Point) -> Bool {
-  proved require 0 <= @now.time <= cutoff.time
+fn Walk.block(edit self, block: Block, cutoff: Cutoff) -> Bool {
+  proved require 0 <= @now.time <= cutoff.point.time
   proved require has_cues_in_order(@occurrences, @now.time)
   claim has_cues_in_order(@occurrences, @now.time)
-  claim (old @now.time) <= @now.time <= cutoff.time
+  claim (old @now.time) <= @now.time <= cutoff.point.time
   claim adds_only_ended_reminders(old @occurrences, @occurrences, @now.time)
   claim @log == old @log
   claim Ending { point: @now, is_done: result }
@@ -175,7 +176,7 @@ fn Walk.block(edit self, block: Block, cutoff: Point) -> Bool {
 
   // No limit goes by before the block ends, and a run that has any lasts until one does.
   claim every limit in block.limits { not @log.has_gone_by(limit, old @now, @now.time - 1) }
-  claim if meaning.waits(block) and @now.time < cutoff.time {
+  claim if meaning.waits(block) and @now.time < cutoff.point.time {
     any limit in block.limits { @log.has_gone_by(limit, old @now, @now.time) }
   }
 
@@ -183,7 +184,12 @@ fn Walk.block(edit self, block: Block, cutoff: Point) -> Bool {
     .filter_map(limit => @log.advance(@now, limit))
     .min_by(end => (end.time, end.distance))
   prove own_end == meaning.first_limit(@log, block.limits, @now)
-  stop = earlier(own_end else cutoff, cutoff)
+  reaches_limit = own_end is some(end) and end.time <= cutoff.point.time
+  stop = Cutoff {
+    point: earlier(own_end else cutoff.point, cutoff.point),
+    is_limit: reaches_limit or cutoff.is_limit,
+  }
+
   has_run_out = match block.kind {
     :run => {
       if block.name is some(title) { @headings.push(Heading { time: @now.time, title }) }
@@ -195,16 +201,16 @@ fn Walk.block(edit self, block: Block, cutoff: Point) -> Bool {
   }
 
   // A limit can be a little further on within the same millisecond, and the next step starts there.
-  if not has_run_out { @now = stop }
-  has_run_out or (own_end is some(end) and end.time <= cutoff.time)
+  if not has_run_out { @now = stop.point }
+  has_run_out or reaches_limit
 }
 
 // Returns whether it got through all of its rounds.
-fn Walk.repeat(edit self, block: Block, rounds: Rounds?, cutoff: Point) -> Bool {
-  proved require 0 <= @now.time <= cutoff.time
+fn Walk.repeat(edit self, block: Block, rounds: Rounds?, cutoff: Cutoff) -> Bool {
+  proved require 0 <= @now.time <= cutoff.point.time
   proved require has_cues_in_order(@occurrences, @now.time)
   claim has_cues_in_order(@occurrences, @now.time)
-  claim (old @now.time) <= @now.time <= cutoff.time
+  claim (old @now.time) <= @now.time <= cutoff.point.time
   claim adds_only_ended_reminders(old @occurrences, @occurrences, @now.time)
   claim @log == old @log
   claim Ending { point: @now, is_done: result }
@@ -219,7 +225,7 @@ fn Walk.repeat(edit self, block: Block, rounds: Rounds?, cutoff: Point) -> Bool 
   spec var done = Agenda {}
   total: Text = if rounds is some(count) { " of {count}" } else { "" }
   var completed = 0
-  while completed != rounds and @now.time < cutoff.time {
+  while completed != rounds and @now.time < cutoff.point.time {
     invariant 0 <= completed <= meaning.rounds_of(rounds) and @log == old @log
     invariant meaning.rounds_ending(
       @log,
@@ -249,17 +255,17 @@ fn Walk.repeat(edit self, block: Block, rounds: Rounds?, cutoff: Point) -> Bool 
 }
 
 // Runs statements in order, and returns whether it got through them all.
-fn Walk.scope(edit self, body: [Statement], cutoff: Point, lasts_to_cutoff: Bool) -> Bool {
-  proved require 0 <= @now.time <= cutoff.time
+fn Walk.scope(edit self, body: [Statement], cutoff: Cutoff, lasts_to_cutoff: Bool) -> Bool {
+  proved require 0 <= @now.time <= cutoff.point.time
   proved require has_cues_in_order(@occurrences, @now.time)
   claim has_cues_in_order(@occurrences, @now.time)
-  claim (old @now.time) <= @now.time <= cutoff.time
+  claim (old @now.time) <= @now.time <= cutoff.point.time
   claim adds_only_ended_reminders(old @occurrences, @occurrences, @now.time)
   claim @log == old @log
   claim result == meaning.steps_ending(@log, body, 0, old @now, cutoff).is_done
   claim @now
     == if lasts_to_cutoff {
-      cutoff
+      cutoff.point
     } else {
       meaning.steps_ending(@log, body, 0, old @now, cutoff).point
     }
@@ -305,7 +311,7 @@ fn Walk.scope(edit self, body: [Statement], cutoff: Point, lasts_to_cutoff: Bool
     invariant announcements.is_empty() or not meaning.is_too_late(body, at, @now, cutoff)
 
     // A step that has no time left isn't announced. What follows the last step still happens.
-    is_done = at > last_step or @now.time < cutoff.time
+    is_done = at > last_step or @now.time < cutoff.point.time
     if not is_done { break }
 
     match statement {
@@ -327,8 +333,8 @@ fn Walk.scope(edit self, body: [Statement], cutoff: Point, lasts_to_cutoff: Bool
 
   if lasts_to_cutoff {
     // With no time left, a closing cue is about what has been done, and keeps its window.
-    if @now.time == cutoff.time { announcements.clear() }
-    @now = cutoff
+    if @now.time == cutoff.point.time { announcements.clear() }
+    @now = cutoff.point
     @expire(edit announcements)
   }
 
@@ -378,7 +384,7 @@ fn Walk.remind(edit self, reminder: Reminder, start: Point) {
     occurrence.close_by(block_end, :block_end)
 
     // Turns that were held up would otherwise be said one straight after another.
-    next = if reminder.recurs { @log.advance(due, reminder.delay) } else { none }
+    next = if reminder.trigger is :recurring { @log.advance(due, reminder.delay) } else { none }
     if next is some(turn) { occurrence.close_by(turn.time, :next_turn) }
     @occurrences.push(occurrence)
     spec since = due

@@ -20,7 +20,12 @@ pub type Kind =
   | repeat(rounds: Rounds?)  // Goes through its body again and again.
 
 // A reminder runs alongside the statements after it, until the block or round that it's in ends.
-pub data Reminder { delay: Amount, recurs: Bool, prompt: Prompt } where delay.value > 0
+pub data Reminder { delay: Amount, trigger: Trigger, prompt: Prompt } where delay.value > 0
+
+pub type Trigger =
+  | recurring
+  | once
+  | countdown(limit: Amount)  // Comes once, and tells how much is left of its run's `limit`.
 
 pub data Prompt { line: Int, full: Wording, short: Wording?, priority: Int, window: Amount? }
 

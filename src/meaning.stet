@@ -1,7 +1,7 @@
 // What a workout means on a given run, for claims to compare the program with. None of it is built.
 import ./amounts { Amount }
 import ./pace_log { Cutoff, PaceLog, Point, end_of_time }
-import ./workout { Block, Prompt, QuietStretch, Reminder, Rounds, Statement, Workout }
+import ./workout { Block, Prompt, QuietStretch, Reminder, Rounds, Statement, Trigger, Workout }
 
 // Where something stopped, and whether it came to its own end or was cut off from outside.
 pub spec data Ending { point: Point, is_done: Bool }
@@ -124,11 +124,13 @@ pub spec data Call {
   step_end: Int? = none,
   next_turn: Int? = none,
   block_end: Int? = none,
+  is_untrue: Bool = false,  // It's a countdown in a step that's cut short.
 }
 
 pub spec fn Call.is_reminder(self) -> Bool { @block_end is not none }
 
 pub spec fn Call.deadline(self) -> Int {
+  if @is_untrue { return @due }
   latest = @window_end
   min(min(latest, @step_end else latest), min(@next_turn else latest, @block_end else latest))
 }
@@ -162,16 +164,32 @@ pub spec fn cue_call(log: PaceLog, prompt: Prompt, due: Point, step_end: Int?) -
   if prompt.window is none { Call { ..call, step_end } } else { call }
 }
 
+// Whether another limit ends a step before the one that it counts down to has gone by.
+pub spec fn is_untrue(log: PaceLog, trigger: Trigger, start: Point, cutoff: Cutoff) -> Bool {
+  trigger is :countdown(limit)
+    and cutoff.is_limit
+    and not log.has_gone_by(limit, start, cutoff.point.time)
+}
+
 // A reminder's turns after `since`. Each is one interval on from the last, until its block ends.
-pub spec fn turns(log: PaceLog, reminder: Reminder, since: Point, block_end: Int) -> [Call] {
+pub spec fn turns(
+  log: PaceLog,
+  reminder: Reminder,
+  since: Point,
+  block_end: Int,
+  cutoff: Cutoff,
+) -> [Call] {
   decreases (max(block_end - since.time, 0), max(log.end_point().distance - since.distance, 0))
 
   due = log.point_after(since, reminder.delay) else return []
   if due.time >= block_end { return [] }
   call = Call { ..call_at(log, reminder.prompt, due), block_end }
-  if reminder.trigger is not :recurring { return [call] }
+  if reminder.trigger is not :recurring {
+    return [Call { ..call, is_untrue: is_untrue(log, reminder.trigger, since, cutoff) }]
+  }
+
   next = log.point_after(due, reminder.delay) else return [call]
-  [Call { ..call, next_turn: next.time }] + turns(log, reminder, due, block_end)
+  [Call { ..call, next_turn: next.time }] + turns(log, reminder, due, block_end, cutoff)
 }
 
 // A reminder whose block ended before its first turn.
@@ -222,7 +240,7 @@ pub spec fn body_agenda(
 ) -> Agenda {
   end = if lasts { cutoff.point } else { steps_ending(log, body, 0, start, cutoff).point }
   steps_agenda(log, body, 0, start, cutoff, lasts)
-    .then(reminders_agenda(log, started(log, body, 0, start, cutoff), end.time))
+    .then(reminders_agenda(log, started(log, body, 0, start, cutoff), end.time, cutoff))
 }
 
 pub spec fn steps_agenda(
@@ -289,10 +307,11 @@ pub spec fn reminders_agenda(
   log: PaceLog,
   reminders: [(Reminder, Point)],
   block_end: Int,
+  cutoff: Cutoff,
 ) -> Agenda {
   (reminder, start) = reminders.last() else return Agenda {}
-  reminders_agenda(log, reminders[..reminders.size - 1], block_end)
-    .then(reminder_agenda(log, reminder, start, block_end))
+  reminders_agenda(log, reminders[..reminders.size - 1], block_end, cutoff)
+    .then(reminder_agenda(log, reminder, start, block_end, cutoff))
 }
 
 pub spec fn reminder_agenda(
@@ -300,8 +319,9 @@ pub spec fn reminder_agenda(
   reminder: Reminder,
   start: Point,
   block_end: Int,
+  cutoff: Cutoff,
 ) -> Agenda {
-  calls = turns(log, reminder, start, block_end)
+  calls = turns(log, reminder, start, block_end, cutoff)
   Agenda {
     calls,
     lapses: if calls.size == 0 { [Lapse { prompt: reminder.prompt, block_end }] } else { [] },

@@ -253,7 +253,15 @@ fn Session.completed(self, extent: Extent, since: Mark, time: Int) -> Int? {
   }
 }
 
-data Call { speech: Speech, round: Text, due: Int, deadline: Int, closing: Text, is_reminder: Bool }
+data Call {
+  speech: Speech,
+  round: Text,
+  due: Int,
+  deadline: Int,
+  closing: Text,
+  is_reminder: Bool,
+  cut_short_at: Int? = none,
+}
 
 fn Call.priority(self) -> Int {
   @speech.priority else if @is_reminder { 3 } else { 5 }
@@ -263,7 +271,14 @@ fn Call.close(edit self, time: Int, closing: Str) {
   if time < @deadline { (@deadline, @closing) = (time, closing) }
 }
 
-data Timer { delay: Extent, recurs: Bool, speech: Speech, since: Mark, fired: List<Mark> = [] }
+data Timer {
+  delay: Extent,
+  recurs: Bool,
+  speech: Speech,
+  since: Mark,
+  counts_to: Extent? = none,
+  fired: List<Mark> = [],
+}
 
 type Player {
   session: Session,
@@ -341,6 +356,12 @@ fn Player.cancel(edit self, timer: Timer) {
     var call = @call(timer.speech, due, true)
     if turns.get(at + 1) is some(turn) { call.close(turn.time, "its next turn came") }
     call.close(@now, "its block ended")
+    if timer.counts_to is some(limit)
+        and @has_reached(@limits)
+        and not @has_reached([(limit, timer.since)]) {
+      (call.cut_short_at, call.deadline) = (@now, call.due)
+    }
+
     @calls.push(call)
   }
 }
@@ -351,8 +372,9 @@ fn Player.end_step(edit self, cues: [Int]) {
   }
 }
 
-// These three return false if they were cut off from outside.
-fn Player.play(edit self, items: [Item], waits: Bool) -> Bool {
+// These three return false if they were cut off from outside. `limits` are those of a `run` whose
+// body this is.
+fn Player.play(edit self, items: [Item], limits: [Extent] = []) -> Bool {
   outer_timers = @timers.size
   var cues = List<Int>(), is_whole = true
   for at, item in items {
@@ -366,7 +388,12 @@ fn Player.play(edit self, items: [Item], waits: Bool) -> Bool {
       }
       :remind(delay, recurs, speech) =>
         @timers.push(Timer { delay, recurs, speech, since: @mark() })
-      :countdown(_, _) => panic("a run turns its countdowns into reminders")
+      :countdown(left, speech) => {
+        limit = nearest_limit(limits, left.is_time) else panic("a countdown has a limit")
+        delay = Extent { ..left, count: limit - left.count }
+        counts_to = Extent { ..left, count: limit }
+        @timers.push(Timer { delay, recurs: false, speech, since: @mark(), counts_to })
+      }
       :run(step) => is_whole = @run(step)
       :repeat(rounds, step) => is_whole = @repeat(rounds, step)
     }
@@ -374,7 +401,7 @@ fn Player.play(edit self, items: [Item], waits: Bool) -> Bool {
     if item.is_step() { @end_step(cues) }
   }
 
-  if waits { @wait() }
+  if not limits.is_empty() { @wait() }
   @end_step(cues.filter(at => @calls[at].due < @now))
   for timer in @timers.split_off(outer_timers) { @cancel(timer) }
   is_whole
@@ -382,18 +409,11 @@ fn Player.play(edit self, items: [Item], waits: Bool) -> Bool {
 
 fn Player.run(edit self, step: Step) -> Bool {
   if step.title is some(title) { @note(@now, "begin {title}") }
-  if step.limits.is_empty() { return @play(step.body, waits: false) }
-
-  var items = List<Item>()
-  for item in step.body {
-    :countdown(left, speech) = item else continue
-    limit = nearest_limit(step.limits, left.is_time) else panic("a countdown has a limit")
-    items.push(:remind(Extent { ..left, count: limit - left.count }, false, speech))
-  }
+  if step.limits.is_empty() { return @play(step.body) }
 
   outer_limits = @limits.size
   for limit in step.limits { @limits.push((limit, @mark())) }
-  _ = @play(items + step.body.filter(item => item is not :countdown(_, _)), waits: true)
+  _ = @play(step.body.sorted_by(item => item is not :countdown(_, _)), step.limits)
   @has_reached(@limits.split_off(outer_limits))
 }
 
@@ -405,7 +425,7 @@ fn Player.repeat(edit self, rounds: Int?, step: Step) -> Bool {
   while done != rounds and not @must_stop() {
     @rounds.push(done + 1)
     if step.title is some(title) { @note(@now, "begin {title}, round {done + 1}{total}") }
-    if @play(step.body, waits: false) { done += 1 }
+    if @play(step.body) { done += 1 }
     _ = @rounds.pop()
   }
 
@@ -493,7 +513,9 @@ fn Player.place(edit self, call: Call, obstacles: [Obstacle]) -> Obstacle? {
   speech = call.speech
   full = speech.full.quoted(call.round)
   (room, met_in_full) = find_room(call, speech.full.length(), obstacles)
-  misfit: Text = if call.deadline == forever {
+  misfit: Text = if call.cut_short_at is some(end) {
+    "{full} would be untrue, since its step is cut short at {clock(end)}"
+  } else if call.deadline == forever {
     "{full} didn't fit before the log ended"
   } else {
     "{full} didn't fit before {call.closing} at {clock(call.deadline)}"
@@ -507,7 +529,8 @@ fn Player.place(edit self, call: Call, obstacles: [Obstacle]) -> Obstacle? {
   said: Text = if found is some(start) { "{start}..{start + length}" } else { "no time" }
   @timings.push("{full} has {call.due}..{call.deadline} and takes {said}")
   start = found else {
-    verdict = if call.closing == "its block ended" { "cancelled" } else { "dropped" }
+    is_cancelled = call.cut_short_at is not none or call.closing == "its block ended"
+    verdict = if is_cancelled { "cancelled" } else { "dropped" }
     @note(call.due, "{verdict} {misfit}{ending}")
     return none
   }
@@ -555,7 +578,7 @@ pub data Expected { lines: List<Text>, timings: List<Text> }
 
 pub fn Session.expected(self) -> Expected {
   var player = Player { session: self }, said = List<(Int, Obstacle)>()
-  is_whole = player.play(@items, waits: false)
+  is_whole = player.play(@items)
   ending = if is_whole { "The workout is complete" } else { "The log ends before the workout does" }
   player.note(player.now, "end {ending}")
   quiet = player.quiet_stretches()

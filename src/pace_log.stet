@@ -14,6 +14,10 @@ pub data Point { time: Int, distance: Int }
 // does.
 pub data Cutoff { point: Point, is_limit: Bool }
 
+pub spec fn Cutoff.is_within(self, log: PaceLog) -> Bool {
+  if @is_limit { @point.time <= log.end_point().time } else { @point == log.end_point() }
+}
+
 data Sample { time: Thousandths, distance: Thousandths }
 
 pub type PaceLog { samples: List<Sample> }

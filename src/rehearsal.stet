@@ -109,6 +109,11 @@ pub fn rehearse(plan: Workout, log: PaceLog) -> Rehearsal {
     }
   }
 
+  // Rule 8: we never hear a countdown in a step that another limit cuts short.
+  claim every decision in result.decisions {
+    if calls[decision.request.id].is_untrue { decision.outcome is :missed }
+  }
+
   events = timeline.build(plan, log)
   decisions = voice.schedule(
     events.occurrences.map(occurrence => occurrence.request),

@@ -71,7 +71,10 @@ spec fn entry(decision: Decision, calls: [Call]) -> (Int, Subject) {
   match decision.outcome {
     :spoken(span) => (span.start, :prompt(line, :spoken))
     :shortened(span) => (span.start, :prompt(line, :shortened))
-    :missed => (call.due, :prompt(line, if call.is_cut_short() { :cancelled } else { :dropped }))
+    :missed => (
+      call.due,
+      :prompt(line, if call.is_untrue or call.is_cut_short() { :cancelled } else { :dropped }),
+    )
   }
 }
 

@@ -307,7 +307,7 @@ test "the model's sessions reach every verdict, every reason and both endings" {
   kinds = [
     "m spoken", "m shortened", "m dropped", "m cancelled", "The workout", "The log",
     "window closed", "step ended", "next turn came", "block ended at", "hadn't come due",
-    "by quiet stretch", "at priority", "more, then",
+    "by quiet stretch", "at priority", "more, then", "would be untrue",
   ]
 
   expect kinds.filter(kind => lines.count(line => line.contains(kind)) < 5) == []

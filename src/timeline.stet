@@ -164,7 +164,7 @@ fn earlier(a: Point, b: Point) -> Point {
 // Runs a block until it ends, or until `cutoff`, where a block around it or the log does. Returns
 // whether it came to its own end.
 fn Walk.block(edit self, block: Block, cutoff: Cutoff) -> Bool {
-  proved require 0 <= @now.time <= cutoff.point.time
+  proved require 0 <= @now.time <= cutoff.point.time and cutoff.is_within(@log)
   proved require has_cues_in_order(@occurrences, @now.time)
   claim has_cues_in_order(@occurrences, @now.time)
   claim (old @now.time) <= @now.time <= cutoff.point.time
@@ -207,7 +207,7 @@ fn Walk.block(edit self, block: Block, cutoff: Cutoff) -> Bool {
 
 // Returns whether it got through all of its rounds.
 fn Walk.repeat(edit self, block: Block, rounds: Rounds?, cutoff: Cutoff) -> Bool {
-  proved require 0 <= @now.time <= cutoff.point.time
+  proved require 0 <= @now.time <= cutoff.point.time and cutoff.is_within(@log)
   proved require has_cues_in_order(@occurrences, @now.time)
   claim has_cues_in_order(@occurrences, @now.time)
   claim (old @now.time) <= @now.time <= cutoff.point.time
@@ -256,7 +256,7 @@ fn Walk.repeat(edit self, block: Block, rounds: Rounds?, cutoff: Cutoff) -> Bool
 
 // Runs statements in order, and returns whether it got through them all.
 fn Walk.scope(edit self, body: [Statement], cutoff: Cutoff, lasts_to_cutoff: Bool) -> Bool {
-  proved require 0 <= @now.time <= cutoff.point.time
+  proved require 0 <= @now.time <= cutoff.point.time and cutoff.is_within(@log)
   proved require has_cues_in_order(@occurrences, @now.time)
   claim has_cues_in_order(@occurrences, @now.time)
   claim (old @now.time) <= @now.time <= cutoff.point.time
@@ -344,29 +344,39 @@ fn Walk.scope(edit self, body: [Statement], cutoff: Cutoff, lasts_to_cutoff: Boo
     invariant has_cues_in_order(@occurrences, @now.time)
     invariant @has_added(
       old self,
-      steps.then(meaning.reminders_agenda(@log, reminders[..at], @now.time)),
+      steps.then(meaning.reminders_agenda(@log, reminders[..at], @now.time, cutoff)),
     )
 
-    @remind(reminder, start)
+    @remind(reminder, start, cutoff)
   }
 
   is_done
 }
 
 // Adds each turn of a reminder whose block has just ended.
-fn Walk.remind(edit self, reminder: Reminder, start: Point) {
+fn Walk.remind(edit self, reminder: Reminder, start: Point, cutoff: Cutoff) {
+  proved require 0 <= cutoff.point.time and cutoff.is_within(@log)
   claim @now == old @now
   claim every id in (old @occurrences).size..@occurrences.size {
     @occurrences[id].request.is_reminder
   }
 
   claim adds_only_ended_reminders(old @occurrences, @occurrences, @now.time)
-  claim @has_added(old self, meaning.reminder_agenda(@log, reminder, start, @now.time))
+  claim @has_added(old self, meaning.reminder_agenda(@log, reminder, start, @now.time, cutoff))
+
+  // Whatever the limits are, a countdown is given time only if the runners do get to the end of
+  // what it counts, or the log runs out on the way.
+  claim every id in (old @occurrences).size..@occurrences.size {
+    request = @occurrences[id].request
+    if reminder.trigger is :countdown(limit) and request.due < request.deadline {
+      @log.has_gone_by(limit, start, cutoff.point.time) or cutoff.point == @log.end_point()
+    }
+  }
 
   block_end = @now.time
   first_id = @occurrences.size
   var next = @log.advance(start, reminder.delay)
-  spec all = meaning.turns(@log, reminder, start, block_end)
+  spec all = meaning.turns(@log, reminder, start, block_end, cutoff)
   spec var since = start
   while next is some(due) and due.time < block_end {
     spec done = @occurrences.size - first_id
@@ -376,7 +386,7 @@ fn Walk.remind(edit self, reminder: Reminder, start: Point) {
       done == all.size
     } else {
       next == @log.point_after(since, reminder.delay)
-        and all[done..] == meaning.turns(@log, reminder, since, block_end)
+        and all[done..] == meaning.turns(@log, reminder, since, block_end, cutoff)
     }
 
     var occurrence = @occurrence(reminder.prompt, due)

@@ -5,7 +5,6 @@
 - **May the voice look ahead?** Yes. The whole pace log is known, so a reminder isn't begun if it would run into a quiet stretch or a more important cue. A live device could only estimate that.
 - **Does a reminder that outranks a cue displace it?** Yes, but only if its writer gave it the higher priority. At equal priority the cue wins.
 - **What if the log ends before the workout?** The workout stops there, and the script says so. It isn't an error. The steps and blocks that were open end there too, and a prompt's reason calls that the end of its step or block.
-- **Should `with … left` count down to an outer limit?** Today it counts only to its own `run`'s. In `repeat for 500m { run for 400m { with 350m left say "350 to go" } }`, that's heard again with 50 m to go. The alternative is to cancel it in a step that will be cut off.
 - **Should a limit that's missed by a millimetre count as reached?** Today, no. Each change between distance and time is rounded, which can tip an exact tie. `run for 2km run for 30min run for 3.5km say "Well done"` just fills the log `1h,11km`, but the script says that the log ends first, and leaves out the cue. A slightly longer log avoids that. The alternative is a tolerance, whose size would have to be chosen.
 - **Should a distance window close while the runners stand?** Today, no, so a cue with `within 10m` can be said ten minutes late after a long wait. The alternative is a time limit as well.
 - **Should the number of prompts be limited?** Today it isn't. `every 0.001s` takes over 1 GB for each hour of the run, and a backlog of 40,000 cues with hours-long windows takes about 15 s.
@@ -16,8 +15,9 @@
 3. A prompt is said within its window or not at all, and one that isn't said is listed with the reason.
 4. A reminder never delays, shortens or drops a cue of higher priority.
 5. Once a block has ended, we hear none of the reminders that were started inside it.
-6. A prompt isn't dropped, shortened or late if there was room for it. For a cue, that's room that keeps its order.
+6. A prompt isn't dropped, shortened or late if there was room for it. For a cue, that's room that keeps its order, and an untrue countdown has no right to room.
 7. We never hear a cue after one that the workout reaches later, unless they were due together and that one has the higher priority.
+8. We never hear a `with … left` in a step that another limit cuts short.
 
 ## Other rules that a user would notice
 - After the log's last line, the runners are taken to stand still. So a closing cue can still be said, unless they stopped in a quiet stretch.
@@ -25,6 +25,7 @@
 - A distance counts as reached when the runners first get there, even if they then stop. That time is rounded up to a millisecond, and a quiet stretch's is rounded outward.
 - A step or a repeat that's ended by a distance ends at just that distance, and the next step counts from there.
 - A reminder's turn that falls exactly at the end of its block doesn't come due.
+- A limit that's reached in the log's last millisecond does cut a step short, and so makes its countdown untrue.
 - When a limit is reached between two steps, the cue for the next step isn't given. Cues after a block's last step are given if that step finished, and keep their whole window if nothing is left of the block.
 - A step that's over within a millisecond still ends the cue that announces it.
 - Steps that are never reached, and the prompts in them, aren't listed. Nor is a quiet stretch that begins once the workout is over, though it can hold up a closing cue.

@@ -72,6 +72,8 @@ A `run` or a `repeat` may have a name, as in `repeat "Hills" for 4 rounds`, whic
 
 Reminders run alongside the steps that follow them, until the block that they're written in ends. Each round of a repeat counts as a block, and so does the whole workout.
 
+A `with … left` is **cancelled** as untrue if another limit ends its step before the one that it counts to is reached. That may be the step's own other limit, as in `for 400m or 2min`, or a limit of any block around it. It's listed when it was due, with the step's end, and takes no time from other prompts. A step isn't cut short if both limits are reached in the same millisecond, or if the log ends before any is.
+
 Any `say` can be followed by these:
 
 | Option | Meaning | Default |
@@ -101,14 +103,15 @@ Cues are heard in the order in which the workout reaches them, across steps, rou
 - Nothing is said while the log puts the runners in a quiet stretch, even if it ends with them standing in one.
 - A prompt that's said is said whole, in its full or short form, inside its window. A cue with no `within` is over by the end of its step. A reminder is over by its next turn, and by the end of its block and of every block around that.
 - No cue is heard after one that the workout reaches later, unless they were due together and that one has the higher priority.
-- A prompt is late, shortened or left out only if the quiet stretches and prompts of at least its own priority left no room to do better. For a cue, that's room that keeps its order. So a reminder never displaces a higher-priority cue, nor an equal one.
-- A prompt is given something that held it up just when it would have done better with the voice to itself. The first and last that are given did take up some of its time, or would have been out of order with it then. If it isn't said, they took its first and last chance, even in its short form.
+- No `with … left` is heard in a step that another limit cuts short, and no other prompt is cancelled as untrue.
+- Any other prompt is late, shortened or left out only if the quiet stretches and prompts of at least its own priority left no room to do better. For a cue, that's room that keeps its order. So a reminder never displaces a higher-priority cue, nor an equal one.
+- A prompt is given something that held it up just when it would have done better with the voice to itself, which an untrue countdown wouldn't. The first and last that are given did take up some of its time, or would have been out of order with it then. If it isn't said, they took its first and last chance, even in its short form.
 - The script has one row for each outcome, with its line, time and verdict, and one for each reminder that never came due. Its rows are in order of time.
 
-When a block ends, when a prompt is due and when its window closes are all defined in [src/meaning.stet](src/meaning.stet), to the millisecond, and the program is proved to agree with that. It's also proved that no block runs past one of its limits, and that a `run` with limits lasts until one is reached, unless it's cut off from outside. That those definitions say what this page does is only tested.
+When a block ends, when a prompt is due, when its window closes and when a countdown is untrue are all defined in [src/meaning.stet](src/meaning.stet), to the millisecond, and the program is proved to agree with that. It's also proved that no block runs past one of its limits, and that a `run` with limits lasts until one is reached, unless it's cut off from outside. That those definitions say what this page does is only tested.
 
 **The proofs stop** at the two ends of the program, and these are only tested:
-- Reading the two files. That includes the defaults, and turning `with … left` into a reminder.
+- Reading the two files. That includes the defaults, and turning `with … left` into a reminder, with the limit that it counts to.
 - Turning the rows into text: the words of a prompt and its `{round}`, the wording of its reason and the names in it, the times and distances as they're shown, and the totals. So are the rows that begin a block, mark a quiet stretch or end the run.
 - Which of two equally important prompts is placed first, which is named of several things that are in the way at once, and the count in "then 2 more".
 - That the program finishes. The proofs are about the runs that do.

@@ -124,7 +124,8 @@ fn verdict(decision: Decision, events: Timeline) -> Verdict {
   match decision.outcome {
     :spoken(_) => :spoken
     :shortened(_) => :shortened
-    :missed if events.occurrences[decision.request.id].closing is :block_end => :cancelled
+    :missed if events.occurrences[decision.request.id].closing is :block_end | :untrue(_) =>
+      :cancelled
     :missed => :dropped
   }
 }
@@ -170,14 +171,15 @@ fn timing(span: Span, due: Int) -> Text {
 
 fn misfit(occurrence: Occurrence) -> Text {
   deadline = occurrence.request.deadline
-  if deadline == end_of_time { return "didn't fit before the log ended" }
   event = match occurrence.closing {
     :window => "its window closed"
     :step_end => "its step ended"
     :next_turn => "its next turn came"
     :block_end => "its block ended"
+    :untrue(end) => return "would be untrue, since its step is cut short at {clock(end)}"
   }
 
+  if deadline == end_of_time { return "didn't fit before the log ended" }
   "didn't fit before {event} at {clock(deadline)}"
 }
 

@@ -1,12 +1,18 @@
 // Runs a workout against a pace log, to find when each prompt is due and when it stops being
 // useful.
+import ./amounts { Amount }
 import ./meaning { Agenda, Call, Ending, Lapse }
 import ./pace_log { Cutoff, PaceLog, Point, end_of_time }
 import ./voice { Request, Span }
 import ./workout { Block, Prompt, QuietStretch, Reminder, Rounds, Statement, Wording, Workout }
 
 // What set a prompt's deadline.
-pub type Closing = window | step_end | next_turn | block_end
+pub type Closing =
+  | window
+  | step_end
+  | next_turn
+  | block_end
+  | untrue(cut_short_at: Int)  // A countdown that would mislead has no window at all.
 
 // One time that a prompt comes due. Its request's id is its index in the timeline.
 pub data Occurrence { line: Int, text: Text, short_text: Text?, request: Request, closing: Closing }
@@ -115,6 +121,7 @@ pub spec fn Occurrence.is_for(self, call: Call) -> Bool {
     :step_end => call.step_end
     :next_turn => call.next_turn
     :block_end => call.block_end
+    :untrue(_) => call.due
   }
 
   @line == prompt.line
@@ -126,6 +133,11 @@ pub spec fn Occurrence.is_for(self, call: Call) -> Bool {
     and @request.deadline == call.deadline()
     and limit == call.deadline()
     and (@closing is :block_end) == call.is_cut_short()
+    and if @closing is :untrue(end) {
+      call.is_untrue and end == call.block_end
+    } else {
+      not call.is_untrue
+    }
 }
 
 // There's one new occurrence for each call, in order, and those that were there are untouched.
@@ -392,6 +404,10 @@ fn Walk.remind(edit self, reminder: Reminder, start: Point, cutoff: Cutoff) {
     var occurrence = @occurrence(reminder.prompt, due)
     occurrence.request.is_reminder = true
     occurrence.close_by(block_end, :block_end)
+    if reminder.trigger is :countdown(limit) and @is_cut_short(limit, start, cutoff) {
+      occurrence.request.deadline = due.time
+      occurrence.closing = :untrue(block_end)
+    }
 
     // Turns that were held up would otherwise be said one straight after another.
     next = if reminder.trigger is :recurring { @log.advance(due, reminder.delay) } else { none }
@@ -404,6 +420,12 @@ fn Walk.remind(edit self, reminder: Reminder, start: Point, cutoff: Cutoff) {
     prompt = reminder.prompt
     @unreached.push(Unreached { line: prompt.line, text: @words(prompt.full), block_end })
   }
+}
+
+// Whether another limit ends a step before `limit` is reached. The end of the log isn't one.
+fn Walk.is_cut_short(self, limit: Amount, start: Point, cutoff: Cutoff) -> Bool {
+  is_reached = @log.advance(start, limit) is some(end) and end.time <= cutoff.point.time
+  cutoff.is_limit and not is_reached
 }
 
 // A step has just ended, so "Sprint" mustn't be heard in the recovery that follows.

@@ -1,13 +1,7 @@
 # Notes
 
 ## Open questions about the spec
-- **Is a window for starting a prompt, or for finishing it?** For finishing. Half of an instruction is no use, so a prompt is never cut off: it's said whole, said in its short form, or not said.
-- **May the voice look ahead?** Yes. The whole pace log is known, so a reminder isn't begun if it would run into a quiet stretch or a more important cue. A live device could only estimate that.
-- **Does a reminder that outranks a cue displace it?** Yes, but only if its writer gave it the higher priority. At equal priority the cue wins.
-- **What if the log ends before the workout?** The workout stops there, and the script says so. It isn't an error. The steps and blocks that were open end there too, and a prompt's reason calls that the end of its step or block.
-- **Should a limit that's missed by a millimetre count as reached?** Today, no. Each change between distance and time is rounded, which can tip an exact tie. `run for 2km run for 30min run for 3.5km say "Well done"` just fills the log `1h,11km`, but the script says that the log ends first, and leaves out the cue. A slightly longer log avoids that. The alternative is a tolerance, whose size would have to be chosen.
-- **Should a distance window close while the runners stand?** Today, no, so a cue with `within 10m` can be said ten minutes late after a long wait. The alternative is a time limit as well.
-- **Should the number of prompts be limited?** Today it isn't. `every 0.001s` takes over 1 GB for each hour of the run, and a backlog of 40,000 cues with hours-long windows takes about 15 s.
+None.
 
 ## Rules that must always hold
 1. We never hear two prompts at once, and the guide always gets her gap between them.
@@ -20,6 +14,10 @@
 8. We never hear a `with … left` in a step that another limit cuts short.
 
 ## Other rules that a user would notice
+- A prompt is never cut off: it's said whole, said in its short form, or not said.
+- The voice looks ahead, so a prompt isn't begun if it would run into a quiet stretch or a more important prompt.
+- A reminder that was given the higher priority may displace a cue.
+- If the log ends before the workout, the workout stops there and the script says so. It isn't an error. The steps and blocks that were open end there too, and a prompt's reason calls that the end of its step or block.
 - After the log's last line, the runners are taken to stand still. So a closing cue can still be said, unless they stopped in a quiet stretch.
 - Standing exactly at either end of a quiet stretch counts as being in it. Stretches may overlap, and the gap isn't kept at their edges.
 - A distance counts as reached when the runners first get there, even if they then stop. That time is rounded up to a millisecond, and a quiet stretch's is rounded outward.
@@ -37,5 +35,6 @@
 - A tab, another control character or a mark that changes the direction of text is a mistake between quotes. In a block's name, `{round}` stays as it's written.
 - In the log, times have to go up, distances can't go down, and the distance at time 0 is 0. No header but `time,distance` is accepted, so that kilometres aren't read as metres.
 - In both files, a line ends at LF, CR LF, CR, or Unicode's next-line, line or paragraph separator.
+- Nothing limits the number of prompts. `every 0.001s` takes over 1 GB for each hour of the run, and the time that a backlog of cues takes grows with the square of its size.
 - Amounts are kept to the millisecond and millimetre, up to 31 years and a million kilometres. Blocks nest up to about 200 deep.
 - The script shows times rounded down to a tenth of a second, delays rounded up to one, and distances to the nearest metre.

@@ -85,9 +85,13 @@ Any `say` can be followed by these:
 
 A cue with no `within` also has to finish before the step that it announces does. That's the next step in its block, or else what's left of the block. A reminder always has to finish before its next turn, and before its block ends.
 
+A window that's a distance stays open while you stand, since the words still belong to that place. So a cue with `within 10m` can be said minutes late, after a long wait at a crossing.
+
 ## The pace log
 
 Each line is `time,distance`, both counted from the start, as in `2:30,380`. Bare numbers are seconds and metres, and units work as above. A `time,distance` header and the line `0,0` are optional. The pace is taken to be steady between lines, so to plan a session that you haven't run, one line such as `1h,10km` will do. Pass `-` to read the log from standard input.
+
+**Make a planning log a little longer than the workout.** Each change between distance and time is rounded, to a millisecond or a millimetre, and there's no tolerance for a limit that's missed by that much. `run for 2km run for 30min run for 3.5km say "Well done"` just fills the log `1h,11km`, but the script says that the log ends first, and leaves out the cue. `66min,12.1km` is the same pace, with room to spare.
 
 ## Who gets the voice
 

@@ -273,6 +273,17 @@ test "a limit that's reached inside a step doesn't cut it short" {
     .contains(`spoken  "Go"`)
 }
 
+test "a distance window stays open while the runners stand" {
+  source = `quiet "Kerb" from 0m to 4m say "Go" within 10m run for 100m`
+  expect script_of(source, "1,4\n601,4\n625,100").contains(`"Go" until 10:02.0, 601.0 s late`)
+}
+
+test "a planning log needs room to spare, since a limit can be missed by rounding" {
+  source = `run for 2km run for 30min run for 3.5km say "Well done"`
+  expect script_of(source, "1h,11km").contains("The log ends before the workout does")
+  expect script_of(source, "66min,12.1km").contains(`spoken  "Well done"`)
+}
+
 fn timings_of(source: Str, log: Str) -> List<Text> {
   Rehearsal { events, decisions } = rehearsal.rehearse(parser.parse(source), pace_log.parse(log))
   decisions.map(decision => {

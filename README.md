@@ -108,7 +108,7 @@ Cues are heard in the order in which the workout reaches them, across steps, rou
 - A prompt that's said is said whole, in its full or short form, inside its window. A cue with no `within` is over by the end of its step. A reminder is over by its next turn, and by the end of its block and of every block around that.
 - No cue is heard after one that the workout reaches later, unless they were due together and that one has the higher priority.
 - No `with … left` is heard in a step that another limit cuts short, and no other prompt is cancelled as untrue.
-- Any other prompt is late, shortened or left out only if the quiet stretches and prompts of at least its own priority left no room to do better. For a cue, that's room that keeps its order. So a reminder never displaces a higher-priority cue, nor an equal one.
+- Apart from those, a prompt is late, shortened or left out only if the quiet stretches and prompts of at least its own priority left no room to do better. For a cue, that's room that keeps its order. So a reminder never displaces a higher-priority cue, nor an equal one.
 - A prompt is given something that held it up just when it would have done better with the voice to itself, which an untrue countdown wouldn't. The first and last that are given did take up some of its time, or would have been out of order with it then. If it isn't said, they took its first and last chance, even in its short form.
 - The script has one row for each outcome, with its line, time and verdict, and one for each reminder that never came due. Its rows are in order of time.
 

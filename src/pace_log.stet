@@ -14,6 +14,7 @@ pub data Point { time: Int, distance: Int }
 // does.
 pub data Cutoff { point: Point, is_limit: Bool }
 
+// A limit is one that the log gets to, and anything else is just where the log ends.
 pub spec fn Cutoff.is_within(self, log: PaceLog) -> Bool {
   if @is_limit { @point.time <= log.end_point().time } else { @point == log.end_point() }
 }

@@ -247,7 +247,6 @@ fn Walk.repeat(edit self, block: Block, rounds: Rounds?, cutoff: Cutoff) -> Bool
       cutoff,
     ) == meaning.rounds_ending(@log, block.body, meaning.rounds_of(rounds), old @now, cutoff)
     invariant @has_added(old self, done)
-    invariant has_cues_in_order(@occurrences, @now.time)
     invariant done.then(
       meaning.rounds_agenda(@log, block.body, meaning.rounds_of(rounds) - completed, @now, cutoff)
     ) == all

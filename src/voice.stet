@@ -75,9 +75,9 @@ data Clash { obstacle: Obstacle, clears_at: Int }
 
 data Search { start: Int?, holdup: Holdup? }
 
-// The cues among the bookings are also kept apart, so that a cue finds its neighbours without going
-// through the reminders between them. Both lists are in order of time, and hold pointers because an
-// insertion moves all that follows it.
+// The cues among the bookings also have a list of their own, so that a cue finds its neighbours
+// without going through the reminders between them. Both lists are in order of time, and hold
+// pointers because an insertion moves all that follows it.
 type Voice {
   quiet: List<Span>,
   gap: Size,

@@ -108,7 +108,7 @@ Cues are heard in the order in which the workout reaches them, across steps, rou
 - A prompt that's said is said whole, in its full or short form, inside its window. A cue with no `within` is over by the end of its step. A reminder is over by its next turn, and by the end of its block and of every block around that.
 - No cue is heard after one that the workout reaches later, unless they were due together and that one has the higher priority.
 - No `with … left` is heard in a step that another limit cuts short, and no other prompt is cancelled as untrue.
-- Apart from those, a prompt is late, shortened or left out only if the quiet stretches and prompts of at least its own priority left no room to do better. For a cue, that's room that keeps its order. So a reminder never displaces a higher-priority cue, nor an equal one.
+- Apart from such a countdown, a prompt is late, shortened or left out only if the quiet stretches and prompts of at least its own priority left no room to do better. For a cue, that's room that keeps its order. So a reminder never displaces a higher-priority cue, nor an equal one.
 - A prompt is given something that held it up just when it would have done better with the voice to itself, which an untrue countdown wouldn't. The first and last that are given did take up some of its time, or would have been out of order with it then. If it isn't said, they took its first and last chance, even in its short form.
 - The script has one row for each outcome, with its line, time and verdict, and one for each reminder that never came due. Its rows are in order of time.
 
@@ -120,6 +120,6 @@ When a block ends, when a prompt is due, when its window closes and when a count
 - Which of two equally important prompts is placed first, which is named of several things that are in the way at once, and the count in "then 2 more".
 - That the program finishes. The proofs are about the runs that do.
 
-The tests compare whole scripts, and each prompt's exact times, with a model that shares no code with the program and goes a millisecond at a time. Its generated sessions use every kind of statement and option, at paces that don't divide evenly. The tests also damage the example's files, and run a crowded 24-hour session through the built program.
+The tests compare whole scripts, and each prompt's exact times, with a model that shares no code with the program and goes a millisecond at a time. Its generated sessions use every kind of statement and option, at paces that don't divide evenly. The tests also damage the example's files, and run two crowded 24-hour sessions through the built program.
 
 **Checked at run time:** a workout or a log that breaks the rules of its format is refused, with its line. None of the rules above relies on a check at run time.

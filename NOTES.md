@@ -12,6 +12,8 @@ None.
 6. A prompt isn't dropped, shortened or late if there was room for it. For a cue, that's room that keeps its order, and an untrue countdown has no right to room.
 7. We never hear a cue after one that the workout reaches later, unless they were due together and that one has the higher priority.
 8. We never hear a `with … left` in a step that another limit cuts short.
+9. A step with `extend` or `trim` always ends at a clear point, unless a block around it or the log ends it first. No other step runs past one of its own limits.
+10. A `with … left` that we hear in a moved step came due with just that much of the step left.
 
 ## Other rules that a user would notice
 - A prompt is never cut off: it's said whole, said in its short form, or not said.
@@ -22,6 +24,9 @@ None.
 - Standing exactly at either end of a quiet stretch counts as being in it. Stretches may overlap, and the gap isn't kept at their edges.
 - A distance counts as reached when the runners first get there, even if they then stop. That time is rounded up to a millisecond, and a quiet stretch's is rounded outward.
 - A step or a repeat that's ended by a distance ends at just that distance, and the next step counts from there.
+- For `extend` and `trim`, a quiet stretch has been left from the millisecond in which a prompt could start again, even if the amount is a distance. So it's in the way while we stand at its far end, and for good if the log ends there. Of several stretches that are in the way at once, `extend` goes to the furthest end.
+- Whether a trimmed end, or a countdown in a moved step, is at or before the step's start goes by its own measure. So a distance that's a millimetre into the step is after its start, even in the same millisecond.
+- A step that's moved within one millisecond, or that's cut off before both of its ends, gets no row. Its countdowns still go by the new end.
 - A reminder's turn that falls exactly at the end of its block doesn't come due.
 - A limit that's reached in the log's last millisecond does cut a step short, and so makes its countdown untrue.
 - When a limit is reached between two steps, the cue for the next step isn't given. Cues after a block's last step are given if that step finished, and keep their whole window if nothing is left of the block.

@@ -4,8 +4,8 @@ import ./amounts { Amount, Measure, Thousandths, Unit }
 import ./mistake { Mistake }
 import ./voice { Length }
 import ./workout {
-  Block, Kind, Prompt, QuietStretch, Reminder, Rounds, Statement, Trigger, Wording, Workout,
-  round_marker,
+  Block, Clearance, Kind, Prompt, QuietStretch, Remedy, Reminder, Rounds, Statement, Trigger,
+  Wording, Workout, round_marker,
 }
 
 const letters = ascii_set_where(c => c is 'a'..='z' | 'A'..='Z')
@@ -73,6 +73,8 @@ fn Parser.statement(edit self) -> Statement {
     fail @mistake("`takes` goes straight after the words that it times")
   }
 
+  if @eat_remedy() is some(remedy) { fail @misplaced(remedy) }
+
   fail @expected("`say`, `run`, `repeat`, `every`, `after` or `with`")
 }
 
@@ -83,6 +85,11 @@ fn Parser.block(edit self, kind: Kind) -> Block {
   if @eat("for") {
     @add_limit(edit block)
     while @eat("or") { @add_limit(edit block) }
+  }
+
+  if @eat_remedy() is some(remedy) {
+    if kind is not :run or block.limits.is_empty() { fail @misplaced(remedy) }
+    block.clearance = @clearance(remedy, line)
   }
 
   if @input.eat_token("\{") {
@@ -135,6 +142,34 @@ fn Parser.add_limit(edit self, edit block: Block) {
   rounds = Rounds.of(@whole_number()) else fail @mistake("a `repeat` needs at least 1 round")
   _ = @input.eat_word(letters)
   block.kind = :repeat(rounds)
+}
+
+fn Parser.eat_remedy(edit self) -> Remedy? {
+  if @eat("extend") { :extend } else if @eat("trim") { :trim } else { none }
+}
+
+fn Parser.clearance(edit self, remedy: Remedy, line: Int) -> Clearance {
+  margin = @margin() catch mistake {
+    fail Mistake { ..mistake, message: "after `{remedy.name}`, {mistake.message}" }
+  }
+
+  if @eat("or") { fail @misplaced(remedy) }
+  if @eat_remedy() is not none {
+    fail @mistake("a `run` may have only one `extend` or `trim`")
+  }
+
+  Clearance { remedy, margin, line }
+}
+
+fn Parser.margin(edit self) -> Amount {
+  @require_word("for")
+  margin = @positive_amount()
+  @require_word("clear")
+  margin
+}
+
+fn Parser.misplaced(self, remedy: Remedy) -> Mistake {
+  @mistake("`{remedy.name}` goes straight after the last limit of a `run`")
 }
 
 fn Parser.reminder(edit self, delay: Amount, trigger: Trigger) -> Reminder {

@@ -121,3 +121,41 @@ test "any kind of space separates the words that a default length counts" {
     ["Keep", "left", "at", "the", "gate"].join(each(" ", "  ", "\u{a0}", "\u{2009}", "\u{3000}"))
   expect parse("say \"{words}\" run for 9s").body[0] is :cue(prompt) and prompt.full.length == 3000
 }
+
+test "`extend` or `trim` may follow a run's limits, and keeps the line of the word `run`" {
+  expect parse("run for 90s extend for 430m clear").body[0] is :block(jog)
+    and jog.clearance == Clearance { remedy: :extend, margin: distance(430_000), line: 1 }
+  expect parse("\nrun  # hard\n\"Tempo\" for 1km or 5:00\ntrim for 5 s clear \{ }").body[0]
+      is :block(tempo)
+    and tempo.clearance == Clearance { remedy: :trim, margin: time(5000), line: 2 }
+}
+
+test "`extend` or `trim` is a mistake anywhere else" {
+  word = each("extend", "trim")
+  place = each(
+    `repeat for 5min _ { run for 1s }`,
+    `repeat for 2 rounds _ { run for 1s }`,
+    `run "Set" _ { run for 1s }`,
+    `run _ for 1s`,
+    `run for 1s _ or 5m`,
+    `run for 1s { _ }`,
+    `run for 1s { } _`,
+    `run for 1s say "Go" _`,
+    `_ run for 1s`,
+  )
+
+  expect mistake_in(place.replace("_", "{word} for 5s clear"))
+    == "1: `{word}` goes straight after the last limit of a `run`"
+}
+
+test "mistakes in `extend` and `trim`" {
+  word = each("extend", "trim")
+  expect mistake_in("run for 9s {word} for 5s clear\n{each("extend", "trim")} for 5s clear")
+    == "2: a `run` may have only one `extend` or `trim`"
+  expect mistake_in("run for 9s {word} for 0m clear")
+    == "1: after `{word}`, this distance has to be more than 0"
+  expect mistake_in("run for 9s {word} 5s clear")
+    == "1: after `{word}`, expected `for`, but found `5s`"
+  expect mistake_in("run for 9s {word} for 5s")
+    == "1: after `{word}`, expected `clear`, but the file ends"
+}

@@ -10,8 +10,19 @@ pub data QuietStretch { name: Text, near: Thousandths, far: Thousandths } where 
 
 pub type Statement = cue(Prompt) | reminder(Reminder) | block(Block)
 
-// A block ends at whichever of its limits comes first.
-pub data Block { kind: Kind, name: Text?, limits: List<Amount>, body: List<Statement> }
+// A block ends at whichever of its limits comes first, unless its clearance moves that end.
+pub data Block {
+  kind: Kind,
+  name: Text?,
+  limits: List<Amount>,
+  clearance: Clearance? = none,  // Only a `run` with limits has one.
+  body: List<Statement>,
+}
+
+// Asks for a step to end at least `margin` before the next quiet stretch. `line` is its `run`'s.
+pub data Clearance { remedy: Remedy, margin: Amount, line: Int } where margin.value > 0
+
+pub type Remedy = extend | trim
 
 pub type Rounds = Int where it > 0
 

@@ -1,6 +1,7 @@
 // What a workout means on a given run, for claims to compare the program with. None of it is built.
 import ./amounts { Amount }
 import ./pace_log { Cutoff, PaceLog, Point, end_of_time }
+import ./route { Route }
 import ./workout { Block, Prompt, QuietStretch, Reminder, Rounds, Statement, Trigger, Workout }
 
 // Where something stopped, and whether it came to its own end or was cut off from outside.
@@ -32,8 +33,8 @@ pub spec fn first_limit(log: PaceLog, limits: [Amount], start: Point) -> Point? 
 
 // The furthest that a block may go. `cutoff` is where the blocks around it, or the log, have to
 // end.
-pub spec fn stop(log: PaceLog, block: Block, start: Point, cutoff: Cutoff) -> Cutoff {
-  limit = first_limit(log, block.limits, start) else return cutoff
+pub spec fn stop(route: Route, block: Block, start: Point, cutoff: Cutoff) -> Cutoff {
+  limit = first_limit(route.log, block.limits, start) else return cutoff
   if limit.time > cutoff.point.time { return cutoff }
   Cutoff {
     point: if is_no_later(limit, cutoff.point) { limit } else { cutoff.point },
@@ -45,15 +46,16 @@ pub spec fn stop(log: PaceLog, block: Block, start: Point, cutoff: Cutoff) -> Cu
 pub spec fn waits(block: Block) -> Bool { block.kind is :run and block.limits.size > 0 }
 
 // A block goes on to its stop, unless it runs out of steps or rounds first.
-pub spec fn block_ending(log: PaceLog, block: Block, start: Point, cutoff: Cutoff) -> Ending {
-  last = stop(log, block, start, cutoff)
+pub spec fn block_ending(route: Route, block: Block, start: Point, cutoff: Cutoff) -> Ending {
+  last = stop(route, block, start, cutoff)
   inside = match block.kind {
-    :run => steps_ending(log, block.body, 0, start, last)
-    :repeat(rounds) => rounds_ending(log, block.body, rounds_of(rounds), start, last)
+    :run => steps_ending(route, block.body, 0, start, last)
+    :repeat(rounds) => rounds_ending(route, block.body, rounds_of(rounds), start, last)
   }
 
   if inside.is_done and not waits(block) { return inside }
-  is_done = first_limit(log, block.limits, start) is some(limit) and limit.time <= cutoff.point.time
+  is_done =
+    first_limit(route.log, block.limits, start) is some(limit) and limit.time <= cutoff.point.time
   Ending { point: last.point, is_done }
 }
 
@@ -64,7 +66,7 @@ pub spec fn rounds_of(rounds: Rounds?) -> Int {
 
 // Each round begins where the last one ended, while there's time.
 pub spec fn rounds_ending(
-  log: PaceLog,
+  route: Route,
   body: [Statement],
   rounds: Int,
   start: Point,
@@ -72,8 +74,8 @@ pub spec fn rounds_ending(
 ) -> Ending {
   if rounds <= 0 { return Ending { point: start, is_done: true } }
   if start.time >= cutoff.point.time { return Ending { point: start, is_done: false } }
-  round = steps_ending(log, body, 0, start, cutoff)
-  if round.is_done { rounds_ending(log, body, rounds - 1, round.point, cutoff) } else { round }
+  round = steps_ending(route, body, 0, start, cutoff)
+  if round.is_done { rounds_ending(route, body, rounds - 1, round.point, cutoff) } else { round }
 }
 
 // Once time is up, nothing more happens in a body, unless all of its steps are done.
@@ -83,7 +85,7 @@ pub spec fn is_too_late(body: [Statement], at: Int, now: Point, cutoff: Cutoff) 
 
 // Each step from `at` on begins where the last one ended. Prompts take no time.
 pub spec fn steps_ending(
-  log: PaceLog,
+  route: Route,
   body: [Statement],
   at: Int,
   now: Point,
@@ -91,9 +93,9 @@ pub spec fn steps_ending(
 ) -> Ending {
   if not (0 <= at < body.size) { return Ending { point: now, is_done: true } }
   if is_too_late(body, at, now, cutoff) { return Ending { point: now, is_done: false } }
-  :block(block) = body[at] else return steps_ending(log, body, at + 1, now, cutoff)
-  step = block_ending(log, block, now, cutoff)
-  if step.is_done { steps_ending(log, body, at + 1, step.point, cutoff) } else { step }
+  :block(block) = body[at] else return steps_ending(route, body, at + 1, now, cutoff)
+  step = block_ending(route, block, now, cutoff)
+  if step.is_done { steps_ending(route, body, at + 1, step.point, cutoff) } else { step }
 }
 
 pub spec fn log_cutoff(log: PaceLog) -> Cutoff {
@@ -101,7 +103,7 @@ pub spec fn log_cutoff(log: PaceLog) -> Cutoff {
 }
 
 pub spec fn workout_ending(plan: Workout, log: PaceLog) -> Ending {
-  steps_ending(log, plan.body, 0, start_line, log_cutoff(log))
+  steps_ending(Route { log, quiet: plan.quiet }, plan.body, 0, start_line, log_cutoff(log))
 }
 
 // Whether the runners are in a quiet stretch at any instant from `start` up to `end`.
@@ -204,47 +206,47 @@ pub spec fn Agenda.then(self, next: Agenda) -> Agenda {
 }
 
 pub spec fn workout_agenda(plan: Workout, log: PaceLog) -> Agenda {
-  body_agenda(log, plan.body, start_line, log_cutoff(log), false)
+  body_agenda(Route { log, quiet: plan.quiet }, plan.body, start_line, log_cutoff(log), false)
 }
 
-pub spec fn block_agenda(log: PaceLog, block: Block, start: Point, cutoff: Cutoff) -> Agenda {
-  last = stop(log, block, start, cutoff)
+pub spec fn block_agenda(route: Route, block: Block, start: Point, cutoff: Cutoff) -> Agenda {
+  last = stop(route, block, start, cutoff)
   match block.kind {
-    :run => body_agenda(log, block.body, start, last, waits(block))
-    :repeat(rounds) => rounds_agenda(log, block.body, rounds_of(rounds), start, last)
+    :run => body_agenda(route, block.body, start, last, waits(block))
+    :repeat(rounds) => rounds_agenda(route, block.body, rounds_of(rounds), start, last)
   }
 }
 
 pub spec fn rounds_agenda(
-  log: PaceLog,
+  route: Route,
   body: [Statement],
   rounds: Int,
   start: Point,
   cutoff: Cutoff,
 ) -> Agenda {
   if rounds <= 0 or start.time >= cutoff.point.time { return Agenda {} }
-  first = body_agenda(log, body, start, cutoff, false)
-  round = steps_ending(log, body, 0, start, cutoff)
+  first = body_agenda(route, body, start, cutoff, false)
+  round = steps_ending(route, body, 0, start, cutoff)
   if not round.is_done { return first }
-  first.then(rounds_agenda(log, body, rounds - 1, round.point, cutoff))
+  first.then(rounds_agenda(route, body, rounds - 1, round.point, cutoff))
 }
 
 // A body's cues and steps, and then its own reminders, which end when it does. If it `lasts`,
 // that's at the cutoff, even if its steps are done sooner.
 pub spec fn body_agenda(
-  log: PaceLog,
+  route: Route,
   body: [Statement],
   start: Point,
   cutoff: Cutoff,
   lasts: Bool,
 ) -> Agenda {
-  end = if lasts { cutoff.point } else { steps_ending(log, body, 0, start, cutoff).point }
-  steps_agenda(log, body, 0, start, cutoff, lasts)
-    .then(reminders_agenda(log, started(log, body, 0, start, cutoff), end.time, cutoff))
+  end = if lasts { cutoff.point } else { steps_ending(route, body, 0, start, cutoff).point }
+  steps_agenda(route, body, 0, start, cutoff, lasts)
+    .then(reminders_agenda(route.log, started(route, body, 0, start, cutoff), end.time, cutoff))
 }
 
 pub spec fn steps_agenda(
-  log: PaceLog,
+  route: Route,
   body: [Statement],
   at: Int,
   now: Point,
@@ -254,22 +256,22 @@ pub spec fn steps_agenda(
   if not (0 <= at < body.size) or is_too_late(body, at, now, cutoff) { return Agenda {} }
   match body[at] {
     :cue(prompt) => {
-      call = cue_call(log, prompt, now, next_end(log, body, at + 1, now, cutoff, lasts))
-      Agenda { calls: [call] }.then(steps_agenda(log, body, at + 1, now, cutoff, lasts))
+      call = cue_call(route.log, prompt, now, next_end(route, body, at + 1, now, cutoff, lasts))
+      Agenda { calls: [call] }.then(steps_agenda(route, body, at + 1, now, cutoff, lasts))
     }
-    :reminder(_) => steps_agenda(log, body, at + 1, now, cutoff, lasts)
+    :reminder(_) => steps_agenda(route, body, at + 1, now, cutoff, lasts)
     :block(block) => {
-      inside = block_agenda(log, block, now, cutoff)
-      step = block_ending(log, block, now, cutoff)
+      inside = block_agenda(route, block, now, cutoff)
+      step = block_ending(route, block, now, cutoff)
       if not step.is_done { return inside }
-      inside.then(steps_agenda(log, body, at + 1, step.point, cutoff, lasts))
+      inside.then(steps_agenda(route, body, at + 1, step.point, cutoff, lasts))
     }
   }
 }
 
 // The end of what a cue announces. That's the next step, or else what's left of a block that lasts.
 pub spec fn next_end(
-  log: PaceLog,
+  route: Route,
   body: [Statement],
   at: Int,
   now: Point,
@@ -280,13 +282,13 @@ pub spec fn next_end(
     return if lasts and now.time < cutoff.point.time { cutoff.point.time } else { none }
   }
 
-  :block(block) = body[at] else return next_end(log, body, at + 1, now, cutoff, lasts)
-  block_ending(log, block, now, cutoff).point.time
+  :block(block) = body[at] else return next_end(route, body, at + 1, now, cutoff, lasts)
+  block_ending(route, block, now, cutoff).point.time
 }
 
 // The reminders that a body gets to from `at` on, and where.
 pub spec fn started(
-  log: PaceLog,
+  route: Route,
   body: [Statement],
   at: Int,
   now: Point,
@@ -294,11 +296,11 @@ pub spec fn started(
 ) -> [(Reminder, Point)] {
   if not (0 <= at < body.size) or is_too_late(body, at, now, cutoff) { return [] }
   match body[at] {
-    :cue(_) => started(log, body, at + 1, now, cutoff)
-    :reminder(reminder) => [(reminder, now)] + started(log, body, at + 1, now, cutoff)
+    :cue(_) => started(route, body, at + 1, now, cutoff)
+    :reminder(reminder) => [(reminder, now)] + started(route, body, at + 1, now, cutoff)
     :block(block) => {
-      step = block_ending(log, block, now, cutoff)
-      if step.is_done { started(log, body, at + 1, step.point, cutoff) } else { [] }
+      step = block_ending(route, block, now, cutoff)
+      if step.is_done { started(route, body, at + 1, step.point, cutoff) } else { [] }
     }
   }
 }

@@ -3,6 +3,7 @@
 import ./amounts { Amount }
 import ./meaning { Agenda, Call, Ending, Lapse }
 import ./pace_log { Cutoff, PaceLog, Point, end_of_time }
+import ./route { Route }
 import ./voice { Request, Span }
 import ./workout { Block, Prompt, QuietStretch, Reminder, Rounds, Statement, Wording, Workout }
 
@@ -33,7 +34,7 @@ pub data Timeline {
 }
 
 type Walk {
-  log: read PaceLog,
+  route: Route,
   now: Point = Point { time: 0, distance: 0 },
   round: Int = 0,  // The round of the innermost repeat.
   occurrences: List<Occurrence> = [],
@@ -63,7 +64,7 @@ pub fn build(plan: Workout, log: PaceLog) -> Timeline {
     }
   }
 
-  var walk = Walk { log }
+  var walk = Walk { route: Route { log, quiet: plan.quiet } }
   is_finished =
     walk.scope(plan.body, Cutoff { point: log.end(), is_limit: false }, lasts_to_cutoff: false)
   Timeline {
@@ -176,26 +177,26 @@ fn earlier(a: Point, b: Point) -> Point {
 // Runs a block until it ends, or until `cutoff`, where a block around it or the log does. Returns
 // whether it came to its own end.
 fn Walk.block(edit self, block: Block, cutoff: Cutoff) -> Bool {
-  proved require 0 <= @now.time <= cutoff.point.time and cutoff.is_within(@log)
+  proved require 0 <= @now.time <= cutoff.point.time and cutoff.is_within(@route.log)
   proved require has_cues_in_order(@occurrences, @now.time)
   claim has_cues_in_order(@occurrences, @now.time)
   claim (old @now.time) <= @now.time <= cutoff.point.time
   claim adds_only_ended_reminders(old @occurrences, @occurrences, @now.time)
-  claim @log == old @log
+  claim @route == old @route
   claim Ending { point: @now, is_done: result }
-    == meaning.block_ending(@log, block, old @now, cutoff)
-  claim @has_added(old self, meaning.block_agenda(@log, block, old @now, cutoff))
+    == meaning.block_ending(@route, block, old @now, cutoff)
+  claim @has_added(old self, meaning.block_agenda(@route, block, old @now, cutoff))
 
   // No limit goes by before the block ends, and a run that has any lasts until one does.
-  claim every limit in block.limits { not @log.has_gone_by(limit, old @now, @now.time - 1) }
+  claim every limit in block.limits { not @route.log.has_gone_by(limit, old @now, @now.time - 1) }
   claim if meaning.waits(block) and @now.time < cutoff.point.time {
-    any limit in block.limits { @log.has_gone_by(limit, old @now, @now.time) }
+    any limit in block.limits { @route.log.has_gone_by(limit, old @now, @now.time) }
   }
 
   own_end = block.limits
-    .filter_map(limit => @log.advance(@now, limit))
+    .filter_map(limit => @route.log.advance(@now, limit))
     .min_by(end => (end.time, end.distance))
-  prove own_end == meaning.first_limit(@log, block.limits, @now)
+  prove own_end == meaning.first_limit(@route.log, block.limits, @now)
   reaches_limit = own_end is some(end) and end.time <= cutoff.point.time
   stop = Cutoff {
     point: earlier(own_end else cutoff.point, cutoff.point),
@@ -219,39 +220,39 @@ fn Walk.block(edit self, block: Block, cutoff: Cutoff) -> Bool {
 
 // Returns whether it got through all of its rounds.
 fn Walk.repeat(edit self, block: Block, rounds: Rounds?, cutoff: Cutoff) -> Bool {
-  proved require 0 <= @now.time <= cutoff.point.time and cutoff.is_within(@log)
+  proved require 0 <= @now.time <= cutoff.point.time and cutoff.is_within(@route.log)
   proved require has_cues_in_order(@occurrences, @now.time)
   claim has_cues_in_order(@occurrences, @now.time)
   claim (old @now.time) <= @now.time <= cutoff.point.time
   claim adds_only_ended_reminders(old @occurrences, @occurrences, @now.time)
-  claim @log == old @log
+  claim @route == old @route
   claim Ending { point: @now, is_done: result }
-    == meaning.rounds_ending(@log, block.body, meaning.rounds_of(rounds), old @now, cutoff)
+    == meaning.rounds_ending(@route, block.body, meaning.rounds_of(rounds), old @now, cutoff)
   claim @has_added(
     old self,
-    meaning.rounds_agenda(@log, block.body, meaning.rounds_of(rounds), old @now, cutoff),
+    meaning.rounds_agenda(@route, block.body, meaning.rounds_of(rounds), old @now, cutoff),
   )
 
   outer_round = @round
-  spec all = meaning.rounds_agenda(@log, block.body, meaning.rounds_of(rounds), @now, cutoff)
+  spec all = meaning.rounds_agenda(@route, block.body, meaning.rounds_of(rounds), @now, cutoff)
   spec var done = Agenda {}
   total: Text = if rounds is some(count) { " of {count}" } else { "" }
   var completed = 0
   while completed != rounds and @now.time < cutoff.point.time {
-    invariant 0 <= completed <= meaning.rounds_of(rounds) and @log == old @log
+    invariant 0 <= completed <= meaning.rounds_of(rounds) and @route == old @route
     invariant meaning.rounds_ending(
-      @log,
+      @route,
       block.body,
       meaning.rounds_of(rounds) - completed,
       @now,
       cutoff,
-    ) == meaning.rounds_ending(@log, block.body, meaning.rounds_of(rounds), old @now, cutoff)
+    ) == meaning.rounds_ending(@route, block.body, meaning.rounds_of(rounds), old @now, cutoff)
     invariant @has_added(old self, done)
     invariant done.then(
-      meaning.rounds_agenda(@log, block.body, meaning.rounds_of(rounds) - completed, @now, cutoff)
+      meaning.rounds_agenda(@route, block.body, meaning.rounds_of(rounds) - completed, @now, cutoff)
     ) == all
 
-    spec done = done.then(meaning.body_agenda(@log, block.body, @now, cutoff, false))
+    spec done = done.then(meaning.body_agenda(@route, block.body, @now, cutoff, false))
     @round = completed + 1
     if block.name is some(name) {
       @headings.push(Heading { time: @now.time, title: "{name}, round {@round}{total}" })
@@ -267,25 +268,25 @@ fn Walk.repeat(edit self, block: Block, rounds: Rounds?, cutoff: Cutoff) -> Bool
 
 // Runs statements in order, and returns whether it got through them all.
 fn Walk.scope(edit self, body: [Statement], cutoff: Cutoff, lasts_to_cutoff: Bool) -> Bool {
-  proved require 0 <= @now.time <= cutoff.point.time and cutoff.is_within(@log)
+  proved require 0 <= @now.time <= cutoff.point.time and cutoff.is_within(@route.log)
   proved require has_cues_in_order(@occurrences, @now.time)
   claim has_cues_in_order(@occurrences, @now.time)
   claim (old @now.time) <= @now.time <= cutoff.point.time
   claim adds_only_ended_reminders(old @occurrences, @occurrences, @now.time)
-  claim @log == old @log
-  claim result == meaning.steps_ending(@log, body, 0, old @now, cutoff).is_done
+  claim @route == old @route
+  claim result == meaning.steps_ending(@route, body, 0, old @now, cutoff).is_done
   claim @now
     == if lasts_to_cutoff {
       cutoff.point
     } else {
-      meaning.steps_ending(@log, body, 0, old @now, cutoff).point
+      meaning.steps_ending(@route, body, 0, old @now, cutoff).point
     }
 
-  claim @has_added(old self, meaning.body_agenda(@log, body, old @now, cutoff, lasts_to_cutoff))
+  claim @has_added(old self, meaning.body_agenda(@route, body, old @now, cutoff, lasts_to_cutoff))
 
   // `done` is the part of `steps` that's behind us. Announcements don't have their step's end yet.
   spec first = @occurrences.size
-  spec steps = meaning.steps_agenda(@log, body, 0, @now, cutoff, lasts_to_cutoff)
+  spec steps = meaning.steps_agenda(@route, body, 0, @now, cutoff, lasts_to_cutoff)
   spec var done = Agenda {}
   last_step = body.find_last_where(statement => statement.takes_time()) else -1
   var announcements = List<Size>(), reminders = List<(Reminder, Point)>(), is_done = true
@@ -294,16 +295,16 @@ fn Walk.scope(edit self, body: [Statement], cutoff: Cutoff, lasts_to_cutoff: Boo
     invariant has_cues_in_order(@occurrences, @now.time)
 
     // We leave as soon as a step is cut off.
-    invariant is_done and @log == old @log
+    invariant is_done and @route == old @route
 
     // The steps that are left end where the whole body does.
-    invariant meaning.steps_ending(@log, body, at, @now, cutoff)
-      == meaning.steps_ending(@log, body, 0, old @now, cutoff)
+    invariant meaning.steps_ending(@route, body, at, @now, cutoff)
+      == meaning.steps_ending(@route, body, 0, old @now, cutoff)
     invariant every id in announcements { first <= id < @occurrences.size }
-    invariant done.then(meaning.steps_agenda(@log, body, at, @now, cutoff, lasts_to_cutoff))
+    invariant done.then(meaning.steps_agenda(@route, body, at, @now, cutoff, lasts_to_cutoff))
       == steps
-    invariant reminders + meaning.started(@log, body, at, @now, cutoff)
-      == meaning.started(@log, body, 0, old @now, cutoff)
+    invariant reminders + meaning.started(@route, body, at, @now, cutoff)
+      == meaning.started(@route, body, 0, old @now, cutoff)
     invariant adds_lapses(old @unreached, @unreached, done.lapses)
     invariant @occurrences.size == first + done.calls.size
     invariant every id in 0..first { @occurrences[id] == (old @occurrences)[id] }
@@ -312,7 +313,7 @@ fn Walk.scope(edit self, body: [Statement], cutoff: Cutoff, lasts_to_cutoff: Boo
         and if announcements.has(id) {
           @occurrences[id].awaits(
             done.calls[id - first],
-            meaning.next_end(@log, body, at, @now, cutoff, lasts_to_cutoff),
+            meaning.next_end(@route, body, at, @now, cutoff, lasts_to_cutoff),
           )
         } else {
           @occurrences[id].is_for(done.calls[id - first])
@@ -327,14 +328,15 @@ fn Walk.scope(edit self, body: [Statement], cutoff: Cutoff, lasts_to_cutoff: Boo
 
     match statement {
       :cue(prompt) => {
-        spec step_end = meaning.next_end(@log, body, at, @now, cutoff, lasts_to_cutoff)
-        spec done = done.then(Agenda { calls: [meaning.cue_call(@log, prompt, @now, step_end)] })
+        spec step_end = meaning.next_end(@route, body, at, @now, cutoff, lasts_to_cutoff)
+        spec done =
+          done.then(Agenda { calls: [meaning.cue_call(@route.log, prompt, @now, step_end)] })
         if prompt.window is none { announcements.push(@occurrences.size) }
         @occurrences.push(@occurrence(prompt, @now))
       }
       :reminder(reminder) => reminders.push((reminder, @now))
       :block(block) => {
-        spec done = done.then(meaning.block_agenda(@log, block, @now, cutoff))
+        spec done = done.then(meaning.block_agenda(@route, block, @now, cutoff))
         is_done = @block(block, cutoff)
         @expire(edit announcements)
         if not is_done { break }
@@ -349,13 +351,13 @@ fn Walk.scope(edit self, body: [Statement], cutoff: Cutoff, lasts_to_cutoff: Boo
     @expire(edit announcements)
   }
 
-  prove done == steps and reminders == meaning.started(@log, body, 0, old @now, cutoff)
+  prove done == steps and reminders == meaning.started(@route, body, 0, old @now, cutoff)
   prove @has_added(old self, steps)
   for at, (reminder, start) in reminders {
     invariant has_cues_in_order(@occurrences, @now.time)
     invariant @has_added(
       old self,
-      steps.then(meaning.reminders_agenda(@log, reminders[..at], @now.time, cutoff)),
+      steps.then(meaning.reminders_agenda(@route.log, reminders[..at], @now.time, cutoff)),
     )
 
     @remind(reminder, start, cutoff)
@@ -366,28 +368,32 @@ fn Walk.scope(edit self, body: [Statement], cutoff: Cutoff, lasts_to_cutoff: Boo
 
 // Adds each turn of a reminder whose block has just ended.
 fn Walk.remind(edit self, reminder: Reminder, start: Point, cutoff: Cutoff) {
-  proved require 0 <= cutoff.point.time and cutoff.is_within(@log)
+  proved require 0 <= cutoff.point.time and cutoff.is_within(@route.log)
   claim @now == old @now
   claim every id in (old @occurrences).size..@occurrences.size {
     @occurrences[id].request.is_reminder
   }
 
   claim adds_only_ended_reminders(old @occurrences, @occurrences, @now.time)
-  claim @has_added(old self, meaning.reminder_agenda(@log, reminder, start, @now.time, cutoff))
+  claim @has_added(
+    old self,
+    meaning.reminder_agenda(@route.log, reminder, start, @now.time, cutoff),
+  )
 
   // Whatever the limits are, a countdown is given time only if the runners do get to the end of
   // what it counts, or the log runs out on the way.
   claim every id in (old @occurrences).size..@occurrences.size {
     request = @occurrences[id].request
     if reminder.trigger is :countdown(limit) and request.due < request.deadline {
-      @log.has_gone_by(limit, start, cutoff.point.time) or cutoff.point == @log.end_point()
+      @route.log.has_gone_by(limit, start, cutoff.point.time)
+        or cutoff.point == @route.log.end_point()
     }
   }
 
   block_end = @now.time
   first_id = @occurrences.size
-  var next = @log.advance(start, reminder.delay)
-  spec all = meaning.turns(@log, reminder, start, block_end, cutoff)
+  var next = @route.log.advance(start, reminder.delay)
+  spec all = meaning.turns(@route.log, reminder, start, block_end, cutoff)
   spec var since = start
   while next is some(due) and due.time < block_end {
     spec done = @occurrences.size - first_id
@@ -396,8 +402,8 @@ fn Walk.remind(edit self, reminder: Reminder, start: Point, cutoff: Cutoff) {
     invariant if next is none {
       done == all.size
     } else {
-      next == @log.point_after(since, reminder.delay)
-        and all[done..] == meaning.turns(@log, reminder, since, block_end, cutoff)
+      next == @route.log.point_after(since, reminder.delay)
+        and all[done..] == meaning.turns(@route.log, reminder, since, block_end, cutoff)
     }
 
     var occurrence = @occurrence(reminder.prompt, due)
@@ -409,7 +415,12 @@ fn Walk.remind(edit self, reminder: Reminder, start: Point, cutoff: Cutoff) {
     }
 
     // Turns that were held up would otherwise be said one straight after another.
-    next = if reminder.trigger is :recurring { @log.advance(due, reminder.delay) } else { none }
+    next = if reminder.trigger is :recurring {
+      @route.log.advance(due, reminder.delay)
+    } else {
+      none
+    }
+
     if next is some(turn) { occurrence.close_by(turn.time, :next_turn) }
     @occurrences.push(occurrence)
     spec since = due
@@ -423,7 +434,7 @@ fn Walk.remind(edit self, reminder: Reminder, start: Point, cutoff: Cutoff) {
 
 // Whether another limit ends a step before `limit` is reached. The end of the log isn't one.
 fn Walk.is_cut_short(self, limit: Amount, start: Point, cutoff: Cutoff) -> Bool {
-  is_reached = @log.advance(start, limit) is some(end) and end.time <= cutoff.point.time
+  is_reached = @route.log.advance(start, limit) is some(end) and end.time <= cutoff.point.time
   cutoff.is_limit and not is_reached
 }
 
@@ -457,11 +468,11 @@ fn Occurrence.close_by(edit self, time: Int, closing: Closing) {
 
 // Makes the next occurrence, with all of its window.
 fn Walk.occurrence(self, prompt: Prompt, due: Point) -> Occurrence {
-  claim result.is_for(meaning.call_at(@log, prompt, due))
+  claim result.is_for(meaning.call_at(@route.log, prompt, due))
   claim result.request.id == @occurrences.size and result.closing is :window
 
   deadline = match prompt.window {
-    some(window) => @log.advance(due, window)?.time else end_of_time
+    some(window) => @route.log.advance(due, window)?.time else end_of_time
     none => due.time + workout.default_patience + prompt.full.length
   }
 

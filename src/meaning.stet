@@ -1,8 +1,10 @@
 // What a workout means on a given run, for claims to compare the program with. None of it is built.
 import ./amounts { Amount }
 import ./pace_log { Cutoff, PaceLog, Point, end_of_time }
-import ./route { Route }
-import ./workout { Block, Prompt, QuietStretch, Reminder, Rounds, Statement, Trigger, Workout }
+import ./route { Move, Route }
+import ./workout {
+  Block, Clearance, Prompt, QuietStretch, Reminder, Rounds, Statement, Trigger, Workout,
+}
 
 // Where something stopped, and whether it came to its own end or was cut off from outside.
 pub spec data Ending { point: Point, is_done: Bool }
@@ -29,6 +31,53 @@ pub spec fn first_limit(log: PaceLog, limits: [Amount], start: Point) -> Point? 
   others = first_limit(log, limits[..limits.size - 1], start)
   end = log.point_after(start, last) else return others
   if others is some(other) and is_no_later(other, end) { other } else { end }
+}
+
+// Whether a stretch hasn't been left at `point`, and begins less than `margin` ahead.
+pub spec fn is_in_the_way(
+  log: PaceLog,
+  stretch: QuietStretch,
+  margin: Amount,
+  point: Point,
+) -> Bool {
+  log.stays_within(stretch.far, point.time) and match margin.measure {
+    :time => log.gets_to(stretch.near, point.time + margin.value - 1)
+    :distance => stretch.near - point.distance < margin.value
+  }
+}
+
+pub spec fn obstacles(route: Route, margin: Amount, point: Point) -> [QuietStretch] {
+  route.quiet.filter(stretch => is_in_the_way(route.log, stretch, margin, point))
+}
+
+// Goes on to where all that's in the way has been left, and so on until the point is clear.
+pub spec fn extended(route: Route, margin: Amount, point: Point) -> Point? {
+  decreases max(route.log.end_point().time - point.time, 0)
+
+  far = obstacles(route, margin, point).map(stretch => stretch.far).max() else return point
+  extended(route, margin, try route.log.exit_point(far))
+}
+
+// Goes back to `margin` before all that's in the way, and so on until the point is clear.
+pub spec fn trimmed(route: Route, margin: Amount, start: Point, point: Point) -> Point? {
+  decreases max(point.along(margin.measure) - start.along(margin.measure), 0)
+
+  near = obstacles(route, margin, point).map(stretch => stretch.near).min() else return point
+  back = try route.log.point_before(route.log.entry_point(near), margin, start)
+  trimmed(route, margin, start, back)
+}
+
+// A step is moved if the log gets to its planned end, and that isn't clear.
+pub spec fn move_from(route: Route, clearance: Clearance, start: Point, planned: Point) -> Move? {
+  in_the_way = obstacles(route, clearance.margin, planned)
+  if in_the_way.size == 0 or route.log.end_point().time < planned.time { return none }
+  further = extended(route, clearance.margin, planned)
+  end = match clearance.remedy {
+    :extend => further
+    :trim => trimmed(route, clearance.margin, start, planned) else further
+  }
+
+  Move { end, stretch: in_the_way[0].name }
 }
 
 // The furthest that a block may go. `cutoff` is where the blocks around it, or the log, have to

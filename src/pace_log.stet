@@ -10,6 +10,13 @@ pub const end_of_time = 1 << 60
 // Milliseconds and millimetres from the start.
 pub data Point { time: Int, distance: Int }
 
+pub fn Point.along(self, measure: Measure) -> Int {
+  match measure {
+    :time => @time
+    :distance => @distance
+  }
+}
+
 // Where a block has to end. That's at a limit, its own or one around it, or else where the log
 // does.
 pub data Cutoff { point: Point, is_limit: Bool }
@@ -98,12 +105,43 @@ pub fn PaceLog.distance_at(self, time: Int) -> Int {
   claim result == @position(time)
   claim @lead(time, result) >= 0 and @lead(time, result + 1) < 0
 
+  @rounded_distance(time, :floor)
+}
+
+fn PaceLog.rounded_distance(self, time: Int, rounding: Round) -> Int {
+  require time >= 0
+  claim if rounding == :floor { result == @position(time) }
+  claim every distance: Int {
+    if rounding == :floor { (@lead(time, distance) >= 0) == (distance <= result) }
+  }
+
+  claim every distance: Int {
+    if rounding == :ceiling { (@lead(time, distance) > 0) == (distance < result) }
+  }
+
   next = @samples.partition_point(sample => sample.time <= time)
   before = @samples[next - 1]
   after = @samples.get(next) else return before.distance
-  covered =
-    (after.distance - before.distance).mul_div(time - before.time, after.time - before.time, :floor)
+  covered = (after.distance - before.distance).mul_div(
+    time - before.time,
+    after.time - before.time,
+    rounding,
+  )
   before.distance + (covered else panic("a part is no larger than the whole"))
+}
+
+// By `time`, the runners have entered each stretch that begins at or before this distance.
+pub fn PaceLog.furthest_entered(self, time: Int) -> Int {
+  claim every near: Int { @gets_to(near, time) == (near <= result) }
+
+  max(@rounded_distance(time, :floor), @rounded_distance(time + 1, :ceiling) - 1)
+}
+
+// By `time`, the runners have left each stretch that ends at or before this distance.
+pub fn PaceLog.furthest_left(self, time: Int) -> Int {
+  claim every far: Int { @stays_within(far, time) == (far > result) }
+
+  min(@rounded_distance(time, :floor), @rounded_distance(time + 1, :ceiling) - 1)
 }
 
 // When the runners pass `distance` on their way from one sample to the next.
@@ -184,6 +222,30 @@ pub fn PaceLog.advance(self, start: Point, amount: amounts.Amount) -> Point? {
   }
 }
 
+// The point that's `amount` before `end`, or none if that's at or before `start`.
+pub fn PaceLog.retreat(self, end: Point, amount: amounts.Amount, start: Point) -> Point? {
+  claim result == @point_before(end, amount, start)
+
+  rest = end.along(amount.measure) - amount.value - start.along(amount.measure)
+  if rest <= 0 { return none }
+  @advance(start, amounts.Amount { ..amount, value: rest })
+}
+
+// Where the runners enter a stretch that begins at `near`. That's at the end of time if they don't.
+pub fn PaceLog.entry(self, near: Thousandths) -> Point {
+  claim result == @entry_point(near)
+
+  Point { time: @arrival(near, :floor) else end_of_time, distance: near }
+}
+
+// Where the runners leave a stretch that ends at `far`, if they ever do.
+pub fn PaceLog.exit(self, far: Thousandths) -> Point? {
+  claim result == @exit_point(far)
+
+  time = @departure(far)
+  if time == end_of_time { none } else { Point { time, distance: far } }
+}
+
 // All the time that the runners spend from one distance to another, including any that they spend
 // standing at either end. It's rounded outward.
 pub fn PaceLog.time_between(self, near: Thousandths, far: Thousandths) -> Span? {
@@ -262,6 +324,24 @@ pub spec fn PaceLog.point_after(self, start: Point, amount: amounts.Amount) -> P
   }
 }
 
+// The point that's `amount` before `end`, if that's after `start`.
+pub spec fn PaceLog.point_before(self, end: Point, amount: amounts.Amount, start: Point) -> Point? {
+  rest = end.along(amount.measure) - start.along(amount.measure) - amount.value
+  if rest <= 0 { return none }
+  @point_after(start, amounts.Amount { ..amount, value: try Thousandths.of(rest) })
+}
+
+// These two are the ends of a stretch, found by trying every millisecond.
+pub spec fn PaceLog.entry_point(self, near: Thousandths) -> Point {
+  time = range_list(0, @end_point().time + 1).find_where(time => @gets_to(near, time))
+  Point { time: time else end_of_time, distance: near }
+}
+
+pub spec fn PaceLog.exit_point(self, far: Thousandths) -> Point? {
+  time = range_list(0, @end_point().time + 1).find_where(time => not @stays_within(far, time))
+  Point { time: try time, distance: far }
+}
+
 // Whether the runners have gone `amount` further than `start` by `time`.
 pub spec fn PaceLog.has_gone_by(self, amount: amounts.Amount, start: Point, time: Int) -> Bool {
   time >= start.time and match amount.measure {
@@ -272,11 +352,11 @@ pub spec fn PaceLog.has_gone_by(self, amount: amounts.Amount, start: Point, time
 
 // These three are about the instants between `time` and the next millisecond. At one of those, the
 // runners are at least as far as `near`, no further than `far`, or both.
-spec fn PaceLog.gets_to(self, near: Int, time: Int) -> Bool {
+pub spec fn PaceLog.gets_to(self, near: Int, time: Int) -> Bool {
   @lead(time, near) >= 0 or @lead(time + 1, near) > 0
 }
 
-spec fn PaceLog.stays_within(self, far: Int, time: Int) -> Bool {
+pub spec fn PaceLog.stays_within(self, far: Int, time: Int) -> Bool {
   @lead(time, far) < 0 or @lead(time + 1, far) <= 0
 }
 

@@ -80,10 +80,21 @@ pub spec fn move_from(route: Route, clearance: Clearance, start: Point, planned:
   Move { end, stretch: in_the_way[0].name }
 }
 
+pub spec fn move_of(route: Route, block: Block, start: Point) -> Move? {
+  move_from(route, try block.clearance, start, try first_limit(route.log, block.limits, start))
+}
+
+// Where a block's limits end it, without regard to the blocks around it. A new end replaces them
+// all.
+pub spec fn own_end(route: Route, block: Block, start: Point) -> Point? {
+  if move_of(route, block, start) is some(move) { return move.end }
+  first_limit(route.log, block.limits, start)
+}
+
 // The furthest that a block may go. `cutoff` is where the blocks around it, or the log, have to
 // end.
 pub spec fn stop(route: Route, block: Block, start: Point, cutoff: Cutoff) -> Cutoff {
-  limit = first_limit(route.log, block.limits, start) else return cutoff
+  limit = own_end(route, block, start) else return cutoff
   if limit.time > cutoff.point.time { return cutoff }
   Cutoff {
     point: if is_no_later(limit, cutoff.point) { limit } else { cutoff.point },
@@ -103,8 +114,7 @@ pub spec fn block_ending(route: Route, block: Block, start: Point, cutoff: Cutof
   }
 
   if inside.is_done and not waits(block) { return inside }
-  is_done =
-    first_limit(route.log, block.limits, start) is some(limit) and limit.time <= cutoff.point.time
+  is_done = own_end(route, block, start) is some(limit) and limit.time <= cutoff.point.time
   Ending { point: last.point, is_done }
 }
 

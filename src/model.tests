@@ -5,7 +5,8 @@ import random
 data Extent { is_time: Bool, count: Int }  // Milliseconds or millimetres.
 data Phrase { words: List<Text>, takes: Int? }
 data Speech { full: Phrase, short: Phrase?, priority: Int?, window: Extent? }
-data Step { title: Text?, limits: List<Extent>, body: List<Item> }
+data Leeway { trims: Bool, clear: Extent }
+data Step { title: Text?, limits: List<Extent>, body: List<Item>, leeway: Leeway? = none }
 
 type Item =
   | say(Speech)
@@ -125,6 +126,11 @@ fn Dice.step(edit self, depth: Int) -> Item {
     step.body = List.filled_by(@below(2), _ => Item.say(@speech()))
   }
 
+  if not step.limits.is_empty() and @below(2) == 0 {
+    step.leeway = Leeway { trims: @below(2) == 0, clear: @extent(1, 6) }
+    return :run(step)
+  }
+
   for _ in 0..@below(3) { @add_countdown(edit step) }
   :run(step)
 }
@@ -220,6 +226,10 @@ fn Step.source(self, keyword: Str, rounds: Int?) -> Text {
   if rounds is some(count) { limits.push("{count} rounds") }
   if @title is some(title) { text.add(" \"{title}\"") }
   if not limits.is_empty() { text.add(" for {limits.join(" or ")}") }
+  if @leeway is some(leeway) {
+    text.add(" {if leeway.trims { "trim" } else { "extend" }} for {leeway.clear.source()} clear")
+  }
+
   "{text} \{\n{source_of(@body)}\n}"
 }
 
@@ -280,12 +290,19 @@ data Timer {
   fired: List<Mark> = [],
 }
 
+// A limit as it's written, with where its block began, or a moved step's new end.
+type Limit = after(Extent, Mark) | at(Mark)
+
+// A quiet stretch. Its times are `forever` if the runners never get there.
+data Crossing { name: Text, entry: Mark, exit: Mark }
+
 type Player {
   session: Session,
+  crossings: List<Crossing>,
   now: Int = 0,
-  distance: Int = 0,                  // Where the latest step ended.
-  limits: List<(Extent, Mark)> = [],  // The limits of the open blocks, with where each began.
-  rounds: List<Int> = [0],            // The round of each open repeat.
+  distance: Int = 0,         // Where the latest step ended.
+  limits: List<Limit> = [],  // The limits of the open blocks.
+  rounds: List<Int> = [0],   // The round of each open repeat.
   timers: List<Timer> = [],
   calls: List<Call> = [],
   lines: List<Text> = [],
@@ -296,8 +313,16 @@ fn Player.mark(self) -> Mark { Mark { time: @now, distance: @distance } }
 
 fn Player.round(self) -> Text { "{@rounds[@rounds.size - 1]}" }
 
-fn Player.has_reached(self, limits: [(Extent, Mark)]) -> Bool {
-  limits.any(((limit, since)) => @session.completed(limit, since, @now) is not none)
+// Whether a limit has been reached, and if so, the distance that the next step counts from.
+fn Player.reached(self, limit: Limit) -> Int? {
+  match limit {
+    :after(extent, since) => @session.completed(extent, since, @now)
+    :at(end) => if @now >= end.time { end.distance } else { none }
+  }
+}
+
+fn Player.has_reached(self, limits: [Limit]) -> Bool {
+  limits.any(limit => @reached(limit) is not none)
 }
 
 fn Player.must_stop(self) -> Bool { @now == @session.last_time() or @has_reached(@limits) }
@@ -320,7 +345,7 @@ fn Player.wait(edit self) {
     @now += 1
   }
 
-  reached = @limits.filter_map(((limit, since)) => @session.completed(limit, since, @now))
+  reached = @limits.filter_map(limit => @reached(limit))
   @distance = reached.min() else @session.position(@now)
 }
 
@@ -358,7 +383,7 @@ fn Player.cancel(edit self, timer: Timer) {
     call.close(@now, "its block ended")
     if timer.counts_to is some(limit)
         and @has_reached(@limits)
-        and not @has_reached([(limit, timer.since)]) {
+        and not @has_reached([:after(limit, timer.since)]) {
       (call.cut_short_at, call.deadline) = (@now, call.due)
     }
 
@@ -407,19 +432,80 @@ fn Player.play(edit self, items: [Item], limits: [Extent] = []) -> Bool {
   is_whole
 }
 
+fn Player.planned_end(self, limits: [Extent]) -> Mark? {
+  for time in @now..=@session.last_time() {
+    reached = limits.filter_map(limit => @session.completed(limit, @mark(), time))
+    if reached.min() is some(distance) { return Mark { time, distance } }
+  }
+
+  none
+}
+
+fn Mark.is_within(self, extent: Extent, end: Mark) -> Bool {
+  (if extent.is_time { end.time - @time } else { end.distance - @distance }) < extent.count
+}
+
+fn Crossing.is_in_the_way(self, mark: Mark, clear: Extent) -> Bool {
+  mark.time < @exit.time and mark.is_within(clear, @entry)
+}
+
+// Goes back a millisecond or a millimetre, unless that gets to the start of the step.
+fn Player.step_back(self, mark: Mark, is_time: Bool) -> Mark? {
+  if is_time {
+    if mark.time - 1 <= @now { return none }
+    return Mark { time: mark.time - 1, distance: @session.position(mark.time - 1) }
+  }
+
+  var back = Mark { ..mark, distance: mark.distance - 1 }
+  if back.distance <= @distance { return none }
+  while @session.position(back.time - 1) >= back.distance { back.time -= 1 }
+  back
+}
+
+fn Player.trimmed(self, planned: Mark, clear: Extent) -> Mark? {
+  var end = planned
+  while @crossings.any(one => one.is_in_the_way(end, clear)) {
+    end = try @step_back(end, clear.is_time)
+  }
+
+  end
+}
+
+fn Player.extended(self, planned: Mark, clear: Extent) -> Mark {
+  in_the_way = @crossings.filter(one => one.is_in_the_way(planned, clear))
+  furthest = in_the_way.max_by(one => one.exit.distance) else return planned
+  @extended(furthest.exit, clear)
+}
+
+data Detour { planned: Mark, end: Mark, stretch: Text }
+
+// Where a step that begins now is moved to, if it is.
+fn Player.detour(self, step: Step) -> Detour? {
+  Leeway { trims, clear, .. } = try step.leeway
+  planned = try @planned_end(step.limits)
+  stretch = (try @crossings.first_where(one => one.is_in_the_way(planned, clear))).name
+  sooner = if trims { @trimmed(planned, clear) } else { none }
+  Detour { planned, end: sooner else @extended(planned, clear), stretch }
+}
+
 fn Player.run(edit self, step: Step) -> Bool {
   if step.title is some(title) { @note(@now, "begin {title}") }
   if step.limits.is_empty() { return @play(step.body) }
 
   outer_limits = @limits.size
-  for limit in step.limits { @limits.push((limit, @mark())) }
+  if @detour(step) is some(detour) {
+    @limits.push(:at(detour.end))
+  } else {
+    for limit in step.limits { @limits.push(:after(limit, @mark())) }
+  }
+
   _ = @play(step.body.sorted_by(item => item is not :countdown(_, _)), step.limits)
   @has_reached(@limits.split_off(outer_limits))
 }
 
 fn Player.repeat(edit self, rounds: Int?, step: Step) -> Bool {
   outer_limits = @limits.size
-  for limit in step.limits { @limits.push((limit, @mark())) }
+  for limit in step.limits { @limits.push(:after(limit, @mark())) }
   total: Text = if rounds is some(count) { " of {count}" } else { "" }
   var done = 0
   while done != rounds and not @must_stop() {
@@ -459,20 +545,31 @@ fn Session.is_inside(self, near: Int, far: Int, time: Int) -> Bool {
     and (@position(time) < far or @position_up(time + 1) <= far)
 }
 
+fn Session.crossing(self, at: Int) -> Crossing {
+  (near, far) = @quiet[at]
+  var inside = List<Int>()
+  for time in 0..=@last_time() {
+    if @is_inside(near, far, time) { inside.push(time) }
+  }
+
+  start = inside.first() else forever
+  end = if inside.last() == @last_time() { forever } else { start + inside.size }
+  Crossing {
+    name: "q{at}",
+    entry: Mark { time: start, distance: near },
+    exit: Mark { time: end, distance: far },
+  }
+}
+
 // Lists the quiet stretches that begin before the workout ends, and returns all that are reached.
 fn Player.quiet_stretches(edit self) -> List<Obstacle> {
   var obstacles = List<Obstacle>()
-  for at, (near, far) in copy @session.quiet {
-    var inside = List<Int>()
-    for time in 0..=@session.last_time() {
-      if @session.is_inside(near, far, time) { inside.push(time) }
-    }
-
-    start = inside.first() else continue
-    end = if inside.last() == @session.last_time() { forever } else { start + inside.size }
-    obstacles.push(Obstacle { name: "quiet stretch \"q{at}\"", start, end })
+  for crossing in copy @crossings {
+    (name, start, end) = (crossing.name, crossing.entry.time, crossing.exit.time)
+    if start == forever { continue }
+    obstacles.push(Obstacle { name: "quiet stretch \"{name}\"", start, end })
     until: Text = if end == forever { "the log ends" } else { clock(end) }
-    if start < @now { @note(start, "quiet q{at}, until {until}") }
+    if start < @now { @note(start, "quiet {name}, until {until}") }
   }
 
   obstacles
@@ -577,7 +674,8 @@ fn summary(lines: [Text]) -> Text {
 pub data Expected { lines: List<Text>, timings: List<Text> }
 
 pub fn Session.expected(self) -> Expected {
-  var player = Player { session: self }, said = List<(Int, Obstacle)>()
+  crossings = List.filled_by(@quiet.size, at => @crossing(at))
+  var player = Player { session: self, crossings }, said = List<(Int, Obstacle)>()
   is_whole = player.play(@items)
   ending = if is_whole { "The workout is complete" } else { "The log ends before the workout does" }
   player.note(player.now, "end {ending}")

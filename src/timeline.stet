@@ -187,16 +187,29 @@ fn Walk.block(edit self, block: Block, cutoff: Cutoff) -> Bool {
     == meaning.block_ending(@route, block, old @now, cutoff)
   claim @has_added(old self, meaning.block_agenda(@route, block, old @now, cutoff))
 
-  // No limit goes by before the block ends, and a run that has any lasts until one does.
-  claim every limit in block.limits { not @route.log.has_gone_by(limit, old @now, @now.time - 1) }
-  claim if meaning.waits(block) and @now.time < cutoff.point.time {
+  spec is_moved = meaning.move_of(old @route, block, old @now) is not none
+
+  // Unless it's moved, no limit goes by before the block ends, and a run that has any lasts until
+  // one does.
+  claim every limit in block.limits {
+    if not is_moved { not @route.log.has_gone_by(limit, old @now, @now.time - 1) }
+  }
+
+  claim if not is_moved and meaning.waits(block) and @now.time < cutoff.point.time {
     any limit in block.limits { @route.log.has_gone_by(limit, old @now, @now.time) }
   }
 
-  own_end = block.limits
+  planned_end = block.limits
     .filter_map(limit => @route.log.advance(@now, limit))
     .min_by(end => (end.time, end.distance))
-  prove own_end == meaning.first_limit(@route.log, block.limits, @now)
+  prove planned_end == meaning.first_limit(@route.log, block.limits, @now)
+  move = if block.clearance is some(clearance) and planned_end is some(planned) {
+    @route.move(clearance, @now, planned)
+  } else {
+    none
+  }
+
+  own_end = if move is none { planned_end } else { move?.end }
   reaches_limit = own_end is some(end) and end.time <= cutoff.point.time
   stop = Cutoff {
     point: earlier(own_end else cutoff.point, cutoff.point),

@@ -128,3 +128,30 @@ test "a reminder that never comes due is recorded" {
   expect timeline_of(source).unreached.map(one => "{one.text}@{one.block_end}")
     == ["a@20000", "b@20000"]
 }
+
+// The runners are in it from 25 s to 35 s.
+const road = `quiet "Road" from 100m to 140m `
+
+test "a new end replaces all of a step's limits, and the next step counts from there" {
+  expect dues(road + `run for 30s or 130m extend for 5s clear say "a" run for 40m say "b"`)
+    == "a@35 b@45"
+  expect dues(road + `run for 30s trim for 20m clear say "a" run for 40m say "b"`) == "a@20 b@30"
+}
+
+test "inner steps, cues and reminders go by the new end" {
+  body = ` for 5s clear { every 16s say "r" run for 32s say "a" run for 1h }`
+  expect dues(road + "run for 30s extend" + body) == "r@16 a@32 r@32"
+  expect dues(road + "run for 30s trim" + body) == "r@16"
+  expect deadlines(road + `say "a" run for 30s trim for 21s clear`) == [(4000, :step_end)]
+}
+
+test "a block around a moved step still cuts it off, but has no say in where it's moved to" {
+  expect dues(road + `run for 32s { run for 30s extend for 5s clear say "a" } say "b"`) == "b@32"
+  expect dues(road + `run for 22s { run for 30s trim for 5s clear say "a" } say "b"`) == "a@20 b@22"
+  expect dues(road + `run for 30s { run for 40s trim for 5s clear say "a" } say "b"`) == "b@30"
+}
+
+test "a step that's extended past the end of the log isn't finished" {
+  expect not timeline_of(road + "run for 30s extend for 5s clear", "30,120").is_finished
+  expect timeline_of(road + "run for 30s trim for 5s clear", "30,120").is_finished
+}

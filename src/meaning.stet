@@ -225,11 +225,29 @@ pub spec fn cue_call(log: PaceLog, prompt: Prompt, due: Point, step_end: Int?) -
   if prompt.window is none { Call { ..call, step_end } } else { call }
 }
 
-// Whether another limit ends a step before the one that it counts down to has gone by.
-pub spec fn is_untrue(log: PaceLog, trigger: Trigger, start: Point, cutoff: Cutoff) -> Bool {
-  trigger is :countdown(limit)
-    and cutoff.is_limit
-    and not log.has_gone_by(limit, start, cutoff.point.time)
+// Whether another limit ends a step before the limit or the new end that it counts down to.
+pub spec fn is_untrue(
+  log: PaceLog,
+  trigger: Trigger,
+  start: Point,
+  cutoff: Cutoff,
+  move: Move?,
+) -> Bool {
+  :countdown(_, limit) = trigger else return false
+  if move is some(moved) {
+    return moved.end is some(end) and cutoff.point.time < end.time
+  }
+
+  cutoff.is_limit and not log.has_gone_by(limit, start, cutoff.point.time)
+}
+
+// A countdown in a moved step is counted back from the new end.
+pub spec fn turn_after(log: PaceLog, reminder: Reminder, since: Point, move: Move?) -> Point? {
+  if reminder.trigger is :countdown(left, _) and move is some(moved) {
+    return log.point_before(try moved.end, left, since)
+  }
+
+  log.point_after(since, reminder.delay)
 }
 
 // A reminder's turns after `since`. Each is one interval on from the last, until its block ends.
@@ -239,18 +257,19 @@ pub spec fn turns(
   since: Point,
   block_end: Int,
   cutoff: Cutoff,
+  move: Move?,
 ) -> [Call] {
   decreases (max(block_end - since.time, 0), max(log.end_point().distance - since.distance, 0))
 
-  due = log.point_after(since, reminder.delay) else return []
+  due = turn_after(log, reminder, since, move) else return []
   if due.time >= block_end { return [] }
   call = Call { ..call_at(log, reminder.prompt, due), block_end }
   if reminder.trigger is not :recurring {
-    return [Call { ..call, is_untrue: is_untrue(log, reminder.trigger, since, cutoff) }]
+    return [Call { ..call, is_untrue: is_untrue(log, reminder.trigger, since, cutoff, move) }]
   }
 
   next = log.point_after(due, reminder.delay) else return [call]
-  [Call { ..call, next_turn: next.time }] + turns(log, reminder, due, block_end, cutoff)
+  [Call { ..call, next_turn: next.time }] + turns(log, reminder, due, block_end, cutoff, move)
 }
 
 // A reminder whose block ended before its first turn.
@@ -265,13 +284,13 @@ pub spec fn Agenda.then(self, next: Agenda) -> Agenda {
 }
 
 pub spec fn workout_agenda(plan: Workout, log: PaceLog) -> Agenda {
-  body_agenda(Route { log, quiet: plan.quiet }, plan.body, start_line, log_cutoff(log), false)
+  body_agenda(Route { log, quiet: plan.quiet }, plan.body, start_line, log_cutoff(log), false, none)
 }
 
 pub spec fn block_agenda(route: Route, block: Block, start: Point, cutoff: Cutoff) -> Agenda {
   last = stop(route, block, start, cutoff)
   match block.kind {
-    :run => body_agenda(route, block.body, start, last, waits(block))
+    :run => body_agenda(route, block.body, start, last, waits(block), move_of(route, block, start))
     :repeat(rounds) => rounds_agenda(route, block.body, rounds_of(rounds), start, last)
   }
 }
@@ -284,7 +303,7 @@ pub spec fn rounds_agenda(
   cutoff: Cutoff,
 ) -> Agenda {
   if rounds <= 0 or start.time >= cutoff.point.time { return Agenda {} }
-  first = body_agenda(route, body, start, cutoff, false)
+  first = body_agenda(route, body, start, cutoff, false, none)
   round = steps_ending(route, body, 0, start, cutoff)
   if not round.is_done { return first }
   first.then(rounds_agenda(route, body, rounds - 1, round.point, cutoff))
@@ -298,10 +317,12 @@ pub spec fn body_agenda(
   start: Point,
   cutoff: Cutoff,
   lasts: Bool,
+  move: Move?,
 ) -> Agenda {
   end = if lasts { cutoff.point } else { steps_ending(route, body, 0, start, cutoff).point }
-  steps_agenda(route, body, 0, start, cutoff, lasts)
-    .then(reminders_agenda(route.log, started(route, body, 0, start, cutoff), end.time, cutoff))
+  steps_agenda(route, body, 0, start, cutoff, lasts).then(
+    reminders_agenda(route.log, started(route, body, 0, start, cutoff), end.time, cutoff, move)
+  )
 }
 
 pub spec fn steps_agenda(
@@ -369,10 +390,11 @@ pub spec fn reminders_agenda(
   reminders: [(Reminder, Point)],
   block_end: Int,
   cutoff: Cutoff,
+  move: Move?,
 ) -> Agenda {
   (reminder, start) = reminders.last() else return Agenda {}
-  reminders_agenda(log, reminders[..reminders.size - 1], block_end, cutoff)
-    .then(reminder_agenda(log, reminder, start, block_end, cutoff))
+  reminders_agenda(log, reminders[..reminders.size - 1], block_end, cutoff, move)
+    .then(reminder_agenda(log, reminder, start, block_end, cutoff, move))
 }
 
 pub spec fn reminder_agenda(
@@ -381,8 +403,9 @@ pub spec fn reminder_agenda(
   start: Point,
   block_end: Int,
   cutoff: Cutoff,
+  move: Move?,
 ) -> Agenda {
-  calls = turns(log, reminder, start, block_end, cutoff)
+  calls = turns(log, reminder, start, block_end, cutoff, move)
   Agenda {
     calls,
     lapses: if calls.size == 0 { [Lapse { prompt: reminder.prompt, block_end }] } else { [] },

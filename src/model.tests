@@ -128,7 +128,6 @@ fn Dice.step(edit self, depth: Int) -> Item {
 
   if not step.limits.is_empty() and @below(2) == 0 {
     step.leeway = Leeway { trims: @below(2) == 0, clear: @extent(1, 6) }
-    return :run(step)
   }
 
   for _ in 0..@below(3) { @add_countdown(edit step) }
@@ -286,7 +285,7 @@ data Timer {
   recurs: Bool,
   speech: Speech,
   since: Mark,
-  counts_to: Extent? = none,
+  counts_to: Limit? = none,
   fired: List<Mark> = [],
 }
 
@@ -381,9 +380,7 @@ fn Player.cancel(edit self, timer: Timer) {
     var call = @call(timer.speech, due, true)
     if turns.get(at + 1) is some(turn) { call.close(turn.time, "its next turn came") }
     call.close(@now, "its block ended")
-    if timer.counts_to is some(limit)
-        and @has_reached(@limits)
-        and not @has_reached([:after(limit, timer.since)]) {
+    if timer.counts_to is some(limit) and @has_reached(@limits) and not @has_reached([limit]) {
       (call.cut_short_at, call.deadline) = (@now, call.due)
     }
 
@@ -397,9 +394,21 @@ fn Player.end_step(edit self, cues: [Int]) {
   }
 }
 
-// These three return false if they were cut off from outside. `limits` are those of a `run` whose
-// body this is.
-fn Player.play(edit self, items: [Item], limits: [Extent] = []) -> Bool {
+// How far into a step that begins now a countdown is due, and what it counts to.
+fn Player.countdown(self, left: Extent, limits: [Extent], new_end: Mark?) -> (Extent, Limit) {
+  if new_end is some(end) {
+    whole = if left.is_time { end.time - @now } else { end.distance - @distance }
+    count = if end.time < forever and left.count < whole { whole - left.count } else { forever }
+    return (Extent { ..left, count }, :at(end))
+  }
+
+  limit = nearest_limit(limits, left.is_time) else panic("a countdown has a limit")
+  (Extent { ..left, count: limit - left.count }, :after(Extent { ..left, count: limit }, @mark()))
+}
+
+// These three return false if they were cut off from outside. `limits` and `new_end` are those of a
+// `run` whose body this is.
+fn Player.play(edit self, items: [Item], limits: [Extent] = [], new_end: Mark? = none) -> Bool {
   outer_timers = @timers.size
   var cues = List<Int>(), is_whole = true
   for at, item in items {
@@ -414,9 +423,7 @@ fn Player.play(edit self, items: [Item], limits: [Extent] = []) -> Bool {
       :remind(delay, recurs, speech) =>
         @timers.push(Timer { delay, recurs, speech, since: @mark() })
       :countdown(left, speech) => {
-        limit = nearest_limit(limits, left.is_time) else panic("a countdown has a limit")
-        delay = Extent { ..left, count: limit - left.count }
-        counts_to = Extent { ..left, count: limit }
+        (delay, counts_to) = @countdown(left, limits, new_end)
         @timers.push(Timer { delay, recurs: false, speech, since: @mark(), counts_to })
       }
       :run(step) => is_whole = @run(step)
@@ -493,13 +500,14 @@ fn Player.run(edit self, step: Step) -> Bool {
   if step.limits.is_empty() { return @play(step.body) }
 
   outer_limits = @limits.size
-  if @detour(step) is some(detour) {
-    @limits.push(:at(detour.end))
+  detour = @detour(step)
+  if detour is some(moved) {
+    @limits.push(:at(moved.end))
   } else {
     for limit in step.limits { @limits.push(:after(limit, @mark())) }
   }
 
-  _ = @play(step.body.sorted_by(item => item is not :countdown(_, _)), step.limits)
+  _ = @play(step.body.sorted_by(item => item is not :countdown(_, _)), step.limits, detour?.end)
   @has_reached(@limits.split_off(outer_limits))
 }
 

@@ -177,7 +177,7 @@ fn Parser.reminder(edit self, delay: Amount, trigger: Trigger) -> Reminder {
   Reminder { delay, trigger, prompt: @prompt(workout.reminder_priority) }
 }
 
-// In a run of 400 m, `with 100m left` is due 300 m after the top of the block.
+// In a run of 400 m, `with 100m left` is due 300 m after the top of the block, unless it's moved.
 fn Parser.countdown(edit self, limits: [Amount]) -> Reminder {
   left = @positive_amount()
   @require_word("left")
@@ -189,7 +189,7 @@ fn Parser.countdown(edit self, limits: [Amount]) -> Reminder {
     fail @mistake("what's left has to be less than the whole `run`")
   }
 
-  @reminder(Amount { measure, value: limit.value - left.value }, :countdown(limit))
+  @reminder(Amount { measure, value: limit.value - left.value }, :countdown(left, limit))
 }
 
 fn Parser.prompt(edit self, default_priority: Int) -> Prompt {

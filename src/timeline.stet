@@ -3,7 +3,7 @@
 import ./amounts { Amount }
 import ./meaning { Agenda, Call, Ending, Lapse }
 import ./pace_log { Cutoff, PaceLog, Point, end_of_time }
-import ./route { Route }
+import ./route { Move, Route }
 import ./voice { Request, Span }
 import ./workout { Block, Prompt, QuietStretch, Reminder, Rounds, Statement, Wording, Workout }
 
@@ -209,7 +209,7 @@ fn Walk.block(edit self, block: Block, cutoff: Cutoff) -> Bool {
     none
   }
 
-  own_end = if move is none { planned_end } else { move?.end }
+  own_end = if move is some(moved) { moved.end } else { planned_end }
   reaches_limit = own_end is some(end) and end.time <= cutoff.point.time
   stop = Cutoff {
     point: earlier(own_end else cutoff.point, cutoff.point),
@@ -220,7 +220,7 @@ fn Walk.block(edit self, block: Block, cutoff: Cutoff) -> Bool {
     :run => {
       if block.name is some(title) { @headings.push(Heading { time: @now.time, title }) }
       has_limit = not block.limits.is_empty()
-      is_body_done = @scope(block.body, stop, lasts_to_cutoff: has_limit)
+      is_body_done = @scope(block.body, stop, lasts_to_cutoff: has_limit, move: move)
       is_body_done and not has_limit
     }
     :repeat(rounds) => @repeat(block, rounds, stop)
@@ -265,7 +265,7 @@ fn Walk.repeat(edit self, block: Block, rounds: Rounds?, cutoff: Cutoff) -> Bool
       meaning.rounds_agenda(@route, block.body, meaning.rounds_of(rounds) - completed, @now, cutoff)
     ) == all
 
-    spec done = done.then(meaning.body_agenda(@route, block.body, @now, cutoff, false))
+    spec done = done.then(meaning.body_agenda(@route, block.body, @now, cutoff, false, none))
     @round = completed + 1
     if block.name is some(name) {
       @headings.push(Heading { time: @now.time, title: "{name}, round {@round}{total}" })
@@ -279,8 +279,15 @@ fn Walk.repeat(edit self, block: Block, rounds: Rounds?, cutoff: Cutoff) -> Bool
   completed == rounds
 }
 
-// Runs statements in order, and returns whether it got through them all.
-fn Walk.scope(edit self, body: [Statement], cutoff: Cutoff, lasts_to_cutoff: Bool) -> Bool {
+// Runs statements in order, and returns whether it got through them all. If they're the body of a
+// moved step, `move` is that step's.
+fn Walk.scope(
+  edit self,
+  body: [Statement],
+  cutoff: Cutoff,
+  lasts_to_cutoff: Bool,
+  move: Move? = none,
+) -> Bool {
   proved require 0 <= @now.time <= cutoff.point.time and cutoff.is_within(@route.log)
   proved require has_cues_in_order(@occurrences, @now.time)
   claim has_cues_in_order(@occurrences, @now.time)
@@ -295,7 +302,10 @@ fn Walk.scope(edit self, body: [Statement], cutoff: Cutoff, lasts_to_cutoff: Boo
       meaning.steps_ending(@route, body, 0, old @now, cutoff).point
     }
 
-  claim @has_added(old self, meaning.body_agenda(@route, body, old @now, cutoff, lasts_to_cutoff))
+  claim @has_added(
+    old self,
+    meaning.body_agenda(@route, body, old @now, cutoff, lasts_to_cutoff, move),
+  )
 
   // `done` is the part of `steps` that's behind us. Announcements don't have their step's end yet.
   spec first = @occurrences.size
@@ -370,17 +380,17 @@ fn Walk.scope(edit self, body: [Statement], cutoff: Cutoff, lasts_to_cutoff: Boo
     invariant has_cues_in_order(@occurrences, @now.time)
     invariant @has_added(
       old self,
-      steps.then(meaning.reminders_agenda(@route.log, reminders[..at], @now.time, cutoff)),
+      steps.then(meaning.reminders_agenda(@route.log, reminders[..at], @now.time, cutoff, move)),
     )
 
-    @remind(reminder, start, cutoff)
+    @remind(reminder, start, cutoff, move)
   }
 
   is_done
 }
 
 // Adds each turn of a reminder whose block has just ended.
-fn Walk.remind(edit self, reminder: Reminder, start: Point, cutoff: Cutoff) {
+fn Walk.remind(edit self, reminder: Reminder, start: Point, cutoff: Cutoff, move: Move?) {
   proved require 0 <= cutoff.point.time and cutoff.is_within(@route.log)
   claim @now == old @now
   claim every id in (old @occurrences).size..@occurrences.size {
@@ -390,14 +400,16 @@ fn Walk.remind(edit self, reminder: Reminder, start: Point, cutoff: Cutoff) {
   claim adds_only_ended_reminders(old @occurrences, @occurrences, @now.time)
   claim @has_added(
     old self,
-    meaning.reminder_agenda(@route.log, reminder, start, @now.time, cutoff),
+    meaning.reminder_agenda(@route.log, reminder, start, @now.time, cutoff, move),
   )
 
   // Whatever the limits are, a countdown is given time only if the runners do get to the end of
   // what it counts, or the log runs out on the way.
   claim every id in (old @occurrences).size..@occurrences.size {
     request = @occurrences[id].request
-    if reminder.trigger is :countdown(limit) and request.due < request.deadline {
+    if reminder.trigger is :countdown(_, limit)
+        and move is none
+        and request.due < request.deadline {
       @route.log.has_gone_by(limit, start, cutoff.point.time)
         or cutoff.point == @route.log.end_point()
     }
@@ -405,8 +417,8 @@ fn Walk.remind(edit self, reminder: Reminder, start: Point, cutoff: Cutoff) {
 
   block_end = @now.time
   first_id = @occurrences.size
-  var next = @route.log.advance(start, reminder.delay)
-  spec all = meaning.turns(@route.log, reminder, start, block_end, cutoff)
+  var next = @first_turn(reminder, start, move)
+  spec all = meaning.turns(@route.log, reminder, start, block_end, cutoff, move)
   spec var since = start
   while next is some(due) and due.time < block_end {
     spec done = @occurrences.size - first_id
@@ -415,14 +427,14 @@ fn Walk.remind(edit self, reminder: Reminder, start: Point, cutoff: Cutoff) {
     invariant if next is none {
       done == all.size
     } else {
-      next == @route.log.point_after(since, reminder.delay)
-        and all[done..] == meaning.turns(@route.log, reminder, since, block_end, cutoff)
+      next == meaning.turn_after(@route.log, reminder, since, move)
+        and all[done..] == meaning.turns(@route.log, reminder, since, block_end, cutoff, move)
     }
 
     var occurrence = @occurrence(reminder.prompt, due)
     occurrence.request.is_reminder = true
     occurrence.close_by(block_end, :block_end)
-    if reminder.trigger is :countdown(limit) and @is_cut_short(limit, start, cutoff) {
+    if reminder.trigger is :countdown(_, limit) and @is_cut_short(limit, start, cutoff, move) {
       occurrence.request.deadline = due.time
       occurrence.closing = :untrue(block_end)
     }
@@ -445,9 +457,19 @@ fn Walk.remind(edit self, reminder: Reminder, start: Point, cutoff: Cutoff) {
   }
 }
 
-// Whether another limit ends a step before `limit` is reached. The end of the log isn't one.
-fn Walk.is_cut_short(self, limit: Amount, start: Point, cutoff: Cutoff) -> Bool {
-  is_reached = @route.log.advance(start, limit) is some(end) and end.time <= cutoff.point.time
+fn Walk.first_turn(self, reminder: Reminder, start: Point, move: Move?) -> Point? {
+  if reminder.trigger is :countdown(left, _) and move is some(moved) {
+    @route.log.retreat(try moved.end, left, start)
+  } else {
+    @route.log.advance(start, reminder.delay)
+  }
+}
+
+// Whether another limit ends a step before `limit`, or the new end that replaces it, is reached.
+// The end of the log isn't one.
+fn Walk.is_cut_short(self, limit: Amount, start: Point, cutoff: Cutoff, move: Move?) -> Bool {
+  goal = if move is some(moved) { moved.end } else { @route.log.advance(start, limit) }
+  is_reached = goal is some(end) and end.time <= cutoff.point.time
   cutoff.is_limit and not is_reached
 }
 

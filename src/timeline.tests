@@ -155,3 +155,34 @@ test "a step that's extended past the end of the log isn't finished" {
   expect not timeline_of(road + "run for 30s extend for 5s clear", "30,120").is_finished
   expect timeline_of(road + "run for 30s trim for 5s clear", "30,120").is_finished
 }
+
+test "a countdown goes by the new end, whichever limit it was written for" {
+  body = ` for 5s clear { with 2s left say "t" with 20m left say "d" }`
+  expect dues(road + "run for 30s or 1km extend" + body) == "d@30 t@33"
+  expect dues(road + "run for 30s or 1km trim" + body) == "d@15 t@18"
+  expect deadlines(road + "run for 30s or 1km trim" + body)
+    == [(20_000, :block_end), (20_000, :block_end)]
+}
+
+test "a countdown never comes due at or before its step's start, or if the new end isn't reached" {
+  trimmed = road + "run for 1s run for 29s or 1km trim for 5s clear"
+  expect dues("{trimmed} \{ with {each("19s", "25s", "76m", "90m")} left say \"a\" }") == ""
+  expect dues("{trimmed} \{ with {each("18.999s", "75.999m")} left say \"a\" }") == "a@1.001"
+  expect dues(road + `run for 30s extend for 5s clear { with 20s left say "a" }`, "35,140") == ""
+}
+
+test "a countdown is untrue if its step is cut off while we wait at the new end's distance" {
+  step = `run for 120m extend for 5s clear { with 100m left say "a" }`
+  waiting = "35,140\n45,140\n55,180"
+  expect timeline_of("{road} run for 44.999s \{ {step} }", waiting).occurrences[0].closing
+    == :untrue(44_999)
+  expect timeline_of("{road} run for 45s \{ {step} }", waiting).occurrences[0].closing == :window
+}
+
+test "a countdown in a step that isn't moved keeps to its own limit" {
+  countdown = `{ with 100m left say "a" }`
+  expect deadlines("{road} run for 20s or 120m trim for 5s clear {countdown}")
+    == [(5000, :untrue(20_000))]
+  expect deadlines("{road} run for 30s trim for 5s clear \{ run for 120m {countdown} }")
+    == [(5000, :untrue(20_000))]
+}

@@ -36,7 +36,7 @@ pub data Reminder { delay: Amount, trigger: Trigger, prompt: Prompt } where dela
 pub type Trigger =
   | recurring
   | once
-  | countdown(limit: Amount)  // Comes once, and tells how much is left of its run's `limit`.
+  | countdown(left: Amount, limit: Amount)  // Comes once, with `left` to go of its run's `limit`.
 
 pub data Prompt { line: Int, full: Wording, short: Wording?, priority: Int, window: Amount? }
 

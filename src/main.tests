@@ -42,6 +42,21 @@ test "a mistake names its file and line, and exits with 1" with scenarios {
   })
 }
 
+test "`extend` on a repeat, or `trim` on a run with no limit, is a mistake" with scenarios {
+  with_tool(() => {
+    (word, line, plan) = each(
+      ("extend", 2, "run for 1min\nrepeat for 5min extend for 5s clear \{\n  run for 1min\n}\n"),
+      ("trim", 1, "run \"Set\" trim for 30m clear \{\n  run for 1min\n}\n"),
+    )
+
+    write_file("plan", plan)
+    expect run_command("plan -", input: "100,300\n") == CommandResult {
+      exit_code: 1,
+      stderr: "cues: plan:{line}: `{word}` goes straight after the last limit of a `run`\n",
+    }
+  })
+}
+
 test "a missing file or operand exits with 2" with scenarios {
   with_tool(() => {
     expect run_command("plan x")

@@ -5,7 +5,7 @@ import random
 data Extent { is_time: Bool, count: Int }  // Milliseconds or millimetres.
 data Phrase { words: List<Text>, takes: Int? }
 data Speech { full: Phrase, short: Phrase?, priority: Int?, window: Extent? }
-data Leeway { trims: Bool, clear: Extent }
+data Leeway { trims: Bool, clear: Extent, tag: Text }  // `tag` is a comment that marks its line.
 data Step { title: Text?, limits: List<Extent>, body: List<Item>, leeway: Leeway? = none }
 
 type Item =
@@ -105,6 +105,7 @@ fn Dice.add_countdown(edit self, edit run: Step) {
 
 fn Dice.step(edit self, depth: Int) -> Item {
   @names += 1
+  tag = "# s{@names}."
   var step = Step {
     title: if @below(3) == 0 { "b{@names}" } else { none },
     limits: List.filled_by(@below(3), _ => @extent(1, 10 + 15 * depth)),
@@ -127,7 +128,9 @@ fn Dice.step(edit self, depth: Int) -> Item {
   }
 
   if not step.limits.is_empty() and @below(2) == 0 {
-    step.leeway = Leeway { trims: @below(2) == 0, clear: @extent(1, 6) }
+    // Many a `trim` ends up extending its step, so there are more of them, and small amounts.
+    most = 1 + @below(6)
+    step.leeway = Leeway { trims: @below(3) > 0, clear: @extent(1, most), tag }
   }
 
   for _ in 0..@below(3) { @add_countdown(edit step) }
@@ -181,7 +184,7 @@ fn positions_of(samples: [Mark]) -> List<(Int, Int)> {
 pub fn Session.new(seed: u32, grain: Grain) -> Session {
   var dice = Dice { rng: random.new(seed), grain }
   samples = dice.samples()
-  quiet = List.filled_by(dice.below(4), _ => {
+  quiet = List.filled_by(dice.below(6), _ => {
     near = dice.distance(dice.below(40))
     (near, near + dice.distance(1 + dice.below(6)))
   })
@@ -229,7 +232,7 @@ fn Step.source(self, keyword: Str, rounds: Int?) -> Text {
     text.add(" {if leeway.trims { "trim" } else { "extend" }} for {leeway.clear.source()} clear")
   }
 
-  "{text} \{\n{source_of(@body)}\n}"
+  "{text} \{{@leeway?.tag else ""}\n{source_of(@body)}\n}"
 }
 
 pub fn Session.workout(self) -> Text {
@@ -312,16 +315,16 @@ fn Player.mark(self) -> Mark { Mark { time: @now, distance: @distance } }
 
 fn Player.round(self) -> Text { "{@rounds[@rounds.size - 1]}" }
 
-// Whether a limit has been reached, and if so, the distance that the next step counts from.
-fn Player.reached(self, limit: Limit) -> Int? {
+// Whether a limit is reached by `time`, and if so, the distance that the next step counts from.
+fn Player.reached(self, limit: Limit, time: Int) -> Int? {
   match limit {
-    :after(extent, since) => @session.completed(extent, since, @now)
-    :at(end) => if @now >= end.time { end.distance } else { none }
+    :after(extent, since) => @session.completed(extent, since, time)
+    :at(end) => if time >= end.time { end.distance } else { none }
   }
 }
 
 fn Player.has_reached(self, limits: [Limit]) -> Bool {
-  limits.any(limit => @reached(limit) is not none)
+  limits.any(limit => @reached(limit, @now) is not none)
 }
 
 fn Player.must_stop(self) -> Bool { @now == @session.last_time() or @has_reached(@limits) }
@@ -344,7 +347,7 @@ fn Player.wait(edit self) {
     @now += 1
   }
 
-  reached = @limits.filter_map(limit => @reached(limit))
+  reached = @limits.filter_map(limit => @reached(limit, @now))
   @distance = reached.min() else @session.position(@now)
 }
 
@@ -484,15 +487,30 @@ fn Player.extended(self, planned: Mark, clear: Extent) -> Mark {
   @extended(furthest.exit, clear)
 }
 
-data Detour { planned: Mark, end: Mark, stretch: Text }
+data Detour { planned: Mark, end: Mark, stretch: Text, tag: Text }
 
 // Where a step that begins now is moved to, if it is.
 fn Player.detour(self, step: Step) -> Detour? {
-  Leeway { trims, clear, .. } = try step.leeway
+  Leeway { trims, clear, tag } = try step.leeway
   planned = try @planned_end(step.limits)
   stretch = (try @crossings.first_where(one => one.is_in_the_way(planned, clear))).name
   sooner = if trims { @trimmed(planned, clear) } else { none }
-  Detour { planned, end: sooner else @extended(planned, clear), stretch }
+  Detour { planned, end: sooner else @extended(planned, clear), stretch, tag }
+}
+
+// A moved step has just ended. Without its option, it would have gone on to its planned end, or to
+// the first of the limits that are still open.
+fn Player.note_detour(edit self, detour: Detour, start: Int) {
+  var unmoved = start
+  while unmoved < detour.planned.time and @limits.all(limit => @reached(limit, unmoved) is none) {
+    unmoved += 1
+  }
+
+  story =
+    "Ends at {clock(@now)} instead of {clock(unmoved)}, for quiet stretch \"{detour.stretch}\""
+  line = @session.line_with(detour.tag)
+  if unmoved < @now { @note(unmoved, "extended {story} {line}") }
+  if @now < unmoved { @note(@now, "trimmed {story} {line}") }
 }
 
 fn Player.run(edit self, step: Step) -> Bool {
@@ -500,7 +518,7 @@ fn Player.run(edit self, step: Step) -> Bool {
   if step.limits.is_empty() { return @play(step.body) }
 
   outer_limits = @limits.size
-  detour = @detour(step)
+  (start, detour) = (@now, @detour(step))
   if detour is some(moved) {
     @limits.push(:at(moved.end))
   } else {
@@ -508,7 +526,9 @@ fn Player.run(edit self, step: Step) -> Bool {
   }
 
   _ = @play(step.body.sorted_by(item => item is not :countdown(_, _)), step.limits, detour?.end)
-  @has_reached(@limits.split_off(outer_limits))
+  own_limits = @limits.split_off(outer_limits)
+  if detour is some(moved) { @note_detour(moved, start) }
+  @has_reached(own_limits)
 }
 
 fn Player.repeat(edit self, rounds: Int?, step: Step) -> Bool {
@@ -535,9 +555,11 @@ fn Player.note(edit self, time: Int, what: Str) {
   @lines.push("{clock(time)} {(@session.position(time) + 500) / 1000} m {what}")
 }
 
-fn Session.line_of(self, speech: Speech) -> Text {
-  index = @workout().lines().find_where(line => line.contains(speech.full.quoted(`{round}`)))
-  "(line {1 + (index else panic("every prompt is in the workout"))})"
+fn Session.line_of(self, speech: Speech) -> Text { @line_with(speech.full.quoted(`{round}`)) }
+
+fn Session.line_with(self, text: Str) -> Text {
+  index = @workout().lines().find_where(line => line.contains(text))
+  "(line {1 + (index else panic("every prompt and tag is in the workout"))})"
 }
 
 // Nothing may be said from `start` up to `end`.

@@ -5,14 +5,14 @@ import ./amounts { clock }
 import ./meaning { Agenda, Call }
 import ./pace_log { PaceLog, end_of_time }
 import ./rehearsal { Rehearsal }
-import ./timeline { Occurrence, Timeline, Unreached }
+import ./timeline { Occurrence, Shift, Timeline, Unreached }
 import ./voice { Decision, Holdup, Obstacle, Span }
 import ./workout { Workout }
 
 type Verdict = spoken | shortened | dropped | cancelled
 
 // A row is a landmark of the run, or says what became of the prompt on a line of the workout.
-type Subject = begin | quiet | end | prompt(line: Int, verdict: Verdict)
+type Subject = extended | trimmed | begin | quiet | end | prompt(line: Int, verdict: Verdict)
 
 data Row { time: Int, subject: Subject, detail: Text }
 
@@ -86,10 +86,12 @@ fn cells_of(take row: Row, log: PaceLog) -> List<Text> {
   }
 }
 
+// Rows that have the same time stay in this order.
 fn outline_rows(events: Timeline) -> List<Row> {
   claim every row in result { row.subject is not :prompt(_, _) }
 
-  var rows = events.headings.map(heading => Row {
+  var rows = events.shifts.map(shift => shift_row(shift))
+  rows += events.headings.map(heading => Row {
     time: heading.time,
     subject: :begin,
     detail: heading.title,
@@ -118,6 +120,15 @@ fn outline_rows(events: Timeline) -> List<Row> {
 
   rows.push(Row { time: events.end, subject: :end, detail: ending })
   rows
+}
+
+fn shift_row(shift: Shift) -> Row {
+  times = "{clock(shift.end)} instead of {clock(shift.old_end)}"
+  Row {
+    time: min(shift.end, shift.old_end),
+    subject: if shift.end > shift.old_end { :extended } else { :trimmed },
+    detail: "Ends at {times}, for quiet stretch \"{shift.stretch}\" (line {shift.line})",
+  }
 }
 
 fn verdict(decision: Decision, events: Timeline) -> Verdict {

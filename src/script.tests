@@ -284,6 +284,204 @@ test "a planning log needs room to spare, since a limit can be missed by roundin
   expect script_of(source, "66min,12.1km").contains(`spoken  "Well done"`)
 }
 
+test "a step that would end in a quiet stretch is extended, so that the next cue is heard" {
+  source = """
+    quiet "Road" from 110m to 150m
+    run for 40s extend for 5s clear
+    run "Effort" for 90m \{
+      say "Go hard"
+    }
+    """
+
+  expect script_of(source, "100,300") == """
+    0:36.6  110 m  quiet     Road, until 0:50.0
+    0:40.0  120 m  extended  Ends at 0:50.0 instead of 0:40.0, for quiet stretch "Road" (line 2)
+    0:50.0  150 m  begin     Effort
+    0:50.0  150 m  spoken    "Go hard" until 0:51.5, on time (line 4)
+    1:20.0  240 m  end       The workout is complete
+
+    1 prompt: 1 spoken, 0 shortened, 0 dropped, 0 cancelled.
+
+    """
+}
+
+test "a step is extended past one stretch after another, and one that's clear is left alone" {
+  source = """
+    quiet "Gate" from 300m to 330m
+    quiet "Road" from 150m to 210m
+    quiet "Bridge" from 450m to 480m
+    run for 30s extend for 120m clear \{
+      every 40s say "Stay tall"
+      with 20s left say "Twenty seconds"
+    }
+    run for 90m trim for 30m clear \{
+      say "Go hard"
+    }
+    say "Ease off"
+    """
+
+  expect script_of(source, "200,600") == """
+    0:30.0   90 m  extended  Ends at 1:50.0 instead of 0:30.0, for quiet stretch "Road" (line 4)
+    0:40.0  120 m  spoken    "Stay tall" until 0:41.5, on time (line 5)
+    0:50.0  150 m  quiet     Road, until 1:10.0
+    1:20.0  240 m  spoken    "Stay tall" until 1:21.5, on time (line 5)
+    1:30.0  270 m  spoken    "Twenty seconds" until 1:31.5, on time (line 6)
+    1:40.0  300 m  quiet     Gate, until 1:50.0
+    1:50.0  330 m  spoken    "Go hard" until 1:51.5, on time (line 9)
+    2:20.0  420 m  end       The workout is complete
+    2:20.0  420 m  spoken    "Ease off" until 2:21.5, on time (line 11)
+
+    5 prompts: 5 spoken, 0 shortened, 0 dropped, 0 cancelled.
+
+    """
+}
+
+test "a trimmed step counts down to its new end, and cancels what would have come later" {
+  source = """
+    quiet "Road" from 270m to 330m
+    run for 300m trim for 5s clear \{
+      say "Go hard"
+      with 270m left say "270 to go"
+      with 60m left say "Sixty to go"
+      after 87s say "Push"
+    }
+    run "Recovery" for 30s \{
+      say "Ease off"
+    }
+    """
+
+  expect script_of(source, "200,600") == """
+    0:00.0    0 m  spoken     "Go hard" until 0:01.5, on time (line 3)
+    1:05.0  195 m  spoken     "Sixty to go" until 1:07.0, on time (line 5)
+    1:25.0  255 m  trimmed    Ends at 1:25.0 instead of 1:40.0, for quiet stretch "Road" (line 2)
+    1:25.0  255 m  begin      Recovery
+    1:25.0  255 m  spoken     "Ease off" until 1:26.5, on time (line 9)
+    1:25.0  255 m  cancelled  "270 to go" hadn't come due when its block ended (line 4)
+    1:25.0  255 m  cancelled  "Push" hadn't come due when its block ended (line 6)
+    1:30.0  270 m  quiet      Road, until 1:50.0
+    1:55.0  345 m  end        The workout is complete
+
+    5 prompts: 3 spoken, 0 shortened, 0 dropped, 2 cancelled.
+
+    """
+}
+
+test "a step that can't be trimmed is extended" {
+  source = """
+    quiet "Gate" from 30m to 60m
+    quiet "Road" from 75m to 120m
+    run for 90m or 60s trim for 30m clear \{
+      with 18s left say "Eighteen seconds"
+    }
+    say "Ease off"
+    run for 20s
+    """
+
+  expect script_of(source, "100,300") == """
+    0:10.0   30 m  quiet     Gate, until 0:20.0
+    0:22.0   66 m  spoken    "Eighteen seconds" until 0:23.5, on time (line 4)
+    0:25.0   75 m  quiet     Road, until 0:40.0
+    0:30.0   90 m  extended  Ends at 0:40.0 instead of 0:30.0, for quiet stretch "Road" (line 3)
+    0:40.0  120 m  spoken    "Ease off" until 0:41.5, on time (line 6)
+    1:00.0  180 m  end       The workout is complete
+
+    2 prompts: 2 spoken, 0 shortened, 0 dropped, 0 cancelled.
+
+    """
+}
+
+test "an outer limit cuts off an extended step, and makes its countdown untrue" {
+  source = """
+    quiet "Road" from 180m to 210m
+    repeat for 55s \{
+      run for 40s extend for 30s clear \{
+        with 20s left say "Twenty seconds"
+      }
+      say "Go hard"
+      run for 20s
+    }
+    say "Done"
+    """
+
+  expect script_of(source, "100,300") == """
+    0:40.0  120 m  extended   Ends at 0:55.0 instead of 0:40.0, for quiet stretch "Road" (line 3)
+    0:50.0  150 m  cancelled  "Twenty seconds" would be untrue, since its step is cut short at 0:55.0 (line 4)
+    0:55.0  165 m  end        The workout is complete
+    0:55.0  165 m  spoken     "Done" until 0:56.0, on time (line 9)
+
+    2 prompts: 1 spoken, 0 shortened, 0 dropped, 1 cancelled.
+
+    """
+}
+
+test "a step is extended through a wait, and to the end of the log" {
+  source = """
+    quiet "Lights" from 90m to 120m
+    quiet "Market" from 270m to 400m
+    repeat for 2 rounds \{
+      say "Round \{round}"
+      run for 100m extend for 60m clear \{
+        with 60m left say "Sixty to go"
+      }
+    }
+    say "Done"
+    """
+
+  expect script_of(source, "40,120\n70,120\n130,300") == """
+    0:00.0    0 m  spoken     "Round 1" until 0:01.5, on time (line 4)
+    0:20.0   60 m  spoken     "Sixty to go" until 0:22.0, on time (line 6)
+    0:30.0   90 m  quiet      Lights, until 1:10.0
+    0:33.3  100 m  extended   Ends at 1:10.0 instead of 0:33.3, for quiet stretch "Lights" (line 5)
+    1:10.0  120 m  spoken     "Round 2" until 1:11.5, on time (line 4)
+    1:43.3  220 m  extended   Ends at 2:10.0 instead of 1:43.3, for quiet stretch "Market" (line 5)
+    2:00.0  270 m  quiet      Market, until the log ends
+    2:10.0  300 m  end        The log ends before the workout does
+    2:10.0  300 m  cancelled  "Sixty to go" hadn't come due when its block ended (line 6)
+
+    4 prompts: 3 spoken, 0 shortened, 0 dropped, 1 cancelled.
+
+    """
+}
+
+// The rows, with single spaces, on a route whose one stretch lasts from 25 s to 35 s.
+fn rows_by_the_road(steps: Str, log: Str = "1000,4000") -> List<Text> {
+  lines = script_of("quiet \"Road\" from 100m to 140m\n{steps}", log).lines()
+  lines[..lines.size - 2].map(line => line.words().list().join(" "))
+}
+
+test "moved steps come ahead of all other rows at their time, outer ones first" {
+  steps = """
+    run for 25s extend for 5s clear \{
+      run for 100m extend for 5m clear \{ run for 25s say "Go" run "Last" for 1s }
+    }
+    """
+
+  expect rows_by_the_road(steps)[..5] == [
+    `0:25.0 100 m extended Ends at 0:35.0 instead of 0:25.0, for quiet stretch "Road" (line 2)`,
+    `0:25.0 100 m extended Ends at 0:35.0 instead of 0:25.0, for quiet stretch "Road" (line 3)`,
+    "0:25.0 100 m begin Last",
+    "0:25.0 100 m quiet Road, until 0:35.0",
+    `0:25.0 100 m dropped "Go" didn't fit before its step ended at 0:26.0, held up by quiet stretch "Road" (line 3)`,
+  ]
+}
+
+test "a moved step's row allows for the limits around it, even ones that are moved" {
+  step = `{ run for 30s trim for 5s clear }`
+  row = `0:20.0 80 m trimmed Ends at 0:20.0 instead of 0:22.0, for quiet stretch "Road" (line 2)`
+  expect rows_by_the_road("run for {each("22s", "28s trim for 3s clear")} {step}")[0] == row
+}
+
+test "a moved step has no row if it ends when it would have anyway" {
+  (steps, log) = each(
+    (`run for 20s { run for 30s trim for 5s clear }`, "1000,4000"),
+    (`run for 30s { run for 30s extend for 5s clear }`, "1000,4000"),
+    ("run for 30s extend for 5s clear", "30,120"),
+    ("run for 80m trim for 20.001m clear", "1000,4000"),
+  )
+
+  expect not rows_by_the_road(steps, log).any(row => row.contains("Ends at"))
+}
+
 fn timings_of(source: Str, log: Str) -> List<Text> {
   Rehearsal { events, decisions } = rehearsal.rehearse(parser.parse(source), pace_log.parse(log))
   decisions.map(decision => {
@@ -318,7 +516,7 @@ test "the model's sessions reach every verdict, every reason and both endings" {
   kinds = [
     "m spoken", "m shortened", "m dropped", "m cancelled", "The workout", "The log",
     "window closed", "step ended", "next turn came", "block ended at", "hadn't come due",
-    "by quiet stretch", "at priority", "more, then", "would be untrue",
+    "by quiet stretch", "at priority", "more, then", "would be untrue", "m extended", "m trimmed",
   ]
 
   expect kinds.filter(kind => lines.count(line => line.contains(kind)) < 5) == []
@@ -329,7 +527,7 @@ test "the model's workouts use all of the language" {
   lines = workouts.join("").lines()
   expect workouts.count(workout => not workout.starts_with("gap")) >= 5
   expect lines.count(line => line.starts_with("repeat") and not line.contains("rounds")) >= 5
-  expect [" left ", `{round}`, `run "`, `repeat "`].all(
+  expect [" left ", `{round}`, `run "`, `repeat "`, "extend", "trim", "s clear", "m clear"].all(
     word => lines.count(line => line.contains(word)) >= 5
   )
 

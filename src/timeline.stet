@@ -5,7 +5,9 @@ import ./meaning { Agenda, Call, Ending, Lapse }
 import ./pace_log { Cutoff, PaceLog, Point, end_of_time }
 import ./route { Move, Route }
 import ./voice { Request, Span }
-import ./workout { Block, Prompt, QuietStretch, Reminder, Rounds, Statement, Wording, Workout }
+import ./workout {
+  Block, Clearance, Prompt, QuietStretch, Reminder, Rounds, Statement, Wording, Workout,
+}
 
 // What set a prompt's deadline.
 pub type Closing =
@@ -21,6 +23,9 @@ pub data Occurrence { line: Int, text: Text, short_text: Text?, request: Request
 pub data Quiet { name: Text, span: Span }
 pub data Heading { time: Int, title: Text }
 
+// A step that ends at `end`, and without its `extend` or `trim` would have ended at `old_end`.
+pub data Shift { line: Int, stretch: Text, old_end: Int, end: Int }
+
 // A reminder whose block ended before it ever came due.
 pub data Unreached { line: Int, text: Text, block_end: Int }
 
@@ -29,6 +34,7 @@ pub data Timeline {
   unreached: List<Unreached>,
   quiet: List<Quiet>,
   headings: List<Heading>,
+  shifts: List<Shift>,  // A step comes before those inside it.
   end: Int,
   is_finished: Bool,  // This is false if the log ran out first.
 }
@@ -40,6 +46,7 @@ type Walk {
   occurrences: List<Occurrence> = [],
   unreached: List<Unreached> = [],
   headings: List<Heading> = [],
+  shifts: List<Shift> = [],
 }
 
 pub fn build(plan: Workout, log: PaceLog) -> Timeline {
@@ -72,6 +79,7 @@ pub fn build(plan: Workout, log: PaceLog) -> Timeline {
     unreached: walk.unreached,
     quiet: plan.quiet.filter_map(stretch => quiet_time(stretch, log)),
     headings: walk.headings,
+    shifts: walk.shifts,
     end: walk.now.time,
     is_finished,
   }
@@ -204,7 +212,7 @@ fn Walk.block(edit self, block: Block, cutoff: Cutoff) -> Bool {
     .min_by(end => (end.time, end.distance))
   prove planned_end == meaning.first_limit(@route.log, block.limits, @now)
   move = if block.clearance is some(clearance) and planned_end is some(planned) {
-    @route.move(clearance, @now, planned)
+    @move(clearance, planned, cutoff)
   } else {
     none
   }
@@ -229,6 +237,18 @@ fn Walk.block(edit self, block: Block, cutoff: Cutoff) -> Bool {
   // A limit can be a little further on within the same millisecond, and the next step starts there.
   if not has_run_out { @now = stop.point }
   has_run_out or reaches_limit
+}
+
+// Finds the new end of a step that begins now, and notes it if that changes when it really ends.
+fn Walk.move(edit self, clearance: Clearance, planned: Point, cutoff: Cutoff) -> Move? {
+  move = try @route.move(clearance, @now, planned)
+  old_end = min(planned.time, cutoff.point.time)
+  end = min(move.end?.time else end_of_time, cutoff.point.time)
+  if end != old_end {
+    @shifts.push(Shift { line: clearance.line, stretch: move.stretch, old_end, end })
+  }
+
+  move
 }
 
 // Returns whether it got through all of its rounds.

@@ -46,29 +46,58 @@ pub spec fn is_in_the_way(
   }
 }
 
+pub spec fn is_clear(route: Route, margin: Amount, point: Point) -> Bool {
+  every stretch in route.quiet { not is_in_the_way(route.log, stretch, margin, point) }
+}
+
 pub spec fn obstacles(route: Route, margin: Amount, point: Point) -> [QuietStretch] {
+  opaque
+
+  claim every stretch in result { is_in_the_way(route.log, stretch, margin, point) }
+  claim (result.size == 0) == is_clear(route, margin, point)
+
   route.quiet.filter(stretch => is_in_the_way(route.log, stretch, margin, point))
 }
 
 // Goes on to where all that's in the way has been left, and so on until the point is clear.
 pub spec fn extended(route: Route, margin: Amount, point: Point) -> Point? {
   decreases max(route.log.end_point().time - point.time, 0)
+  claim if result is some(end) {
+    is_clear(route, margin, end)
+      and point.time <= end.time <= max(point.time, route.log.end_point().time)
+  }
 
   far = obstacles(route, margin, point).map(stretch => stretch.far).max() else return point
+  prove route.log.stays_within(far, point.time)
   extended(route, margin, try route.log.exit_point(far))
 }
 
 // Goes back to `margin` before all that's in the way, and so on until the point is clear.
 pub spec fn trimmed(route: Route, margin: Amount, start: Point, point: Point) -> Point? {
   decreases max(point.along(margin.measure) - start.along(margin.measure), 0)
+  claim if result is some(end) {
+    is_clear(route, margin, end) and end.time >= min(start.time, point.time)
+  }
 
   near = obstacles(route, margin, point).map(stretch => stretch.near).min() else return point
+  if point.time + margin.value <= 0 { return none }  // That's before any run begins.
+  prove if margin.measure is :time { route.log.gets_to(near, point.time + margin.value - 1) }
+  prove route.log.entry_point(near).along(margin.measure)
+    <= max(point.along(margin.measure) + margin.value - 1, 0)
   back = try route.log.point_before(route.log.entry_point(near), margin, start)
   trimmed(route, margin, start, back)
 }
 
 // A step is moved if the log gets to its planned end, and that isn't clear.
 pub spec fn move_from(route: Route, clearance: Clearance, start: Point, planned: Point) -> Move? {
+  opaque
+
+  claim (result is none)
+    == (route.log.end_point().time < planned.time or is_clear(route, clearance.margin, planned))
+  claim if result?.end is some(end) {
+    is_clear(route, clearance.margin, end) and end.time >= min(start.time, planned.time)
+  }
+
   in_the_way = obstacles(route, clearance.margin, planned)
   if in_the_way.size == 0 or route.log.end_point().time < planned.time { return none }
   further = extended(route, clearance.margin, planned)

@@ -127,7 +127,9 @@ fn PaceLog.rounded_distance(self, time: Int, rounding: Round) -> Int {
     after.time - before.time,
     rounding,
   )
-  before.distance + (covered else panic("a part is no larger than the whole"))
+  rounded = before.distance + (covered else panic("a part is no larger than the whole"))
+  proof lead_falls(before, after, time, rounded)
+  rounded
 }
 
 // By `time`, the runners have entered each stretch that begins at or before this distance.
@@ -190,6 +192,7 @@ fn PaceLog.arrival(self, distance: Int, rounding: Round) -> Int? {
 
 // When the runners move beyond `distance`, which is later than their arrival if they stop there.
 fn PaceLog.departure(self, distance: Thousandths) -> Int {
+  claim result == end_of_time or 0 <= result <= @last().time
   claim every time in 0..end_of_time { @stays_within(distance, time) == (time < result) }
 
   next = @samples.partition_point(sample => sample.distance <= distance)
@@ -273,6 +276,22 @@ spec fn lead(before: Sample, after: Sample, time: Int, distance: Int) -> Int {
     - (distance - before.distance) * (after.time - before.time)
 }
 
+// The further the distance, the smaller the lead.
+proof fn lead_falls(before: Sample, after: Sample, time: Int, mark: Int) {
+  require before.time < after.time
+  claim every distance: Int {
+    if distance < mark {
+      lead(before, after, time, distance) >= lead(before, after, time, mark - 1)
+    }
+  }
+
+  claim every distance: Int {
+    if distance > mark {
+      lead(before, after, time, distance) <= lead(before, after, time, mark + 1)
+    }
+  }
+}
+
 // The same, at any time. After the last sample, the runners stand still.
 pub spec fn PaceLog.lead(self, time: Int, distance: Int) -> Int {
   next =
@@ -333,12 +352,36 @@ pub spec fn PaceLog.point_before(self, end: Point, amount: amounts.Amount, start
 
 // These two are the ends of a stretch, found by trying every millisecond.
 pub spec fn PaceLog.entry_point(self, near: Thousandths) -> Point {
+  opaque
+
+  claim result.distance == near
+  claim every time: Int {
+    if time >= 0 and @gets_to(near, time) { result.time <= time }
+  }
+
   time = range_list(0, @end_point().time + 1).find_where(time => @gets_to(near, time))
   Point { time: time else end_of_time, distance: near }
 }
 
 pub spec fn PaceLog.exit_point(self, far: Thousandths) -> Point? {
+  opaque
+
+  claim if result is none {
+    every time in 0..=@end_point().time { @stays_within(far, time) }
+  }
+
+  claim if result is some(exit) {
+    0 <= exit.time <= @end_point().time
+      and exit.distance == far
+      and not @stays_within(far, exit.time)
+  }
+
+  claim every time: Int {
+    if result is some(exit) and @stays_within(far, time) { time < exit.time }
+  }
+
   time = range_list(0, @end_point().time + 1).find_where(time => not @stays_within(far, time))
+  if time is some(left) { proof @stays_out(far, left) }
   Point { time: try time, distance: far }
 }
 
@@ -386,4 +429,16 @@ proof fn PaceLog.passes(self, next: Int, distance: Int) {
       @lead(time, distance) == lead(@samples[next - 1], @samples[next], time, distance)
     }
   }
+}
+
+// Once the runners have left a stretch, they're never in it again.
+proof fn PaceLog.stays_out(self, far: Thousandths, left: Int) {
+  require 0 <= left <= @end_point().time and not @stays_within(far, left)
+  claim every time: Int {
+    if time >= left { not @stays_within(far, time) }
+  }
+
+  prove @departure(far) <= left
+  prove not @stays_within(far, @end_point().time)
+  prove @end_point().distance > far
 }

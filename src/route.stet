@@ -28,6 +28,7 @@ pub fn Route.move(self, clearance: Clearance, start: Point, planned: Point) -> M
 
 // The stretches that keep `point` from being clear, in the order written.
 fn Route.obstacles(self, margin: Amount, point: Point) -> List<QuietStretch> {
+  require point.time >= 0, margin.value > 0
   claim result == meaning.obstacles(self, margin, point)
 
   behind = @log.furthest_left(point.time)

@@ -488,8 +488,11 @@ fn Walk.first_turn(self, reminder: Reminder, start: Point, move: Move?) -> Point
 // Whether another limit ends a step before `limit`, or the new end that replaces it, is reached.
 // The end of the log isn't one.
 fn Walk.is_cut_short(self, limit: Amount, start: Point, cutoff: Cutoff, move: Move?) -> Bool {
-  goal = if move is some(moved) { moved.end } else { @route.log.advance(start, limit) }
-  is_reached = goal is some(end) and end.time <= cutoff.point.time
+  if move is some(moved) {
+    return moved.end is some(end) and end.time > cutoff.point.time
+  }
+
+  is_reached = @route.log.advance(start, limit) is some(end) and end.time <= cutoff.point.time
   cutoff.is_limit and not is_reached
 }
 

@@ -110,6 +110,8 @@ pub spec fn move_from(route: Route, clearance: Clearance, start: Point, planned:
 }
 
 pub spec fn move_of(route: Route, block: Block, start: Point) -> Move? {
+  claim if block.clearance is none { result is none }
+
   move_from(route, try block.clearance, start, try first_limit(route.log, block.limits, start))
 }
 

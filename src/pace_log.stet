@@ -228,6 +228,7 @@ pub fn PaceLog.advance(self, start: Point, amount: amounts.Amount) -> Point? {
 // The point that's `amount` before `end`, or none if that's at or before `start`.
 pub fn PaceLog.retreat(self, end: Point, amount: amounts.Amount, start: Point) -> Point? {
   claim result == @point_before(end, amount, start)
+  claim if result is some(point) { @comes_within(amount, end, start, point.time) }
 
   rest = end.along(amount.measure) - amount.value - start.along(amount.measure)
   if rest <= 0 { return none }
@@ -390,6 +391,22 @@ pub spec fn PaceLog.has_gone_by(self, amount: amounts.Amount, start: Point, time
   time >= start.time and match amount.measure {
     :time => time - start.time >= amount.value
     :distance => @lead(time, start.distance + amount.value) >= 0
+  }
+}
+
+// Whether `due` is the first millisecond since `start` with no more than `left` to go to `end`.
+pub spec fn PaceLog.comes_within(
+  self,
+  left: amounts.Amount,
+  end: Point,
+  start: Point,
+  due: Int,
+) -> Bool {
+  due >= start.time and every time in max(start.time, 0)..end_of_time {
+    (time >= due) == match left.measure {
+      :time => end.time - time <= left.value
+      :distance => @lead(time, end.distance - left.value) >= 0
+    }
   }
 }
 

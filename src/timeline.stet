@@ -195,7 +195,18 @@ fn Walk.block(edit self, block: Block, cutoff: Cutoff) -> Bool {
     == meaning.block_ending(@route, block, old @now, cutoff)
   claim @has_added(old self, meaning.block_agenda(@route, block, old @now, cutoff))
 
-  spec is_moved = meaning.move_of(old @route, block, old @now) is not none
+  spec its_move = meaning.move_of(old @route, block, old @now)
+  spec is_moved = its_move is not none
+
+  // Rule 9: a step with `extend` or `trim` ends at a clear point, unless it's cut off from outside
+  // before its own end.
+  claim if block.clearance is some(clearance) and meaning.waits(block) {
+    if result { meaning.is_clear(@route, clearance.margin, @now) } else { @now == cutoff.point }
+  }
+
+  claim if its_move?.end is some(end) and meaning.waits(block) {
+    @now.time == min(end.time, cutoff.point.time) and result == (@now.time == end.time)
+  }
 
   // Unless it's moved, no limit goes by before the block ends, and a run that has any lasts until
   // one does.
@@ -432,6 +443,19 @@ fn Walk.remind(edit self, reminder: Reminder, start: Point, cutoff: Cutoff, move
         and request.due < request.deadline {
       @route.log.has_gone_by(limit, start, cutoff.point.time)
         or cutoff.point == @route.log.end_point()
+    }
+  }
+
+  // Rule 10: in a moved step, it's given time only if the runners do get to the new end, and it's
+  // due in the first millisecond in which no more than it says is left.
+  claim every id in (old @occurrences).size..@occurrences.size {
+    request = @occurrences[id].request
+    if reminder.trigger is :countdown(left, _)
+        and move is some(moved)
+        and request.due < request.deadline {
+      moved.end is some(end)
+        and end.time <= cutoff.point.time
+        and @route.log.comes_within(left, end, start, request.due)
     }
   }
 

@@ -40,6 +40,6 @@ None.
 - A tab, another control character or a mark that changes the direction of text is a mistake between quotes. In a block's name, `{round}` stays as it's written.
 - In the log, times have to go up, distances can't go down, and the distance at time 0 is 0. No header but `time,distance` is accepted, so that kilometres aren't read as metres.
 - In both files, a line ends at LF, CR LF, CR, or Unicode's next-line, line or paragraph separator.
-- Nothing limits the number of prompts. `every 0.001s` takes over 1 GB for each hour of the run, and the time that a backlog of cues takes grows with the square of its size.
+- Nothing limits the number of prompts. `every 0.001s` takes over 1 GB for each hour of the run, and the time that a backlog of cues takes grows with the square of its size. Moving a step looks through all of the quiet stretches for each one that it passes.
 - Amounts are kept to the millisecond and millimetre, up to 31 years and a million kilometres. Blocks nest up to about 200 deep.
 - The script shows times rounded down to a tenth of a second, delays rounded up to one, and distances to the nearest metre.

@@ -59,6 +59,7 @@ Times are written `90s`, `1.5min`, `1h` or `1:30`, and distances `400m`, `1.2km`
 |-|-|
 | `run for 400m` | Run a step. With `for 400m or 2min`, it ends at whichever comes first. |
 | `run for 5min { … }` | Do what's inside during the step. The step lasts to its limit, and cuts off anything longer. |
+| `run for 400m extend for 5s clear` | Move the step's end later, if it would be in a quiet stretch or too near one. `trim` moves it earlier. See [below](#ending-a-step-clear-of-the-quiet-stretches). |
 | `run { … }` | Group steps, so that a reminder can span them. |
 | `repeat for 6 rounds or 20min or 4km { … }` | Repeat until any limit that you give is reached, even partway through a round. |
 | `say "…"` | Give a **cue** at this point. |
@@ -72,7 +73,7 @@ A `run` or a `repeat` may have a name, as in `repeat "Hills" for 4 rounds`, whic
 
 Reminders run alongside the steps that follow them, until the block that they're written in ends. Each round of a repeat counts as a block, and so does the whole workout.
 
-A `with … left` is **cancelled** as untrue if another limit ends its step before the one that it counts to is reached. That may be the step's own other limit, as in `for 400m or 2min`, or a limit of any block around it. It's listed when it was due, with the step's end, and takes no time from other prompts. A step isn't cut short if both limits are reached in the same millisecond, or if the log ends before any is.
+A `with … left` is **cancelled** as untrue if another limit ends its step before the one that it counts to is reached. That may be the step's own other limit, as in `for 400m or 2min`, or a limit of any block around it. It's listed when it was due, with the step's end, and takes no time from other prompts. A step isn't cut short if both limits are reached in the same millisecond, or if the log ends before any is. In a moved step, it counts to the new end instead.
 
 Any `say` can be followed by these:
 
@@ -86,6 +87,39 @@ Any `say` can be followed by these:
 A cue with no `within` also has to finish before the step that it announces does. That's the next step in its block, or else what's left of the block. A reminder always has to finish before its next turn, and before its block ends.
 
 A window that's a distance stays open while you stand, since the words still belong to that place. So a cue with `within 10m` can be said minutes late, after a long wait at a crossing.
+
+## Ending a step clear of the quiet stretches
+
+If a step ends at a crossing, the cue for the next one may never be heard. One of these may follow a `run`'s limits, with a time or a distance above 0, to move its end:
+
+```
+run for 90s extend for 430m clear { say "Jog" }
+run "Tempo" for 1km or 5min trim for 5s clear
+```
+
+A point is **clear** if every quiet stretch has been left, or begins at least that amount ahead. A distance is measured along the route, even beyond the log. A time goes by the log, so a stretch that it never reaches is no obstacle. The step's planned end is where its first limit is reached. If that's clear, or the log ends before it, nothing changes. Otherwise the step is **moved**:
+
+- `extend` goes on until you leave the stretch that's in the way, and so on until the point is clear. If the log ends first, the script says so.
+- `trim` goes back to that amount before the stretch begins, and so on until the point is clear. If that would leave nothing of the step, it's **extended instead**.
+
+The new end replaces all of the step's own limits. What's inside the step goes by it, and the next step counts from there. The limits of the blocks around it still cut it off, clear or not.
+
+In a moved step, every `with … left` is due that time or distance before the new end, and is untrue only if a block around the step cuts it off sooner. It never comes due if that's at or before the step's start, or if the log never reaches the new end. An extended step ends as you leave a stretch, so a short countdown often falls in that stretch and isn't heard.
+
+A step that really ends at a different time gets an `extended` or `trimmed` row, which isn't spoken or counted:
+
+```
+0:40.0  120 m  extended  Ends at 0:50.0 instead of 0:40.0, for quiet stretch "Road" (line 2)
+```
+
+Both times allow for outer limits and the log's end. The row stands at the earlier one, ahead of other kinds of row, with outer steps first. It names the first-written stretch that's in the way at the planned end, and the line of the word `run`.
+
+### How much clear road to ask for
+
+- **To hear the change of step,** ask for the length of all that's said there, with the gaps between. "Ease off" takes 1.5 s, and with "Well done" after it they take 4 s, so `5s clear` is enough. Add the length and gap of any prompt with a higher priority that may come due then, since clear road doesn't reserve the voice.
+- **As a distance,** ask for what you cover in that time at your fastest: 5 s at 6 m a second is `30m clear`.
+- **To keep a whole effort off the crossings,** put the option on the recovery before it, and ask for the effort plus room for the cue that ends it. Before a 400, that's `extend for 430m clear`. The 400 keeps its length, and there's room for both "Go" and "Ease off".
+- **Don't ask for more than the route has.** A step is moved past every gap between stretches that's shorter than the amount, so a large one can make it very long, even with `trim`.
 
 ## The pace log
 
@@ -108,18 +142,20 @@ Cues are heard in the order in which the workout reaches them, across steps, rou
 - A prompt that's said is said whole, in its full or short form, inside its window. A cue with no `within` is over by the end of its step. A reminder is over by its next turn, and by the end of its block and of every block around that.
 - No cue is heard after one that the workout reaches later, unless they were due together and that one has the higher priority.
 - No `with … left` is heard in a step that another limit cuts short, and no other prompt is cancelled as untrue.
-- Apart from such a countdown, a prompt is late, shortened or left out only if the quiet stretches and prompts of at least its own priority left no room to do better. For a cue, that's room that keeps its order. So a reminder never displaces a higher-priority cue, nor an equal one.
+- A step with `extend` or `trim` ends at a clear point, unless a block around it or the log ends it first.
+- A `with … left` that's heard in a moved step came due with just that much of the step left, to the millisecond.
+- Apart from an untrue countdown, a prompt is late, shortened or left out only if the quiet stretches and prompts of at least its own priority left no room to do better. For a cue, that's room that keeps its order. So a reminder never displaces a higher-priority cue, nor an equal one.
 - A prompt is given something that held it up just when it would have done better with the voice to itself, which an untrue countdown wouldn't. The first and last that are given did take up some of its time, or would have been out of order with it then. If it isn't said, they took its first and last chance, even in its short form.
 - The script has one row for each outcome, with its line, time and verdict, and one for each reminder that never came due. Its rows are in order of time.
 
-When a block ends, when a prompt is due, when its window closes and when a countdown is untrue are all defined in [src/meaning.stet](src/meaning.stet), to the millisecond, and the program is proved to agree with that. It's also proved that no block runs past one of its limits, and that a `run` with limits lasts until one is reached, unless it's cut off from outside. That those definitions say what this page does is only tested.
+When a block ends, what's clear, where a step is moved to, when a prompt is due, when its window closes and when a countdown is untrue are all defined in [src/meaning.stet](src/meaning.stet), to the millisecond, and the program is proved to agree with that. Apart from steps that `extend` or `trim` has moved, it's also proved that no block runs past one of its limits, and that a `run` with limits lasts until one is reached, unless it's cut off from outside. That those definitions say what this page does is only tested.
 
 **The proofs stop** at the two ends of the program, and these are only tested:
-- Reading the two files. That includes the defaults, and turning `with … left` into a reminder, with the limit that it counts to.
-- Turning the rows into text: the words of a prompt and its `{round}`, the wording of its reason and the names in it, the times and distances as they're shown, and the totals. So are the rows that begin a block, mark a quiet stretch or end the run.
+- Reading the two files. That includes the defaults, and turning `with … left` into a reminder, with its amount and the limit that it counts to.
+- Turning the rows into text: the words of a prompt and its `{round}`, the wording of its reason and the names in it, the times and distances as they're shown, and the totals. So are the rows that begin a block, tell of a moved step, mark a quiet stretch or end the run.
 - Which of two equally important prompts is placed first, which is named of several things that are in the way at once, and the count in "then 2 more".
 - That the program finishes. The proofs are about the runs that do.
 
-The tests compare whole scripts, and each prompt's exact times, with a model that shares no code with the program and goes a millisecond at a time. Its generated sessions use every kind of statement and option, at paces that don't divide evenly. The tests also damage the example's files, and run two crowded 24-hour sessions through the built program.
+The tests compare whole scripts, and each prompt's exact times, with a model that shares no code with the program and goes a millisecond at a time. Its generated sessions use every kind of statement and option, at paces that don't divide evenly. The tests also damage the example's files, and run three 24-hour sessions through the built program.
 
 **Checked at run time:** a workout or a log that breaks the rules of its format is refused, with its line. None of the rules above relies on a check at run time.

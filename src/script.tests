@@ -1,3 +1,4 @@
+import random
 import ./model
 import ./parser
 
@@ -480,6 +481,20 @@ test "a moved step has no row if it ends when it would have anyway" {
   )
 
   expect not rows_by_the_road(steps, log).any(row => row.contains("Ends at"))
+}
+
+test "with the clear road that README.md asks for, six 400s lose no change of step" (seed: u32) {
+  var rng = random.new(seed), source = ""
+  for _ in 0..3 {
+    near = rng.below(4000)
+    source.add("quiet \"Road\" from {near}m to {near + 1 + rng.below(200)}m\n")
+  }
+
+  source.add(
+    `repeat for 6 rounds { run for 90s extend for 430m clear say "Go" run for 400m say "Ease off" }`
+  )
+  script = script_of(source, "2h,{14_000 + rng.below(29_000)}")
+  expect script.count("on time") == 12
 }
 
 fn timings_of(source: Str, log: Str) -> List<Text> {

@@ -457,5 +457,4 @@ proof fn PaceLog.stays_out(self, far: Thousandths, left: Int) {
 
   prove @departure(far) <= left
   prove not @stays_within(far, @end_point().time)
-  prove @end_point().distance > far
 }

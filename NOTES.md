@@ -1,7 +1,7 @@
 # Notes
 
 ## Open questions about the spec
-None.
+- Should an `early` cue be allowed to go ahead of a cue that the workout reaches before it? Rule 7 says no, and the ticket for `early` doesn't lift it, so it's kept. In `say "Last one" say "Three, two, one, go" early 3s`, the count-in is due first and so is placed first, and "Last one" is dropped, since it could only be heard out of order. Written the other way round, both are heard.
 
 ## Rules that must always hold
 1. We never hear two prompts at once, and the guide always gets her gap between them.
@@ -14,6 +14,8 @@ None.
 8. We never hear a `with … left` in a step that another limit cuts short.
 9. A step with `extend` or `trim` always ends at a clear point, unless a block around it or the log ends it first. No other step runs past one of its own limits.
 10. A `with … left` that we hear in a moved step came due with just that much of the step left.
+11. A cue never begins further ahead of its place in the workout than its `early` allows.
+12. `early` moves no step's start or end, and has no effect on a workout that doesn't use it.
 
 ## Other rules that a user would notice
 - A prompt is never cut off: it's said whole, said in its short form, or not said.
@@ -30,6 +32,9 @@ None.
 - A reminder's turn that falls exactly at the end of its block doesn't come due.
 - A limit that's reached in the log's last millisecond does cut a step short, and so makes its countdown untrue.
 - When a limit is reached between two steps, the cue for the next step isn't given. Cues after a block's last step are given if that step finished, and keep their whole window if nothing is left of the block.
+- In rule 7, `early` doesn't change where the workout reaches a cue, but does change which cues are due together. Those that would be due before the start are all due together at it.
+- What an `early` cue announces goes by its place in the workout. So one that closes a block with nothing left keeps its whole window, though it's due inside the block.
+- Like any other option, `early` can't stand between a short form's words and their `takes`.
 - A step that's over within a millisecond still ends the cue that announces it.
 - Steps that are never reached, and the prompts in them, aren't listed. Nor is a quiet stretch that begins once the workout is over, though it can hold up a closing cue.
 - Tied cues are placed in the order written. Tied reminders are placed innermost block first, and then in the order written, with `with … left` ahead of the others.

@@ -10,7 +10,7 @@ pub data Span { start: Int, end: Int }
 pub type Length = Int where it > 0
 
 pub data Request {
-  id: Size,  // The caller's name for the prompt. It also orders prompts that are due together.
+  id: Size,  // The caller's name for the prompt. It also orders cues, and settles ties.
   due: Int,
   deadline: Int,  // The prompt has to be over by then.
   length: Length,
@@ -48,11 +48,12 @@ pub spec fn avoids(quiet: [Span], start: Int, end: Int) -> Bool {
   every stretch in quiet { stretch.end <= start or end <= stretch.start }
 }
 
-// Whether `a` has to be heard before `b`, if both are said.
+// Whether `a` has to be heard before `b`, if both are said. Being due sooner doesn't put `b` ahead.
 pub fn precedes(a: Request, b: Request) -> Bool {
   not a.is_reminder
     and not b.is_reminder
-    and (a.due < b.due or (a.due == b.due and a.id < b.id and a.priority >= b.priority))
+    and a.id < b.id
+    and (a.due != b.due or a.priority >= b.priority)
 }
 
 // Whether `request` could be said from `start` to `end`, given that `rival` is said in `span`.
@@ -73,6 +74,12 @@ data Booking { request: Request, span: Span }
 // An obstacle, and the first time at which a prompt could start after it.
 data Clash { obstacle: Obstacle, clears_at: Int }
 
+// Where a request stands among the cues that have been placed.
+data Order {
+  successor: Frozen<Booking>?,  // The earliest that has to be heard after it.
+  predecessors_end: Size,       // None from this index on has to be heard before it.
+}
+
 data Search { start: Int?, holdup: Holdup? }
 
 // The cues among the bookings also have a list of their own, so that a cue finds its neighbours
@@ -88,7 +95,7 @@ type Voice {
   claim every cue in @cues { not cue.request.is_reminder and @bookings.has(cue) }
   claim every booking in @bookings { booking.request.is_reminder or @cues.has(booking) }
   claim every j in 0..@cues.size {
-    every i in 0..j { @cues[i].request.due <= @cues[j].request.due }
+    every i in 0..j { not precedes(@cues[j].request, @cues[i].request) }
   }
 
 spec fn is_spaced(bookings: [Frozen<Booking>], gap: Int) -> Bool {
@@ -113,13 +120,32 @@ fn first_unfinished(bookings: [Frozen<Booking>], gap: Size, time: Int) -> Size {
   bookings.partition_point(booking => booking.span.end + gap <= time)
 }
 
-// The earliest cue that has to be heard after `request`.
-fn Voice.successor(self, request: Request) -> Frozen<Booking>? {
-  claim @is_successor(result, request)
+// Returns the part of the cues where `id` belongs. They're in order of id except within a run of
+// cues that are due together, so a binary search can only be out by the run on either side of it.
+fn Voice.neighbours(self, id: Size) -> (Size, Size) {
+  claim result.0 <= result.1 <= @cues.size
+  claim every i in 0..result.0 { @cues[i].request.id <= id }
+  claim every i in result.1..@cues.size { @cues[i].request.id >= id }
 
-  if request.is_reminder { return none }
-  first = @cues.partition_point(cue => cue.request.due < request.due)
-  @cues[first..].first_where(cue => precedes(request, cue.request))
+  at = @cues.partition_point(cue => cue.request.id < id)
+  before = @cues[..at].find_last_where(cue => cue.request.due != @cues[at - 1].request.due) else -1
+  after = @cues[at..].find_where(cue => cue.request.due != @cues[at].request.due)
+  (before + 1, if after is some(offset) { at + offset } else { @cues.size })
+}
+
+fn Voice.order(self, request: Request) -> Order {
+  claim @is_order(result, request)
+
+  if request.is_reminder { return Order { successor: none, predecessors_end: 0 } }
+  (first, end) = @neighbours(request.id)
+  successor = @cues[first..].first_where(cue => precedes(request, cue.request))
+  Order { successor, predecessors_end: end }
+}
+
+spec fn Voice.is_order(self, order: Order, request: Request) -> Bool {
+  @is_successor(order.successor, request)
+    and order.predecessors_end <= @cues.size
+    and every i in order.predecessors_end..@cues.size { not precedes(@cues[i].request, request) }
 }
 
 spec fn Voice.is_successor(self, found: Frozen<Booking>?, request: Request) -> Bool {
@@ -132,7 +158,13 @@ spec fn Voice.is_successor(self, found: Frozen<Booking>?, request: Request) -> B
 }
 
 // The earliest cue that has to be heard before `request`, and isn't over by `time`.
-fn Voice.unfinished_predecessor(self, request: Request, time: Int) -> Frozen<Booking>? {
+fn Voice.unfinished_predecessor(
+  self,
+  request: Request,
+  order: Order,
+  time: Int,
+) -> Frozen<Booking>? {
+  proved require @is_order(order, request)
   claim if result is some(cue) {
     @bookings.has(cue) and precedes(cue.request, request) and time < cue.span.end + @gap
   }
@@ -141,9 +173,8 @@ fn Voice.unfinished_predecessor(self, request: Request, time: Int) -> Frozen<Boo
     if result is none and precedes(booking.request, request) { booking.span.end + @gap <= time }
   }
 
-  if request.is_reminder { return none }
-  due = @cues[..@cues.partition_point(cue => cue.request.due <= request.due)]
-  due[first_unfinished(due, @gap, time)..].first_where(cue => precedes(cue.request, request))
+  cues = @cues[..order.predecessors_end]
+  cues[first_unfinished(cues, @gap, time)..].first_where(cue => precedes(cue.request, request))
 }
 
 // Whether `obstacle` keeps `request` from being said from `start` to `end`.
@@ -164,8 +195,8 @@ spec fn Voice.is_blocked_by(
 }
 
 // Names a quiet stretch that's in the way, or else the earliest prompt that is.
-fn Voice.clash(self, request: Request, successor: Frozen<Booking>?, span: Span) -> Clash? {
-  proved require @is_successor(successor, request)
+fn Voice.clash(self, request: Request, order: Order, span: Span) -> Clash? {
+  proved require @is_order(order, request)
   proved require span.start < span.end <= request.deadline
   claim if result is some(clash) {
     @is_blocked_by(clash.obstacle, request, span.start, span.end)
@@ -186,7 +217,7 @@ fn Voice.clash(self, request: Request, successor: Frozen<Booking>?, span: Span) 
   next = @bookings.get(first_unfinished(@bookings, @gap, span.start))
 
   // A cue that has to be heard later is in the way for all the rest of the window.
-  if successor is some(cue)
+  if order.successor is some(cue)
       and cue.span.start < span.end + @gap
       and not (next is some(sooner) and sooner.span.start < cue.span.start) {
     return Clash { obstacle: :prompt(cue.request.id), clears_at: request.deadline }
@@ -196,7 +227,7 @@ fn Voice.clash(self, request: Request, successor: Frozen<Booking>?, span: Span) 
     return Clash { obstacle: :prompt(booking.request.id), clears_at: booking.span.end + @gap }
   }
 
-  earlier = try @unfinished_predecessor(request, span.start)
+  earlier = try @unfinished_predecessor(request, order, span.start)
   Clash { obstacle: :prompt(earlier.request.id), clears_at: earlier.span.end + @gap }
 }
 
@@ -223,7 +254,7 @@ fn Voice.search(self, request: Request, length: Length) -> Search {
     @is_blocked_by(holdup.last, request, request.deadline - length, request.deadline)
   }
 
-  successor = @successor(request)
+  order = @order(request)
   var start = request.due, holdup: Holdup? = none
   while start + length <= request.deadline {
     // Jumping past an obstacle never skips a start that had room.
@@ -235,7 +266,7 @@ fn Voice.search(self, request: Request, length: Length) -> Search {
         and @is_blocked_by(so_far.last, request, start - 1, request.deadline)
     }
 
-    clash = @clash(request, successor, Span { start, end: start + length })
+    clash = @clash(request, order, Span { start, end: start + length })
       else return Search { start, holdup }
     holdup = extended(holdup, clash.obstacle)
     start = clash.clears_at

@@ -48,6 +48,20 @@ test "a decision names what held it up" {
   expect decisions[1].holdup == Holdup { first: :prompt(0), last: :quiet(0), count: 3 }
 }
 
+test "cues keep the order of their ids, whichever is due first" {
+  (first, second) = (cue(0, 10, 30, 2), cue(1, 0, 30, 2))
+  expect outcomes([first, second], [], 1) == [:missed, :spoken(span(0, 2))]
+  expect outcomes([Request { ..first, priority: 6 }, second], [], 1)
+    == [:spoken(span(10, 12)), :spoken(span(13, 15))]
+}
+
+test "a cue keeps its order with two that are due together and have changed places" {
+  (first, last) = (cue(0, 10, 40, 2), Request { ..cue(2, 10, 40, 2), priority: 6 })
+  middle = Request { ..cue(1, each(0, 20), 40, 2), priority: 4 }
+  expect outcomes([first, middle, last], [], 1)
+    == [:spoken(span(13, 15)), :missed, :spoken(span(10, 12))]
+}
+
 // Small numbers make prompts collide often.
 type Tick = Int where 0 <= it <= 30
 type Few = Int where 0 <= it <= 3

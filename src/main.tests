@@ -57,6 +57,25 @@ test "`extend` on a repeat, or `trim` on a run with no limit, is a mistake" with
   })
 }
 
+test "`early` on a reminder, or with a distance, is a mistake" with scenarios {
+  with_tool(() => {
+    (plan, message) = each(
+      (
+        "run for 2min \{\n  every 30s say \"Relax\" early 2s\n}\n",
+        "only a cue can be `early`, and this is a reminder",
+      ),
+      (
+        "run for 1min\nsay \"Go\" early 10m\nrun for 1min\n",
+        "after `early`, expected a time, but found a distance",
+      ),
+    )
+
+    write_file("plan", plan)
+    expect run_command("plan -", input: "200,600\n")
+      == CommandResult { exit_code: 1, stderr: "cues: plan:2: {message}\n" }
+  })
+}
+
 test "a missing file or operand exits with 2" with scenarios {
   with_tool(() => {
     expect run_command("plan x")

@@ -57,7 +57,7 @@ fn Parser.quiet_stretch(edit self) -> QuietStretch {
 fn Parser.statement(edit self) -> Statement {
   max_depth 200  // Far deeper than any workout, and well within the stack.
 
-  if @eat("say") { return :cue(@prompt(workout.cue_priority)) }
+  if @eat("say") { return :cue(@prompt(is_cue: true)) }
   if @eat("every") { return :reminder(@reminder(@positive_amount(), :recurring)) }
 
   if @eat("after") { return :reminder(@reminder(@positive_amount(), :once)) }
@@ -149,10 +149,7 @@ fn Parser.eat_remedy(edit self) -> Remedy? {
 }
 
 fn Parser.clearance(edit self, remedy: Remedy, line: Int) -> Clearance {
-  margin = @margin() catch mistake {
-    fail Mistake { ..mistake, message: "after `{remedy.name}`, {mistake.message}" }
-  }
-
+  margin = @margin() catch mistake { fail after_option(remedy.name, mistake) }
   if @eat("or") { fail @misplaced(remedy) }
   if @eat_remedy() is not none {
     fail @mistake("a `run` may have only one `extend` or `trim`")
@@ -174,7 +171,7 @@ fn Parser.misplaced(self, remedy: Remedy) -> Mistake {
 
 fn Parser.reminder(edit self, delay: Amount, trigger: Trigger) -> Reminder {
   @require_word("say")
-  Reminder { delay, trigger, prompt: @prompt(workout.reminder_priority) }
+  Reminder { delay, trigger, prompt: @prompt(is_cue: false) }
 }
 
 // In a run of 400 m, `with 100m left` is due 300 m after the top of the block, unless it's moved.
@@ -192,10 +189,11 @@ fn Parser.countdown(edit self, limits: [Amount]) -> Reminder {
   @reminder(Amount { measure, value: limit.value - left.value }, :countdown(left, limit))
 }
 
-fn Parser.prompt(edit self, default_priority: Int) -> Prompt {
+fn Parser.prompt(edit self, is_cue: Bool) -> Prompt {
   line = @line()
   text = @spoken_text()
   var length: Length? = none, short: Wording? = none, priority: Int? = none, window: Amount? = none
+  var early: Thousandths = 0
   loop {
     if short is none and @eat_option("takes", length is not none) {
       length = @length()
@@ -205,6 +203,12 @@ fn Parser.prompt(edit self, default_priority: Int) -> Prompt {
       priority = @whole_number()
     } else if @eat_option("within", window is not none) {
       window = @positive_amount()
+    } else if @eat_option("early", early > 0) {
+      if not is_cue {
+        fail @mistake("only a cue can be `early`, and this is a reminder")
+      }
+
+      early = @positive_time() catch mistake { fail after_option("early", mistake) }
     } else {
       break
     }
@@ -221,7 +225,8 @@ fn Parser.prompt(edit self, default_priority: Int) -> Prompt {
     fail Mistake { line, message: "this prompt takes longer to say than its window lasts" }
   }
 
-  Prompt { line, full, short, priority: priority else default_priority, window }
+  default_priority = if is_cue { workout.cue_priority } else { workout.reminder_priority }
+  Prompt { line, full, short, priority: priority else default_priority, window, early }
 }
 
 fn wording(text: Str, length: Length?) -> Wording {
@@ -285,6 +290,12 @@ fn Parser.positive_amount(edit self) -> Amount {
   amount
 }
 
+fn Parser.positive_time(edit self) -> Thousandths {
+  time = @measured(:time)
+  if time == 0 { fail @mistake("this time has to be more than 0") }
+  time
+}
+
 fn Parser.measured(edit self, measure: Measure) -> Thousandths {
   amount = @amount()
   if amount.measure != measure {
@@ -314,6 +325,10 @@ fn Parser.require_word(edit self, keyword: Str) {
 fn Parser.line(self) -> Int { @lines.line_at(@input.offset()) }
 
 fn Parser.mistake(self, message: Str) -> Mistake { Mistake { line: @line(), message } }
+
+fn after_option(keyword: Str, mistake: Mistake) -> Mistake {
+  Mistake { ..mistake, message: "after `{keyword}`, {mistake.message}" }
+}
 
 fn Parser.expected(edit self, wanted: Str) -> Mistake {
   _ = @input.skip_to_token()

@@ -159,3 +159,32 @@ test "mistakes in `extend` and `trim`" {
   expect mistake_in("run for 9s {word} for 5s")
     == "1: after `{word}`, expected `clear`, but the file ends"
 }
+
+test "`early` may stand anywhere among a cue's options" {
+  var options: List<Text> = ["takes 3s", `short "Go" takes 1s`, "priority 8", "within 0:09"]
+  options.insert(each(0..=4), "early {each("2.5s", "2.5 s", "0:02.5")}")
+  expect parse("say \"Ready, go\" {options.join(" ")} run for 9s").body[0] == :cue(Prompt {
+    line: 1,
+    full: Wording { text: "Ready, go", length: 3000 },
+    short: Wording { text: "Go", length: 1000 },
+    priority: 8,
+    window: time(9000),
+    early: 2500,
+  })
+}
+
+test "mistakes in `early`" {
+  expect mistake_in(`say "Go" early 10m`)
+    == "1: after `early`, expected a time, but found a distance"
+  expect mistake_in(`say "Go" early 0s`) == "1: after `early`, this time has to be more than 0"
+  expect mistake_in("say \"Go\" early {each("", "0", "3", "-3s", "0m", "0.0004s")}")
+    .starts_with("1: after `early`, ")
+  expect mistake_in("say \"Go\" early 1s priority 1\nearly 1s") == "2: `early` is given twice"
+  expect mistake_in("run for 9s early 1s").ends_with("but found `early`")
+}
+
+test "no reminder can be `early`" {
+  expect mistake_in(
+    "run for 9s \{ {each("every 3s", "after 3s", "with 3s left")} say \"Hi\" early 1s }"
+  ) == "1: only a cue can be `early`, and this is a reminder"
+}

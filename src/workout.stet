@@ -38,7 +38,14 @@ pub type Trigger =
   | once
   | countdown(left: Amount, limit: Amount)  // Comes once, with `left` to go of its run's `limit`.
 
-pub data Prompt { line: Int, full: Wording, short: Wording?, priority: Int, window: Amount? }
+pub data Prompt {
+  line: Int,
+  full: Wording,
+  short: Wording?,
+  priority: Int,
+  window: Amount?,
+  early: Thousandths = 0,  // How long a cue is due before it's reached. It's 0 for a reminder.
+}
 
 pub data Wording { text: Text, length: Length }
 

@@ -4,7 +4,7 @@ import random
 
 data Extent { is_time: Bool, count: Int }  // Milliseconds or millimetres.
 data Phrase { words: List<Text>, takes: Int? }
-data Speech { full: Phrase, short: Phrase?, priority: Int?, window: Extent? }
+data Speech { full: Phrase, short: Phrase?, priority: Int?, window: Extent?, early: Int? = none }
 data Leeway { trims: Bool, clear: Extent, tag: Text }  // `tag` is a comment that marks its line.
 data Step { title: Text?, limits: List<Extent>, body: List<Item>, leeway: Leeway? = none }
 
@@ -40,7 +40,14 @@ pub table Grain | beat: Int | stride: Int | is_ragged: Bool {
   tiny          | 2         | 3           | true   // Rounding decides much of what happens.
 }
 
-type Dice { rng: random.Rng, grain: Grain, names: Int = 0, open_repeats: Int = 0 }
+type Dice {
+  rng: random.Rng,
+  grain: Grain,
+  // It's apart, so that early cues change nothing else in a seed's session.
+  early_rng: random.Rng?,
+  names: Int = 0,
+  open_repeats: Int = 0,
+}
 
 fn Dice.below(edit self, limit: Int) -> Int { @rng.below(limit) }
 
@@ -92,6 +99,18 @@ fn Dice.speech(edit self) -> Speech {
   }
 }
 
+// Most early cues are due in the step before theirs, and some are due several steps before.
+fn Dice.cue(edit self) -> Item {
+  var speech = @speech()
+  if edit @early_rng is some(rng) and rng.below(2) == 0 {
+    most = if rng.below(4) == 0 { 30 } else { 4 }
+    time = 1 + rng.below(most * @grain.beat)
+    speech.early = if @grain.is_ragged { time } else { time.round_up(@grain.beat) }
+  }
+
+  :say(speech)
+}
+
 fn nearest_limit(limits: [Extent], is_time: Bool) -> Int? {
   limits.filter(limit => limit.is_time == is_time).map(limit => limit.count).min()
 }
@@ -124,7 +143,7 @@ fn Dice.step(edit self, depth: Int) -> Item {
     step.body = @items(depth - 1)
   } else {
     step.limits.push(@extent(1, 15))
-    step.body = List.filled_by(@below(2), _ => Item.say(@speech()))
+    step.body = List.filled_by(@below(2), _ => @cue())
   }
 
   if not step.limits.is_empty() and @below(2) == 0 {
@@ -141,7 +160,7 @@ fn Dice.items(edit self, depth: Int) -> List<Item> {
   var items: List<Item> = [@step(depth)]
   for _ in 0..@below(5) {
     item: Item = match @below(5) {
-      0 | 1 => :say(@speech())
+      0 | 1 => @cue()
       2 | 3 => :remind(@extent(1, 14), @below(3) > 0, @speech())
       else => @step(@below(depth + 1))
     }
@@ -181,8 +200,9 @@ fn positions_of(samples: [Mark]) -> List<(Int, Int)> {
   positions
 }
 
-pub fn Session.new(seed: u32, grain: Grain) -> Session {
-  var dice = Dice { rng: random.new(seed), grain }
+pub fn Session.new(seed: u32, grain: Grain, has_early_cues: Bool) -> Session {
+  early_rng: random.Rng? = if has_early_cues { random.new(~seed) } else { none }
+  var dice = Dice { rng: random.new(seed), grain, early_rng }
   samples = dice.samples()
   quiet = List.filled_by(dice.below(6), _ => {
     near = dice.distance(dice.below(40))
@@ -207,6 +227,7 @@ fn Speech.source(self) -> Text {
   if @priority is some(priority) { text.add(" priority {priority}") }
   if @short is some(short) { text.add(" short {short.source()}") }
   if @window is some(window) { text.add(" within {window.source()}") }
+  if @early is some(time) { text.add(" early {decimal(time)}s") }
   text
 }
 
@@ -268,6 +289,7 @@ fn Session.completed(self, extent: Extent, since: Mark, time: Int) -> Int? {
 data Call {
   speech: Speech,
   round: Text,
+  reached: Int? = none,  // When the workout got to it, if it's a cue.
   due: Int,
   deadline: Int,
   closing: Text,
@@ -372,6 +394,17 @@ fn Player.call(self, speech: Speech, due: Mark, is_reminder: Bool) -> Call {
   }
 }
 
+fn Player.cue(self, speech: Speech) -> Call {
+  var due = @mark()
+  for _ in 0..(speech.early else 0) {
+    if due.time > 0 {
+      due = Mark { time: due.time - 1, distance: @session.position(due.time - 1) }
+    }
+  }
+
+  Call { ..@call(speech, due, false), reached: @now }
+}
+
 fn Player.cancel(edit self, timer: Timer) {
   turns = timer.fired
   if turns.is_empty() {
@@ -421,7 +454,7 @@ fn Player.play(edit self, items: [Item], limits: [Extent] = [], new_end: Mark? =
     match item {
       :say(speech) => {
         cues.push(@calls.size)
-        @calls.push(@call(speech, @mark(), false))
+        @calls.push(@cue(speech))
       }
       :remind(delay, recurs, speech) =>
         @timers.push(Timer { delay, recurs, speech, since: @mark() })
@@ -437,7 +470,7 @@ fn Player.play(edit self, items: [Item], limits: [Extent] = [], new_end: Mark? =
   }
 
   if not limits.is_empty() { @wait() }
-  @end_step(cues.filter(at => @calls[at].due < @now))
+  @end_step(cues.filter(at => @calls[at].reached != @now))
   for timer in @timers.split_off(outer_timers) { @cancel(timer) }
   is_whole
 }

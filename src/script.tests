@@ -497,6 +497,133 @@ test "with the clear road that README.md asks for, six 400s lose no change of st
   expect script.count("on time") == 12
 }
 
+test "an early cue counts in a step, and may run on across the change" {
+  source = """
+    run for 200m
+    run "Effort" for 30s \{
+      say "Three, two, one, go" takes 3s early 3s
+    }
+    say "Three, two, one, stop" takes 3s early 2s
+    """
+
+  expect script_of(source, "200,800") == """
+    0:47.0  188 m  spoken  "Three, two, one, go" until 0:50.0, on time (line 3)
+    0:50.0  200 m  begin   Effort
+    1:18.0  312 m  spoken  "Three, two, one, stop" until 1:21.0, on time (line 5)
+    1:20.0  320 m  end     The workout is complete
+
+    2 prompts: 2 spoken, 0 shortened, 0 dropped, 0 cancelled.
+
+    """
+}
+
+test "an early cue has its own round, and isn't due before the start or for a round that never comes" {
+  source = """
+    repeat "Hills" for 3 rounds or 120s \{
+      run for 40s \{
+        say "Hill \{round}, go" early 2s
+      }
+      run for 20s \{
+        say "Jog"
+      }
+    }
+    """
+
+  expect script_of(source, "300,900") == """
+    0:00.0    0 m  begin   Hills, round 1 of 3
+    0:00.0    0 m  spoken  "Hill 1, go" until 0:02.0, on time (line 3)
+    0:40.0  120 m  spoken  "Jog" until 0:41.0, on time (line 6)
+    0:58.0  174 m  spoken  "Hill 2, go" until 1:00.0, on time (line 3)
+    1:00.0  180 m  begin   Hills, round 2 of 3
+    1:40.0  300 m  spoken  "Jog" until 1:41.0, on time (line 6)
+    2:00.0  360 m  end     The workout is complete
+
+    4 prompts: 4 spoken, 0 shortened, 0 dropped, 0 cancelled.
+
+    """
+}
+
+test "an early cue shares the voice with the step before" {
+  source = """
+    run for 30s \{
+      with 4s left say "Nearly there"
+    }
+    run for 30s \{
+      say "Three, two, one, go" takes 3s early 3s
+    }
+    """
+
+  expect script_of(source, "100,300") == """
+    0:26.0   78 m  cancelled  "Nearly there" didn't fit before its block ended at 0:30.0, held up by "Three, two, one, go" at priority 5 (line 2)
+    0:27.0   81 m  spoken     "Three, two, one, go" until 0:30.0, on time (line 5)
+    1:00.0  180 m  end        The workout is complete
+
+    2 prompts: 1 spoken, 0 shortened, 0 dropped, 1 cancelled.
+
+    """
+}
+
+test "an early cue's lateness and window count from when it's due" {
+  source = """
+    every 26s say "Check the tether" priority 9
+    run for 30s
+    run for 26s \{
+      say "Three, two, one, go" takes 3s short "Go" early 3s within 4s
+    }
+    run for 20s \{
+      say "Three, two, one, ease" takes 3s early 3s within 12m
+    }
+    """
+
+  expect script_of(source, "100,300") == """
+    0:26.0   78 m  spoken     "Check the tether" until 0:28.0, on time (line 1)
+    0:29.0   87 m  shortened  "Go" until 0:30.0, 2.0 s late: "Three, two, one, go" didn't fit before its window closed at 0:31.0, held up by "Check the tether" at priority 9 (line 4)
+    0:52.0  156 m  spoken     "Check the tether" until 0:54.0, on time (line 1)
+    0:53.0  159 m  dropped    "Three, two, one, ease" didn't fit before its window closed at 0:57.0, held up by "Check the tether" at priority 9 (line 7)
+    1:16.0  228 m  end        The workout is complete
+
+    4 prompts: 2 spoken, 1 shortened, 1 dropped, 0 cancelled.
+
+    """
+}
+
+test "an early cue goes by a moved step's real end" {
+  source = """
+    quiet "Road" from 100m to 150m
+    run for 120m trim for 5s clear
+    run for 60s \{
+      say "Three, two, one, ease" takes 3s early 3s
+    }
+    """
+
+  expect script_of(source, "200,800") == """
+    0:17.0   68 m  spoken   "Three, two, one, ease" until 0:20.0, on time (line 4)
+    0:20.0   80 m  trimmed  Ends at 0:20.0 instead of 0:30.0, for quiet stretch "Road" (line 2)
+    0:25.0  100 m  quiet    Road, until 0:37.5
+    1:20.0  320 m  end      The workout is complete
+
+    1 prompt: 1 spoken, 0 shortened, 0 dropped, 0 cancelled.
+
+    """
+}
+
+test "an early cue isn't heard ahead of one that the workout reaches before it" {
+  (first, count_in) = (`say "Last one"`, `say "Ready, go" takes 3s early 3s`)
+  expect script_of("run for 30s {first} {count_in} priority {each(5, 8)} run for 30s").contains(
+    `dropped  "Last one" didn't fit before its window closed at 0:41.5, held up by "Ready, go"`
+  )
+  expect script_of("run for 30s {first} priority 8 {count_in} run for 30s")
+    .contains(`"Ready, go" until 0:35.5, 5.5 s late, held up by "Last one" at priority 8`)
+  expect script_of("run for 30s {count_in} {first} run for 30s").contains("2 spoken")
+}
+
+test "an early cue with the higher priority may go ahead of one that's due with it" {
+  steps = `say "Relax" run for 3s say "Go" priority 8 early 3s run for 30s`
+  script = script_of("run for 10s {steps}")
+  expect script.contains(`"Go" until 0:11.0, on time`)
+  expect script.contains(`"Relax" until 0:13.0, 2.0 s late`)
+}
+
 fn timings_of(source: Str, log: Str) -> List<Text> {
   Rehearsal { events, decisions } = rehearsal.rehearse(parser.parse(source), pace_log.parse(log))
   decisions.map(decision => {
@@ -512,7 +639,7 @@ fn timings_of(source: Str, log: Str) -> List<Text> {
 }
 
 test "the script matches a model that goes a millisecond at a time" (seed: u32) {
-  session = model.Session(seed, each(model.Grain.all))
+  session = model.Session(seed, each(model.Grain.all), has_early_cues: each(false, true))
   expected = session.expected()
   expect timings_of(session.workout(), session.log()).sorted() == expected.timings
 
@@ -521,11 +648,26 @@ test "the script matches a model that goes a millisecond at a time" (seed: u32) 
   expect lines[..lines.size - 2].map(words => amounts.parse(words[0]).value).is_sorted()
 }
 
-test "the model's sessions reach every verdict, every reason and both endings" {
+test "`early` moves no step, and changes no other prompt's times" (seed: u32) {
   grain = each(model.Grain.all)
+  session = model.Session(seed, grain, has_early_cues: true)
+  twin = model.Session(seed, grain, has_early_cues: false)
+  log = pace_log.parse(session.log())
+  events = timeline.build(parser.parse(session.workout()), log)
+  plain = timeline.build(parser.parse(twin.workout()), log)
+  expect Timeline { ..events, occurrences: [] } == Timeline { ..plain, occurrences: [] }
+  expect events.occurrences.size == plain.occurrences.size
+  lines = session.workout().lines()
+  for id, one in events.occurrences {
+    if not lines[one.line - 1].contains("early") { expect one == plain.occurrences[id] }
+  }
+}
+
+test "the model's sessions reach every verdict, every reason and both endings" {
+  (grain, has_early_cues) = (each(model.Grain.all), each(false, true))
   var lines = List<Text>()
   for seed in 0..40 {
-    lines.append(model.Session(u32(seed), grain).expected().lines)
+    lines.append(model.Session(u32(seed), grain, has_early_cues).expected().lines)
   }
 
   kinds = [
@@ -538,7 +680,8 @@ test "the model's sessions reach every verdict, every reason and both endings" {
 }
 
 test "the model's workouts use all of the language" {
-  workouts = List.filled_by(40, seed => model.Session(u32(seed), :ragged).workout())
+  workouts =
+    List.filled_by(40, seed => model.Session(u32(seed), :ragged, has_early_cues: true).workout())
   lines = workouts.join("").lines()
   expect workouts.count(workout => not workout.starts_with("gap")) >= 5
   expect lines.count(line => line.starts_with("repeat") and not line.contains("rounds")) >= 5
@@ -546,7 +689,7 @@ test "the model's workouts use all of the language" {
     word => lines.count(line => line.contains(word)) >= 5
   )
 
-  option = each("takes", "priority", "short", "within")
+  option = each("takes", "priority", "short", "within", "early")
   expect lines.count(line => line.contains("say") and line.contains(option)) >= 5
   expect lines.count(line => line.contains("say") and not line.contains(option)) >= 5
 }

@@ -386,7 +386,7 @@ fn Walk.scope(
         spec done =
           done.then(Agenda { calls: [meaning.cue_call(@route.log, prompt, @now, step_end)] })
         if prompt.window is none { announcements.push(@occurrences.size) }
-        @occurrences.push(@occurrence(prompt, @now))
+        @occurrences.push(@cue(prompt))
       }
       :reminder(reminder) => reminders.push((reminder, @now))
       :block(block) => {
@@ -546,6 +546,13 @@ fn Occurrence.close_by(edit self, time: Int, closing: Closing) {
     @request.deadline = time
     @closing = closing
   }
+}
+
+// Makes the occurrence of a cue that the workout has just reached.
+fn Walk.cue(self, prompt: Prompt) -> Occurrence {
+  if prompt.early == 0 { return @occurrence(prompt, @now) }
+  time = max(@now.time - prompt.early, 0)
+  @occurrence(prompt, Point { time, distance: @route.log.distance_at(time) })
 }
 
 // Makes the next occurrence, with all of its window.

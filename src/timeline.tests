@@ -186,3 +186,25 @@ test "a countdown in a step that isn't moved keeps to its own limit" {
   expect deadlines("{road} run for 30s trim for 5s clear \{ run for 120m {countdown} }")
     == [(5000, :untrue(20_000))]
 }
+
+test "an early cue is due that long before it's reached, or else at the start" {
+  expect dues(`run for 100m run for 5s run { run for 1s { say "a" early 20s } }`) == "a@10"
+  expect dues("run for 100m say \"a\" early {each("25s", "25.001s", "270000h")}") == "a@0"
+  expect dues(road + `run for 30s extend for 5s clear say "a" early 2s`) == "a@33"
+}
+
+test "an early cue that's never reached never comes due" {
+  expect dues(`run for 10s { run for 11s say "a" early 5s }`) == ""
+  expect dues(`run for 11s say "a" early 5s`, "10,40") == ""
+}
+
+test "an early cue's window counts from when and where it's due" {
+  expect deadlines(
+    "run for 30s say \"a\" early 20s {each("", "within 11s", "within 44m")} run for 9s"
+  ) == [(21_000, :window)]
+}
+
+test "an early cue announces the step at its place, and not the one that it's due in" {
+  expect deadlines(`run for 30s say "a" early 3s run for 2s run for 1min`) == [(32_000, :step_end)]
+  expect deadlines(`run for 30s { run for 30s say "a" early 3s } run for 1s`) == [(38_000, :window)]
+}

@@ -211,6 +211,7 @@ pub spec fn is_ever_in(stretch: QuietStretch, log: PaceLog, start: Int, end: Int
 // window of its own has a `step_end`, and every reminder has a `block_end`.
 pub spec data Call {
   prompt: Prompt,
+  reached: Int,  // When the workout gets to it. Only an `early` cue is due before that.
   due: Int,
   window_end: Int,
   step_end: Int? = none,
@@ -247,12 +248,20 @@ pub spec fn call_at(log: PaceLog, prompt: Prompt, due: Point) -> Call {
     some(window) => if log.point_after(due, window) is some(end) { end.time } else { end_of_time }
   }
 
-  Call { prompt, due: due.time, window_end }
+  Call { prompt, reached: due.time, due: due.time, window_end }
+}
+
+// A cue is due its `early` before its place in the workout, but not before the start.
+pub spec fn due_point(log: PaceLog, prompt: Prompt, place: Point) -> Point {
+  if prompt.early == 0 { return place }
+  if place.time <= prompt.early { return start_line }
+  time = place.time - prompt.early
+  Point { time, distance: log.position(time) }
 }
 
 // A window of its own lets a cue outlast the step that it announces.
-pub spec fn cue_call(log: PaceLog, prompt: Prompt, due: Point, step_end: Int?) -> Call {
-  call = call_at(log, prompt, due)
+pub spec fn cue_call(log: PaceLog, prompt: Prompt, place: Point, step_end: Int?) -> Call {
+  call = Call { ..call_at(log, prompt, due_point(log, prompt, place)), reached: place.time }
   if prompt.window is none { Call { ..call, step_end } } else { call }
 }
 

@@ -301,7 +301,7 @@ pub spec fn PaceLog.lead(self, time: Int, distance: Int) -> Int {
 }
 
 // How far the runners have gone at `time`, rounded down to a millimetre.
-spec fn PaceLog.position(self, time: Int) -> Int {
+pub spec fn PaceLog.position(self, time: Int) -> Int {
   claim 0 <= result <= @end_point().distance
 
   next = @samples.find_where(sample => sample.time > time) else return @end_point().distance

@@ -109,9 +109,30 @@ pub fn rehearse(plan: Workout, log: PaceLog) -> Rehearsal {
     }
   }
 
+  // The same, by the clock: however early a cue is, it isn't followed by one from an earlier moment
+  // of the workout, unless they were due together.
+  claim every heard_first in result.decisions {
+    every heard_next in result.decisions {
+      (first, next) = (calls[heard_first.request.id], calls[heard_next.request.id])
+      if heard_first.outcome.span() is some(a)
+          and heard_next.outcome.span() is some(b)
+          and a.start < b.end
+          and not first.is_reminder()
+          and not next.is_reminder() {
+        first.reached <= next.reached or first.due == next.due
+      }
+    }
+  }
+
   // Rule 8: we never hear a countdown in a step that another limit cuts short.
   claim every decision in result.decisions {
     if calls[decision.request.id].is_untrue { decision.outcome is :missed }
+  }
+
+  // Rule 11: a cue never begins further ahead of its place in the workout than its `early` allows.
+  claim every decision in result.decisions {
+    call = calls[decision.request.id]
+    if decision.outcome.span() is some(span) { call.reached - span.start <= call.prompt.early }
   }
 
   events = timeline.build(plan, log)

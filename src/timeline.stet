@@ -18,7 +18,14 @@ pub type Closing =
   | untrue(cut_short_at: Int)  // A countdown that would mislead has no window at all.
 
 // One time that a prompt comes due. Its request's id is its index in the timeline.
-pub data Occurrence { line: Int, text: Text, short_text: Text?, request: Request, closing: Closing }
+pub data Occurrence {
+  line: Int,
+  text: Text,
+  short_text: Text?,
+  request: Request,
+  closing: Closing,
+  reached: Int,  // When the workout got to it. Only the claims use this.
+}
 
 pub data Quiet { name: Text, span: Span }
 pub data Heading { time: Int, title: Text }
@@ -110,13 +117,13 @@ spec fn adds_only_ended_reminders(before: [Occurrence], after: [Occurrence], end
     }
 }
 
-// No cue is due before one that was reached earlier, or after `now`.
+// The cues are listed in the order that they're reached, and none is reached after `now`.
 spec fn has_cues_in_order(occurrences: [Occurrence], now: Int) -> Bool {
   every j in 0..occurrences.size {
-    later = occurrences[j].request
-    later.is_reminder
-      or (later.due <= now and every i in 0..j {
-        occurrences[i].request.is_reminder or occurrences[i].request.due <= later.due
+    later = occurrences[j]
+    later.request.is_reminder
+      or (later.reached <= now and every i in 0..j {
+        occurrences[i].request.is_reminder or occurrences[i].reached <= later.reached
       })
   }
 }
@@ -138,7 +145,9 @@ pub spec fn Occurrence.is_for(self, call: Call) -> Bool {
     and @request.short_length == prompt.short?.length
     and @request.priority == prompt.priority
     and @request.is_reminder == call.is_reminder()
+    and @reached == call.reached
     and @request.due == call.due
+    and @reached - prompt.early <= @request.due <= @reached
     and @request.deadline == call.deadline()
     and limit == call.deadline()
     and (@closing is :block_end) == call.is_cut_short()
@@ -550,9 +559,14 @@ fn Occurrence.close_by(edit self, time: Int, closing: Closing) {
 
 // Makes the occurrence of a cue that the workout has just reached.
 fn Walk.cue(self, prompt: Prompt) -> Occurrence {
+  proved require @now.time >= 0
+  claim result.is_for(meaning.cue_call(@route.log, prompt, @now, none))
+  claim result.request.id == @occurrences.size and result.closing is :window
+
   if prompt.early == 0 { return @occurrence(prompt, @now) }
   time = max(@now.time - prompt.early, 0)
-  @occurrence(prompt, Point { time, distance: @route.log.distance_at(time) })
+  due = Point { time, distance: @route.log.distance_at(time) }
+  Occurrence { ..@occurrence(prompt, due), reached: @now.time }
 }
 
 // Makes the next occurrence, with all of its window.
@@ -580,6 +594,7 @@ fn Walk.occurrence(self, prompt: Prompt, due: Point) -> Occurrence {
     short_text: prompt.short.map(short => @words(short)),
     request,
     closing: :window,
+    reached: due.time,
   }
 }
 

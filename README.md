@@ -75,7 +75,7 @@ Reminders run alongside the steps that follow them, until the block that they're
 
 A `with … left` is **cancelled** as untrue if another limit ends its step before the one that it counts to is reached. That may be the step's own other limit, as in `for 400m or 2min`, or a limit of any block around it. It's listed when it was due, with the step's end, and takes no time from other prompts. A step isn't cut short if both limits are reached in the same millisecond, or if the log ends before any is. In a moved step, it counts to the new end instead.
 
-Any `say` can be followed by these:
+A `say` can be followed by these:
 
 | Option | Meaning | Default |
 |-|-|-|
@@ -83,10 +83,34 @@ Any `say` can be followed by these:
 | `short "Go"` | Words to fall back on. A `takes` straight after them gives their length. | none |
 | `priority 8` | A whole number. Higher wins. | 5 for a cue, and 3 for a reminder |
 | `within 8s` or `within 30m` | Its window: how soon after it's due it has to be **finished** | Its length plus 10 s |
+| `early 3s` | For a cue only: how long before the workout reaches it that it's due. See [below](#counting-in). | It's due when it's reached |
 
 A cue with no `within` also has to finish before the step that it announces does. That's the next step in its block, or else what's left of the block. A reminder always has to finish before its next turn, and before its block ends.
 
 A window that's a distance stays open while you stand, since the words still belong to that place. So a cue with `within 10m` can be said minutes late, after a long wait at a crossing.
+
+## Counting in
+
+A cue is normally due once its step has begun. To have it end as the step begins, make it `early` by its own length:
+
+```
+run for 200m
+run "Effort" for 30s {
+  say "Three, two, one, go" takes 3s early 3s
+}
+```
+```
+0:47.0  188 m  spoken  "Three, two, one, go" until 0:50.0, on time (line 3)
+0:50.0  200 m  begin   Effort
+```
+
+`early` takes a time above 0. The cue is due that long before the workout reaches it, by the steps' real ends, moved or not, but never before the workout's start. Its lateness and its window count from then, or from where you are then, and it's listed then if it isn't said. It may be spoken during the steps before, even outside its own block, and may run on across the change of step. Its `{round}` and the step that it announces stay the same, and if the workout never reaches it, it's neither said nor listed.
+
+It shares the voice as any cue does, so:
+
+- **Write a count-in ahead of the other cues at its change of step.** Cues are still heard in the order in which the workout reaches them. In `say "Last one" say "Three, two, one, go" early 3s`, "Last one" is dropped, or if it has the higher priority, the count-in waits for it.
+- **Give it a window if "go" mustn't be late.** With `takes 3s early 3s within 3s`, it's said on time or not at all. That matters after an extended step, whose last seconds are in a quiet stretch.
+- **Leave room for it in the step before,** where it can displace a short `with … left`.
 
 ## Ending a step clear of the quiet stretches
 
@@ -131,7 +155,7 @@ Each line is `time,distance`, both counted from the start, as in `2:30,380`. Bar
 
 Prompts are placed in order of priority. At equal priority, cues go before reminders, and then whichever was due first. Each takes the earliest time in its window that's clear of quiet stretches and of the prompts already placed. If there's none, its short form is tried in the same way. If that fails too, it's **dropped**, or **cancelled** if it's a reminder whose window was cut short by the end of its block. A reminder that never came due is listed as cancelled too.
 
-Cues are heard in the order in which the workout reaches them, across steps, rounds and blocks. The one exception is that of two cues that are due at the same moment, the one with higher priority may go first. A prompt never moves once it's placed, so a cue has room only where it keeps its order with the cues already placed, and is late, shortened or dropped accordingly. Its reason then says that it was held up by the other cue. A dropped cue holds nothing back, and reminders have no order to keep.
+Cues are heard in the order in which the workout reaches them, across steps, rounds and blocks, even if `early` makes a later one due first. The one exception is that of two cues that are due at the same moment, the one with higher priority may go first. A prompt never moves once it's placed, so a cue has room only where it keeps its order with the cues already placed, and is late, shortened or dropped accordingly. Its reason then says that it was held up by the other cue. A dropped cue holds nothing back, and reminders have no order to keep.
 
 ## What's proved, and what's tested
 
@@ -141,6 +165,7 @@ Cues are heard in the order in which the workout reaches them, across steps, rou
 - Nothing is said while the log puts the runners in a quiet stretch, even if it ends with them standing in one.
 - A prompt that's said is said whole, in its full or short form, inside its window. A cue with no `within` is over by the end of its step. A reminder is over by its next turn, and by the end of its block and of every block around that.
 - No cue is heard after one that the workout reaches later, unless they were due together and that one has the higher priority.
+- No cue begins further ahead of its place in the workout than its `early` allows.
 - No `with … left` is heard in a step that another limit cuts short, and no other prompt is cancelled as untrue.
 - A step with `extend` or `trim` ends at a clear point, unless a block around it or the log ends it first.
 - A `with … left` that's heard in a moved step came due with just that much of the step left, to the millisecond.
@@ -154,8 +179,9 @@ When a block ends, what's clear, where a step is moved to, when a prompt is due,
 - Reading the two files. That includes the defaults, and turning `with … left` into a reminder, with its amount and the limit that it counts to.
 - Turning the rows into text: the words of a prompt and its `{round}`, the wording of its reason and the names in it, the times and distances as they're shown, and the totals. So are the rows that begin a block, tell of a moved step, mark a quiet stretch or end the run.
 - Which of two equally important prompts is placed first, which is named of several things that are in the way at once, and the count in "then 2 more".
+- That `early` moves no step. The definitions of where steps end never look at it, but only a test compares a workout with and without it.
 - That the program finishes. The proofs are about the runs that do.
 
-The tests compare whole scripts, and each prompt's exact times, with a model that shares no code with the program and goes a millisecond at a time. Its generated sessions use every kind of statement and option, at paces that don't divide evenly. The tests also damage the example's files, and run three 24-hour sessions through the built program.
+The tests compare whole scripts, and each prompt's exact times, with a model that shares no code with the program and goes a millisecond at a time. Its generated sessions use every kind of statement and option, at paces that don't divide evenly. The tests also damage the example's files, and run several 24-hour sessions through the built program.
 
 **Checked at run time:** a workout or a log that breaks the rules of its format is refused, with its line. None of the rules above relies on a check at run time.

@@ -163,20 +163,23 @@ Cues are heard in the order in which the workout reaches them, across steps, rou
 - Each time that a prompt comes due, it gets exactly one outcome, and nothing else is said.
 - No two prompts overlap, or come closer than the workout's gap.
 - Nothing is said while the log puts the runners in a quiet stretch, even if it ends with them standing in one.
-- A prompt that's said is said whole, in its full or short form, inside its window. A cue with no `within` is over by the end of its step. A reminder is over by its next turn, and by the end of its block and of every block around that.
-- No cue is heard after one that the workout reaches later, unless they were due together and that one has the higher priority.
+- A prompt that's said is said whole, in its full or short form, inside its window.
+- A cue with no `within` is over by the end of the step that it announces. One at the very end of a block announces none, so it may be heard in the step that follows.
+- A reminder is over by its next turn, and by the end of its block and of every block around that.
+- No cue is heard after one that the workout reaches later, unless they were due together and that one has the higher priority. With `early`, even cues that are steps apart can be due together.
 - No cue begins further ahead of its place in the workout than its `early` allows.
 - No `with … left` is heard in a step that another limit cuts short, and no other prompt is cancelled as untrue.
 - A step with `extend` or `trim` ends at a clear point, unless a block around it or the log ends it first.
-- A `with … left` that's heard in a moved step came due with just that much of the step left, to the millisecond.
-- Apart from an untrue countdown, a prompt is late, shortened or left out only if the quiet stretches and prompts of at least its own priority left no room to do better. For a cue, that's room that keeps its order. So a reminder never displaces a higher-priority cue, nor an equal one.
-- A prompt is given something that held it up just when it would have done better with the voice to itself, which an untrue countdown wouldn't. The first and last that are given did take up some of its time, or would have been out of order with it then. If it isn't said, they took its first and last chance, even in its short form.
+- A `with … left` that's heard in a moved step came due with just that much of the step left, to the millisecond. Like any prompt, it may be heard later than it was due.
+- Apart from an untrue countdown, a prompt is late, shortened or left out only if the quiet stretches and prompts of at least its own priority left no room in its window to do better. For a cue, that's room that keeps its order, so a later cue's `early` can get it dropped even while the voice is free.
+- A reminder never displaces a cue of higher or equal priority.
+- A prompt is called "held up" if, and only if, it would have done better with no other prompts or quiet stretches. The first and last things blamed really were in its way, by taking its time or by the order of cues. If it isn't said, they blocked the start and the end of its window, even for its short form.
 - The script has one row for each outcome, with its line, time and verdict, and one for each reminder that never came due. Its rows are in order of time.
 
 When a block ends, what's clear, where a step is moved to, when a prompt is due, when its window closes and when a countdown is untrue are all defined in [src/meaning.stet](src/meaning.stet), to the millisecond, and the program is proved to agree with that. Apart from steps that `extend` or `trim` has moved, it's also proved that no block runs past one of its limits, and that a `run` with limits lasts until one is reached, unless it's cut off from outside. That those definitions say what this page does is only tested.
 
 **The proofs stop** at the two ends of the program, and these are only tested:
-- Reading the two files. That includes the defaults, and turning `with … left` into a reminder, with its amount and the limit that it counts to.
+- Reading the two files. That includes the defaults, and finding the limit that a `with … left` counts to. In a step that isn't moved, it also includes working out how far into the step that countdown is due.
 - Turning the rows into text: the words of a prompt and its `{round}`, the wording of its reason and the names in it, the times and distances as they're shown, and the totals. So are the rows that begin a block, tell of a moved step, mark a quiet stretch or end the run.
 - Which of two equally important prompts is placed first, which is named of several things that are in the way at once, and the count in "then 2 more".
 - That `early` moves no step. The definitions of where steps end never look at it, but only a test compares a workout with and without it.

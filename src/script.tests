@@ -624,6 +624,48 @@ test "an early cue with the higher priority may go ahead of one that's due with 
   expect script.contains(`"Relax" until 0:13.0, 2.0 s late`)
 }
 
+test "a count-in's short form isn't said ahead of a road, too soon for its step" {
+  source = """
+    quiet "Road" from 194m to 230m
+    run for 200m
+    run for 30s \{ say "Three, two, one, go" takes 3s early 3s short "Go" }
+    """
+
+  expect script_of(source) == """
+    0:48.5  194 m  quiet      Road, until 0:57.5
+    0:57.5  230 m  shortened  "Go" until 0:58.5, 10.5 s late: "Three, two, one, go" didn't fit before its window closed at 1:00.0, held up by quiet stretch "Road" (line 3)
+    1:20.0  320 m  end        The workout is complete
+
+    1 prompt: 0 spoken, 1 shortened, 0 dropped, 0 cancelled.
+
+    """
+}
+
+test "an early cue's short form waits by the difference in length, or until it's reached" {
+  source = """
+    quiet "Gate" from 100m to 112m
+    quiet "Road" from 234m to 260m
+    quiet "Bridge" from 372m to 440m
+    run for 30s
+    run for 30s \{ say "Three, two, one, go" takes 3s early 3s short "Go" within 3s }
+    run for 30s \{ say "Three, two, one, ease" takes 3s early 3s short "Ease" within 3s }
+    run for 30s \{ say "Stride out to the lamp post" takes 5s early 1s short "Stride" }
+    """
+
+  expect script_of(source) == """
+    0:25.0  100 m  quiet      Gate, until 0:28.0
+    0:29.0  116 m  shortened  "Go" until 0:30.0, 2.0 s late: "Three, two, one, go" didn't fit before its window closed at 0:30.0, held up by quiet stretch "Gate" (line 5)
+    0:57.0  228 m  dropped    "Three, two, one, ease" didn't fit before its window closed at 1:00.0, held up by quiet stretch "Road" (line 6)
+    0:58.5  234 m  quiet      Road, until 1:05.0
+    1:30.0  360 m  shortened  "Stride" until 1:31.0, 1.0 s late: "Stride out to the lamp post" didn't fit before its window closed at 1:44.0, held up by quiet stretch "Bridge" (line 7)
+    1:33.0  372 m  quiet      Bridge, until 1:50.0
+    2:00.0  480 m  end        The workout is complete
+
+    3 prompts: 0 spoken, 2 shortened, 1 dropped, 0 cancelled.
+
+    """
+}
+
 fn timings_of(source: Str, log: Str) -> List<Text> {
   Rehearsal { events, decisions } = rehearsal.rehearse(parser.parse(source), pace_log.parse(log))
   decisions.map(decision => {

@@ -638,10 +638,16 @@ fn Player.quiet_stretches(edit self) -> List<Obstacle> {
   obstacles
 }
 
+// Ahead of a cue's place in the workout, no wording may end before the full one would have.
+fn Call.is_too_soon(self, start: Int, length: Int) -> Bool {
+  @reached is some(reached) and start < reached and start + length < @due + @speech.full.length()
+}
+
 // Tries each start in turn. It blames one obstacle for as long as that's in the way.
 fn find_room(call: Call, length: Int, obstacles: [Obstacle]) -> (Int?, List<Obstacle>) {
   var blamed = List<Obstacle>()
   for start in call.due..=call.deadline - length {
+    if call.is_too_soon(start, length) { continue }
     if blamed.last() is some(latest) and latest.blocks(start, length) {
       if latest.end == forever { break }
       continue

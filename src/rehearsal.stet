@@ -135,6 +135,15 @@ pub fn rehearse(plan: Workout, log: PaceLog) -> Rehearsal {
     if decision.outcome.span() is some(span) { call.reached - span.start <= call.prompt.early }
   }
 
+  // Rule 13: whatever is said of a cue, it doesn't end before the full wording would have if said
+  // on time, unless the workout has reached the cue by the time that it begins.
+  claim every decision in result.decisions {
+    call = calls[decision.request.id]
+    if decision.outcome.span() is some(span) and span.start < call.reached {
+      span.end >= call.due + call.prompt.full.length
+    }
+  }
+
   events = timeline.build(plan, log)
   decisions = voice.schedule(
     events.occurrences.map(occurrence => occurrence.request),

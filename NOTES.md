@@ -9,13 +9,14 @@
 3. A prompt is said within its window or not at all, and one that isn't said is listed with the reason.
 4. A reminder never delays, shortens or drops a cue of higher priority.
 5. Once a block has ended, we hear none of the reminders that were started inside it.
-6. A prompt isn't dropped, shortened or late if there was room for it. For a cue, that's room that keeps its order, and an untrue countdown has no right to room.
+6. A prompt isn't dropped, shortened or late if there was room for it. For a cue, that's room that keeps its order and rule 13, and an untrue countdown has no right to room.
 7. We never hear a cue after one that the workout reaches later, unless they were due together and that one has the higher priority.
 8. We never hear a `with … left` in a step that another limit cuts short.
 9. A step with `extend` or `trim` always ends at a clear point, unless a block around it or the log ends it first. No other step runs past one of its own limits.
 10. A `with … left` that we hear in a moved step came due with just that much of the step left.
 11. A cue never begins further ahead of its place in the workout than its `early` allows.
 12. `early` moves no step's start or end, and has no effect on a workout that doesn't use it.
+13. A short form never ends before the full wording would have if said on time, unless the workout has reached its cue by the time that it begins.
 
 ## Other rules that a user would notice
 - A prompt is never cut off: it's said whole, said in its short form, or not said.
@@ -34,6 +35,7 @@
 - When a limit is reached between two steps, the cue for the next step isn't given. Cues after a block's last step are given if that step finished, and keep their whole window if nothing is left of the block.
 - In rule 7, `early` doesn't change where the workout reaches a cue, but does change which cues are due together. Those that would be due before the start are all due together at it.
 - What an `early` cue announces goes by its place in the workout. So one that closes a block with nothing left keeps its whole window, though it's due inside the block.
+- The wait of an `early` cue's short form makes it late, but isn't named after "held up by".
 - Like any other option, `early` can't stand between a short form's words and their `takes`.
 - A step that's over within a millisecond still ends the cue that announces it.
 - Steps that are never reached, and the prompts in them, aren't listed. Nor is a quiet stretch that begins once the workout is over, though it can hold up a closing cue.

@@ -106,6 +106,8 @@ run "Effort" for 30s {
 
 `early` takes a time above 0. The cue is due that long before the workout reaches it, by the steps' real ends, moved or not, but never before the workout's start. Its lateness and its window count from then, or from where you are then, and it's listed then if it isn't said. It may be spoken during the steps before, even outside its own block, and may run on across the change of step. Its `{round}` and the step that it announces stay the same, and if the workout never reaches it, it's neither said nor listed.
 
+Its short form waits by the difference between the two lengths, or until the workout reaches the cue, if that's sooner. So with `short "Go"`, which takes 1 s, the count-in above could begin no sooner than 0:49.0. The window and the lateness still count from 0:47.0, so that's 2.0 s late, and with less than `within 3s` it would always be dropped.
+
 It shares the voice as any cue does, so:
 
 - **Write a count-in ahead of the other cues at its change of step.** Cues are still heard in the order in which the workout reaches them. In `say "Last one" say "Three, two, one, go" early 3s`, "Last one" is dropped, or if it has the higher priority, the count-in waits for it.
@@ -153,7 +155,7 @@ Each line is `time,distance`, both counted from the start, as in `2:30,380`. Bar
 
 ## Who gets the voice
 
-Prompts are placed in order of priority. At equal priority, cues go before reminders, and then whichever was due first. Each takes the earliest time in its window that's clear of quiet stretches and of the prompts already placed. If there's none, its short form is tried in the same way. If that fails too, it's **dropped**, or **cancelled** if it's a reminder whose window was cut short by the end of its block. A reminder that never came due is listed as cancelled too.
+Prompts are placed in order of priority. At equal priority, cues go before reminders, and then whichever was due first. Each takes the earliest time in its window that's clear of quiet stretches and of the prompts already placed. If there's none, its short form is tried in the same way, after any wait that `early` calls for. If that fails too, it's **dropped**, or **cancelled** if it's a reminder whose window was cut short by the end of its block. A reminder that never came due is listed as cancelled too.
 
 Cues are heard in the order in which the workout reaches them, across steps, rounds and blocks, even if `early` makes a later one due first. The one exception is that of two cues that are due at the same moment, the one with higher priority may go first. A prompt never moves once it's placed, so a cue has room only where it keeps its order with the cues already placed, and is late, shortened or dropped accordingly. Its reason then says that it was held up by the other cue. A dropped cue holds nothing back, and reminders have no order to keep.
 
@@ -168,12 +170,13 @@ Cues are heard in the order in which the workout reaches them, across steps, rou
 - A reminder is over by its next turn, and by the end of its block and of every block around that.
 - No cue is heard after one that the workout reaches later, unless they were due together and that one has the higher priority. With `early`, even cues that are steps apart can be due together.
 - No cue begins further ahead of its place in the workout than its `early` allows.
+- A short form never ends before the full wording would have if said on time, unless the workout has reached its cue by the time that it begins.
 - No `with … left` is heard in a step that another limit cuts short, and no other prompt is cancelled as untrue.
 - A step with `extend` or `trim` ends at a clear point, unless a block around it or the log ends it first.
 - A `with … left` that's heard in a moved step came due with just that much of the step left, to the millisecond. Like any prompt, it may be heard later than it was due.
-- Apart from an untrue countdown, a prompt is late, shortened or left out only if the quiet stretches and prompts of at least its own priority left no room in its window to do better. For a cue, that's room that keeps its order, so a later cue's `early` can get it dropped even while the voice is free.
+- Apart from an untrue countdown, a prompt is late, shortened or left out only if the quiet stretches and prompts of at least its own priority left no room in its window to do better. For a cue, that's room that keeps its order and isn't too soon for a short form, so a later cue's `early` can get it dropped even while the voice is free.
 - A reminder never displaces a cue of higher or equal priority.
-- A prompt is called "held up" if, and only if, it would have done better with no other prompts or quiet stretches. The first and last things blamed really were in its way, by taking its time or by the order of cues. If it isn't said, they blocked the start and the end of its window, even for its short form.
+- A prompt is called "held up" if, and only if, it would have done better with no other prompts or quiet stretches. The first and last things blamed really were in its way, by taking its time or by the order of cues. If it isn't said, they blocked the first and the last time that its shortest wording could begin.
 - The script has one row for each outcome, with its line, time and verdict, and one for each reminder that never came due. Its rows are in order of time.
 
 When a block ends, what's clear, where a step is moved to, when a prompt is due, when its window closes and when a countdown is untrue are all defined in [src/meaning.stet](src/meaning.stet), to the millisecond, and the program is proved to agree with that. Apart from steps that `extend` or `trim` has moved, it's also proved that no block runs past one of its limits, and that a `run` with limits lasts until one is reached, unless it's cut off from outside. That those definitions say what this page does is only tested.

@@ -82,9 +82,10 @@ pub fn rehearse(plan: Workout, log: PaceLog) -> Rehearsal {
   }
 
   claim every decision in result.decisions {
-    prompt = calls[decision.request.id].prompt
+    call = calls[decision.request.id]
     every start: Int {
-      if prompt.short is some(short)
+      if call.prompt.short is some(short)
+          and (start >= call.reached or start + short.length >= call.due + call.prompt.full.length)
           and result.had_room(plan, log, decision.request, start, start + short.length) {
         decision.outcome is :spoken(_)
           or (decision.outcome is :shortened(span) and span.start <= start)

@@ -666,6 +666,16 @@ test "an early cue's short form waits by the difference in length, or until it's
     """
 }
 
+test "a short form waits even with nothing in its way, and is dropped if its window closes first" {
+  count_in = `run for 30s say "Three, two, one, go" takes 3s short "Go"`
+  expect script_of("{count_in} early 1s within 2s run for 30s").contains(
+    `"Go" until 0:31.0, 1.0 s late: "Three, two, one, go" didn't fit before its window closed at 0:31.0 (line 1)`
+  )
+  expect script_of("{count_in} early 3s within 2.999s run for 30s").contains(
+    `dropped  "Three, two, one, go" didn't fit before its window closed at 0:29.9 (line 1)`
+  )
+}
+
 fn timings_of(source: Str, log: Str) -> List<Text> {
   Rehearsal { events, decisions } = rehearsal.rehearse(parser.parse(source), pace_log.parse(log))
   decisions.map(decision => {

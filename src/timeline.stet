@@ -18,14 +18,7 @@ pub type Closing =
   | untrue(cut_short_at: Int)  // A countdown that would mislead has no window at all.
 
 // One time that a prompt comes due. Its request's id is its index in the timeline.
-pub data Occurrence {
-  line: Int,
-  text: Text,
-  short_text: Text?,
-  request: Request,
-  closing: Closing,
-  reached: Int,  // When the workout got to it. Only the claims use this.
-}
+pub data Occurrence { line: Int, text: Text, short_text: Text?, request: Request, closing: Closing }
 
 pub data Quiet { name: Text, span: Span }
 pub data Heading { time: Int, title: Text }
@@ -122,8 +115,9 @@ spec fn has_cues_in_order(occurrences: [Occurrence], now: Int) -> Bool {
   every j in 0..occurrences.size {
     later = occurrences[j]
     later.request.is_reminder
-      or (later.reached <= now and every i in 0..j {
-        occurrences[i].request.is_reminder or occurrences[i].reached <= later.reached
+      or (later.request.reached <= now and every i in 0..j {
+        occurrences[i].request.is_reminder
+          or occurrences[i].request.reached <= later.request.reached
       })
   }
 }
@@ -145,9 +139,9 @@ pub spec fn Occurrence.is_for(self, call: Call) -> Bool {
     and @request.short_length == prompt.short?.length
     and @request.priority == prompt.priority
     and @request.is_reminder == call.is_reminder()
-    and @reached == call.reached
+    and @request.reached == call.reached
     and @request.due == call.due
-    and @reached - prompt.early <= @request.due <= @reached
+    and @request.reached - prompt.early <= @request.due <= @request.reached
     and @request.deadline == call.deadline()
     and limit == call.deadline()
     and (@closing is :block_end) == call.is_cut_short()
@@ -566,7 +560,9 @@ fn Walk.cue(self, prompt: Prompt) -> Occurrence {
   if prompt.early == 0 { return @occurrence(prompt, @now) }
   time = max(@now.time - prompt.early, 0)
   due = Point { time, distance: @route.log.distance_at(time) }
-  Occurrence { ..@occurrence(prompt, due), reached: @now.time }
+  var occurrence = @occurrence(prompt, due)
+  occurrence.request.reached = @now.time
+  occurrence
 }
 
 // Makes the next occurrence, with all of its window.
@@ -582,6 +578,7 @@ fn Walk.occurrence(self, prompt: Prompt, due: Point) -> Occurrence {
   request = Request {
     id: @occurrences.size,
     due: due.time,
+    reached: due.time,
     deadline,
     length: prompt.full.length,
     short_length: prompt.short?.length,
@@ -594,7 +591,6 @@ fn Walk.occurrence(self, prompt: Prompt, due: Point) -> Occurrence {
     short_text: prompt.short.map(short => @words(short)),
     request,
     closing: :window,
-    reached: due.time,
   }
 }
 

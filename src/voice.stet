@@ -12,11 +12,18 @@ pub type Length = Int where it > 0
 pub data Request {
   id: Size,  // The caller's name for the prompt. It also orders cues, and settles ties.
   due: Int,
+  reached: Int,   // When the workout gets to it, which is later only for an `early` cue.
   deadline: Int,  // The prompt has to be over by then.
   length: Length,
   short_length: Length? = none,
   priority: Int,
   is_reminder: Bool = false,
+}
+
+// The first time at which a wording of `length` may begin. Until the workout reaches an early cue,
+// its short form waits so as to end where the full wording would, or "Go" would come too soon.
+pub fn Request.earliest_start(self, length: Length) -> Int {
+  max(@due, min(@due + (@length - length), @reached))
 }
 
 pub type Outcome = spoken(Span) | shortened(Span) | missed
@@ -233,21 +240,22 @@ fn Voice.clash(self, request: Request, order: Order, span: Span) -> Clash? {
 
 // Finds the earliest start in the request's window with room for `length`.
 fn Voice.search(self, request: Request, length: Length) -> Search {
+  spec earliest = request.earliest_start(length)
   claim if result.start is some(start) {
-    request.due <= start
+    earliest <= start
       and start + length <= request.deadline
       and @has_room(request, start, start + length)
   }
 
-  claim every start in request.due..=request.deadline - length {
+  claim every start in earliest..=request.deadline - length {
     if @has_room(request, start, start + length) { result.start is some(found) and found <= start }
   }
 
   claim (result.holdup is none)
-    == (result.start == request.due or request.due + length > request.deadline)
+    == (result.start == earliest or earliest + length > request.deadline)
   claim if result.holdup is some(holdup) {
-    @is_blocked_by(holdup.first, request, request.due, request.due + length)
-      and @is_blocked_by(holdup.last, request, request.due, request.deadline)
+    @is_blocked_by(holdup.first, request, earliest, earliest + length)
+      and @is_blocked_by(holdup.last, request, earliest, request.deadline)
   }
 
   claim if result.start is none and result.holdup is some(holdup) {
@@ -255,14 +263,14 @@ fn Voice.search(self, request: Request, length: Length) -> Search {
   }
 
   order = @order(request)
-  var start = request.due, holdup: Holdup? = none
+  var start = request.earliest_start(length), holdup: Holdup? = none
   while start + length <= request.deadline {
     // Jumping past an obstacle never skips a start that had room.
-    invariant every tried in request.due..start { not @has_room(request, tried, tried + length) }
-    invariant (holdup is none) == (start == request.due)
+    invariant every tried in earliest..start { not @has_room(request, tried, tried + length) }
+    invariant (holdup is none) == (start == earliest)
     invariant if holdup is some(so_far) {
-      request.due + length <= request.deadline
-        and @is_blocked_by(so_far.first, request, request.due, request.due + length)
+      earliest + length <= request.deadline
+        and @is_blocked_by(so_far.first, request, earliest, earliest + length)
         and @is_blocked_by(so_far.last, request, start - 1, request.deadline)
     }
 
@@ -281,6 +289,19 @@ fn extended(holdup: Holdup?, obstacle: Obstacle) -> Holdup {
 }
 
 fn Voice.decide(self, request: Request) -> Decision {
+  spec shortest = request.short_length else request.length
+  spec earliest = request.earliest_start(shortest)
+  claim (result.holdup is none) == (result.outcome == outcome_alone(request))
+  claim if result.holdup is some(holdup) {
+    if result.outcome is :missed {
+      @is_blocked_by(holdup.first, request, earliest, earliest + shortest)
+        and @is_blocked_by(holdup.last, request, request.deadline - shortest, request.deadline)
+    } else {
+      @is_blocked_by(holdup.first, request, request.due, request.due + request.length)
+        and @is_blocked_by(holdup.last, request, request.due, request.deadline)
+    }
+  }
+
   full = @search(request, request.length)
   if full.start is some(start) {
     span = Span { start, end: start + request.length }
@@ -349,16 +370,16 @@ fn ranked(requests: [Request]) -> List<Request> {
 pub spec fn is_whole_and_timely(decision: Decision) -> Bool {
   request = decision.request
   match decision.outcome {
-    :spoken(span) => is_in_window(span, request) and span.end - span.start == request.length
-    :shortened(span) => is_in_window(span, request)
-      and request.short_length is some(length)
-      and span.end - span.start == length
+    :spoken(span) => is_said_in(span, request, request.length)
+    :shortened(span) => request.short_length is some(length) and is_said_in(span, request, length)
     :missed => true
   }
 }
 
-spec fn is_in_window(span: Span, request: Request) -> Bool {
-  request.due <= span.start and span.end <= request.deadline
+spec fn is_said_in(span: Span, request: Request, length: Length) -> Bool {
+  span.end - span.start == length
+    and request.earliest_start(length) <= span.start
+    and span.end <= request.deadline
 }
 
 // Wherever the full wording had room, it's said then or sooner. Wherever the short one had room,
@@ -372,7 +393,7 @@ pub spec fn is_best(decision: Decision, rivals: [Decision], quiet: [Span], gap: 
   }
 
   length = request.short_length else return is_full_best
-  is_full_best and every start in request.due..=request.deadline - length {
+  is_full_best and every start in request.earliest_start(length)..=request.deadline - length {
     if leaves_room(rivals, quiet, gap, request, start, start + length) {
       decision.outcome is :spoken(_)
         or (decision.outcome is :shortened(span) and span.start <= start)
@@ -382,16 +403,17 @@ pub spec fn is_best(decision: Decision, rivals: [Decision], quiet: [Span], gap: 
 
 // A prompt names what held it up just when it would have done better with the voice to itself. What
 // it names first was in the way when it was due. If it isn't said, what's named left no room for
-// even its shortest wording, at the start of its window and at the end.
+// even its shortest wording, at the first time that it could begin and at the last.
 pub spec fn is_explained(decision: Decision, rivals: [Decision], quiet: [Span], gap: Int) -> Bool {
   request = decision.request
   Request { due, deadline, length, short_length, .. } = request
   is_unhindered = decision.outcome == outcome_alone(request)
   holdup = decision.holdup else return is_unhindered
   shortest = short_length else length
+  earliest = request.earliest_start(shortest)
   not is_unhindered
     and if decision.outcome is :missed {
-      is_in_the_way(holdup.first, rivals, quiet, gap, request, due, due + shortest)
+      is_in_the_way(holdup.first, rivals, quiet, gap, request, earliest, earliest + shortest)
         and is_in_the_way(holdup.last, rivals, quiet, gap, request, deadline - shortest, deadline)
     } else {
       is_in_the_way(holdup.first, rivals, quiet, gap, request, due, due + length)
@@ -404,7 +426,8 @@ spec fn outcome_alone(request: Request) -> Outcome {
   Request { due, deadline, length, short_length, .. } = request
   if due + length <= deadline { return :spoken(Span { start: due, end: due + length }) }
   short = short_length else return :missed
-  if due + short <= deadline { :shortened(Span { start: due, end: due + short }) } else { :missed }
+  start = request.earliest_start(short)
+  if start + short <= deadline { :shortened(Span { start, end: start + short }) } else { :missed }
 }
 
 spec fn is_in_the_way(

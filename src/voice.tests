@@ -1,11 +1,11 @@
 fn span(start: Int, end: Int) -> Span { Span { start, end } }
 
 fn cue(id: Size, due: Int, deadline: Int, length: Length) -> Request {
-  Request { id, due, deadline, length, priority: 5 }
+  Request { id, due, reached: due, deadline, length, priority: 5 }
 }
 
 fn reminder(id: Size, due: Int, deadline: Int, length: Length) -> Request {
-  Request { id, due, deadline, length, priority: 3, is_reminder: true }
+  Request { id, due, reached: due, deadline, length, priority: 3, is_reminder: true }
 }
 
 fn outcomes(requests: [Request], quiet: [Span], gap: Size) -> List<Outcome> {
@@ -65,7 +65,16 @@ test "a cue keeps its order with two that are due together and have changed plac
 // Small numbers make prompts collide often.
 type Tick = Int where 0 <= it <= 30
 type Few = Int where 0 <= it <= 3
-data Sample { due: Tick, window: Tick, extra: Few, has_short: Bool, priority: Few, repeats: Bool }
+
+data Sample {
+  due: Tick,
+  early: Few,
+  window: Tick,
+  extra: Few,
+  has_short: Bool,
+  priority: Few,
+  repeats: Bool,
+}
 
 fn requests_of(samples: [Sample]) -> List<Request> {
   List.filled_by(samples.size, id => {
@@ -73,6 +82,7 @@ fn requests_of(samples: [Sample]) -> List<Request> {
     Request {
       id,
       due: sample.due,
+      reached: sample.due + sample.early,
       deadline: sample.due + sample.window,
       length: 2 + sample.extra,
       short_length: if sample.has_short { 1 } else { none },

@@ -676,6 +676,46 @@ test "a short form waits even with nothing in its way, and is dropped if its win
   )
 }
 
+test "an early warning doesn't silence the steps that come between it and its place" {
+  source = """
+    run for 60s
+    run for 20s \{ say "Sprint" }
+    run for 20s \{ say "Ease off" }
+    run for 60s \{ say "Hill in 30 seconds" early 30s }
+    """
+
+  expect script_of(source) == """
+    1:00.0  240 m  spoken  "Sprint" until 1:01.0, on time (line 2)
+    1:10.0  280 m  spoken  "Hill in 30 seconds" until 1:12.5, on time (line 4)
+    1:20.0  320 m  spoken  "Ease off" until 1:21.5, on time (line 3)
+    2:40.0  640 m  end     The workout is complete
+
+    3 prompts: 3 spoken, 0 shortened, 0 dropped, 0 cancelled.
+
+    """
+}
+
+test "a count-in doesn't silence the cue that closes the round before" {
+  source = """
+    repeat for 2 rounds \{
+      run for 30s \{ say "Three, two, one, go" takes 3s early 3s priority 8 }
+      run for 30s
+      say "Round \{round} done"
+    }
+    """
+
+  expect script_of(source) == """
+    0:00.0    0 m  spoken  "Three, two, one, go" until 0:03.0, on time (line 2)
+    0:57.0  228 m  spoken  "Three, two, one, go" until 1:00.0, on time (line 2)
+    1:01.0  244 m  spoken  "Round 1 done" until 1:03.0, 1.0 s late, held up by "Three, two, one, go" at priority 8 (line 4)
+    2:00.0  480 m  end     The workout is complete
+    2:00.0  480 m  spoken  "Round 2 done" until 2:02.0, on time (line 4)
+
+    4 prompts: 4 spoken, 0 shortened, 0 dropped, 0 cancelled.
+
+    """
+}
+
 fn timings_of(source: Str, log: Str) -> List<Text> {
   Rehearsal { events, decisions } = rehearsal.rehearse(parser.parse(source), pace_log.parse(log))
   decisions.map(decision => {

@@ -235,10 +235,11 @@ pub spec fn Call.is_cut_short(self) -> Bool {
 
 // Whether the call at `first` has to be heard before the one at `second`.
 pub spec fn stays_ahead(calls: [Call], first: Int, second: Int) -> Bool {
-  if not (0 <= first < second < calls.size) { return false }
+  if not (0 <= first < calls.size and 0 <= second < calls.size) { return false }
   (a, b) = (calls[first], calls[second])
-  may_overtake = a.due == b.due and b.prompt.priority > a.prompt.priority
-  not (a.is_reminder() or b.is_reminder() or may_overtake)
+  if a.is_reminder() or b.is_reminder() { return false }
+  may_overtake = b.prompt.priority > a.prompt.priority
+  if a.due == b.due { first < second and not may_overtake } else { a.due < b.due }
 }
 
 // A prompt with all of its window. A distance that's never covered leaves that open.

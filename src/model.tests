@@ -719,12 +719,13 @@ fn Player.place(edit self, call: Call, obstacles: [Obstacle]) -> Obstacle? {
 }
 
 // What a call that's been placed at `taken` keeps from another. Two cues keep the order in which
-// they were reached, unless they're due together and the second has the higher priority.
+// they're due. If they're due together, they keep the order in which they were reached, unless the
+// second has the higher priority.
 fn Player.kept_from(self, at: Int, placed: Int, taken: Obstacle) -> Obstacle {
   (first, second) = (@calls[min(at, placed)], @calls[max(at, placed)])
   if first.is_reminder or second.is_reminder { return taken }
   if first.due == second.due and second.priority() > first.priority() { return taken }
-  if placed < at {
+  if (@calls[placed].due, placed) < (@calls[at].due, at) {
     Obstacle { ..taken, start: -forever }
   } else {
     Obstacle { ..taken, end: forever }

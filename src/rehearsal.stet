@@ -93,35 +93,30 @@ pub fn rehearse(plan: Workout, log: PaceLog) -> Rehearsal {
     }
   }
 
-  // Rule 7: we never hear a cue after one that the workout reaches later, unless they were due
-  // together and that one has the higher priority. The agenda has cues in the order they're
-  // reached.
+  // Rule 7: we never hear a cue after one that was due later. Of two that are due together, the one
+  // that's reached second goes first only if it has the higher priority. The agenda has cues in the
+  // order they're reached, and the clock agrees.
   claim every heard_first in result.decisions {
     every heard_next in result.decisions {
       (first, next) = (calls[heard_first.request.id], calls[heard_next.request.id])
       if heard_first.outcome.span() is some(a)
           and heard_next.outcome.span() is some(b)
           and a.start < b.end
-          and heard_first.request.id > heard_next.request.id
           and not first.is_reminder()
           and not next.is_reminder() {
-        first.due == next.due and first.prompt.priority > next.prompt.priority
+        first.due <= next.due
+          and if first.due == next.due and first.prompt.priority <= next.prompt.priority {
+            heard_first.request.id <= heard_next.request.id and first.reached <= next.reached
+          }
       }
     }
   }
 
-  // The same, by the clock: however early a cue is, it isn't followed by one from an earlier moment
-  // of the workout, unless they were due together.
-  claim every heard_first in result.decisions {
-    every heard_next in result.decisions {
-      (first, next) = (calls[heard_first.request.id], calls[heard_next.request.id])
-      if heard_first.outcome.span() is some(a)
-          and heard_next.outcome.span() is some(b)
-          and a.start < b.end
-          and not first.is_reminder()
-          and not next.is_reminder() {
-        first.reached <= next.reached or first.due == next.due
-      }
+  // However early the cues around it are, a prompt is said on time if the voice is free for it.
+  claim every decision in result.decisions {
+    call = calls[decision.request.id]
+    if result.is_free(plan, log, decision.request, call.due + call.prompt.full.length) {
+      decision.outcome is :spoken(span) and span.start == call.due
     }
   }
 
@@ -199,6 +194,18 @@ spec fn Rehearsal.had_room(
           and not voice.outranks(request, rival.request)
           and rival.outcome.span() is some(span) {
         voice.can_share(rival.request, span, request, start, end, plan.gap)
+      }
+    }
+}
+
+// Whether a prompt's window is open from when it's due until `end`, with no quiet stretch, and each
+// other prompt that's said is over by then, or isn't even due until afterwards.
+spec fn Rehearsal.is_free(self, plan: Workout, log: PaceLog, request: Request, end: Int) -> Bool {
+  end <= request.deadline
+    and not meaning.is_ever_quiet(plan, log, request.due, end)
+    and every other in @decisions {
+      if other.request.id != request.id and other.outcome.span() is some(span) {
+        span.end + plan.gap <= request.due or end + plan.gap <= other.request.due
       }
     }
 }

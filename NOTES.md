@@ -1,7 +1,7 @@
 # Notes
 
 ## Open questions about the spec
-- Should an `early` cue be allowed to go ahead of a cue that the workout reaches before it? Rule 7 says no, and the ticket for `early` doesn't lift it, so it's kept. In `say "Last one" say "Three, two, one, go" early 3s`, the count-in is due first and so is placed first, and "Last one" is dropped, since it could only be heard out of order. Written the other way round, both are heard.
+None.
 
 ## Rules that must always hold
 1. We never hear two prompts at once, and the guide always gets her gap between them.
@@ -10,7 +10,7 @@
 4. A reminder never delays, shortens or drops a cue of higher priority.
 5. Once a block has ended, we hear none of the reminders that were started inside it.
 6. A prompt isn't dropped, shortened or late if there was room for it. For a cue, that's room that keeps its order and rule 13, and an untrue countdown has no right to room.
-7. We never hear a cue after one that the workout reaches later, unless they were due together and that one has the higher priority.
+7. We never hear a cue after one that was due later, and `early` never gets a cue dropped while there's room for it in that order. Cues that are due together keep the order in which they're reached, except that a higher priority may go first.
 8. We never hear a `with … left` in a step that another limit cuts short.
 9. A step with `extend` or `trim` always ends at a clear point, unless a block around it or the log ends it first. No other step runs past one of its own limits.
 10. A `with … left` that we hear in a moved step came due with just that much of the step left.
@@ -33,7 +33,7 @@
 - A reminder's turn that falls exactly at the end of its block doesn't come due.
 - A limit that's reached in the log's last millisecond does cut a step short, and so makes its countdown untrue.
 - When a limit is reached between two steps, the cue for the next step isn't given. Cues after a block's last step are given if that step finished, and keep their whole window if nothing is left of the block.
-- In rule 7, `early` doesn't change where the workout reaches a cue, but does change which cues are due together. Those that would be due before the start are all due together at it.
+- In rule 7, the `early` cues that would be due before the start are all due together at it. A short form keeps its cue's place in the order while it waits.
 - What an `early` cue announces goes by its place in the workout. So one that closes a block with nothing left keeps its whole window, though it's due inside the block.
 - The wait of an `early` cue's short form makes it late, but isn't named after "held up by".
 - Like any other option, `early` can't stand between a short form's words and their `takes`.

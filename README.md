@@ -110,7 +110,8 @@ Its short form waits by the difference between the two lengths, or until the wor
 
 It shares the voice as any cue does, so:
 
-- **Write a count-in ahead of the other cues at its change of step.** Cues are still heard in the order in which the workout reaches them. In `say "Last one" say "Three, two, one, go" early 3s`, "Last one" is dropped, or if it has the higher priority, the count-in waits for it.
+- **It goes ahead of the cues that are due after it,** wherever they're written. In `say "Last one" say "Three, two, one, go" takes 3s early 3s`, "Last one" follows the count-in, a gap later.
+- **Give it at least the priority of the other cues at its change of step.** If "Last one" had the higher priority, it would be on time, and the count-in would have to be over a gap before it. This one couldn't be, so it would be dropped.
 - **Give it a window if "go" mustn't be late.** With `takes 3s early 3s within 3s`, it's said on time or not at all. That matters after an extended step, whose last seconds are in a quiet stretch.
 - **Leave room for it in the step before,** where it can displace a short `with … left`.
 
@@ -157,7 +158,7 @@ Each line is `time,distance`, both counted from the start, as in `2:30,380`. Bar
 
 Prompts are placed in order of priority. At equal priority, cues go before reminders, and then whichever was due first. Each takes the earliest time in its window that's clear of quiet stretches and of the prompts already placed. If there's none, its short form is tried in the same way, after any wait that `early` calls for. If that fails too, it's **dropped**, or **cancelled** if it's a reminder whose window was cut short by the end of its block. A reminder that never came due is listed as cancelled too.
 
-Cues are heard in the order in which the workout reaches them, across steps, rounds and blocks, even if `early` makes a later one due first. The one exception is that of two cues that are due at the same moment, the one with higher priority may go first. A prompt never moves once it's placed, so a cue has room only where it keeps its order with the cues already placed, and is late, shortened or dropped accordingly. Its reason then says that it was held up by the other cue. A dropped cue holds nothing back, and reminders have no order to keep.
+Cues are heard in the order in which they're due, across steps, rounds and blocks. Those that are due at the same moment keep the order in which the workout reaches them, except that one with higher priority may go first. A prompt never moves once it's placed, so a cue has room only where it keeps its order with the cues already placed, and is late, shortened or dropped accordingly. Its reason then says that it was held up by the other cue. A dropped cue holds nothing back, and reminders have no order to keep.
 
 ## What's proved, and what's tested
 
@@ -168,13 +169,14 @@ Cues are heard in the order in which the workout reaches them, across steps, rou
 - A prompt that's said is said whole, in its full or short form, inside its window.
 - A cue with no `within` is over by the end of the step that it announces. One at the very end of a block announces none, so it may be heard in the step that follows.
 - A reminder is over by its next turn, and by the end of its block and of every block around that.
-- No cue is heard after one that the workout reaches later, unless they were due together and that one has the higher priority. With `early`, even cues that are steps apart can be due together.
+- No cue is heard after one that was due later. Of two that are due together, the one that the workout reaches second is heard first only if it has the higher priority.
 - No cue begins further ahead of its place in the workout than its `early` allows.
 - A short form never ends before the full wording would have if said on time, unless the workout has reached its cue by the time that it begins.
 - No `with … left` is heard in a step that another limit cuts short, and no other prompt is cancelled as untrue.
 - A step with `extend` or `trim` ends at a clear point, unless a block around it or the log ends it first.
 - A `with … left` that's heard in a moved step came due with just that much of the step left, to the millisecond. Like any prompt, it may be heard later than it was due.
-- Apart from an untrue countdown, a prompt is late, shortened or left out only if the quiet stretches and prompts of at least its own priority left no room in its window to do better. For a cue, that's room that keeps its order and isn't too soon for a short form, so a later cue's `early` can get it dropped even while the voice is free.
+- Apart from an untrue countdown, a prompt is late, shortened or left out only if the quiet stretches and prompts of at least its own priority left no room in its window to do better. For a cue, that's room that keeps its order and isn't too soon for a short form.
+- A prompt is said in full and on time if that fits its window and meets no quiet stretch, and every other prompt that's said is over a gap before, or isn't due until a gap after. No cue's `early` changes that.
 - A reminder never displaces a cue of higher or equal priority.
 - A prompt is called "held up" if, and only if, it would have done better with no other prompts or quiet stretches. The first and last things blamed really were in its way, by taking its time or by the order of cues. If it isn't said, they blocked the first and the last time that its shortest wording could begin.
 - The script has one row for each outcome, with its line, time and verdict, and one for each reminder that never came due. Its rows are in order of time.

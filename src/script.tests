@@ -607,14 +607,14 @@ test "an early cue goes by a moved step's real end" {
     """
 }
 
-test "an early cue isn't heard ahead of one that the workout reaches before it" {
-  (first, count_in) = (`say "Last one"`, `say "Ready, go" takes 3s early 3s`)
-  expect script_of("run for 30s {first} {count_in} priority {each(5, 8)} run for 30s").contains(
-    `dropped  "Last one" didn't fit before its window closed at 0:41.5, held up by "Ready, go"`
+test "a count-in is heard ahead of the other cues at its change of step, or not at all" {
+  (other, count_in) = (`say "Last one"`, `say "Ready, go" takes 3s early 3s`)
+  expect script_of("run for 30s {other} {count_in} priority {each(5, 8)} run for 30s")
+    .contains(`"Last one" until 0:32.5, 1.0 s late, held up by "Ready, go"`)
+  expect script_of("run for 30s {other} priority 8 {count_in} run for 30s").contains(
+    `dropped  "Ready, go" didn't fit before its window closed at 0:40.0, held up by "Last one" at priority 8`
   )
-  expect script_of("run for 30s {first} priority 8 {count_in} run for 30s")
-    .contains(`"Ready, go" until 0:35.5, 5.5 s late, held up by "Last one" at priority 8`)
-  expect script_of("run for 30s {count_in} {first} run for 30s").contains("2 spoken")
+  expect script_of("run for 30s {count_in} {other} run for 30s").contains("2 spoken")
 }
 
 test "an early cue with the higher priority may go ahead of one that's due with it" {

@@ -10,7 +10,7 @@ pub data Span { start: Int, end: Int }
 pub type Length = Int where it > 0
 
 pub data Request {
-  id: Size,  // The caller's name for the prompt. It also orders cues, and settles ties.
+  id: Size,  // The caller's name for the prompt. It also orders those that are due together.
   due: Int,
   reached: Int,   // When the workout gets to it, which is later only for an `early` cue.
   deadline: Int,  // The prompt has to be over by then.
@@ -55,12 +55,11 @@ pub spec fn avoids(quiet: [Span], start: Int, end: Int) -> Bool {
   every stretch in quiet { stretch.end <= start or end <= stretch.start }
 }
 
-// Whether `a` has to be heard before `b`, if both are said. Being due sooner doesn't put `b` ahead.
+// Whether `a` has to be heard before `b`, if both are said.
 pub fn precedes(a: Request, b: Request) -> Bool {
   not a.is_reminder
     and not b.is_reminder
-    and a.id < b.id
-    and (a.due != b.due or a.priority >= b.priority)
+    and (a.due < b.due or (a.due == b.due and a.id < b.id and a.priority >= b.priority))
 }
 
 // Whether `request` could be said from `start` to `end`, given that `rival` is said in `span`.
@@ -127,24 +126,12 @@ fn first_unfinished(bookings: [Frozen<Booking>], gap: Size, time: Int) -> Size {
   bookings.partition_point(booking => booking.span.end + gap <= time)
 }
 
-// Returns the part of the cues where `id` belongs. They're in order of id except within a run of
-// cues that are due together, so a binary search can only be out by the run on either side of it.
-fn Voice.neighbours(self, id: Size) -> (Size, Size) {
-  claim result.0 <= result.1 <= @cues.size
-  claim every i in 0..result.0 { @cues[i].request.id <= id }
-  claim every i in result.1..@cues.size { @cues[i].request.id >= id }
-
-  at = @cues.partition_point(cue => cue.request.id < id)
-  before = @cues[..at].find_last_where(cue => cue.request.due != @cues[at - 1].request.due) else -1
-  after = @cues[at..].find_where(cue => cue.request.due != @cues[at].request.due)
-  (before + 1, if after is some(offset) { at + offset } else { @cues.size })
-}
-
 fn Voice.order(self, request: Request) -> Order {
   claim @is_order(result, request)
 
   if request.is_reminder { return Order { successor: none, predecessors_end: 0 } }
-  (first, end) = @neighbours(request.id)
+  first = @cues.partition_point(cue => cue.request.due < request.due)
+  end = @cues.partition_point(cue => cue.request.due <= request.due)
   successor = @cues[first..].first_where(cue => precedes(request, cue.request))
   Order { successor, predecessors_end: end }
 }

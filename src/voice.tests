@@ -48,18 +48,23 @@ test "a decision names what held it up" {
   expect decisions[1].holdup == Holdup { first: :prompt(0), last: :quiet(0), count: 3 }
 }
 
-test "cues keep the order of their ids, whichever is due first" {
-  (first, second) = (cue(0, 10, 30, 2), cue(1, 0, 30, 2))
-  expect outcomes([first, second], [], 1) == [:missed, :spoken(span(0, 2))]
-  expect outcomes([Request { ..first, priority: 6 }, second], [], 1)
-    == [:spoken(span(10, 12)), :spoken(span(13, 15))]
+test "cues keep the order in which they're due, whatever their ids and priorities" {
+  later = Request { ..cue(0, 10, 30, 2), priority: each(4, 5, 6) }
+  expect outcomes([later, cue(1, 0, 30, 2)], [], 1) == [:spoken(span(10, 12)), :spoken(span(0, 2))]
+  expect outcomes([later, cue(1, 0, 30, 2)], [span(0, 9)], 1)
+    == if later.priority == 6 {
+      [:spoken(span(10, 12)), :missed]
+    } else {
+      [:spoken(span(12, 14)), :spoken(span(9, 11))]
+    }
 }
 
 test "a cue keeps its order with two that are due together and have changed places" {
   (first, last) = (cue(0, 10, 40, 2), Request { ..cue(2, 10, 40, 2), priority: 6 })
-  middle = Request { ..cue(1, each(0, 20), 40, 2), priority: 4 }
+  (due, outcome) = each((0, Outcome.spoken(span(0, 2))), (9, :missed), (11, :spoken(span(16, 18))))
+  middle = Request { ..cue(1, due, 40, 2), priority: 4 }
   expect outcomes([first, middle, last], [], 1)
-    == [:spoken(span(13, 15)), :missed, :spoken(span(10, 12))]
+    == [:spoken(span(13, 15)), outcome, :spoken(span(10, 12))]
 }
 
 // Small numbers make prompts collide often.

@@ -1,7 +1,7 @@
 #!/bin/sh
 # Runs 24 hours of count-ins after a step that ends by distance, and checks in the printed script
 # that each one ends just as its own round begins. Then it makes them an hour early, and checks that
-# the cues are still heard in order.
+# the cues are heard in the order that they're due, and all on time once the first hour is over.
 set -e
 
 plan() {
@@ -31,10 +31,12 @@ for priority in 4 5 6; do
   "$PROGRAM" plan log > out
   awk '
     $4 == "spoken" {
-      place = 2 * int($6) + ($5 == "\"Ease")
+      # A lap takes 10 s, so its count-in is due 360 laps sooner. The first 360 are due at the start.
+      place = ($5 == "\"Ease") ? 2 * (int($6) + 360) + 1 : 2 * int($6)
       if (place <= last) { print "out of order: " $0; exit 1 }
       last = place; said++
     }
-    END { if (said < 8640) { print "only " said " cues were said"; exit 1 } }
+    $1 ~ /:.*:/ && $5 ~ /^"/ && !/on time/ { print "not on time: " $0; exit 1 }
+    END { if (said < 16560) { print "only " said " cues were said"; exit 1 } }
   ' out
 done

@@ -452,3 +452,25 @@ pub spec fn reminder_agenda(
     lapses: if calls.size == 0 { [Lapse { prompt: reminder.prompt, block_end }] } else { [] },
   }
 }
+
+// Rule 14: each cue that's written directly in a body comes due or is listed, unless the log ends
+// first. Every `run` and round that begins has a `body_agenda`.
+pub proof fn no_cue_vanishes(
+  route: Route,
+  body: [Statement],
+  start: Point,
+  cutoff: Cutoff,
+  lasts: Bool,
+  move: Move?,
+) {
+  require cutoff.is_limit or steps_ending(route, body, 0, start, cutoff).is_done
+  claim every statement in body {
+    if statement is :cue(prompt) {
+      body_agenda(route, body, start, cutoff, lasts, move).mentions(prompt)
+    }
+  }
+}
+
+pub spec fn Agenda.mentions(self, prompt: Prompt) -> Bool {
+  (any call in @calls { call.prompt == prompt }) or any lapse in @lapses { lapse.prompt == prompt }
+}

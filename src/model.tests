@@ -331,6 +331,7 @@ type Player {
   calls: List<Call> = [],
   lines: List<Text> = [],
   timings: List<Text> = [],
+  unreached: List<Text> = [],  // The lines of the cues that were cut off, in order.
 }
 
 fn Player.mark(self) -> Mark { Mark { time: @now, distance: @distance } }
@@ -424,6 +425,12 @@ fn Player.cancel(edit self, timer: Timer) {
   }
 }
 
+fn Player.cut_off(edit self, speech: Speech) {
+  story = "{speech.full.quoted(@round())} wasn't reached before its block ended"
+  @note(@now, "cancelled {story} {@session.line_of(speech)}")
+  @unreached.push(@lines[@lines.size - 1])
+}
+
 fn Player.end_step(edit self, cues: [Int]) {
   for at in cues {
     if @calls[at].speech.window is none { @calls[at].close(@now, "its step ended") }
@@ -450,7 +457,11 @@ fn Player.play(edit self, items: [Item], limits: [Extent] = [], new_end: Mark? =
   for at, item in items {
     if @must_stop() and items[at..].any(later => later.is_step()) { is_whole = false }
 
-    if not is_whole { break }
+    if not is_whole {
+      if item is :say(speech) and @has_reached(@limits) { @cut_off(speech) }
+      continue
+    }
+
     match item {
       :say(speech) => {
         cues.push(@calls.size)
@@ -740,8 +751,9 @@ fn summary(lines: [Text]) -> Text {
 }
 
 // `lines` is the whole script, with single spaces. It only shows tenths of a second, so `timings`
-// gives each prompt's milliseconds. Both are in alphabetical order.
-pub data Expected { lines: List<Text>, timings: List<Text> }
+// gives each prompt's milliseconds. Both are in alphabetical order. `unreached` has the lines of
+// the cues that were cut off, in the script's order.
+pub data Expected { lines: List<Text>, timings: List<Text>, unreached: List<Text> }
 
 pub fn Session.expected(self) -> Expected {
   crossings = List.filled_by(@quiet.size, at => @crossing(at))
@@ -763,5 +775,6 @@ pub fn Session.expected(self) -> Expected {
   Expected {
     lines: (player.lines + ["", summary(player.lines)]).sorted(),
     timings: player.timings.sorted(),
+    unreached: player.unreached,
   }
 }

@@ -793,7 +793,9 @@ test "the script matches a model that goes a millisecond at a time" (seed: u32) 
   expect timings_of(session.workout(), session.log()).sorted() == expected.timings
 
   lines = script_of(session.workout(), session.log()).lines().map(line => line.words().list())
-  expect lines.map(words => words.join(" ")).sorted() == expected.lines
+  texts = lines.map(words => words.join(" "))
+  expect texts.sorted() == expected.lines
+  expect texts.filter(text => text.contains("wasn't reached")) == expected.unreached
   expect lines[..lines.size - 2].map(words => amounts.parse(words[0]).value).is_sorted()
 }
 
@@ -823,6 +825,7 @@ test "the model's sessions reach every verdict, every reason and both endings" {
     "m spoken", "m shortened", "m dropped", "m cancelled", "The workout", "The log",
     "window closed", "step ended", "next turn came", "block ended at", "hadn't come due",
     "by quiet stretch", "at priority", "more, then", "would be untrue", "m extended", "m trimmed",
+    "wasn't reached",
   ]
 
   expect kinds.filter(kind => lines.count(line => line.contains(kind)) < 5) == []

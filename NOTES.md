@@ -17,6 +17,7 @@ None.
 11. A cue never begins further ahead of its place in the workout than its `early` allows.
 12. `early` moves no step's start or end, and has no effect on a workout that doesn't use it.
 13. A short form never ends before the full wording would have if said on time, unless the workout has reached its cue by the time that it begins.
+14. Every cue that's written directly in a `run` or round that has begun is said or listed, unless the log ends first.
 
 ## Other rules that a user would notice
 - A prompt is never cut off: it's said whole, said in its short form, or not said.
@@ -31,14 +32,14 @@ None.
 - Whether a trimmed end, or a countdown in a moved step, is at or before the step's start goes by its own measure. So a distance that's a millimetre into the step is after its start, even in the same millisecond.
 - A step that's moved within one millisecond, or that's cut off before both of its ends, gets no row. Its countdowns still go by the new end.
 - A reminder's turn that falls exactly at the end of its block doesn't come due.
-- A limit that's reached in the log's last millisecond does cut a step short, and so makes its countdown untrue.
-- When a limit is reached between two steps, the cue for the next step isn't given. Cues after a block's last step are given if that step finished, and keep their whole window if nothing is left of the block.
+- A limit that's reached in the log's last millisecond does cut a step short, so it makes its countdown untrue, and the cues that it cuts off are listed.
+- When a limit is reached between two steps, the cue between them isn't reached. Cues after a block's last step are given if that step finished, and keep their whole window if nothing is left of the block.
 - In rule 7, the `early` cues that would be due before the start are all due together at it. A short form keeps its cue's place in the order while it waits.
 - What an `early` cue announces goes by its place in the workout. So one that closes a block with nothing left keeps its whole window, though it's due inside the block.
 - The wait of an `early` cue's short form makes it late, but isn't named after "held up by".
 - Like any other option, `early` can't stand between a short form's words and their `takes`.
 - A step that's over within a millisecond still ends the cue that announces it.
-- Steps that are never reached, and the prompts in them, aren't listed. Nor is a quiet stretch that begins once the workout is over, though it can hold up a closing cue.
+- A reminder that's cut off before it's started isn't listed. Nor is a quiet stretch that begins once the workout is over, though it can hold up a closing cue.
 - Tied cues are placed in the order written. Tied reminders are placed innermost block first, and then in the order written, with `with … left` ahead of the others.
 - A full wording that's late but inside its window is preferred to a short one on time, even if a later prompt then has no room.
 - A prompt that isn't said is listed at the time when it was due. "Held up by" then names what its shortest wording ran into. For a prompt that's said, it names what the full wording ran into, or the short form if the full one could never have fitted. It calls another prompt by its full wording. Where several things are in the way at once, it names the quiet stretch that's written first, or else the earliest prompt, and goes on to another only once that one is out of the way. A cue that has to be heard later never is.

@@ -75,6 +75,16 @@ Reminders run alongside the steps that follow them, until the block that they're
 
 A `with … left` is **cancelled** as untrue if another limit ends its step before the one that it counts to is reached. That may be the step's own other limit, as in `for 400m or 2min`, or a limit of any block around it. It's listed when it was due, with the step's end, and takes no time from other prompts. A step isn't cut short if both limits are reached in the same millisecond, or if the log ends before any is. In a moved step, it counts to the new end instead.
 
+When a limit or a moved end cuts off a `run` or a round that has begun, each cue that's written directly in it and wasn't reached is **cancelled**:
+
+```
+1:37.5  390 m  cancelled  "Ease off" wasn't reached before its block ended (line 5)
+```
+
+The row stands at that end, even for an `early` cue, and `{round}` is the round that was cut off. These rows come last among those at their time, innermost block first, and then as written. Nothing is listed from a step or round that never began, or from a block that only the log's end cuts off.
+
+**A cue that must be heard belongs at the start of the next step,** outside the block that may be cut off. Write `run for 400m trim for 5s clear { … } run for 2min { say "Ease off" }`, and don't close the first step with it. Likewise, a repeat whose time may run out during an effort needs an "Ease off" in the step after the repeat.
+
 A `say` can be followed by these:
 
 | Option | Meaning | Default |
@@ -104,7 +114,7 @@ run "Effort" for 30s {
 0:50.0  200 m  begin   Effort
 ```
 
-`early` takes a time above 0. The cue is due that long before the workout reaches it, by the steps' real ends, moved or not, but never before the workout's start. Its lateness and its window count from then, or from where you are then, and it's listed then if it isn't said. It may be spoken during the steps before, even outside its own block, and may run on across the change of step. Its `{round}` and the step that it announces stay the same, and if the workout never reaches it, it's neither said nor listed.
+`early` takes a time above 0. The cue is due that long before the workout reaches it, by the steps' real ends, moved or not, but never before the workout's start. Its lateness and its window count from then, or from where you are then, and it's listed then if it isn't said. It may be spoken during the steps before, even outside its own block, and may run on across the change of step. Its `{round}` and the step that it announces stay the same, and if the workout never reaches it, it never comes due.
 
 Its short form waits by the difference between the two lengths, or until the workout reaches the cue, if that's sooner. So with `short "Go"`, which takes 1 s, the count-in above could begin no sooner than 0:49.0. The window and the lateness still count from 0:47.0, so that's 2.0 s late, and with less than `within 3s` it would always be dropped.
 
@@ -164,6 +174,7 @@ Cues are heard in the order in which they're due, across steps, rounds and block
 
 **Proved**, for any workout and any pace log once they've been read:
 - Each time that a prompt comes due, it gets exactly one outcome, and nothing else is said.
+- Every cue that's written directly in a `run` or round that has begun comes due or is listed as not reached, unless the log ends first.
 - No two prompts overlap, or come closer than the workout's gap.
 - Nothing is said while the log puts the runners in a quiet stretch, even if it ends with them standing in one.
 - A prompt that's said is said whole, in its full or short form, inside its window.
@@ -179,13 +190,14 @@ Cues are heard in the order in which they're due, across steps, rounds and block
 - A prompt is said in full and on time if that fits its window and meets no quiet stretch, and every other prompt that's said is over a gap before, or isn't due until a gap after. No cue's `early` changes that.
 - A reminder never displaces a cue of higher or equal priority.
 - A prompt is called "held up" if, and only if, it would have done better with no other prompts or quiet stretches. The first and last things blamed really were in its way, by taking its time or by the order of cues. If it isn't said, they blocked the first and the last time that its shortest wording could begin.
-- The script has one row for each outcome, with its line, time and verdict, and one for each reminder that never came due. Its rows are in order of time.
+- The script has one row for each outcome, with its line, time and verdict, and one for each reminder that never came due and each cue that was cut off. Its rows are in order of time.
 
 When a block ends, what's clear, where a step is moved to, when a prompt is due, when its window closes and when a countdown is untrue are all defined in [src/meaning.stet](src/meaning.stet), to the millisecond, and the program is proved to agree with that. Apart from steps that `extend` or `trim` has moved, it's also proved that no block runs past one of its limits, and that a `run` with limits lasts until one is reached, unless it's cut off from outside. That those definitions say what this page does is only tested.
 
 **The proofs stop** at the two ends of the program, and these are only tested:
 - Reading the two files. That includes the defaults, and finding the limit that a `with … left` counts to. In a step that isn't moved, it also includes working out how far into the step that countdown is due.
 - Turning the rows into text: the words of a prompt and its `{round}`, the wording of its reason and the names in it, the times and distances as they're shown, and the totals. So are the rows that begin a block, tell of a moved step, mark a quiet stretch or end the run.
+- The order of rows that have the same time.
 - Which of two equally important prompts is placed first, which is named of several things that are in the way at once, and the count in "then 2 more".
 - That `early` moves no step. The definitions of where steps end never look at it, but only a test compares a workout with and without it.
 - That the program finishes. The proofs are about the runs that do.

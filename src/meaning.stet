@@ -313,7 +313,7 @@ pub spec fn turns(
   [Call { ..call, next_turn: next.time }] + turns(log, reminder, due, block_end, cutoff, move)
 }
 
-// A reminder whose block ended before its first turn.
+// A reminder whose block ended before its first turn, or a cue that a limit cut off.
 pub spec data Lapse { prompt: Prompt, block_end: Int }
 
 // All that a part of a workout has to say. Its cues are in the order that they're reached, and ties
@@ -351,7 +351,8 @@ pub spec fn rounds_agenda(
 }
 
 // A body's cues and steps, and then its own reminders, which end when it does. If it `lasts`,
-// that's at the cutoff, even if its steps are done sooner.
+// that's at the cutoff, even if its steps are done sooner. Last come the cues that it didn't reach,
+// unless only the log's end cut it off.
 pub spec fn body_agenda(
   route: Route,
   body: [Statement],
@@ -361,9 +362,35 @@ pub spec fn body_agenda(
   move: Move?,
 ) -> Agenda {
   end = if lasts { cutoff.point } else { steps_ending(route, body, 0, start, cutoff).point }
-  steps_agenda(route, body, 0, start, cutoff, lasts).then(
+  reached = steps_agenda(route, body, 0, start, cutoff, lasts).then(
     reminders_agenda(route.log, started(route, body, 0, start, cutoff), end.time, cutoff, move)
   )
+  if not cutoff.is_limit { return reached }
+  rest = body[first_unreached(route, body, 0, start, cutoff)..]
+  reached.then(Agenda { lapses: lapsed_cues(rest, end.time) })
+}
+
+// The first statement from `at` on that a body doesn't get to, or its size if it gets to them all.
+pub spec fn first_unreached(
+  route: Route,
+  body: [Statement],
+  at: Int,
+  now: Point,
+  cutoff: Cutoff,
+) -> Int {
+  claim 0 <= result <= body.size
+
+  if not (0 <= at < body.size) { return body.size }
+  if is_too_late(body, at, now, cutoff) { return at }
+  :block(block) = body[at] else return first_unreached(route, body, at + 1, now, cutoff)
+  step = block_ending(route, block, now, cutoff)
+  if step.is_done { first_unreached(route, body, at + 1, step.point, cutoff) } else { at + 1 }
+}
+
+pub spec fn lapsed_cues(statements: [Statement], block_end: Int) -> [Lapse] {
+  last = statements.last() else return []
+  others = lapsed_cues(statements[..statements.size - 1], block_end)
+  if last is :cue(prompt) { others + [Lapse { prompt, block_end }] } else { others }
 }
 
 pub spec fn steps_agenda(
@@ -469,6 +496,50 @@ pub proof fn no_cue_vanishes(
       body_agenda(route, body, start, cutoff, lasts, move).mentions(prompt)
     }
   }
+
+  reached_cues_are_called(route, body, 0, start, cutoff, lasts)
+  end = if lasts { cutoff.point } else { steps_ending(route, body, 0, start, cutoff).point }
+  cues_lapse(body[first_unreached(route, body, 0, start, cutoff)..], end.time)
+}
+
+proof fn reached_cues_are_called(
+  route: Route,
+  body: [Statement],
+  at: Int,
+  now: Point,
+  cutoff: Cutoff,
+  lasts: Bool,
+) {
+  require 0 <= at <= body.size
+  decreases body.size - at
+
+  spec end = first_unreached(route, body, at, now, cutoff)
+  claim if steps_ending(route, body, at, now, cutoff).is_done { end == body.size }
+  claim every i in at..end {
+    if body[i] is :cue(prompt) {
+      any call in steps_agenda(route, body, at, now, cutoff, lasts).calls { call.prompt == prompt }
+    }
+  }
+
+  if at < body.size {
+    next = if body[at] is :block(block) {
+      block_ending(route, block, now, cutoff).point
+    } else {
+      now
+    }
+
+    reached_cues_are_called(route, body, at + 1, next, cutoff, lasts)
+  }
+}
+
+proof fn cues_lapse(statements: [Statement], block_end: Int) {
+  claim every statement in statements {
+    if statement is :cue(prompt) {
+      any lapse in lapsed_cues(statements, block_end) { lapse.prompt == prompt }
+    }
+  }
+
+  if statements.size > 0 { cues_lapse(statements[..statements.size - 1], block_end) }
 }
 
 pub spec fn Agenda.mentions(self, prompt: Prompt) -> Bool {

@@ -14,7 +14,12 @@ type Verdict = spoken | shortened | dropped | cancelled
 // A row is a landmark of the run, or says what became of the prompt on a line of the workout.
 type Subject = extended | trimmed | begin | quiet | end | prompt(line: Int, verdict: Verdict)
 
-data Row { time: Int, subject: Subject, detail: Text }
+data Row {
+  time: Int,
+  subject: Subject,
+  detail: Text,
+  goes_last: Bool = false,  // It follows the other kinds of row at its time.
+}
 
 pub fn write(plan: Workout, log: PaceLog) -> Text {
   rows = rows_of(plan, log)
@@ -34,7 +39,7 @@ fn rows_of(plan: Workout, log: PaceLog) -> List<Row> {
 
   Rehearsal { events, decisions } = rehearsal.rehearse(plan, log)
   decided = decisions.map(decision => prompt_row(decision, events))
-  lapsed = events.unreached.map(reminder => unreached_row(reminder))
+  lapsed = events.unreached.map(prompt => unreached_row(prompt))
   outline = outline_rows(events)
   prove decided.map(row => (row.time, row.subject))
     == decisions.map(decision => entry(decision, agenda.calls))
@@ -45,7 +50,7 @@ fn rows_of(plan: Workout, log: PaceLog) -> List<Row> {
   var rows = outline + decided + lapsed
   prove listed(rows) == listing(decisions, agenda)
   spec unsorted = rows
-  rows.sort_by(row => row.time)
+  rows.sort_by(row => (row.time, row.goes_last))
   proof permutation_filter(rows, unsorted, row => row.subject is :prompt(_, _))
   proof permutation_map(
     rows.filter(row => row.subject is :prompt(_, _)),
@@ -167,11 +172,13 @@ fn prompt_row(decision: Decision, events: Timeline) -> Row {
   }
 }
 
-fn unreached_row(reminder: Unreached) -> Row {
+fn unreached_row(prompt: Unreached) -> Row {
+  reason = if prompt.is_cue { "wasn't reached before" } else { "hadn't come due when" }
   Row {
-    time: reminder.block_end,
-    subject: :prompt(reminder.line, :cancelled),
-    detail: "\"{reminder.text}\" hadn't come due when its block ended",
+    time: prompt.block_end,
+    subject: :prompt(prompt.line, :cancelled),
+    detail: "\"{prompt.text}\" {reason} its block ended",
+    goes_last: prompt.is_cue,
   }
 }
 

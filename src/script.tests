@@ -484,6 +484,34 @@ test "a moved step has no row if it ends when it would have anyway" {
   expect not rows_by_the_road(steps, log).any(row => row.contains("Ends at"))
 }
 
+test "cues that are cut off stand at that end, after all other rows, innermost first" {
+  steps = """
+    after 1h say "Drink"
+    repeat for 10s \{
+      run \{ repeat for 3 rounds \{ run for 4s say "a\{round}" early 3s } say "b\{round}" }
+      say "c\{round}" run for 1s \{ say "Never begun" } say "d" every 1s say "Never started"
+    }
+    say "Done"
+    """
+
+  expect rows_by_the_road(steps)[2..] == [
+    "0:10.0 40 m end The workout is complete",
+    `0:10.0 40 m spoken "Done" until 0:11.0, on time (line 7)`,
+    `0:10.0 40 m cancelled "Drink" hadn't come due when its block ended (line 2)`,
+    `0:10.0 40 m cancelled "a3" wasn't reached before its block ended (line 4)`,
+    `0:10.0 40 m cancelled "b1" wasn't reached before its block ended (line 4)`,
+    `0:10.0 40 m cancelled "c1" wasn't reached before its block ended (line 5)`,
+    `0:10.0 40 m cancelled "d" wasn't reached before its block ended (line 5)`,
+  ]
+}
+
+test "a limit lists the cues that it cuts off even just as the log ends, but only inside its block" {
+  steps = `run { run for 10s { run { run for 20s say "In" } } say "Out" run for 5s }`
+  expect rows_by_the_road(steps, "10,40")[1..]
+    == [`0:10.0 40 m cancelled "In" wasn't reached before its block ended (line 2)`]
+  expect rows_by_the_road(steps, "9.999,40").size == 1
+}
+
 test "with the clear road that README.md asks for, six 400s lose no change of step" (seed: u32) {
   var rng = random.new(seed), source = ""
   for _ in 0..3 {

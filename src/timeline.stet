@@ -26,8 +26,9 @@ pub data Heading { time: Int, title: Text }
 // A step that ends at `end`, and without its `extend` or `trim` would have ended at `old_end`.
 pub data Shift { line: Int, stretch: Text, old_end: Int, end: Int }
 
-// A reminder whose block ended before it ever came due.
-pub data Unreached { line: Int, text: Text, block_end: Int }
+// A prompt whose block ended before it ever came due. A block's cues follow those of the blocks
+// inside it.
+pub data Unreached { line: Int, text: Text, block_end: Int, is_cue: Bool }
 
 pub data Timeline {
   occurrences: List<Occurrence>,
@@ -347,6 +348,7 @@ fn Walk.scope(
   spec var done = Agenda {}
   last_step = body.find_last_where(statement => statement.takes_time()) else -1
   var announcements = List<Size>(), reminders = List<(Reminder, Point)>(), is_done = true
+  var first_unreached = 0
   for at, statement in body {
     invariant adds_only_ended_reminders(old @occurrences, @occurrences, @now.time)
     invariant has_cues_in_order(@occurrences, @now.time)
@@ -362,6 +364,9 @@ fn Walk.scope(
       == steps
     invariant reminders + meaning.started(@route, body, at, @now, cutoff)
       == meaning.started(@route, body, 0, old @now, cutoff)
+    invariant first_unreached == at
+    invariant meaning.first_unreached(@route, body, at, @now, cutoff)
+      == meaning.first_unreached(@route, body, 0, old @now, cutoff)
     invariant adds_lapses(old @unreached, @unreached, done.lapses)
     invariant @occurrences.size == first + done.calls.size
     invariant every id in 0..first { @occurrences[id] == (old @occurrences)[id] }
@@ -383,6 +388,7 @@ fn Walk.scope(
     is_done = at > last_step or @now.time < cutoff.point.time
     if not is_done { break }
 
+    first_unreached = at + 1
     match statement {
       :cue(prompt) => {
         spec step_end = meaning.next_end(@route, body, at, @now, cutoff, lasts_to_cutoff)
@@ -420,7 +426,26 @@ fn Walk.scope(
     @remind(reminder, start, cutoff, move)
   }
 
+  if cutoff.is_limit { @cancel_cues(body[first_unreached..]) }
   is_done
+}
+
+// Lists the cues in the part of a body that a limit has just cut off.
+fn Walk.cancel_cues(edit self, rest: [Statement]) {
+  claim @now == old @now and @route == old @route and @occurrences == old @occurrences
+  claim adds_lapses(old @unreached, @unreached, meaning.lapsed_cues(rest, @now.time))
+
+  for at, statement in rest {
+    invariant adds_lapses(old @unreached, @unreached, meaning.lapsed_cues(rest[..at], @now.time))
+
+    if statement is :cue(prompt) { @cancel(prompt, is_cue: true) }
+  }
+}
+
+// Lists a prompt that never came due in the block that has just ended.
+fn Walk.cancel(edit self, prompt: Prompt, is_cue: Bool) {
+  text = @words(prompt.full)
+  @unreached.push(Unreached { line: prompt.line, text, block_end: @now.time, is_cue })
 }
 
 // Adds each turn of a reminder whose block has just ended.
@@ -498,10 +523,7 @@ fn Walk.remind(edit self, reminder: Reminder, start: Point, cutoff: Cutoff, move
     spec since = due
   }
 
-  if @occurrences.size == first_id {
-    prompt = reminder.prompt
-    @unreached.push(Unreached { line: prompt.line, text: @words(prompt.full), block_end })
-  }
+  if @occurrences.size == first_id { @cancel(reminder.prompt, is_cue: false) }
 }
 
 fn Walk.first_turn(self, reminder: Reminder, start: Point, move: Move?) -> Point? {

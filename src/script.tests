@@ -801,6 +801,31 @@ test "a cut-off round lists its cues, but a step that never began or that the lo
     """
 }
 
+test "a step is extended if trimming would leave less than half, and trimmed to exactly half" {
+  source = """
+    quiet "Road" from 421m to 470m
+    quiet "Gate" from 970m to 1100m
+    run for 400m \{ say "Sprint" }
+    run for 15s trim for 5s clear \{ say "Walk" }
+    run for 400m \{ say "Sprint again" }
+    run for 40s trim for 5s clear \{ say "Walk again" }
+    """
+
+  expect script_of(source) == """
+    0:00.0    0 m  spoken    "Sprint" until 0:01.0, on time (line 3)
+    1:40.0  400 m  spoken    "Walk" until 1:41.0, on time (line 4)
+    1:45.2  421 m  quiet     Road, until 1:57.5
+    1:55.0  460 m  extended  Ends at 1:57.5 instead of 1:55.0, for quiet stretch "Road" (line 4)
+    1:57.5  470 m  spoken    "Sprint again" until 1:59.0, on time (line 5)
+    3:37.5  870 m  spoken    "Walk again" until 3:39.0, on time (line 6)
+    3:57.5  950 m  trimmed   Ends at 3:57.5 instead of 4:17.5, for quiet stretch "Gate" (line 6)
+    3:57.5  950 m  end       The workout is complete
+
+    4 prompts: 4 spoken, 0 shortened, 0 dropped, 0 cancelled.
+
+    """
+}
+
 fn timings_of(source: Str, log: Str) -> List<Text> {
   Rehearsal { events, decisions } = rehearsal.rehearse(parser.parse(source), pace_log.parse(log))
   decisions.map(decision => {

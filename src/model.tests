@@ -538,7 +538,8 @@ fn Player.detour(self, step: Step) -> Detour? {
   Leeway { trims, clear, tag } = try step.leeway
   planned = try @planned_end(step.limits)
   stretch = (try @crossings.first_where(one => one.is_in_the_way(planned, clear))).name
-  sooner = if trims { @trimmed(planned, clear) } else { none }
+  var sooner = if trims { @trimmed(planned, clear) } else { none }
+  if sooner is some(end) and end.time - @now < planned.time - end.time { sooner = none }
   Detour { planned, end: sooner else @extended(planned, clear), stretch, tag }
 }
 

@@ -870,7 +870,7 @@ test "`early` moves no step, and changes no other prompt's times" (seed: u32) {
 test "the model's sessions reach every verdict, every reason and both endings" {
   (grain, has_early_cues) = (each(model.Grain.all), each(false, true))
   var lines = List<Text>()
-  for seed in 0..40 {
+  for seed in 0..80 {
     lines.append(model.Session(u32(seed), grain, has_early_cues).expected().lines)
   }
 

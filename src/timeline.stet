@@ -212,6 +212,14 @@ fn Walk.block(edit self, block: Block, cutoff: Cutoff) -> Bool {
     @now.time == min(end.time, cutoff.point.time) and result == (@now.time == end.time)
   }
 
+  // Rule 15: moved or not, a step lasts at least half as long as planned, unless it's cut off from
+  // outside.
+  claim if meaning.waits(block)
+      and result
+      and meaning.first_limit(@route.log, block.limits, old @now) is some(planned) {
+    2 * (@now.time - old @now.time) >= planned.time - old @now.time
+  }
+
   // Unless it's moved, no limit goes by before the block ends, and a run that has any lasts until
   // one does.
   claim every limit in block.limits {

@@ -18,6 +18,7 @@ None.
 12. `early` moves no step's start or end, and has no effect on a workout that doesn't use it.
 13. A short form never ends before the full wording would have if said on time, unless the workout has reached its cue by the time that it begins.
 14. Every cue that's written directly in a `run` or round that has begun is said or listed, unless the log ends first.
+15. A `run` lasts at least half of the time from its start to its planned end, unless a block around it or the log ends it first.
 
 ## Other rules that a user would notice
 - A prompt is never cut off: it's said whole, said in its short form, or not said.
@@ -29,7 +30,7 @@ None.
 - A distance counts as reached when the runners first get there, even if they then stop. That time is rounded up to a millisecond, and a quiet stretch's is rounded outward.
 - A step or a repeat that's ended by a distance ends at just that distance, and the next step counts from there.
 - For `extend` and `trim`, a quiet stretch has been left from the millisecond in which a prompt could start again, even if the amount is a distance. So it's in the way while we stand at its far end, and for good if the log ends there. Of several stretches that are in the way at once, `extend` goes to the furthest end.
-- Whether a trimmed end, or a countdown in a moved step, is at or before the step's start goes by its own measure. So a distance that's a millimetre into the step is after its start, even in the same millisecond.
+- Whether a countdown in a moved step is at or before the step's start goes by its own measure. So a distance that's a millimetre into the step is after its start, even in the same millisecond.
 - A step that's moved within one millisecond, or that's cut off before both of its ends, gets no row. Its countdowns still go by the new end.
 - A reminder's turn that falls exactly at the end of its block doesn't come due.
 - A limit that's reached in the log's last millisecond does cut a step short, so it makes its countdown untrue, and the cues that it cuts off are listed.

@@ -137,7 +137,7 @@ run "Tempo" for 1km or 5min trim for 5s clear
 A point is **clear** if every quiet stretch has been left, or begins at least that amount ahead. A distance is measured along the route, even beyond the log. A time goes by the log, so a stretch that it never reaches is no obstacle. The step's planned end is where its first limit is reached. If that's clear, or the log ends before it, nothing changes. Otherwise the step is **moved**:
 
 - `extend` goes on until you leave the stretch that's in the way, and so on until the point is clear. If the log ends first, the script says so.
-- `trim` goes back to that amount before the stretch begins, and so on until the point is clear. If that would leave nothing of the step, it's **extended instead**.
+- `trim` goes back to that amount before the stretch begins, and so on until the point is clear. If that would leave less than half of the step, it's **extended instead**. That goes by time, from its start to its planned end, whatever the blocks around it do. Exactly half is still trimmed.
 
 The new end replaces all of the step's own limits. What's inside the step goes by it, and the next step counts from there. The limits of the blocks around it still cut it off, clear or not.
 
@@ -185,6 +185,7 @@ Cues are heard in the order in which they're due, across steps, rounds and block
 - A short form never ends before the full wording would have if said on time, unless the workout has reached its cue by the time that it begins.
 - No `with … left` is heard in a step that another limit cuts short, and no other prompt is cancelled as untrue.
 - A step with `extend` or `trim` ends at a clear point, unless a block around it or the log ends it first.
+- A `run` with limits lasts at least half of the time to its planned end, unless a block around it or the log ends it first.
 - A `with … left` that's heard in a moved step came due with just that much of the step left, to the millisecond. Like any prompt, it may be heard later than it was due.
 - Apart from an untrue countdown, a prompt is late, shortened or left out only if the quiet stretches and prompts of at least its own priority left no room in its window to do better. For a cue, that's room that keeps its order and isn't too soon for a short form.
 - A prompt is said in full and on time if that fits its window and meets no quiet stretch, and every other prompt that's said is over a gap before, or isn't due until a gap after. No cue's `early` changes that.

@@ -88,22 +88,27 @@ pub spec fn trimmed(route: Route, margin: Amount, start: Point, point: Point) ->
   trimmed(route, margin, start, back)
 }
 
-// A step is moved if the log gets to its planned end, and that isn't clear.
+// A step is moved if the log gets to its planned end, and that isn't clear. It's trimmed only if it
+// keeps at least as much time as it loses.
 pub spec fn move_from(route: Route, clearance: Clearance, start: Point, planned: Point) -> Move? {
   opaque
 
   claim (result is none)
     == (route.log.end_point().time < planned.time or is_clear(route, clearance.margin, planned))
   claim if result?.end is some(end) {
-    is_clear(route, clearance.margin, end) and end.time >= min(start.time, planned.time)
+    is_clear(route, clearance.margin, end)
+      and end.time >= min(start.time, planned.time)
+      and (planned.time < start.time or planned.time - end.time <= end.time - start.time)
   }
 
   in_the_way = obstacles(route, clearance.margin, planned)
   if in_the_way.size == 0 or route.log.end_point().time < planned.time { return none }
-  further = extended(route, clearance.margin, planned)
-  end = match clearance.remedy {
-    :extend => further
-    :trim => trimmed(route, clearance.margin, start, planned) else further
+  end = if clearance.remedy is :trim
+      and trimmed(route, clearance.margin, start, planned) is some(sooner)
+      and planned.time - sooner.time <= sooner.time - start.time {
+    some(sooner)
+  } else {
+    extended(route, clearance.margin, planned)
   }
 
   Move { end, stretch: in_the_way[0].name }

@@ -12,14 +12,17 @@ pub data Move {
   stretch: Text,  // The first-written one that's in the way at the planned end.
 }
 
-// Returns none if a step that begins at `start` can end as planned.
+// Returns none if a step that begins at `start` can end as planned. If trimming would leave less
+// than half of its time, it's extended instead.
 pub fn Route.move(self, clearance: Clearance, start: Point, planned: Point) -> Move? {
   claim result == meaning.move_from(self, clearance, start, planned)
 
   if planned.time > @log.end().time { return none }
   margin = clearance.margin
   stretch = (try @obstacles(margin, planned).first()).name
-  if clearance.remedy is :trim and @trim(margin, start, planned) is some(end) {
+  if clearance.remedy is :trim
+      and @trim(margin, start, planned) is some(end)
+      and 2 * (end.time - start.time) >= planned.time - start.time {
     return Move { end, stretch }
   }
 

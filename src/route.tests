@@ -39,17 +39,25 @@ test "a stretch's times are rounded outward, and a distance's is rounded up" {
 test "an end goes past one stretch after another, and names the first written that was in its way" {
   quiet = `quiet "Gate" from 240m to 270m quiet "Kerb" from 180m to 186m `
     + road
-    + ` quiet "Lane" from 90m to 120m`
+    + ` quiet "Lane" from 114m to 120m`
   expect new_end(quiet, "160m extend for 31m") == "90000 270000, for Kerb"
   expect new_end(quiet, "160m extend for 30m") == "70000 210000, for Kerb"
-  expect new_end(quiet, "160m trim for 11s") == "19000 57000, for Kerb"
+  expect new_end(quiet, "160m trim for 11s") == "27000 81000, for Kerb"
   expect new_end(quiet, "160m trim for 10s") == "40000 120000, for Kerb"
 }
 
-test "a step that would be trimmed to nothing is extended" {
-  expect new_end(road, "60s trim for {each("50s", "51s", "150m", "1km")}")
-    == "70000 210000, for Road"
-  expect new_end(road, "60s trim for 149.999m") == "1 1, for Road"
+test "a step that would be trimmed to less than half, or to nothing, is extended" {
+  margin = each("20.001s", "60.003m", "149.999m", "50s", "51s", "150m", "1km")
+  expect new_end(road, "60s trim for {margin}") == "70000 210000, for Road"
+}
+
+test "exactly half of a step is still trimmed" {
+  expect new_end(road, "60s trim for {each("20s", "60m")}") == "30000 90000, for Road"
+}
+
+test "half of a step goes by time, even if its limit and its amount are distances" {
+  expect new_end(road, "160m trim for 120m", "100,30\n200,330") == "100000 30000, for Road"
+  expect new_end(road, "160m trim for 30m", "40,120\n100,120\n200,420") == "130000 210000, for Road"
 }
 
 test "a stretch beyond the log is in the way of a distance, but not of a time" {
@@ -67,7 +75,8 @@ test "a stretch hasn't been left while the runners stand at its far end" {
 
   // 30 m before the gate is the road's far end, which counts from the start of the wait.
   both = road + ` quiet "Gate" from 240m to 270m`
-  expect new_end(both, "250m trim for 30m", waiting) == "40000 120000, for Gate"
+  expect new_end(both, "250m trim for 30m", "700,210\n730,210\n830,510")
+    == "400000 120000, for Gate"
   expect new_end(both, "250m trim for 10s", waiting) == "100000 210000, for Gate"
 }
 

@@ -142,13 +142,19 @@ test "inner steps, cues and reminders go by the new end" {
   body = ` for 5s clear { every 16s say "r" run for 32s say "a" run for 1h }`
   expect dues(road + "run for 30s extend" + body) == "r@16 a@32 r@32"
   expect dues(road + "run for 30s trim" + body) == "r@16"
-  expect deadlines(road + `say "a" run for 30s trim for 21s clear`) == [(4000, :step_end)]
+  expect deadlines(road + `run for 16s say "a" run for 14s trim for 1s clear`)
+    == [(24_000, :step_end)]
 }
 
 test "a block around a moved step still cuts it off, but has no say in where it's moved to" {
   expect dues(road + `run for 32s { run for 30s extend for 5s clear say "a" } say "b"`) == "b@32"
   expect dues(road + `run for 22s { run for 30s trim for 5s clear say "a" } say "b"`) == "a@20 b@22"
   expect dues(road + `run for 30s { run for 40s trim for 5s clear say "a" } say "b"`) == "b@30"
+}
+
+test "half of a step counts from its start to its planned end, whatever the blocks around it do" {
+  expect dues(road + `run for 16s run for 14s trim for 3s clear say "a"`) == "a@35"
+  expect dues(road + `run for 18s { run for 30s trim for 13s clear say "a" } say "b"`) == "b@18"
 }
 
 test "a step that's extended past the end of the log isn't finished" {

@@ -826,6 +826,30 @@ test "a step is extended if trimming would leave less than half, and trimmed to 
     """
 }
 
+test "a countdown may be only 3 s late, unless it has a window of its own" {
+  source = """
+    quiet "Road" from 290m to 335m
+    quiet "Gate" from 690m to 712m
+    quiet "Bridge" from 1090m to 1135m
+    run for 400m \{ with 100m left say "100 to go" }
+    run for 400m \{ with 100m left say "100 to go" }
+    run for 400m \{ with 100m left say "100 to go" within 12s }
+    """
+
+  expect script_of(source) == """
+    1:12.5   290 m  quiet    Road, until 1:23.7
+    1:15.0   300 m  dropped  "100 to go" didn't fit before its window closed at 1:20.0, held up by quiet stretch "Road" (line 4)
+    2:52.5   690 m  quiet    Gate, until 2:58.0
+    2:58.0   712 m  spoken   "100 to go" until 3:00.0, 3.0 s late, held up by quiet stretch "Gate" (line 5)
+    4:32.5  1090 m  quiet    Bridge, until 4:43.7
+    4:43.7  1135 m  spoken   "100 to go" until 4:45.7, 8.8 s late, held up by quiet stretch "Bridge" (line 6)
+    5:00.0  1200 m  end      The workout is complete
+
+    3 prompts: 2 spoken, 0 shortened, 1 dropped, 0 cancelled.
+
+    """
+}
+
 fn timings_of(source: Str, log: Str) -> List<Text> {
   Rehearsal { events, decisions } = rehearsal.rehearse(parser.parse(source), pace_log.parse(log))
   decisions.map(decision => {

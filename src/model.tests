@@ -374,8 +374,15 @@ fn Player.wait(edit self) {
   @distance = reached.min() else @session.position(@now)
 }
 
-fn Player.call(self, speech: Speech, due: Mark, is_reminder: Bool) -> Call {
-  window = speech.window else Extent { is_time: true, count: speech.full.length() + 10_000 }
+fn Player.call(
+  self,
+  speech: Speech,
+  due: Mark,
+  is_reminder: Bool,
+  is_countdown: Bool = false,
+) -> Call {
+  spare = if is_countdown { 3000 } else { 10_000 }
+  window = speech.window else Extent { is_time: true, count: speech.full.length() + spare }
   var deadline = due.time
   while deadline < forever and @session.completed(window, due, deadline) is none {
     deadline = if window.is_time or deadline < @session.last_time() {
@@ -414,7 +421,7 @@ fn Player.cancel(edit self, timer: Timer) {
   }
 
   for at, due in turns {
-    var call = @call(timer.speech, due, true)
+    var call = @call(timer.speech, due, true, is_countdown: timer.counts_to is not none)
     if turns.get(at + 1) is some(turn) { call.close(turn.time, "its next turn came") }
     call.close(@now, "its block ended")
     if timer.counts_to is some(limit) and @has_reached(@limits) and not @has_reached([limit]) {

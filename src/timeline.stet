@@ -495,6 +495,15 @@ fn Walk.remind(edit self, reminder: Reminder, start: Point, cutoff: Cutoff, move
     }
   }
 
+  // Rule 16: whatever holds a countdown up, it's over within its length plus 3 s of coming due,
+  // unless it has a window of its own.
+  claim every id in (old @occurrences).size..@occurrences.size {
+    request = @occurrences[id].request
+    if reminder.trigger is :countdown(_, _) and reminder.prompt.window is none {
+      request.deadline <= request.due + request.length + 3000
+    }
+  }
+
   block_end = @now.time
   first_id = @occurrences.size
   var next = @first_turn(reminder, start, move)

@@ -19,6 +19,7 @@ None.
 13. A short form never ends before the full wording would have if said on time, unless the workout has reached its cue by the time that it begins.
 14. Every cue that's written directly in a `run` or round that has begun is said or listed, unless the log ends first.
 15. A `run` lasts at least half of the time from its start to its planned end, unless a block around it or the log ends it first.
+16. A `with … left` that has no `within` is over within its length plus 3 s of coming due, or isn't said.
 
 ## Other rules that a user would notice
 - A prompt is never cut off: it's said whole, said in its short form, or not said.

@@ -92,7 +92,7 @@ A `say` can be followed by these:
 | `takes 2s` | How long it takes to say | 0.5 s a word, plus 0.5 s |
 | `short "Go"` | Words to fall back on. A `takes` straight after them gives their length. | none |
 | `priority 8` | A whole number. Higher wins. | 5 for a cue, and 3 for a reminder |
-| `within 8s` or `within 30m` | Its window: how soon after it's due it has to be **finished** | Its length plus 10 s |
+| `within 8s` or `within 30m` | Its window: how soon after it's due it has to be **finished** | Its length plus 10 s, or plus 3 s for a `with … left` |
 | `early 3s` | For a cue only: how long before the workout reaches it that it's due. See [below](#counting-in). | It's due when it's reached |
 
 A cue with no `within` also has to finish before the step that it announces does. That's the next step in its block, or else what's left of the block. A reminder always has to finish before its next turn, and before its block ends.
@@ -186,7 +186,8 @@ Cues are heard in the order in which they're due, across steps, rounds and block
 - No `with … left` is heard in a step that another limit cuts short, and no other prompt is cancelled as untrue.
 - A step with `extend` or `trim` ends at a clear point, unless a block around it or the log ends it first.
 - A `run` with limits lasts at least half of the time to its planned end, unless a block around it or the log ends it first.
-- A `with … left` that's heard in a moved step came due with just that much of the step left, to the millisecond. Like any prompt, it may be heard later than it was due.
+- A `with … left` that's heard in a moved step came due with just that much of the step left, to the millisecond. It may still be heard later in its window.
+- A `with … left` that has no `within` is over within its full length plus 3 s of coming due, or isn't said.
 - Apart from an untrue countdown, a prompt is late, shortened or left out only if the quiet stretches and prompts of at least its own priority left no room in its window to do better. For a cue, that's room that keeps its order and isn't too soon for a short form.
 - A prompt is said in full and on time if that fits its window and meets no quiet stretch, and every other prompt that's said is over a gap before, or isn't due until a gap after. No cue's `early` changes that.
 - A reminder never displaces a cue of higher or equal priority.

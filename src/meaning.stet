@@ -248,9 +248,9 @@ pub spec fn stays_ahead(calls: [Call], first: Int, second: Int) -> Bool {
 }
 
 // A prompt with all of its window. A distance that's never covered leaves that open.
-pub spec fn call_at(log: PaceLog, prompt: Prompt, due: Point) -> Call {
+pub spec fn call_at(log: PaceLog, prompt: Prompt, due: Point, patience: Int) -> Call {
   window_end = match prompt.window {
-    none => due.time + prompt.full.length + workout.default_patience
+    none => due.time + prompt.full.length + patience
     some(window) => if log.point_after(due, window) is some(end) { end.time } else { end_of_time }
   }
 
@@ -267,7 +267,8 @@ pub spec fn due_point(log: PaceLog, prompt: Prompt, place: Point) -> Point {
 
 // A window of its own lets a cue outlast the step that it announces.
 pub spec fn cue_call(log: PaceLog, prompt: Prompt, place: Point, step_end: Int?) -> Call {
-  call = Call { ..call_at(log, prompt, due_point(log, prompt, place)), reached: place.time }
+  due = due_point(log, prompt, place)
+  call = Call { ..call_at(log, prompt, due, workout.default_patience), reached: place.time }
   if prompt.window is none { Call { ..call, step_end } } else { call }
 }
 
@@ -309,7 +310,7 @@ pub spec fn turns(
 
   due = turn_after(log, reminder, since, move) else return []
   if due.time >= block_end { return [] }
-  call = Call { ..call_at(log, reminder.prompt, due), block_end }
+  call = Call { ..call_at(log, reminder.prompt, due, reminder.trigger.patience()), block_end }
   if reminder.trigger is not :recurring {
     return [Call { ..call, is_untrue: is_untrue(log, reminder.trigger, since, cutoff, move) }]
   }

@@ -520,7 +520,7 @@ fn Walk.remind(edit self, reminder: Reminder, start: Point, cutoff: Cutoff, move
         and all[done..] == meaning.turns(@route.log, reminder, since, block_end, cutoff, move)
     }
 
-    var occurrence = @occurrence(reminder.prompt, due)
+    var occurrence = @occurrence(reminder.prompt, due, reminder.trigger.patience())
     occurrence.request.is_reminder = true
     occurrence.close_by(block_end, :block_end)
     if reminder.trigger is :countdown(_, limit) and @is_cut_short(limit, start, cutoff, move) {
@@ -605,13 +605,18 @@ fn Walk.cue(self, prompt: Prompt) -> Occurrence {
 }
 
 // Makes the next occurrence, with all of its window.
-fn Walk.occurrence(self, prompt: Prompt, due: Point) -> Occurrence {
-  claim result.is_for(meaning.call_at(@route.log, prompt, due))
+fn Walk.occurrence(
+  self,
+  prompt: Prompt,
+  due: Point,
+  patience: Int = workout.default_patience,
+) -> Occurrence {
+  claim result.is_for(meaning.call_at(@route.log, prompt, due, patience))
   claim result.request.id == @occurrences.size and result.closing is :window
 
   deadline = match prompt.window {
     some(window) => @route.log.advance(due, window)?.time else end_of_time
-    none => due.time + workout.default_patience + prompt.full.length
+    none => due.time + patience + prompt.full.length
   }
 
   request = Request {

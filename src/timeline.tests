@@ -54,6 +54,13 @@ test "by default a cue may be 10 s late, but doesn't outlast the step that it an
   expect deadlines(`run for 4s { run for 4s say "a" } run for 1s`) == [(15_000, :window)]
 }
 
+test "by default a countdown may be 3 s late, moved or not, and other reminders 10 s" {
+  body = `{ with 20s left say "a" takes 2s short "b" after 5s say "c" }`
+  expect deadlines("{road} run for 30s {body}") == [(15_000, :window), (16_000, :window)]
+  expect deadlines("{road} run for 30s extend for 5s clear {body}")
+    == [(20_000, :window), (16_000, :window)]
+}
+
 test "a step that's over within a millisecond still ends the cue that announces it" {
   expect deadlines(`run for 1.001m say "Sprint" run for 0.001m run for 1min`) == [(251, :step_end)]
 }
@@ -167,7 +174,7 @@ test "a countdown goes by the new end, whichever limit it was written for" {
   expect dues(road + "run for 30s or 1km extend" + body) == "d@30 t@33"
   expect dues(road + "run for 30s or 1km trim" + body) == "d@15 t@18"
   expect deadlines(road + "run for 30s or 1km trim" + body)
-    == [(20_000, :block_end), (20_000, :block_end)]
+    == [(20_000, :block_end), (19_000, :window)]
 }
 
 test "a countdown never comes due at or before its step's start, or if the new end isn't reached" {

@@ -56,8 +56,13 @@ pub const default_gap = 1000
 pub const cue_priority = 5
 pub const reminder_priority = 3
 
-// How late a prompt may start if it has no window of its own.
+// How late a prompt may start if it has no window of its own. A countdown soon stops being true.
 pub const default_patience = 10_000
+const countdown_patience = 3000
+
+pub fn Trigger.patience(self) -> Int {
+  if self is :countdown(_, _) { countdown_patience } else { default_patience }
+}
 
 // An unhurried 120 words a minute, and half a second to draw breath.
 pub fn estimated_length(text: Str) -> Length { 500 + 500 * unicode.words(text).size }

@@ -1,7 +1,8 @@
 # Notes
 
 ## Open questions about the spec
-None.
+- Should a count-in be able to delay a more important cue at its change of step? In `say "Last one" priority 8 say "Three, two, one, go" takes 3s early 3s`, the count-in is due first, so by rule 7 it has to be over a gap before "Last one", which is on time. It's dropped.
+- Should it be a mistake to write a window that a short form's wait uses up? `takes 3s early 3s short "Go" within 2s` can never be said, except near the workout's start. Workouts are read as before, so it's accepted and listed as dropped.
 
 ## Rules that must always hold
 1. We never hear two prompts at once, and the guide always gets her gap between them.

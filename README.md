@@ -122,7 +122,7 @@ It shares the voice as any cue does, so:
 
 - **It goes ahead of the cues that are due after it,** wherever they're written. In `say "Last one" say "Three, two, one, go" takes 3s early 3s`, "Last one" follows the count-in, a gap later.
 - **Give it at least the priority of the other cues at its change of step.** If "Last one" had the higher priority, it would be on time, and the count-in would have to be over a gap before it. This one couldn't be, so it would be dropped.
-- **Give it a window if "go" mustn't be late.** With `takes 3s early 3s within 3s`, it's said on time or not at all. That matters after an extended step, whose last seconds are in a quiet stretch.
+- **Give it a window if "go" mustn't be late.** With `takes 3s early 3s within 3s`, it ends just as the step begins, in either form, or isn't said. An extended step's last seconds are in a quiet stretch, so after one it's always dropped, and the step needs a plain cue too.
 - **Leave room for it in the step before,** where it can displace a short `with … left`.
 
 ## Ending a step clear of the quiet stretches
@@ -153,7 +153,7 @@ Both times allow for outer limits and the log's end. The row stands at the earli
 
 ### How much clear road to ask for
 
-- **To hear the change of step,** ask for the length of all that's said there, with the gaps between. "Ease off" takes 1.5 s, and with "Well done" after it they take 4 s, so `5s clear` is enough. Add the length and gap of any prompt with a higher priority that may come due then, since clear road doesn't reserve the voice.
+- **To hear the change of step,** ask for the length of all that's said there, with the gaps between. "Ease off" takes 1.5 s, and with "Well done" after it they take 4 s, so `5s clear` is enough. Add the length and gap of any prompt with a higher priority that may come due then, and of any cue that's due sooner and may still be waiting, since clear road doesn't reserve the voice.
 - **As a distance,** ask for what you cover in that time at your fastest: 5 s at 6 m a second is `30m clear`.
 - **To keep a whole effort off the crossings,** put the option on the recovery before it, and ask for the effort plus room for the cue that ends it. Before a 400, that's `extend for 430m clear`. The 400 keeps its length, and there's room for both "Go" and "Ease off".
 - **Don't ask for more than the route has.** A step is moved past every gap between stretches that's shorter than the amount, so a large one can make it very long, even with `trim`.

@@ -443,9 +443,7 @@ fn Walk.cancel_cues(edit self, rest: [Statement]) {
   claim @now == old @now and @route == old @route and @occurrences == old @occurrences
   claim adds_lapses(old @unreached, @unreached, meaning.lapsed_cues(rest, @now.time))
 
-  for at, statement in rest {
-    invariant adds_lapses(old @unreached, @unreached, meaning.lapsed_cues(rest[..at], @now.time))
-
+  for statement in rest {
     if statement is :cue(prompt) { @cancel(prompt, is_cue: true) }
   }
 }

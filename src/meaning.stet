@@ -486,7 +486,7 @@ pub spec fn reminder_agenda(
   }
 }
 
-// Rule 14: each cue that's written directly in a body comes due or is listed, unless the log ends
+// Rule 3: each cue that's written directly in a body comes due or is listed, unless the log ends
 // first. Every `run` and round that begins has a `body_agenda`.
 pub proof fn no_cue_vanishes(
   route: Route,

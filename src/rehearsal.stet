@@ -125,13 +125,13 @@ pub fn rehearse(plan: Workout, log: PaceLog) -> Rehearsal {
     if calls[decision.request.id].is_untrue { decision.outcome is :missed }
   }
 
-  // Rule 11: a cue never begins further ahead of its place in the workout than its `early` allows.
+  // Rule 10: a cue never begins further ahead of its place in the workout than its `early` allows.
   claim every decision in result.decisions {
     call = calls[decision.request.id]
     if decision.outcome.span() is some(span) { call.reached - span.start <= call.prompt.early }
   }
 
-  // Rule 13: whatever is said of a cue, it doesn't end before the full wording would have if said
+  // Rule 10: whatever is said of a cue, it doesn't end before the full wording would have if said
   // on time, unless the workout has reached the cue by the time that it begins.
   claim every decision in result.decisions {
     call = calls[decision.request.id]

@@ -212,7 +212,7 @@ fn Walk.block(edit self, block: Block, cutoff: Cutoff) -> Bool {
     @now.time == min(end.time, cutoff.point.time) and result == (@now.time == end.time)
   }
 
-  // Rule 15: moved or not, a step lasts at least half as long as planned, unless it's cut off from
+  // Rule 9: moved or not, a step lasts at least half as long as planned, unless it's cut off from
   // outside.
   claim if meaning.waits(block)
       and result
@@ -480,7 +480,7 @@ fn Walk.remind(edit self, reminder: Reminder, start: Point, cutoff: Cutoff, move
     }
   }
 
-  // Rule 10: in a moved step, it's given time only if the runners do get to the new end, and it's
+  // Rule 8: in a moved step, it's given time only if the runners do get to the new end, and it's
   // due in the first millisecond in which no more than it says is left.
   claim every id in (old @occurrences).size..@occurrences.size {
     request = @occurrences[id].request
@@ -493,7 +493,7 @@ fn Walk.remind(edit self, reminder: Reminder, start: Point, cutoff: Cutoff, move
     }
   }
 
-  // Rule 16: whatever holds a countdown up, it's over within its length plus 3 s of coming due,
+  // Rule 8: whatever holds a countdown up, it's over within its length plus 3 s of coming due,
   // unless it has a window of its own.
   claim every id in (old @occurrences).size..@occurrences.size {
     request = @occurrences[id].request

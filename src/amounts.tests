@@ -1,5 +1,4 @@
-fn time(value: Thousandths) -> Amount { Amount { measure: :time, value } }
-fn distance(value: Thousandths) -> Amount { Amount { measure: :distance, value } }
+import ./tests/helpers { distance, time }
 
 test "each unit" {
   expect parse("90s") == time(90_000)

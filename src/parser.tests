@@ -1,10 +1,4 @@
-fn time(value: Thousandths) -> Amount { Amount { measure: :time, value } }
-fn distance(value: Thousandths) -> Amount { Amount { measure: :distance, value } }
-
-fn mistake_in(text: Str) -> Text {
-  _ = parse(text) catch mistake { return "{mistake.line}: {mistake.message}" }
-  "none"
-}
+import ./tests/helpers { distance, mistake_in, time }
 
 test "a prompt has a length, a priority and a window, or else their defaults" {
   parsed = parse("""
@@ -40,35 +34,40 @@ test "the gap and quiet stretches" {
 }
 
 test "mistakes in the outline" {
-  expect mistake_in(each("", `say "Hi"`)) == "1: the workout has no `run` in it"
-  expect mistake_in("run for 1s\n\njog").starts_with("3: expected `say`")
-  expect mistake_in("\nrun for 1s \{\n\n") == "2: this block has no closing `}`"
-  expect mistake_in(each("run 400m", `run { say "Hi" }`)).starts_with("1: a `run` needs a limit")
-  expect mistake_in("run for 1s \{ gap 1s }") == "1: `gap` and `quiet` go outside all blocks"
-  expect mistake_in("gap 1s\ngap 2s") == "2: the gap is set twice"
-  expect mistake_in(`quiet "A" from 2m to 2m`) == "1: a quiet stretch has to end after it begins"
-  expect mistake_in(`quiet "A" from 2m`) == "1: expected `to`, but the file ends"
-  expect mistake_in("run \{".repeat(5000)) == "1: the blocks are nested too deeply"
+  expect mistake_in(each("", `say "Hi"`), parse) == "1: the workout has no `run` in it"
+  expect mistake_in("run for 1s\n\njog", parse).starts_with("3: expected `say`")
+  expect mistake_in("\nrun for 1s \{\n\n", parse) == "2: this block has no closing `}`"
+  expect mistake_in(each("run 400m", `run { say "Hi" }`), parse)
+    .starts_with("1: a `run` needs a limit")
+  expect mistake_in("run for 1s \{ gap 1s }", parse) == "1: `gap` and `quiet` go outside all blocks"
+  expect mistake_in("gap 1s\ngap 2s", parse) == "2: the gap is set twice"
+  expect mistake_in(`quiet "A" from 2m to 2m`, parse)
+    == "1: a quiet stretch has to end after it begins"
+  expect mistake_in(`quiet "A" from 2m`, parse) == "1: expected `to`, but the file ends"
+  expect mistake_in("run \{".repeat(5000), parse) == "1: the blocks are nested too deeply"
 }
 
 test "mistakes in amounts" {
-  expect mistake_in("run for 400\nrun").starts_with("1: `400` needs one of the units")
-  expect mistake_in("run for 0km") == "1: this distance has to be more than 0"
-  expect mistake_in("run for -5s").ends_with("but found `-5s`")
-  expect mistake_in("gap 2m") == "1: expected a time, but found a distance"
+  expect mistake_in("run for 400\nrun", parse).starts_with("1: `400` needs one of the units")
+  expect mistake_in("run for 0km", parse) == "1: this distance has to be more than 0"
+  expect mistake_in("run for -5s", parse).ends_with("but found `-5s`")
+  expect mistake_in("gap 2m", parse) == "1: expected a time, but found a distance"
 }
 
 test "mistakes in prompts" {
-  expect mistake_in("say \"Hi\nrun") == "1: the closing quote is missing"
-  expect mistake_in(`say " "`) == "1: there's nothing between the quotes"
-  expect mistake_in("say \"a\u{1b}[2J\"") == "1: there's a control character between the quotes"
-  expect mistake_in(`say "Hi" takes 0s`) == "1: a prompt has to take some time"
-  expect mistake_in(`say "Hi" priority 1 priority 2`) == "1: `priority` is given twice"
-  expect mistake_in(`say "Hi" priority 1.5`) == "1: `1.5` isn't a whole number, or is too large"
-  expect mistake_in(`say "Hi there" short "Hi" priority 1 takes 2s`)
+  expect mistake_in("say \"Hi\nrun", parse) == "1: the closing quote is missing"
+  expect mistake_in(`say " "`, parse) == "1: there's nothing between the quotes"
+  expect mistake_in("say \"a\u{1b}[2J\"", parse)
+    == "1: there's a control character between the quotes"
+  expect mistake_in(`say "Hi" takes 0s`, parse) == "1: a prompt has to take some time"
+  expect mistake_in(`say "Hi" priority 1 priority 2`, parse) == "1: `priority` is given twice"
+  expect mistake_in(`say "Hi" priority 1.5`, parse)
+    == "1: `1.5` isn't a whole number, or is too large"
+  expect mistake_in(`say "Hi there" short "Hi" priority 1 takes 2s`, parse)
     .starts_with("1: `takes` goes straight after")
-  expect mistake_in(`say "Hi" short "Hello"`).starts_with("1: the short form has to take less")
-  expect mistake_in(`say "Hi" takes 3s within 2s`).starts_with("1: this prompt takes longer")
+  expect mistake_in(`say "Hi" short "Hello"`, parse)
+    .starts_with("1: the short form has to take less")
+  expect mistake_in(`say "Hi" takes 3s within 2s`, parse).starts_with("1: this prompt takes longer")
 }
 
 test "a repeat's limits may include its rounds" {
@@ -84,13 +83,14 @@ test "a repeat's limits may include its rounds" {
 }
 
 test "mistakes in repeats" {
-  expect mistake_in(`repeat { run for 1s }`).starts_with("1: a `repeat` needs a limit")
-  expect mistake_in(`repeat for 1h { say "Hi" }`) == "1: a `repeat` needs a `run` inside it"
-  expect mistake_in("repeat for 0 rounds") == "1: a `repeat` needs at least 1 round"
-  expect mistake_in("repeat for 1 round or 2 rounds") == "1: the rounds are given twice"
-  expect mistake_in("run for 2 rounds") == "1: only a `repeat` has rounds"
-  expect mistake_in(`say "{lap}"`).starts_with("1: the only thing that can go in braces")
-  expect mistake_in(`repeat for 1s { run for 1s } say "{round}"`).ends_with("inside a `repeat`")
+  expect mistake_in(`repeat { run for 1s }`, parse).starts_with("1: a `repeat` needs a limit")
+  expect mistake_in(`repeat for 1h { say "Hi" }`, parse) == "1: a `repeat` needs a `run` inside it"
+  expect mistake_in("repeat for 0 rounds", parse) == "1: a `repeat` needs at least 1 round"
+  expect mistake_in("repeat for 1 round or 2 rounds", parse) == "1: the rounds are given twice"
+  expect mistake_in("run for 2 rounds", parse) == "1: only a `repeat` has rounds"
+  expect mistake_in(`say "{lap}"`, parse).starts_with("1: the only thing that can go in braces")
+  expect mistake_in(`repeat for 1s { run for 1s } say "{round}"`, parse)
+    .ends_with("inside a `repeat`")
 }
 
 test "a countdown is a reminder at the top of its block, and knows its limit" {
@@ -103,12 +103,13 @@ test "a countdown is a reminder at the top of its block, and knows its limit" {
 }
 
 test "mistakes in reminders" {
-  expect mistake_in(`every 0s say "Hi"`) == "1: this time has to be more than 0"
-  expect mistake_in(`every 1min "Hi"`).starts_with("1: expected `say`, but found")
-  expect mistake_in(each("with 1s left", "repeat for 9s \{ with 1s left"))
+  expect mistake_in(`every 0s say "Hi"`, parse) == "1: this time has to be more than 0"
+  expect mistake_in(`every 1min "Hi"`, parse).starts_with("1: expected `say`, but found")
+  expect mistake_in(each("with 1s left", "repeat for 9s \{ with 1s left"), parse)
     .starts_with("1: `with` goes")
-  expect mistake_in("run for 9m \{ with 1s left").ends_with("has no time limit to count down to")
-  expect mistake_in("run for 9m \{ with 9m left").ends_with("less than the whole `run`")
+  expect mistake_in("run for 9m \{ with 1s left", parse)
+    .ends_with("has no time limit to count down to")
+  expect mistake_in("run for 9m \{ with 9m left", parse).ends_with("less than the whole `run`")
 }
 
 test "`takes` may follow other options, until there's a short form that it could mean" {
@@ -144,19 +145,19 @@ test "`extend` or `trim` is a mistake anywhere else" {
     `_ run for 1s`,
   )
 
-  expect mistake_in(place.replace("_", "{word} for 5s clear"))
+  expect mistake_in(place.replace("_", "{word} for 5s clear"), parse)
     == "1: `{word}` goes straight after the last limit of a `run`"
 }
 
 test "mistakes in `extend` and `trim`" {
   word = each("extend", "trim")
-  expect mistake_in("run for 9s {word} for 5s clear\n{each("extend", "trim")} for 5s clear")
+  expect mistake_in("run for 9s {word} for 5s clear\n{each("extend", "trim")} for 5s clear", parse)
     == "2: a `run` may have only one `extend` or `trim`"
-  expect mistake_in("run for 9s {word} for 0m clear")
+  expect mistake_in("run for 9s {word} for 0m clear", parse)
     == "1: after `{word}`, this distance has to be more than 0"
-  expect mistake_in("run for 9s {word} 5s clear")
+  expect mistake_in("run for 9s {word} 5s clear", parse)
     == "1: after `{word}`, expected `for`, but found `5s`"
-  expect mistake_in("run for 9s {word} for 5s")
+  expect mistake_in("run for 9s {word} for 5s", parse)
     == "1: after `{word}`, expected `clear`, but the file ends"
 }
 
@@ -174,17 +175,20 @@ test "`early` may stand anywhere among a cue's options" {
 }
 
 test "mistakes in `early`" {
-  expect mistake_in(`say "Go" early 10m`)
+  expect mistake_in(`say "Go" early 10m`, parse)
     == "1: after `early`, expected a time, but found a distance"
-  expect mistake_in(`say "Go" early 0s`) == "1: after `early`, this time has to be more than 0"
-  expect mistake_in("say \"Go\" early {each("", "0", "3", "-3s", "0m", "0.0004s")}")
+  expect mistake_in(`say "Go" early 0s`, parse)
+    == "1: after `early`, this time has to be more than 0"
+  expect mistake_in("say \"Go\" early {each("", "0", "3", "-3s", "0m", "0.0004s")}", parse)
     .starts_with("1: after `early`, ")
-  expect mistake_in("say \"Go\" early 1s priority 1\nearly 1s") == "2: `early` is given twice"
-  expect mistake_in("run for 9s early 1s").ends_with("but found `early`")
+  expect mistake_in("say \"Go\" early 1s priority 1\nearly 1s", parse)
+    == "2: `early` is given twice"
+  expect mistake_in("run for 9s early 1s", parse).ends_with("but found `early`")
 }
 
 test "no reminder can be `early`" {
   expect mistake_in(
-    "run for 9s \{ {each("every 3s", "after 3s", "with 3s left")} say \"Hi\" early 1s }"
+    "run for 9s \{ {each("every 3s", "after 3s", "with 3s left")} say \"Hi\" early 1s }",
+    parse,
   ) == "1: only a cue can be `early`, and this is a reminder"
 }

@@ -1,10 +1,8 @@
 import ./parser
 
-// 3 m a second, for 200 s.
-const steady = "200,600"
-
-// Says where a step goes, in milliseconds and millimetres, if it's the whole workout.
-fn new_end(quiet: Str, step: Str, samples: Str = steady) -> Text {
+// Says where a step goes, in milliseconds and millimetres, if it's the whole workout. By default
+// the runners cover 3 m a second, for 200 s.
+fn new_end(quiet: Str, step: Str, samples: Str = "200,600") -> Text {
   (plan, log) = (parser.parse("{quiet} run for {step} clear"), pace_log.parse(samples))
   :block(block) = plan.body[0] else panic("the workout is a step")
   clearance = block.clearance else panic("the step has an option")
@@ -15,18 +13,18 @@ fn new_end(quiet: Str, step: Str, samples: Str = steady) -> Text {
   "{end.time} {end.distance}, for {move.stretch}"
 }
 
-const road = `quiet "Road" from 150m to 210m`
+const wide_road = `quiet "Road" from 150m to 210m`
 
 test "exactly the amount ahead is clear, and so is the moment of leaving" {
   word = each("extend", "trim")
-  expect new_end(road, "{each("45s", "135m", "70s", "210m")} {word} for {each("5s", "15m")}")
+  expect new_end(wide_road, "{each("45s", "135m", "70s", "210m")} {word} for {each("5s", "15m")}")
     == "as planned"
 }
 
 test "a millisecond or a millimetre less than that isn't clear" {
   (limit, margin) = (each("45.001s", "135.001m", "69.999s"), each("5s", "15m"))
-  expect new_end(road, "{limit} extend for {margin}") == "70000 210000, for Road"
-  expect new_end(road, "{limit} trim for {margin}") == "45000 135000, for Road"
+  expect new_end(wide_road, "{limit} extend for {margin}") == "70000 210000, for Road"
+  expect new_end(wide_road, "{limit} trim for {margin}") == "45000 135000, for Road"
 }
 
 test "a stretch's times are rounded outward, and a distance's is rounded up" {
@@ -38,7 +36,7 @@ test "a stretch's times are rounded outward, and a distance's is rounded up" {
 
 test "an end goes past one stretch after another, and names the first written that was in its way" {
   quiet = `quiet "Gate" from 240m to 270m quiet "Kerb" from 180m to 186m `
-    + road
+    + wide_road
     + ` quiet "Lane" from 114m to 120m`
   expect new_end(quiet, "160m extend for 31m") == "90000 270000, for Kerb"
   expect new_end(quiet, "160m extend for 30m") == "70000 210000, for Kerb"
@@ -48,33 +46,34 @@ test "an end goes past one stretch after another, and names the first written th
 
 test "a step that would be trimmed to less than half, or to nothing, is extended" {
   margin = each("20.001s", "60.003m", "149.999m", "50s", "51s", "150m", "1km")
-  expect new_end(road, "60s trim for {margin}") == "70000 210000, for Road"
+  expect new_end(wide_road, "60s trim for {margin}") == "70000 210000, for Road"
 }
 
 test "exactly half of a step is still trimmed" {
-  expect new_end(road, "60s trim for {each("20s", "60m")}") == "30000 90000, for Road"
+  expect new_end(wide_road, "60s trim for {each("20s", "60m")}") == "30000 90000, for Road"
 }
 
 test "half of a step goes by time, even if its limit and its amount are distances" {
-  expect new_end(road, "160m trim for 120m", "100,30\n200,330") == "100000 30000, for Road"
-  expect new_end(road, "160m trim for 30m", "40,120\n100,120\n200,420") == "130000 210000, for Road"
+  expect new_end(wide_road, "160m trim for 120m", "100,30\n200,330") == "100000 30000, for Road"
+  expect new_end(wide_road, "160m trim for 30m", "40,120\n100,120\n200,420")
+    == "130000 210000, for Road"
 }
 
 test "a stretch beyond the log is in the way of a distance, but not of a time" {
   short = "45,135"
-  expect new_end(road, "40s {each("extend", "trim")} for 1h", short) == "as planned"
-  expect new_end(road, "{each("40s", "45s")} extend for 60m", short) == "never, for Road"
-  expect new_end(road, "{each("40s", "45s")} trim for 60m", short) == "30000 90000, for Road"
-  expect new_end(road, "45.001s {each("extend", "trim")} for 60m", short) == "as planned"
+  expect new_end(wide_road, "40s {each("extend", "trim")} for 1h", short) == "as planned"
+  expect new_end(wide_road, "{each("40s", "45s")} extend for 60m", short) == "never, for Road"
+  expect new_end(wide_road, "{each("40s", "45s")} trim for 60m", short) == "30000 90000, for Road"
+  expect new_end(wide_road, "45.001s {each("extend", "trim")} for 60m", short) == "as planned"
 }
 
 test "a stretch hasn't been left while the runners stand at its far end" {
   waiting = "70,210\n100,210\n200,510"
-  expect new_end(road, "210m extend for 1m", waiting) == "100000 210000, for Road"
-  expect new_end(road, "210m extend for 1m", "70,210\n100,210") == "never, for Road"
+  expect new_end(wide_road, "210m extend for 1m", waiting) == "100000 210000, for Road"
+  expect new_end(wide_road, "210m extend for 1m", "70,210\n100,210") == "never, for Road"
 
   // 30 m before the gate is the road's far end, which counts from the start of the wait.
-  both = road + ` quiet "Gate" from 240m to 270m`
+  both = wide_road + ` quiet "Gate" from 240m to 270m`
   expect new_end(both, "250m trim for 30m", "700,210\n730,210\n830,510")
     == "400000 120000, for Gate"
   expect new_end(both, "250m trim for 10s", waiting) == "100000 210000, for Gate"

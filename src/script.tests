@@ -1,11 +1,7 @@
 import random
 import ./model
 import ./parser
-
-// By default the runners cover 4 m a second, for 1,000 s.
-fn script_of(source: Str, log: Str = "1000,4000") -> Text {
-  write(parser.parse(source), pace_log.parse(log))
-}
+import ./tests/helpers { road, script_of, steady }
 
 test "each prompt says what became of it, and why" {
   source = """
@@ -446,8 +442,8 @@ test "a step is extended through a wait, and to the end of the log" {
 }
 
 // The rows, with single spaces, on a route whose one stretch lasts from 25 s to 35 s.
-fn rows_by_the_road(steps: Str, log: Str = "1000,4000") -> List<Text> {
-  lines = script_of("quiet \"Road\" from 100m to 140m\n{steps}", log).lines()
+fn rows_by_the_road(steps: Str, log: Str = steady) -> List<Text> {
+  lines = script_of("{road}\n{steps}", log).lines()
   lines[..lines.size - 2].map(line => line.words().list().join(" "))
 }
 

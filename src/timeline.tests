@@ -1,7 +1,5 @@
 import ./parser
-
-// 4 m a second, for 1,000 s.
-const steady = "1000,4000"
+import ./tests/helpers { road, steady }
 
 fn timeline_of(source: Str, log: Str = steady) -> Timeline {
   build(parser.parse(source), pace_log.parse(log))
@@ -135,9 +133,6 @@ test "a reminder that never comes due is recorded" {
   expect timeline_of(source).unreached.map(one => "{one.text}@{one.block_end}")
     == ["a@20000", "b@20000"]
 }
-
-// The runners are in it from 25 s to 35 s.
-const road = `quiet "Road" from 100m to 140m `
 
 test "a new end replaces all of a step's limits, and the next step counts from there" {
   expect dues(road + `run for 30s or 130m extend for 5s clear say "a" run for 40m say "b"`)

@@ -18,6 +18,12 @@ pub fn script_of(source: Str, log: Str = steady) -> Text {
   script.write(parser.parse(source), pace_log.parse(log))
 }
 
+// The rows, with single spaces, of a workout that has the road on its first line.
+pub fn rows_by_the_road(steps: Str, log: Str = steady) -> List<Text> {
+  lines = script_of("{road}\n{steps}", log).lines()
+  lines[..lines.size - 2].map(line => line.words().list().join(" "))
+}
+
 // The line and the message of the mistake that `parse` finds.
 pub fn mistake_in<T: Owned>(text: Str, parse: fn(Str) -> T fails Mistake) -> Text {
   _ = parse(text) catch mistake { return "{mistake.line}: {mistake.message}" }

@@ -1,192 +1,13 @@
 // A slow, plain model of the rules in README.md and NOTES.md, which goes through a run one
 // millisecond at a time. It shares no code with the program.
-import random
+import ./sessions { Extent, Item, Leeway, Mark, Session, Speech, Step, nearest_limit }
 
-data Extent { is_time: Bool, count: Int }  // Milliseconds or millimetres.
-data Phrase { words: List<Text>, takes: Int? }
-data Speech { full: Phrase, short: Phrase?, priority: Int?, window: Extent?, early: Int? = none }
-data Leeway { trims: Bool, clear: Extent, tag: Text }  // `tag` is a comment that marks its line.
-data Step { title: Text?, limits: List<Extent>, body: List<Item>, leeway: Leeway? = none }
+const forever = 1 << 60
 
-type Item =
-  | say(Speech)
-  | remind(Extent, Bool, Speech)
-  | countdown(Extent, Speech)
-  | run(Step)
-  | repeat(Int?, Step)
+// The distance at each millisecond, rounded down and rounded up.
+type Track { positions: List<(Int, Int)> }
 
-fn Item.is_step(self) -> Bool { self is :run(_) | :repeat(_, _) }
-
-fn Phrase.length(self) -> Int { @takes else (500 * (@words.size + 1)) }
-
-fn Phrase.quoted(self, round: Str) -> Text {
-  "\"{@words.map(word => if word == `{round}` { copy round } else { copy word }).join(" ")}\""
-}
-
-data Mark { time: Int, distance: Int }
-
-pub type Session {
-  items: List<Item>,
-  gap: Int?,
-  quiet: List<(Int, Int)>,
-  samples: List<Mark>,
-  positions: List<(Int, Int)>,  // The distance at each millisecond, rounded down and rounded up.
-}
-
-// Amounts are drawn as a number of beats or strides.
-pub table Grain | beat: Int | stride: Int | is_ragged: Bool {
-  whole         | 1000      | 5000        | false  // Things often happen at just the same time.
-  ragged        | 700       | 2500        | true   // A real run, where nothing divides evenly.
-  tiny          | 2         | 3           | true   // Rounding decides much of what happens.
-}
-
-type Dice {
-  rng: random.Rng,
-  grain: Grain,
-  // It's apart, so that early cues change nothing else in a seed's session.
-  early_rng: random.Rng?,
-  names: Int = 0,
-  open_repeats: Int = 0,
-}
-
-fn Dice.below(edit self, limit: Int) -> Int { @rng.below(limit) }
-
-// `count` units, or on a ragged grain, up to one unit less.
-fn Dice.about(edit self, count: Int, unit: Int) -> Int {
-  count * unit - if @grain.is_ragged and count > 0 { @below(unit) } else { 0 }
-}
-
-fn Dice.time(edit self, beats: Int) -> Int { @about(beats, @grain.beat) }
-fn Dice.distance(edit self, strides: Int) -> Int { @about(strides, @grain.stride) }
-
-fn Dice.extent(edit self, least: Int, choices: Int) -> Extent {
-  count = least + @below(choices)
-  if @below(2) == 0 { return Extent { is_time: true, count: @time(count) } }
-  Extent { is_time: false, count: @distance(count) }
-}
-
-// The default lengths and gap would crowd everything else out of a tiny session.
-fn Dice.takes_default(edit self) -> Bool {
-  @below(if @grain is :tiny { 30 } else { 3 }) == 0
-}
-
-fn Dice.phrase(edit self, most_beats: Int) -> Phrase {
-  @names += 1
-  var words: List<Text> = ["p{@names}"]
-  for _ in 0..@below(most_beats) {
-    words.push(if @open_repeats > 0 and @below(2) == 0 { `{round}` } else { "go" })
-  }
-
-  Phrase { words, takes: if @takes_default() { none } else { @time(1 + @below(most_beats)) } }
-}
-
-fn Dice.speech(edit self) -> Speech {
-  full = @phrase(4)
-  var short: Phrase? = @phrase(2), window = @extent(1, 11)
-  if short?.length() is some(length) and (length >= full.length() or @below(4) == 0) {
-    short = none
-  }
-
-  if window.is_time {
-    window.count = max(window.count, short?.length() else full.length())
-  }
-
-  Speech {
-    full,
-    short,
-    priority: if @below(2) == 0 { 2 + @below(5) } else { none },
-    window: if @below(3) > 0 { window } else { none },
-  }
-}
-
-// Most early cues are due in the step before theirs, and some are due several steps before.
-fn Dice.cue(edit self) -> Item {
-  var speech = @speech()
-  if edit @early_rng is some(rng) and rng.below(2) == 0 {
-    most = if rng.below(4) == 0 { 30 } else { 4 }
-    time = 1 + rng.below(most * @grain.beat)
-    speech.early = if @grain.is_ragged { time } else { time.round_up(@grain.beat) }
-  }
-
-  :say(speech)
-}
-
-fn nearest_limit(limits: [Extent], is_time: Bool) -> Int? {
-  limits.filter(limit => limit.is_time == is_time).map(limit => limit.count).min()
-}
-
-fn Dice.add_countdown(edit self, edit run: Step) {
-  left = @extent(1, 6)
-  if nearest_limit(run.limits, left.is_time) is some(limit) and left.count < limit {
-    run.body.insert(@below(run.body.size + 1), :countdown(left, @speech()))
-  }
-}
-
-fn Dice.step(edit self, depth: Int) -> Item {
-  @names += 1
-  tag = "# s{@names}."
-  var step = Step {
-    title: if @below(3) == 0 { "b{@names}" } else { none },
-    limits: List.filled_by(@below(3), _ => @extent(1, 10 + 15 * depth)),
-    body: [],
-  }
-
-  if depth > 0 and @below(2) == 0 {
-    @open_repeats += 1
-    step.body = @items(depth - 1)
-    @open_repeats -= 1
-    is_counted = step.limits.is_empty() or @below(2) == 0
-    return :repeat(if is_counted { 1 + @below(4) } else { none }, step)
-  }
-
-  if depth > 0 {
-    step.body = @items(depth - 1)
-  } else {
-    step.limits.push(@extent(1, 15))
-    step.body = List.filled_by(@below(2), _ => @cue())
-  }
-
-  if not step.limits.is_empty() and @below(2) == 0 {
-    // Many a `trim` ends up extending its step, so there are more of them, and small amounts.
-    most = 1 + @below(6)
-    step.leeway = Leeway { trims: @below(3) > 0, clear: @extent(1, most), tag }
-  }
-
-  for _ in 0..@below(3) { @add_countdown(edit step) }
-  :run(step)
-}
-
-fn Dice.items(edit self, depth: Int) -> List<Item> {
-  var items: List<Item> = [@step(depth)]
-  for _ in 0..@below(5) {
-    item: Item = match @below(5) {
-      0 | 1 => @cue()
-      2 | 3 => :remind(@extent(1, 14), @below(3) > 0, @speech())
-      else => @step(@below(depth + 1))
-    }
-
-    items.insert(@below(items.size + 1), item)
-  }
-
-  items
-}
-
-// The runners stand for a quarter of the legs. On a ragged grain, the pace changes at each one.
-fn Dice.samples(edit self) -> List<Mark> {
-  var samples: List<Mark> = [Mark { time: 0, distance: 0 }]
-  for at in 0..5 + @below(55) {
-    beats = 1 + @below(3)
-    strides = if @grain.is_ragged { 1 + @below(4) } else { beats }
-    samples.push(Mark {
-      time: samples[at].time + @time(beats),
-      distance: samples[at].distance + if @below(4) == 0 { 0 } else { @distance(strides) },
-    })
-  }
-
-  samples
-}
-
-fn positions_of(samples: [Mark]) -> List<(Int, Int)> {
+fn Track.new(samples: [Mark]) -> Track {
   var positions: List<(Int, Int)> = [(0, 0)]
   for leg in 1..samples.size {
     from = samples[leg - 1]
@@ -197,87 +18,15 @@ fn positions_of(samples: [Mark]) -> List<(Int, Int)> {
     }
   }
 
-  positions
+  Track { positions }
 }
 
-pub fn Session.new(seed: u32, grain: Grain, has_early_cues: Bool) -> Session {
-  early_rng: random.Rng? = if has_early_cues { random.new(~seed) } else { none }
-  var dice = Dice { rng: random.new(seed), grain, early_rng }
-  samples = dice.samples()
-  quiet = List.filled_by(dice.below(6), _ => {
-    near = dice.distance(dice.below(40))
-    (near, near + dice.distance(1 + dice.below(6)))
-  })
-
-  gap: Int? = if dice.takes_default() { none } else { dice.time(dice.below(3)) }
-  Session { items: dice.items(3), gap, quiet, samples, positions: positions_of(samples) }
-}
-
-fn decimal(thousandths: Int) -> Text { "{thousandths / 1000}.{(thousandths % 1000).zero_pad(3)}" }
-
-fn Extent.source(self) -> Text { "{decimal(@count)}{if @is_time { "s" } else { "m" }}" }
-
-fn Phrase.source(self) -> Text {
-  text = @quoted(`{round}`)
-  if @takes is some(length) { "{text} takes {decimal(length)}s" } else { text }
-}
-
-fn Speech.source(self) -> Text {
-  var text: Text = "say {@full.source()}"
-  if @priority is some(priority) { text.add(" priority {priority}") }
-  if @short is some(short) { text.add(" short {short.source()}") }
-  if @window is some(window) { text.add(" within {window.source()}") }
-  if @early is some(time) { text.add(" early {decimal(time)}s") }
-  text
-}
-
-fn source_of(items: [Item]) -> Text {
-  lines: List<Text> = items.map(item => match item {
-    :say(speech) => speech.source()
-    :remind(delay, recurs, speech) =>
-      "{if recurs { "every" } else { "after" }} {delay.source()} {speech.source()}"
-    :countdown(left, speech) => "with {left.source()} left {speech.source()}"
-    :run(step) => step.source("run", none)
-    :repeat(rounds, step) => step.source("repeat", rounds)
-  })
-
-  lines.join("\n")
-}
-
-fn Step.source(self, keyword: Str, rounds: Int?) -> Text {
-  var text: Text = keyword, limits = @limits.map(limit => limit.source())
-  if rounds is some(count) { limits.push("{count} rounds") }
-  if @title is some(title) { text.add(" \"{title}\"") }
-  if not limits.is_empty() { text.add(" for {limits.join(" or ")}") }
-  if @leeway is some(leeway) {
-    text.add(" {if leeway.trims { "trim" } else { "extend" }} for {leeway.clear.source()} clear")
-  }
-
-  "{text} \{{@leeway?.tag else ""}\n{source_of(@body)}\n}"
-}
-
-pub fn Session.workout(self) -> Text {
-  quiet = List.filled_by(@quiet.size, at => {
-    (near, far) = @quiet[at]
-    "quiet \"q{at}\" from {decimal(near)}m to {decimal(far)}m\n"
-  })
-
-  gap: Text = if @gap is some(time) { "gap {decimal(time)}s" } else { "" }
-  "{gap}\n{quiet.join("")}{source_of(@items)}\n"
-}
-
-pub fn Session.log(self) -> Text {
-  @samples.map(sample => "{decimal(sample.time)},{decimal(sample.distance)}\n").join("")
-}
-
-const forever = 1 << 60
-
-fn Session.last_time(self) -> Int { @positions.size - 1 }
-fn Session.position(self, time: Int) -> Int { @positions[min(time, @last_time())].0 }
-fn Session.position_up(self, time: Int) -> Int { @positions[min(time, @last_time())].1 }
+fn Track.last_time(self) -> Int { @positions.size - 1 }
+fn Track.position(self, time: Int) -> Int { @positions[min(time, @last_time())].0 }
+fn Track.position_up(self, time: Int) -> Int { @positions[min(time, @last_time())].1 }
 
 // Whether an extent is over by `time`, and if so, the distance that the next one counts from.
-fn Session.completed(self, extent: Extent, since: Mark, time: Int) -> Int? {
+fn Track.completed(self, extent: Extent, since: Mark, time: Int) -> Int? {
   goal = extent.count + if extent.is_time { since.time } else { since.distance }
   if extent.is_time {
     if time >= goal { @position(time) } else { none }
@@ -322,6 +71,7 @@ data Crossing { name: Text, entry: Mark, exit: Mark }
 
 type Player {
   session: Session,
+  track: Track,
   crossings: List<Crossing>,
   now: Int = 0,
   distance: Int = 0,         // Where the latest step ended.
@@ -341,7 +91,7 @@ fn Player.round(self) -> Text { "{@rounds[@rounds.size - 1]}" }
 // Whether a limit is reached by `time`, and if so, the distance that the next step counts from.
 fn Player.reached(self, limit: Limit, time: Int) -> Int? {
   match limit {
-    :after(extent, since) => @session.completed(extent, since, time)
+    :after(extent, since) => @track.completed(extent, since, time)
     :at(end) => if time >= end.time { end.distance } else { none }
   }
 }
@@ -350,14 +100,14 @@ fn Player.has_reached(self, limits: [Limit]) -> Bool {
   limits.any(limit => @reached(limit, @now) is not none)
 }
 
-fn Player.must_stop(self) -> Bool { @now == @session.last_time() or @has_reached(@limits) }
+fn Player.must_stop(self) -> Bool { @now == @track.last_time() or @has_reached(@limits) }
 
 // A distance can come round more than once in a millisecond.
 fn Player.fire_timers(edit self) {
   for edit timer in @timers {
     while timer.recurs or timer.fired.is_empty() {
       since = timer.fired.last() else timer.since
-      distance = @session.completed(timer.delay, since, @now) else break
+      distance = @track.completed(timer.delay, since, @now) else break
       timer.fired.push(Mark { time: @now, distance })
     }
   }
@@ -371,7 +121,7 @@ fn Player.wait(edit self) {
   }
 
   reached = @limits.filter_map(limit => @reached(limit, @now))
-  @distance = reached.min() else @session.position(@now)
+  @distance = reached.min() else @track.position(@now)
 }
 
 fn Player.call(
@@ -384,12 +134,8 @@ fn Player.call(
   spare = if is_countdown { 3000 } else { 10_000 }
   window = speech.window else Extent { is_time: true, count: speech.full.length() + spare }
   var deadline = due.time
-  while deadline < forever and @session.completed(window, due, deadline) is none {
-    deadline = if window.is_time or deadline < @session.last_time() {
-      deadline + 1
-    } else {
-      forever
-    }
+  while deadline < forever and @track.completed(window, due, deadline) is none {
+    deadline = if window.is_time or deadline < @track.last_time() { deadline + 1 } else { forever }
   }
 
   Call {
@@ -406,7 +152,7 @@ fn Player.cue(self, speech: Speech) -> Call {
   var due = @mark()
   for _ in 0..(speech.early else 0) {
     if due.time > 0 {
-      due = Mark { time: due.time - 1, distance: @session.position(due.time - 1) }
+      due = Mark { time: due.time - 1, distance: @track.position(due.time - 1) }
     }
   }
 
@@ -494,8 +240,8 @@ fn Player.play(edit self, items: [Item], limits: [Extent] = [], new_end: Mark? =
 }
 
 fn Player.planned_end(self, limits: [Extent]) -> Mark? {
-  for time in @now..=@session.last_time() {
-    reached = limits.filter_map(limit => @session.completed(limit, @mark(), time))
+  for time in @now..=@track.last_time() {
+    reached = limits.filter_map(limit => @track.completed(limit, @mark(), time))
     if reached.min() is some(distance) { return Mark { time, distance } }
   }
 
@@ -514,12 +260,12 @@ fn Crossing.is_in_the_way(self, mark: Mark, clear: Extent) -> Bool {
 fn Player.step_back(self, mark: Mark, is_time: Bool) -> Mark? {
   if is_time {
     if mark.time - 1 <= @now { return none }
-    return Mark { time: mark.time - 1, distance: @session.position(mark.time - 1) }
+    return Mark { time: mark.time - 1, distance: @track.position(mark.time - 1) }
   }
 
   var back = Mark { ..mark, distance: mark.distance - 1 }
   if back.distance <= @distance { return none }
-  while @session.position(back.time - 1) >= back.distance { back.time -= 1 }
+  while @track.position(back.time - 1) >= back.distance { back.time -= 1 }
   back
 }
 
@@ -604,7 +350,7 @@ fn clock(time: Int) -> Text {
 }
 
 fn Player.note(edit self, time: Int, what: Str) {
-  @lines.push("{clock(time)} {(@session.position(time) + 500) / 1000} m {what}")
+  @lines.push("{clock(time)} {(@track.position(time) + 500) / 1000} m {what}")
 }
 
 fn Session.line_of(self, speech: Speech) -> Text { @line_with(speech.full.quoted(`{round}`)) }
@@ -622,13 +368,13 @@ fn Obstacle.blocks(self, start: Int, length: Int) -> Bool {
 }
 
 // Whether the runners are in a stretch at any instant between `time` and the next millisecond.
-fn Session.is_inside(self, near: Int, far: Int, time: Int) -> Bool {
+fn Track.is_inside(self, near: Int, far: Int, time: Int) -> Bool {
   (@position(time) >= near or @position_up(time + 1) > near)
     and (@position(time) < far or @position_up(time + 1) <= far)
 }
 
-fn Session.crossing(self, at: Int) -> Crossing {
-  (near, far) = @quiet[at]
+fn Track.crossing(self, quiet: [(Int, Int)], at: Int) -> Crossing {
+  (near, far) = quiet[at]
   var inside = List<Int>()
   for time in 0..=@last_time() {
     if @is_inside(near, far, time) { inside.push(time) }
@@ -763,10 +509,11 @@ fn summary(lines: [Text]) -> Text {
 // the cues that were cut off, in the script's order.
 pub data Expected { lines: List<Text>, timings: List<Text>, unreached: List<Text> }
 
-pub fn Session.expected(self) -> Expected {
-  crossings = List.filled_by(@quiet.size, at => @crossing(at))
-  var player = Player { session: self, crossings }, said = List<(Int, Obstacle)>()
-  is_whole = player.play(@items)
+pub fn expected(session: Session) -> Expected {
+  track = Track(session.samples)
+  crossings = List.filled_by(session.quiet.size, at => track.crossing(session.quiet, at))
+  var player = Player { session, track, crossings }, said = List<(Int, Obstacle)>()
+  is_whole = player.play(session.items)
   ending = if is_whole { "The workout is complete" } else { "The log ends before the workout does" }
   player.note(player.now, "end {ending}")
   quiet = player.quiet_stretches()

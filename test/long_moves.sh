@@ -2,16 +2,12 @@
 # Runs 24 hours of steps that are extended and trimmed, past 400 quiet stretches, and checks in the
 # printed script that every change of step is heard on time, and that every countdown is true.
 set -e
+. "$(dirname "$0")/helpers.sh"
 
 awk 'BEGIN { for (t = 0; t <= 86500; t++) print t "," t * 3 }' > log
 
 # Evenly spaced stretches would always catch the same one of the two steps.
-awk 'BEGIN {
-  for (i = 1; i <= 400; i++) {
-    near = i * 600 + i * i % 11 * 30
-    print "quiet \"q\" from " near "m to " near + 60 "m"
-  }
-}' > plan
+quiet_stretches 600 60 30 > plan
 cat >> plan <<'END'
 repeat for 24h {
   say "Go"
@@ -23,13 +19,7 @@ END
 
 "$PROGRAM" plan log > out
 
-awk '
-  function tenths(clock,   parts, count, i, total) {
-    count = split(clock, parts, ":")
-    for (i = 1; i <= count; i++) total = total * 60 + parts[i]
-    return int(total * 10 + 0.5)
-  }
-  function refuse(why) { print why; failed = 1; exit 1 }
+check_script '
   { rows[$4]++ }
   $4 == "spoken" && $5 == "\"Soon\"" && /on time/ { promised = tenths($1) + 100; countdowns++ }
   $5 == "\"Go\"" || $5 == "\"Ease\"" {

@@ -3,8 +3,9 @@
 # reminders that outrank them, and checks the printed script for cues that are out of order and for
 # countdowns that are untrue.
 set -e
+. "$(dirname "$0")/helpers.sh"
 
-awk 'BEGIN { for (i = 0; i < 400; i++) print "quiet \"q\" from " i * 600 "m to " i * 600 + 90 "m" }' > plan
+quiet_stretches 0 90 > plan
 cat >> plan <<'END'
 every 17s say "Breathe" priority 9
 repeat for 24h {
@@ -20,11 +21,11 @@ echo '25h,270km' | "$PROGRAM" plan - > out
 # Each of the 5,400 rounds has a countdown to 60 m, in a step that ends after 36 m.
 [ "$(grep -c 'cancelled  "Forty" would be untrue' out)" = 5400 ]
 
-awk '
+check_script '
   $4 == "spoken" && $5 ~ /^"(Start|Stop)$/ {
     place = 2 * int($6) + ($5 == "\"Stop")
-    if (place <= last) { print "out of order: " $0; exit 1 }
+    if (place <= last) { refuse("out of order: " $0) }
     last = place; said++
   }
-  END { if (said < 5400) { print "only " said " cues were said"; exit 1 } }
+  END { if (said < 5400) { refuse("only " said " cues were said") } }
 ' out

@@ -122,3 +122,46 @@ test "a byte that isn't UTF-8 is refused with its line" with scenarios {
     }
   })
 }
+
+test "a session of over an hour, in mixed units and with CR LF line ends" with scenarios {
+  with_tool(() => {
+    plan = """
+      # Sunday
+      run "Out" for 1:00:00  # easy
+      run "Mile" for 1mi \{
+        say "Last mile"
+        with 0.25 mi left say "Quarter to go"
+      }
+
+      """
+
+    stdout = """
+         0:00.0      0 m  begin   Out
+      1:00:00.0  10000 m  begin   Mile
+      1:00:00.0  10000 m  spoken  "Last mile" until 1:00:01.5, on time (line 4)
+      1:05:01.7  11207 m  spoken  "Quarter to go" until 1:05:03.7, on time (line 5)
+      1:06:42.3  11609 m  end     The workout is complete
+
+      2 prompts: 2 spoken, 0 shortened, 0 dropped, 0 cancelled.
+
+      """
+
+    write_file("plan", plan.replace("\n", "\r\n"))
+    write_file("log", "time,distance\r\n0,0\r\n1h,10km\r\n1:10:00,12400\r\n")
+    expect run_command("plan log") == CommandResult { stdout }
+  })
+}
+
+test "a log that goes backward or is missing is named" with scenarios {
+  with_tool(() => {
+    write_file("w.cues", "run for 1min\n")
+    write_file("log.csv", "time,distance\n30,100\n60,90\n")
+    expect run_command("w.cues log.csv") == CommandResult {
+      exit_code: 1,
+      stderr: "cues: log.csv:3: the distance goes down, but it's the total since the start\n",
+    }
+
+    expect run_command("w.cues missing.csv")
+      == CommandResult { exit_code: 2, stderr: "cues: \"missing.csv\": no such file or folder\n" }
+  })
+}

@@ -87,3 +87,37 @@ test "cues that are cut off stand at that end, after all other rows, innermost f
     `0:10.0 40 m cancelled "d" wasn't reached before its block ended (line 5)`,
   ]
 }
+
+test "the rounds of nested repeats begin outermost first, ahead of their cues" {
+  source = """
+    every 100m say "Marker"
+    repeat "Set" for 2 rounds \{
+      repeat "Stride" for 2 rounds \{
+        run for 60m \{ say "Stride \{round}" }
+      }
+      run for 10s \{ say "Set \{round} done" }
+    }
+    """
+
+  expect script_of(source, "20,80\n40,80\n140,480") == """
+    0:00.0    0 m  begin   Set, round 1 of 2
+    0:00.0    0 m  begin   Stride, round 1 of 2
+    0:00.0    0 m  spoken  "Stride 1" until 0:01.5, on time (line 4)
+    0:15.0   60 m  begin   Stride, round 2 of 2
+    0:15.0   60 m  spoken  "Stride 2" until 0:16.5, on time (line 4)
+    0:45.0  100 m  spoken  "Marker" until 0:46.0, on time (line 1)
+    0:50.0  120 m  spoken  "Set 1 done" until 0:52.0, on time (line 6)
+    1:00.0  160 m  begin   Set, round 2 of 2
+    1:00.0  160 m  begin   Stride, round 1 of 2
+    1:00.0  160 m  spoken  "Stride 1" until 1:01.5, on time (line 4)
+    1:10.0  200 m  spoken  "Marker" until 1:11.0, on time (line 1)
+    1:15.0  220 m  begin   Stride, round 2 of 2
+    1:15.0  220 m  spoken  "Stride 2" until 1:16.5, on time (line 4)
+    1:30.0  280 m  spoken  "Set 2 done" until 1:32.0, on time (line 6)
+    1:35.0  300 m  spoken  "Marker" until 1:36.0, on time (line 1)
+    1:40.0  320 m  end     The workout is complete
+
+    9 prompts: 9 spoken, 0 shortened, 0 dropped, 0 cancelled.
+
+    """
+}

@@ -219,3 +219,37 @@ test "a short form waits even with nothing in its way, and is dropped if its win
     `dropped  "Three, two, one, go" didn't fit before its window closed at 0:29.9 (line 1)`
   )
 }
+
+test "a count-in never delays a cue of higher priority" {
+  source = """
+    run for 30s
+    say "Last one" priority 8
+    say "Three, two, one, go" takes 3s early 3s
+    run for 30s
+    """
+
+  expect script_of(source) == """
+    0:27.0  108 m  dropped  "Three, two, one, go" didn't fit before its window closed at 0:40.0, held up by "Last one" at priority 8 (line 3)
+    0:30.0  120 m  spoken   "Last one" until 0:31.5, on time (line 2)
+    1:00.0  240 m  end      The workout is complete
+
+    2 prompts: 1 spoken, 0 shortened, 1 dropped, 0 cancelled.
+
+    """
+}
+
+test "a window that a short form's wait uses up is accepted, and the cue is dropped" {
+  source = """
+    run for 30s
+    say "Three, two, one, go" takes 3s early 3s short "Go" within 2s
+    run for 30s
+    """
+
+  expect script_of(source) == """
+    0:27.0  108 m  dropped  "Three, two, one, go" didn't fit before its window closed at 0:29.0 (line 2)
+    1:00.0  240 m  end      The workout is complete
+
+    1 prompt: 0 spoken, 0 shortened, 1 dropped, 0 cancelled.
+
+    """
+}

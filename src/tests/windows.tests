@@ -34,3 +34,32 @@ test "reminders give way to cues, and are cancelled with their block" {
 
     """
 }
+
+test "a reminder loses its turn to a backlog of cues" {
+  source = """
+    gap 2s
+    run for 25s \{
+      say "Ready"
+      say "Tether"
+      say "Left"
+      say "Go"
+      every 6s say "Relax" takes 3s
+    }
+    run for 10s
+    """
+
+  expect script_of(source) == """
+    0:00.0    0 m  spoken     "Ready" until 0:01.0, on time (line 3)
+    0:03.0   12 m  spoken     "Tether" until 0:04.0, 3.0 s late, held up by "Ready" at priority 5 (line 4)
+    0:06.0   24 m  spoken     "Left" until 0:07.0, 6.0 s late, held up by "Ready" at priority 5, then "Tether" at priority 5 (line 5)
+    0:06.0   24 m  dropped    "Relax" didn't fit before its next turn came at 0:12.0, held up by "Left" at priority 5, then "Go" at priority 5 (line 7)
+    0:09.0   36 m  spoken     "Go" until 0:10.0, 9.0 s late, held up by "Ready" at priority 5, then 1 more, then "Left" at priority 5 (line 6)
+    0:12.0   48 m  spoken     "Relax" until 0:15.0, on time (line 7)
+    0:18.0   72 m  spoken     "Relax" until 0:21.0, on time (line 7)
+    0:24.0   96 m  cancelled  "Relax" didn't fit before its block ended at 0:25.0 (line 7)
+    0:35.0  140 m  end        The workout is complete
+
+    8 prompts: 6 spoken, 0 shortened, 1 dropped, 1 cancelled.
+
+    """
+}

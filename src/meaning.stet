@@ -234,7 +234,7 @@ pub spec fn Call.deadline(self) -> Int {
 }
 
 // Whether the end of its block takes away some of a reminder's window, before its next turn does.
-pub spec fn Call.is_cut_short(self) -> Bool {
+pub spec fn Call.is_closed_by_block(self) -> Bool {
   @block_end == @deadline() and @deadline() < @window_end
 }
 

@@ -57,7 +57,7 @@ fn Parser.quiet_stretch(edit self) -> QuietStretch {
 fn Parser.statement(edit self) -> Statement {
   max_depth 200  // Far deeper than any workout, and well within the stack.
 
-  if @eat("say") { return :cue(@prompt(is_cue: true)) }
+  if @eat("say") { return :cue(@prompt(is_reminder: false)) }
   if @eat("every") { return :reminder(@reminder(@positive_amount(), :recurring)) }
 
   if @eat("after") { return :reminder(@reminder(@positive_amount(), :once)) }
@@ -171,7 +171,7 @@ fn Parser.misplaced(self, remedy: Remedy) -> Mistake {
 
 fn Parser.reminder(edit self, delay: Amount, trigger: Trigger) -> Reminder {
   @require_word("say")
-  Reminder { delay, trigger, prompt: @prompt(is_cue: false) }
+  Reminder { delay, trigger, prompt: @prompt(is_reminder: true) }
 }
 
 // In a run of 400 m, `with 100m left` is due 300 m after the top of the block, unless it's moved.
@@ -189,7 +189,7 @@ fn Parser.countdown(edit self, limits: [Amount]) -> Reminder {
   @reminder(Amount { measure, value: limit.value - left.value }, :countdown(left, limit))
 }
 
-fn Parser.prompt(edit self, is_cue: Bool) -> Prompt {
+fn Parser.prompt(edit self, is_reminder: Bool) -> Prompt {
   line = @line()
   text = @spoken_text()
   var length: Length? = none, short: Wording? = none, priority: Int? = none, window: Amount? = none
@@ -204,7 +204,7 @@ fn Parser.prompt(edit self, is_cue: Bool) -> Prompt {
     } else if @eat_option("within", window is not none) {
       window = @positive_amount()
     } else if @eat_option("early", early > 0) {
-      if not is_cue {
+      if is_reminder {
         fail @mistake("only a cue can be `early`, and this is a reminder")
       }
 
@@ -225,7 +225,7 @@ fn Parser.prompt(edit self, is_cue: Bool) -> Prompt {
     fail Mistake { line, message: "this prompt takes longer to say than its window lasts" }
   }
 
-  default_priority = if is_cue { workout.cue_priority } else { workout.reminder_priority }
+  default_priority = if is_reminder { workout.reminder_priority } else { workout.cue_priority }
   Prompt { line, full, short, priority: priority else default_priority, window, early }
 }
 

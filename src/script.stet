@@ -5,7 +5,7 @@ import ./amounts { clock }
 import ./meaning { Agenda, Call }
 import ./pace_log { PaceLog, end_of_time }
 import ./rehearsal { Rehearsal }
-import ./timeline { Occurrence, Shift, Timeline, Unreached }
+import ./timeline { Lapse, Occurrence, Shift, Timeline }
 import ./voice { Decision, Holdup, Obstacle, Span }
 import ./workout { Workout }
 
@@ -39,7 +39,7 @@ fn rows_of(plan: Workout, log: PaceLog) -> List<Row> {
 
   Rehearsal { events, decisions } = rehearsal.rehearse(plan, log)
   decided = decisions.map(decision => prompt_row(decision, events))
-  lapsed = events.unreached.map(prompt => unreached_row(prompt))
+  lapsed = events.lapses.map(lapse => lapse_row(lapse))
   outline = outline_rows(events)
   prove decided.map(row => (row.time, row.subject))
     == decisions.map(decision => entry(decision, agenda.calls))
@@ -78,7 +78,10 @@ spec fn entry(decision: Decision, calls: [Call]) -> (Int, Subject) {
     :shortened(span) => (span.start, :prompt(line, :shortened))
     :missed => (
       call.due,
-      :prompt(line, if call.is_untrue or call.is_cut_short() { :cancelled } else { :dropped }),
+      :prompt(
+        line,
+        if call.is_untrue or call.is_closed_by_block() { :cancelled } else { :dropped },
+      ),
     )
   }
 }
@@ -172,13 +175,13 @@ fn prompt_row(decision: Decision, events: Timeline) -> Row {
   }
 }
 
-fn unreached_row(prompt: Unreached) -> Row {
-  reason = if prompt.is_cue { "wasn't reached before" } else { "hadn't come due when" }
+fn lapse_row(lapse: Lapse) -> Row {
+  reason = if lapse.is_reminder { "hadn't come due when" } else { "wasn't reached before" }
   Row {
-    time: prompt.block_end,
-    subject: :prompt(prompt.line, :cancelled),
-    detail: "\"{prompt.text}\" {reason} its block ended",
-    goes_last: prompt.is_cue,
+    time: lapse.block_end,
+    subject: :prompt(lapse.line, :cancelled),
+    detail: "\"{lapse.text}\" {reason} its block ended",
+    goes_last: not lapse.is_reminder,
   }
 }
 

@@ -1,7 +1,7 @@
 // Runs a workout against a pace log, to find when each prompt is due and when it stops being
 // useful.
 import ./amounts { Amount }
-import ./meaning { Agenda, Call, Ending, Lapse }
+import ./meaning { Agenda, Call, Ending }
 import ./pace_log { Cutoff, PaceLog, Point, end_of_time }
 import ./route { Move, Route }
 import ./voice { Request, Span }
@@ -28,11 +28,11 @@ pub data Shift { line: Int, stretch: Text, old_end: Int, end: Int }
 
 // A prompt whose block ended before it ever came due. A block's cues follow those of the blocks
 // inside it.
-pub data Unreached { line: Int, text: Text, block_end: Int, is_cue: Bool }
+pub data Lapse { line: Int, text: Text, block_end: Int, is_reminder: Bool }
 
 pub data Timeline {
   occurrences: List<Occurrence>,
-  unreached: List<Unreached>,
+  lapses: List<Lapse>,
   quiet: List<Quiet>,
   headings: List<Heading>,
   shifts: List<Shift>,  // A step comes before those inside it.
@@ -45,7 +45,7 @@ type Walk {
   now: Point = Point { time: 0, distance: 0 },
   round: Int = 0,  // The round of the innermost repeat.
   occurrences: List<Occurrence> = [],
-  unreached: List<Unreached> = [],
+  lapses: List<Lapse> = [],
   headings: List<Heading> = [],
   shifts: List<Shift> = [],
 }
@@ -77,7 +77,7 @@ pub fn build(plan: Workout, log: PaceLog) -> Timeline {
     walk.scope(plan.body, Cutoff { point: log.end(), is_limit: false }, lasts_to_cutoff: false)
   Timeline {
     occurrences: walk.occurrences,
-    unreached: walk.unreached,
+    lapses: walk.lapses,
     quiet: plan.quiet.filter_map(stretch => quiet_time(stretch, log)),
     headings: walk.headings,
     shifts: walk.shifts,
@@ -99,7 +99,7 @@ fn quiet_time(stretch: QuietStretch, log: PaceLog) -> Quiet? {
 }
 
 pub spec fn Timeline.lists(self, agenda: Agenda) -> Bool {
-  adds([], @occurrences, agenda.calls) and adds_lapses([], @unreached, agenda.lapses)
+  adds([], @occurrences, agenda.calls) and adds_lapses([], @lapses, agenda.lapses)
 }
 
 // The reminders that were added have to be over by `end`, and those that were there are untouched.
@@ -145,7 +145,7 @@ pub spec fn Occurrence.is_for(self, call: Call) -> Bool {
     and @request.reached - prompt.early <= @request.due <= @request.reached
     and @request.deadline == call.deadline()
     and limit == call.deadline()
-    and (@closing is :block_end) == call.is_cut_short()
+    and (@closing is :block_end) == call.is_closed_by_block()
     and if @closing is :untrue(end) {
       call.is_untrue and end == call.block_end
     } else {
@@ -162,11 +162,11 @@ spec fn adds(before: [Occurrence], after: [Occurrence], calls: [Call]) -> Bool {
     }
 }
 
-spec fn Unreached.is_for(self, lapse: Lapse) -> Bool {
+spec fn Lapse.is_for(self, lapse: meaning.Lapse) -> Bool {
   @line == lapse.prompt.line and @block_end == lapse.block_end
 }
 
-spec fn adds_lapses(before: [Unreached], after: [Unreached], lapses: [Lapse]) -> Bool {
+spec fn adds_lapses(before: [Lapse], after: [Lapse], lapses: [meaning.Lapse]) -> Bool {
   after.size == before.size + lapses.size
     and (every at in 0..before.size { after[at] == before[at] })
     and every at in before.size..after.size { after[at].is_for(lapses[at - before.size]) }
@@ -174,7 +174,7 @@ spec fn adds_lapses(before: [Unreached], after: [Unreached], lapses: [Lapse]) ->
 
 spec fn Walk.has_added(self, before: Walk, agenda: Agenda) -> Bool {
   adds(before.occurrences, @occurrences, agenda.calls)
-    and adds_lapses(before.unreached, @unreached, agenda.lapses)
+    and adds_lapses(before.lapses, @lapses, agenda.lapses)
 }
 
 // Whether a cue will be right for `call` once it's told that its step ends at `step_end`.
@@ -375,7 +375,7 @@ fn Walk.scope(
     invariant first_unreached == at
     invariant meaning.first_unreached(@route, body, at, @now, cutoff)
       == meaning.first_unreached(@route, body, 0, old @now, cutoff)
-    invariant adds_lapses(old @unreached, @unreached, done.lapses)
+    invariant adds_lapses(old @lapses, @lapses, done.lapses)
     invariant @occurrences.size == first + done.calls.size
     invariant every id in 0..first { @occurrences[id] == (old @occurrences)[id] }
     invariant every id in first..@occurrences.size {
@@ -434,24 +434,24 @@ fn Walk.scope(
     @remind(reminder, start, cutoff, move)
   }
 
-  if cutoff.is_limit { @cancel_cues(body[first_unreached..]) }
+  if cutoff.is_limit { @list_cut_off_cues(body[first_unreached..]) }
   is_done
 }
 
 // Lists the cues in the part of a body that a limit has just cut off.
-fn Walk.cancel_cues(edit self, rest: [Statement]) {
+fn Walk.list_cut_off_cues(edit self, rest: [Statement]) {
   claim @now == old @now and @route == old @route and @occurrences == old @occurrences
-  claim adds_lapses(old @unreached, @unreached, meaning.lapsed_cues(rest, @now.time))
+  claim adds_lapses(old @lapses, @lapses, meaning.lapsed_cues(rest, @now.time))
 
   for statement in rest {
-    if statement is :cue(prompt) { @cancel(prompt, is_cue: true) }
+    if statement is :cue(prompt) { @list_lapse(prompt, is_reminder: false) }
   }
 }
 
 // Lists a prompt that never came due in the block that has just ended.
-fn Walk.cancel(edit self, prompt: Prompt, is_cue: Bool) {
+fn Walk.list_lapse(edit self, prompt: Prompt, is_reminder: Bool) {
   text = @words(prompt.full)
-  @unreached.push(Unreached { line: prompt.line, text, block_end: @now.time, is_cue })
+  @lapses.push(Lapse { line: prompt.line, text, block_end: @now.time, is_reminder })
 }
 
 // Adds each turn of a reminder whose block has just ended.
@@ -538,7 +538,7 @@ fn Walk.remind(edit self, reminder: Reminder, start: Point, cutoff: Cutoff, move
     spec since = due
   }
 
-  if @occurrences.size == first_id { @cancel(reminder.prompt, is_cue: false) }
+  if @occurrences.size == first_id { @list_lapse(reminder.prompt, is_reminder: true) }
 }
 
 fn Walk.first_turn(self, reminder: Reminder, start: Point, move: Move?) -> Point? {

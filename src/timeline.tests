@@ -130,7 +130,7 @@ test "a reminder's window closes at its next turn, or at the end of its block" {
 test "a reminder that never comes due is recorded" {
   source = `run for 20s or 400m { with 100m left say "a" every 20s say "b" } run for 5min`
   expect dues(source) == ""
-  expect timeline_of(source).unreached.map(one => "{one.text}@{one.block_end}")
+  expect timeline_of(source).lapses.map(one => "{one.text}@{one.block_end}")
     == ["a@20000", "b@20000"]
 }
 

@@ -30,7 +30,7 @@ test "the script matches a model that goes a millisecond at a time" (seed: u32) 
   lines = script_of(session.workout(), session.log()).lines().map(line => line.words().list())
   texts = lines.map(words => words.join(" "))
   expect texts.sorted() == expected.lines
-  expect texts.filter(text => text.contains("wasn't reached")) == expected.unreached
+  expect texts.filter(text => text.contains("wasn't reached")) == expected.cut_off_cues
   expect lines[..lines.size - 2].map(words => amounts.parse(words[0]).value).is_sorted()
 }
 

@@ -81,7 +81,7 @@ type Player {
   calls: List<Call> = [],
   lines: List<Text> = [],
   timings: List<Text> = [],
-  unreached: List<Text> = [],  // The lines of the cues that were cut off, in order.
+  cut_off_cues: List<Text> = [],  // Their lines, in order.
 }
 
 fn Player.mark(self) -> Mark { Mark { time: @now, distance: @distance } }
@@ -181,7 +181,7 @@ fn Player.cancel(edit self, timer: Timer) {
 fn Player.cut_off(edit self, speech: Speech) {
   story = "{speech.full.quoted(@round())} wasn't reached before its block ended"
   @note(@now, "cancelled {story} {@session.line_of(speech)}")
-  @unreached.push(@lines[@lines.size - 1])
+  @cut_off_cues.push(@lines[@lines.size - 1])
 }
 
 fn Player.end_step(edit self, cues: [Int]) {
@@ -505,9 +505,9 @@ fn summary(lines: [Text]) -> Text {
 }
 
 // `lines` is the whole script, with single spaces. It only shows tenths of a second, so `timings`
-// gives each prompt's milliseconds. Both are in alphabetical order. `unreached` has the lines of
-// the cues that were cut off, in the script's order.
-pub data Expected { lines: List<Text>, timings: List<Text>, unreached: List<Text> }
+// gives each prompt's milliseconds. Both are in alphabetical order. `cut_off_cues` has those cues'
+// lines, in the script's order.
+pub data Expected { lines: List<Text>, timings: List<Text>, cut_off_cues: List<Text> }
 
 pub fn expected(session: Session) -> Expected {
   track = Track(session.samples)
@@ -530,6 +530,6 @@ pub fn expected(session: Session) -> Expected {
   Expected {
     lines: (player.lines + ["", summary(player.lines)]).sorted(),
     timings: player.timings.sorted(),
-    unreached: player.unreached,
+    cut_off_cues: player.cut_off_cues,
   }
 }

@@ -1,6 +1,6 @@
 // Runs a workout against a pace log, to find when each prompt is due and when it stops being
 // useful.
-import ./amounts { Amount }
+import ./amounts { Amount, Thousandths }
 import ./meaning { Agenda, Call, Ending }
 import ./pace_log { Cutoff, PaceLog, Point, end_of_time }
 import ./route { Move, Route }
@@ -403,7 +403,7 @@ fn Walk.scope(
         spec done =
           done.then(Agenda { calls: [meaning.cue_call(@route.log, prompt, @now, step_end)] })
         if prompt.window is none { announcements.push(@occurrences.size) }
-        @occurrences.push(@cue(prompt))
+        @list_cue(prompt)
       }
       :reminder(reminder) => reminders.push((reminder, @now))
       :block(block) => {
@@ -518,12 +518,11 @@ fn Walk.remind(edit self, reminder: Reminder, start: Point, cutoff: Cutoff, move
         and all[done..] == meaning.turns(@route.log, reminder, since, block_end, cutoff, move)
     }
 
-    var occurrence = @occurrence(reminder.prompt, due, reminder.trigger.patience())
-    occurrence.request.is_reminder = true
-    occurrence.close_by(block_end, :block_end)
+    prompt = reminder.prompt
+    var deadline =
+      @window(prompt, due, reminder.trigger.patience()).or_sooner(block_end, :block_end)
     if reminder.trigger is :countdown(_, limit) and @is_cut_short(limit, start, cutoff, move) {
-      occurrence.request.deadline = due.time
-      occurrence.closing = :untrue(block_end)
+      deadline = Deadline { time: due.time, closing: :untrue(block_end) }
     }
 
     // Turns that were held up would otherwise be said one straight after another.
@@ -533,8 +532,14 @@ fn Walk.remind(edit self, reminder: Reminder, start: Point, cutoff: Cutoff, move
       none
     }
 
-    if next is some(turn) { occurrence.close_by(turn.time, :next_turn) }
-    @occurrences.push(occurrence)
+    if next is some(turn) { deadline = deadline.or_sooner(turn.time, :next_turn) }
+    @list_occurrence(
+      prompt,
+      is_reminder: true,
+      reached: due.time,
+      due: due.time,
+      deadline: deadline,
+    )
     spec since = due
   }
 
@@ -577,63 +582,88 @@ fn Walk.expire(edit self, edit announcements: List<Size>) {
       }
   }
 
-  for id in announcements { @occurrences[id].close_by(@now.time, :step_end) }
+  for id in announcements {
+    edit cue = @occurrences[id]
+    if @now.time < cue.request.deadline {
+      cue.request.deadline = @now.time
+      cue.closing = :step_end
+    }
+  }
+
   announcements.clear()
 }
 
-fn Occurrence.close_by(edit self, time: Int, closing: Closing) {
-  if time < @request.deadline {
-    @request.deadline = time
-    @closing = closing
-  }
-}
-
-// Makes the occurrence of a cue that the workout has just reached.
-fn Walk.cue(self, prompt: Prompt) -> Occurrence {
+// Lists a cue that the workout has just reached. The end of its step isn't known yet.
+fn Walk.list_cue(edit self, prompt: Prompt) {
   proved require @now.time >= 0
-  claim result.is_for(meaning.cue_call(@route.log, prompt, @now, none))
-  claim result.request.id == @occurrences.size and result.closing is :window
+  claim adds(old @occurrences, @occurrences, [meaning.cue_call(@route.log, prompt, @now, none)])
+  claim @occurrences.last()?.closing == :window
 
-  if prompt.early == 0 { return @occurrence(prompt, @now) }
-  time = max(@now.time - prompt.early, 0)
-  due = Point { time, distance: @route.log.distance_at(time) }
-  var occurrence = @occurrence(prompt, due)
-  occurrence.request.reached = @now.time
-  occurrence
+  due = @due_point(prompt.early)
+  deadline = @window(prompt, due, workout.default_patience)
+  @list_occurrence(
+    prompt,
+    is_reminder: false,
+    reached: @now.time,
+    due: due.time,
+    deadline: deadline,
+  )
 }
 
-// Makes the next occurrence, with all of its window.
-fn Walk.occurrence(
-  self,
-  prompt: Prompt,
-  due: Point,
-  patience: Int = workout.default_patience,
-) -> Occurrence {
-  claim result.is_for(meaning.call_at(@route.log, prompt, due, patience))
-  claim result.request.id == @occurrences.size and result.closing is :window
+// A cue that isn't early is due at just the distance where the last step ended. The log can't give
+// that, since the runners may be a little further on by the end of the millisecond.
+fn Walk.due_point(self, early: Thousandths) -> Point {
+  if early == 0 { return @now }
+  time = max(@now.time - early, 0)
+  Point { time, distance: @route.log.distance_at(time) }
+}
 
-  deadline = match prompt.window {
+data Deadline { time: Int, closing: Closing }
+
+// If the two times are the same, the first reason stands.
+fn Deadline.or_sooner(self, time: Int, closing: Closing) -> Deadline {
+  if time < @time { Deadline { time, closing } } else { self }
+}
+
+// The end of a prompt's whole window.
+fn Walk.window(self, prompt: Prompt, due: Point, patience: Int) -> Deadline {
+  claim result.time == meaning.call_at(@route.log, prompt, due, patience).window_end
+  claim result.closing is :window
+
+  time = match prompt.window {
     some(window) => @route.log.advance(due, window)?.time else end_of_time
     none => due.time + patience + prompt.full.length
   }
 
+  Deadline { time, closing: :window }
+}
+
+fn Walk.list_occurrence(
+  edit self,
+  prompt: Prompt,
+  is_reminder: Bool,
+  reached: Int,
+  due: Int,
+  deadline: Deadline,
+) {
   request = Request {
     id: @occurrences.size,
-    due: due.time,
-    reached: due.time,
-    deadline,
+    due,
+    reached,
+    deadline: deadline.time,
     length: prompt.full.length,
     short_length: prompt.short?.length,
     priority: prompt.priority,
+    is_reminder,
   }
 
-  Occurrence {
+  @occurrences.push(Occurrence {
     line: prompt.line,
     text: @words(prompt.full),
     short_text: prompt.short.map(short => @words(short)),
     request,
-    closing: :window,
-  }
+    closing: deadline.closing,
+  })
 }
 
 fn Walk.words(self, wording: Wording) -> Text {

@@ -45,6 +45,11 @@ test "a window is a time or a distance" {
     == [(5000, :window), (25_000, :window), (end_of_time, :window)]
 }
 
+test "a cue's window counts from just where its step ended, and not from the end of that millisecond" {
+  // The step ends at 251 ms, by when the runners have gone 1.004 m.
+  expect deadlines(`run for 1.001m say "a" within 3.999m run for 1min`) == [(1250, :window)]
+}
+
 test "by default a cue may be 10 s late, but doesn't outlast the step that it announces" {
   expect deadlines(`say "a" run for 60s`) == [(11_000, :window)]
   expect deadlines(`say "a" run for 4s run for 60s`) == [(4000, :step_end)]

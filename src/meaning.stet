@@ -356,9 +356,19 @@ pub spec fn rounds_agenda(
   first.then(rounds_agenda(route, body, rounds - 1, round.point, cutoff))
 }
 
-// A body's cues and steps, and then its own reminders, which end when it does. If it `lasts`,
-// that's at the cutoff, even if its steps are done sooner. Last come the cues that it didn't reach,
-// unless only the log's end cut it off.
+// A body that `lasts` ends at the cutoff, even if its steps are done sooner.
+pub spec fn body_end(
+  route: Route,
+  body: [Statement],
+  start: Point,
+  cutoff: Cutoff,
+  lasts: Bool,
+) -> Point {
+  if lasts { cutoff.point } else { steps_ending(route, body, 0, start, cutoff).point }
+}
+
+// A body's cues and steps, and then its own reminders, which end when it does. Last come the cues
+// that it didn't reach, unless only the log's end cut it off.
 pub spec fn body_agenda(
   route: Route,
   body: [Statement],
@@ -367,7 +377,7 @@ pub spec fn body_agenda(
   lasts: Bool,
   move: Move?,
 ) -> Agenda {
-  end = if lasts { cutoff.point } else { steps_ending(route, body, 0, start, cutoff).point }
+  end = body_end(route, body, start, cutoff, lasts)
   reached = steps_agenda(route, body, 0, start, cutoff, lasts).then(
     reminders_agenda(route.log, started(route, body, 0, start, cutoff), end.time, cutoff, move)
   )
@@ -504,7 +514,7 @@ pub proof fn no_cue_vanishes(
   }
 
   reached_cues_are_called(route, body, 0, start, cutoff, lasts)
-  end = if lasts { cutoff.point } else { steps_ending(route, body, 0, start, cutoff).point }
+  end = body_end(route, body, start, cutoff, lasts)
   cues_lapse(body[first_unreached(route, body, 0, start, cutoff)..], end.time)
 }
 

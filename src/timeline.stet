@@ -177,6 +177,52 @@ spec fn Walk.has_added(self, before: Walk, agenda: Agenda) -> Bool {
     and adds_lapses(before.lapses, @lapses, agenda.lapses)
 }
 
+// What a block, a repeat or a body relies on when it begins.
+spec fn Walk.can_go_on(self, cutoff: Cutoff) -> Bool {
+  0 <= @now.time <= cutoff.point.time
+    and cutoff.is_within(@route.log)
+    and has_cues_in_order(@occurrences, @now.time)
+}
+
+// What each of them ensures when it ends.
+spec fn Walk.has_gone_on(self, before: Walk, cutoff: Cutoff) -> Bool {
+  before.now.time <= @now.time <= cutoff.point.time
+    and has_cues_in_order(@occurrences, @now.time)
+    and adds_only_ended_reminders(before.occurrences, @occurrences, @now.time)
+    and @route == before.route
+}
+
+// Going on from the statement `at` comes to the same as running the whole body from `start`.
+spec fn Walk.is_on_course(self, body: [Statement], start: Point, at: Int, cutoff: Cutoff) -> Bool {
+  meaning.steps_ending(@route, body, at, @now, cutoff)
+      == meaning.steps_ending(@route, body, 0, start, cutoff)
+    and meaning.first_unreached(@route, body, at, @now, cutoff)
+      == meaning.first_unreached(@route, body, 0, start, cutoff)
+}
+
+// The same as `has_added`, except that the announcements have yet to be given `step_end`.
+spec fn Walk.is_adding(
+  self,
+  before: Walk,
+  agenda: Agenda,
+  announcements: [Size],
+  step_end: Int?,
+) -> Bool {
+  first = before.occurrences.size
+  adds_lapses(before.lapses, @lapses, agenda.lapses)
+    and @occurrences.size == first + agenda.calls.size
+    and (every id in announcements { first <= id < @occurrences.size })
+    and (every id in 0..first { @occurrences[id] == before.occurrences[id] })
+    and every id in first..@occurrences.size {
+      @occurrences[id].request.id == id
+        and if announcements.has(id) {
+          @occurrences[id].awaits(agenda.calls[id - first], step_end)
+        } else {
+          @occurrences[id].is_for(agenda.calls[id - first])
+        }
+    }
+}
+
 // Whether a cue will be right for `call` once it's told that its step ends at `step_end`.
 spec fn Occurrence.awaits(self, call: Call, step_end: Int?) -> Bool {
   @is_for(Call { ..call, step_end: none }) and call.step_end == step_end
@@ -189,12 +235,8 @@ fn earlier(a: Point, b: Point) -> Point {
 // Runs a block until it ends, or until `cutoff`, where a block around it or the log does. Returns
 // whether it came to its own end.
 fn Walk.block(edit self, block: Block, cutoff: Cutoff) -> Bool {
-  proved require 0 <= @now.time <= cutoff.point.time and cutoff.is_within(@route.log)
-  proved require has_cues_in_order(@occurrences, @now.time)
-  claim has_cues_in_order(@occurrences, @now.time)
-  claim (old @now.time) <= @now.time <= cutoff.point.time
-  claim adds_only_ended_reminders(old @occurrences, @occurrences, @now.time)
-  claim @route == old @route
+  proved require @can_go_on(cutoff)
+  claim @has_gone_on(old self, cutoff)
   claim Ending { point: @now, is_done: result }
     == meaning.block_ending(@route, block, old @now, cutoff)
   claim @has_added(old self, meaning.block_agenda(@route, block, old @now, cutoff))
@@ -276,12 +318,8 @@ fn Walk.move(edit self, clearance: Clearance, planned: Point, cutoff: Cutoff) ->
 
 // Returns whether it got through all of its rounds.
 fn Walk.repeat(edit self, block: Block, rounds: Rounds?, cutoff: Cutoff) -> Bool {
-  proved require 0 <= @now.time <= cutoff.point.time and cutoff.is_within(@route.log)
-  proved require has_cues_in_order(@occurrences, @now.time)
-  claim has_cues_in_order(@occurrences, @now.time)
-  claim (old @now.time) <= @now.time <= cutoff.point.time
-  claim adds_only_ended_reminders(old @occurrences, @occurrences, @now.time)
-  claim @route == old @route
+  proved require @can_go_on(cutoff)
+  claim @has_gone_on(old self, cutoff)
   claim Ending { point: @now, is_done: result }
     == meaning.rounds_ending(@route, block.body, meaning.rounds_of(rounds), old @now, cutoff)
   claim @has_added(
@@ -322,8 +360,8 @@ fn Walk.repeat(edit self, block: Block, rounds: Rounds?, cutoff: Cutoff) -> Bool
   completed == rounds
 }
 
-// Runs statements in order, and returns whether it got through them all. If they're the body of a
-// moved step, `move` is that step's.
+// Runs the body of a `run`, a round or the whole workout, and returns whether it got through it
+// all. If that's a moved step, `move` is the step's.
 fn Walk.scope(
   edit self,
   body: [Statement],
@@ -331,111 +369,107 @@ fn Walk.scope(
   lasts_to_cutoff: Bool,
   move: Move? = none,
 ) -> Bool {
-  proved require 0 <= @now.time <= cutoff.point.time and cutoff.is_within(@route.log)
-  proved require has_cues_in_order(@occurrences, @now.time)
-  claim has_cues_in_order(@occurrences, @now.time)
-  claim (old @now.time) <= @now.time <= cutoff.point.time
-  claim adds_only_ended_reminders(old @occurrences, @occurrences, @now.time)
-  claim @route == old @route
+  proved require @can_go_on(cutoff)
+  claim @has_gone_on(old self, cutoff)
   claim result == meaning.steps_ending(@route, body, 0, old @now, cutoff).is_done
-  claim @now
-    == if lasts_to_cutoff {
-      cutoff.point
-    } else {
-      meaning.steps_ending(@route, body, 0, old @now, cutoff).point
-    }
-
+  claim @now == meaning.body_end(@route, body, old @now, cutoff, lasts_to_cutoff)
   claim @has_added(
     old self,
     meaning.body_agenda(@route, body, old @now, cutoff, lasts_to_cutoff, move),
   )
 
-  // `done` is the part of `steps` that's behind us. Announcements don't have their step's end yet.
-  spec first = @occurrences.size
-  spec steps = meaning.steps_agenda(@route, body, 0, @now, cutoff, lasts_to_cutoff)
+  progress = @steps(body, cutoff, lasts_to_cutoff)
+  @list_reminders(progress.reminders, cutoff, move)
+  if cutoff.is_limit { @list_cut_off_cues(body[progress.first_unreached..]) }
+  progress.is_done
+}
+
+// How far a body got.
+data Progress {
+  is_done: Bool = true,
+  first_unreached: Int = 0,
+  reminders: List<(Reminder, Point)> = [],  // Those that it started, and where.
+}
+
+// Goes through a body to its end, running its steps and listing the cues that it reaches.
+fn Walk.steps(edit self, body: [Statement], cutoff: Cutoff, lasts_to_cutoff: Bool) -> Progress {
+  proved require @can_go_on(cutoff)
+  spec start = old @now
+  spec all = meaning.steps_agenda(old @route, body, 0, start, cutoff, lasts_to_cutoff)
+  claim @has_gone_on(old self, cutoff) and @has_added(old self, all)
+  claim @now == meaning.body_end(@route, body, start, cutoff, lasts_to_cutoff)
+  claim result.is_done == meaning.steps_ending(@route, body, 0, start, cutoff).is_done
+  claim result.first_unreached == meaning.first_unreached(@route, body, 0, start, cutoff)
+  claim result.reminders == meaning.started(@route, body, 0, start, cutoff)
+
   spec var done = Agenda {}
   last_step = body.find_last_where(statement => statement.takes_time()) else -1
-  var announcements = List<Size>(), reminders = List<(Reminder, Point)>(), is_done = true
-  var first_unreached = 0
+  var progress = Progress {}, announcements = List<Size>()
   for at, statement in body {
-    invariant adds_only_ended_reminders(old @occurrences, @occurrences, @now.time)
-    invariant has_cues_in_order(@occurrences, @now.time)
+    spec step_end = meaning.next_end(@route, body, at, @now, cutoff, lasts_to_cutoff)
 
-    // We leave as soon as a step is cut off.
-    invariant is_done and @route == old @route
-
-    // The steps that are left end where the whole body does.
-    invariant meaning.steps_ending(@route, body, at, @now, cutoff)
-      == meaning.steps_ending(@route, body, 0, old @now, cutoff)
-    invariant every id in announcements { first <= id < @occurrences.size }
-    invariant done.then(meaning.steps_agenda(@route, body, at, @now, cutoff, lasts_to_cutoff))
-      == steps
-    invariant reminders + meaning.started(@route, body, at, @now, cutoff)
-      == meaning.started(@route, body, 0, old @now, cutoff)
-    invariant first_unreached == at
-    invariant meaning.first_unreached(@route, body, at, @now, cutoff)
-      == meaning.first_unreached(@route, body, 0, old @now, cutoff)
-    invariant adds_lapses(old @lapses, @lapses, done.lapses)
-    invariant @occurrences.size == first + done.calls.size
-    invariant every id in 0..first { @occurrences[id] == (old @occurrences)[id] }
-    invariant every id in first..@occurrences.size {
-      @occurrences[id].request.id == id
-        and if announcements.has(id) {
-          @occurrences[id].awaits(
-            done.calls[id - first],
-            meaning.next_end(@route, body, at, @now, cutoff, lasts_to_cutoff),
-          )
-        } else {
-          @occurrences[id].is_for(done.calls[id - first])
-        }
-    }
-
+    invariant @has_gone_on(old self, cutoff) and @is_on_course(body, start, at, cutoff)
+    invariant @is_adding(old self, done, announcements, step_end)
     invariant announcements.is_empty() or not meaning.is_too_late(body, at, @now, cutoff)
+    invariant done.then(meaning.steps_agenda(@route, body, at, @now, cutoff, lasts_to_cutoff))
+      == all
+    invariant progress.is_done and progress.first_unreached == at
+    invariant progress.reminders + meaning.started(@route, body, at, @now, cutoff)
+      == meaning.started(@route, body, 0, start, cutoff)
 
     // A step that has no time left isn't announced. What follows the last step still happens.
-    is_done = at > last_step or @now.time < cutoff.point.time
-    if not is_done { break }
+    progress.is_done = at > last_step or @now.time < cutoff.point.time
+    if not progress.is_done { break }
 
-    first_unreached = at + 1
+    progress.first_unreached = at + 1
     match statement {
       :cue(prompt) => {
-        spec step_end = meaning.next_end(@route, body, at, @now, cutoff, lasts_to_cutoff)
-        spec done =
-          done.then(Agenda { calls: [meaning.cue_call(@route.log, prompt, @now, step_end)] })
+        spec call = meaning.cue_call(@route.log, prompt, @now, step_end)
+        spec done = done.then(Agenda { calls: [call] })
         if prompt.window is none { announcements.push(@occurrences.size) }
         @list_cue(prompt)
       }
-      :reminder(reminder) => reminders.push((reminder, @now))
+      :reminder(reminder) => progress.reminders.push((reminder, @now))
       :block(block) => {
         spec done = done.then(meaning.block_agenda(@route, block, @now, cutoff))
-        is_done = @block(block, cutoff)
+        progress.is_done = @block(block, cutoff)
         @expire(edit announcements)
-        if not is_done { break }
+        if not progress.is_done { break }
       }
     }
   }
 
-  if lasts_to_cutoff {
-    // With no time left, a closing cue is about what has been done, and keeps its window.
-    if @now.time == cutoff.point.time { announcements.clear() }
-    @now = cutoff.point
-    @expire(edit announcements)
-  }
+  if lasts_to_cutoff { @run_on(cutoff.point, edit announcements) }
+  progress
+}
 
-  prove done == steps and reminders == meaning.started(@route, body, 0, old @now, cutoff)
-  prove @has_added(old self, steps)
+// Runs what's left of a block once its steps are over.
+fn Walk.run_on(edit self, end: Point, edit announcements: List<Size>) {
+  // With no time left, a closing cue is about what has been done, and keeps its window.
+  if @now.time == end.time { announcements.clear() }
+  @now = end
+  @expire(edit announcements)
+}
+
+// Lists the reminders of a block that has just ended, since only now is it known which of their
+// turns came due.
+fn Walk.list_reminders(edit self, reminders: [(Reminder, Point)], cutoff: Cutoff, move: Move?) {
+  proved require @can_go_on(cutoff)
+  claim @has_gone_on(old self, cutoff) and @now == old @now
+  claim @has_added(
+    old self,
+    meaning.reminders_agenda(@route.log, reminders, @now.time, cutoff, move),
+  )
+
   for at, (reminder, start) in reminders {
-    invariant has_cues_in_order(@occurrences, @now.time)
+    invariant @has_gone_on(old self, cutoff) and @now == old @now
     invariant @has_added(
       old self,
-      steps.then(meaning.reminders_agenda(@route.log, reminders[..at], @now.time, cutoff, move)),
+      meaning.reminders_agenda(@route.log, reminders[..at], @now.time, cutoff, move),
     )
 
     @remind(reminder, start, cutoff, move)
   }
-
-  if cutoff.is_limit { @list_cut_off_cues(body[first_unreached..]) }
-  is_done
 }
 
 // Lists the cues in the part of a body that a limit has just cut off.

@@ -3,7 +3,7 @@ import ./amounts { Amount }
 import ./pace_log { Cutoff, PaceLog, Point, end_of_time }
 import ./route { Move, Route }
 import ./workout {
-  Block, Clearance, Prompt, QuietStretch, Reminder, Rounds, Statement, Trigger, Workout,
+  Block, Clearance, Countdown, Delay, Prompt, QuietStretch, Reminder, Rounds, Statement, Workout,
 }
 
 // Where something stopped, and whether it came to its own end or was cut off from outside.
@@ -275,48 +275,71 @@ pub spec fn cue_call(log: PaceLog, prompt: Prompt, place: Point, step_end: Int?)
 // Whether another limit ends a step before the limit or the new end that it counts down to.
 pub spec fn is_untrue(
   log: PaceLog,
-  trigger: Trigger,
+  countdown: Countdown,
   start: Point,
   cutoff: Cutoff,
   move: Move?,
 ) -> Bool {
-  :countdown(_, limit) = trigger else return false
   if move is some(moved) {
     return moved.end is some(end) and cutoff.point.time < end.time
   }
 
-  cutoff.is_limit and not log.has_gone_by(limit, start, cutoff.point.time)
+  cutoff.is_limit and not log.has_gone_by(countdown.limit, start, cutoff.point.time)
 }
 
-// A countdown in a moved step is counted back from the new end.
-pub spec fn turn_after(log: PaceLog, reminder: Reminder, since: Point, move: Move?) -> Point? {
-  if reminder.trigger is :countdown(left, _) and move is some(moved) {
-    return log.point_before(try moved.end, left, since)
-  }
-
-  log.point_after(since, reminder.delay)
+// A countdown is counted back from its limit, or in a moved step from the new end.
+pub spec fn countdown_point(
+  log: PaceLog,
+  countdown: Countdown,
+  start: Point,
+  move: Move?,
+) -> Point? {
+  Countdown { left, limit } = countdown
+  if move is some(moved) { return log.point_before(try moved.end, left, start) }
+  log.point_after(start, Amount { measure: left.measure, value: limit.value - left.value })
 }
 
-// A reminder's turns after `since`. Each is one interval on from the last, until its block ends.
+// The turns of a reminder that's started at `start`.
 pub spec fn turns(
   log: PaceLog,
   reminder: Reminder,
-  since: Point,
+  start: Point,
   block_end: Int,
   cutoff: Cutoff,
   move: Move?,
 ) -> [Call] {
+  prompt = reminder.prompt
+  match reminder.trigger {
+    :recurring(delay) => recurring_turns(log, prompt, delay, start, block_end)
+    :once(delay) => {
+      due = log.point_after(start, delay) else return []
+      if due.time >= block_end { return [] }
+      [Call { ..call_at(log, prompt, due, workout.default_patience), block_end }]
+    }
+    :countdown(countdown) => {
+      due = countdown_point(log, countdown, start, move) else return []
+      if due.time >= block_end { return [] }
+      call = call_at(log, prompt, due, workout.countdown_patience)
+      [Call { ..call, block_end, is_untrue: is_untrue(log, countdown, start, cutoff, move) }]
+    }
+  }
+}
+
+// Each turn after `since` is one interval on from the last, until the block ends.
+pub spec fn recurring_turns(
+  log: PaceLog,
+  prompt: Prompt,
+  interval: Delay,
+  since: Point,
+  block_end: Int,
+) -> [Call] {
   decreases (max(block_end - since.time, 0), max(log.end_point().distance - since.distance, 0))
 
-  due = turn_after(log, reminder, since, move) else return []
+  due = log.point_after(since, interval) else return []
   if due.time >= block_end { return [] }
-  call = Call { ..call_at(log, reminder.prompt, due, reminder.trigger.patience()), block_end }
-  if reminder.trigger is not :recurring {
-    return [Call { ..call, is_untrue: is_untrue(log, reminder.trigger, since, cutoff, move) }]
-  }
-
-  next = log.point_after(due, reminder.delay) else return [call]
-  [Call { ..call, next_turn: next.time }] + turns(log, reminder, due, block_end, cutoff, move)
+  call = Call { ..call_at(log, prompt, due, workout.default_patience), block_end }
+  next = log.point_after(due, interval) else return [call]
+  [Call { ..call, next_turn: next.time }] + recurring_turns(log, prompt, interval, due, block_end)
 }
 
 // A reminder whose block ended before its first turn, or a cue that a limit cut off.

@@ -4,8 +4,8 @@ import ./amounts { Amount, Measure, Thousandths, Unit }
 import ./mistake { Mistake }
 import ./voice { Length }
 import ./workout {
-  Block, Clearance, Kind, Prompt, QuietStretch, Remedy, Reminder, Rounds, Statement, Trigger,
-  Wording, Workout, round_marker,
+  Block, Clearance, Countdown, Kind, Prompt, QuietStretch, Remedy, Reminder, Rounds, Statement,
+  Trigger, Wording, Workout, round_marker,
 }
 
 const letters = ascii_set_where(c => c is 'a'..='z' | 'A'..='Z')
@@ -58,10 +58,8 @@ fn Parser.statement(edit self) -> Statement {
   max_depth 200  // Far deeper than any workout, and well within the stack.
 
   if @eat("say") { return :cue(@prompt(is_reminder: false)) }
-  if @eat("every") { return :reminder(@reminder(@positive_amount(), :recurring)) }
-
-  if @eat("after") { return :reminder(@reminder(@positive_amount(), :once)) }
-
+  if @eat("every") { return :reminder(@reminder(:recurring(@positive_amount()))) }
+  if @eat("after") { return :reminder(@reminder(:once(@positive_amount()))) }
   if @eat("run") { return :block(@block(:run)) }
   if @eat("repeat") { return :block(@block(:repeat(none))) }
   if @eat("gap") or @eat("quiet") { fail @mistake("`gap` and `quiet` go outside all blocks") }
@@ -108,6 +106,8 @@ fn Parser.block(edit self, kind: Kind) -> Block {
       }
     }
 
+    // A reminder starts where it stands, but a countdown is about its whole run. At the top, it
+    // counts from the run's start, and a step that's cut off can't keep it from being started.
     block.body = countdowns + block.body
     @is_in_repeat = was_in_repeat
   }
@@ -169,12 +169,12 @@ fn Parser.misplaced(self, remedy: Remedy) -> Mistake {
   @mistake("`{remedy.name}` goes straight after the last limit of a `run`")
 }
 
-fn Parser.reminder(edit self, delay: Amount, trigger: Trigger) -> Reminder {
+fn Parser.reminder(edit self, trigger: Trigger) -> Reminder {
   @require_word("say")
-  Reminder { delay, trigger, prompt: @prompt(is_reminder: true) }
+  Reminder { trigger, prompt: @prompt(is_reminder: true) }
 }
 
-// In a run of 400 m, `with 100m left` is due 300 m after the top of the block, unless it's moved.
+// It counts down to the nearest of its run's limits that has the same measure.
 fn Parser.countdown(edit self, limits: [Amount]) -> Reminder {
   left = @positive_amount()
   @require_word("left")
@@ -186,7 +186,7 @@ fn Parser.countdown(edit self, limits: [Amount]) -> Reminder {
     fail @mistake("what's left has to be less than the whole `run`")
   }
 
-  @reminder(Amount { measure, value: limit.value - left.value }, :countdown(left, limit))
+  @reminder(:countdown(Countdown { left, limit }))
 }
 
 fn Parser.prompt(edit self, is_reminder: Bool) -> Prompt {

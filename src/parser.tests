@@ -96,7 +96,7 @@ test "mistakes in repeats" {
 test "a countdown is a reminder at the top of its block, and knows its limit" {
   var expected = parse(`run for 2min or 400m { after 300m say "Kick" priority 3 run for 1s }`)
   if edit expected.body[0] is :block(run) and edit run.body[0] is :reminder(reminder) {
-    reminder.trigger = :countdown(distance(100_000), distance(400_000))
+    reminder.trigger = :countdown(Countdown { left: distance(100_000), limit: distance(400_000) })
   }
 
   expect parse(`run for 2min or 400m { run for 1s with 100m left say "Kick" }`) == expected

@@ -6,7 +6,8 @@ import ./pace_log { Cutoff, PaceLog, Point, end_of_time }
 import ./route { Move, Route }
 import ./voice { Request, Span }
 import ./workout {
-  Block, Clearance, Prompt, QuietStretch, Reminder, Rounds, Statement, Wording, Workout,
+  Block, Clearance, Countdown, Delay, Prompt, QuietStretch, Reminder, Rounds, Statement, Wording,
+  Workout,
 }
 
 // What set a prompt's deadline.
@@ -468,7 +469,7 @@ fn Walk.list_reminders(edit self, reminders: [(Reminder, Point)], cutoff: Cutoff
       meaning.reminders_agenda(@route.log, reminders[..at], @now.time, cutoff, move),
     )
 
-    @remind(reminder, start, cutoff, move)
+    @list_reminder(reminder, start, cutoff, move)
   }
 }
 
@@ -488,8 +489,8 @@ fn Walk.list_lapse(edit self, prompt: Prompt, is_reminder: Bool) {
   @lapses.push(Lapse { line: prompt.line, text, block_end: @now.time, is_reminder })
 }
 
-// Adds each turn of a reminder whose block has just ended.
-fn Walk.remind(edit self, reminder: Reminder, start: Point, cutoff: Cutoff, move: Move?) {
+// Lists each turn of a reminder whose block has just ended, or a lapse if it had none.
+fn Walk.list_reminder(edit self, reminder: Reminder, start: Point, cutoff: Cutoff, move: Move?) {
   proved require 0 <= cutoff.point.time and cutoff.is_within(@route.log)
   claim @now == old @now
   claim every id in (old @occurrences).size..@occurrences.size {
@@ -502,28 +503,11 @@ fn Walk.remind(edit self, reminder: Reminder, start: Point, cutoff: Cutoff, move
     meaning.reminder_agenda(@route.log, reminder, start, @now.time, cutoff, move),
   )
 
-  // Whatever the limits are, a countdown is given time only if the runners do get to the end of
-  // what it counts, or the log runs out on the way.
+  // Rule 8: a countdown is given time only if it's true when it's due.
   claim every id in (old @occurrences).size..@occurrences.size {
     request = @occurrences[id].request
-    if reminder.trigger is :countdown(_, limit)
-        and move is none
-        and request.due < request.deadline {
-      @route.log.has_gone_by(limit, start, cutoff.point.time)
-        or cutoff.point == @route.log.end_point()
-    }
-  }
-
-  // Rule 8: in a moved step, it's given time only if the runners do get to the new end, and it's
-  // due in the first millisecond in which no more than it says is left.
-  claim every id in (old @occurrences).size..@occurrences.size {
-    request = @occurrences[id].request
-    if reminder.trigger is :countdown(left, _)
-        and move is some(moved)
-        and request.due < request.deadline {
-      moved.end is some(end)
-        and end.time <= cutoff.point.time
-        and @route.log.comes_within(left, end, start, request.due)
+    if reminder.trigger is :countdown(countdown) and request.due < request.deadline {
+      is_true_at(request.due, countdown, @route.log, start, cutoff, move)
     }
   }
 
@@ -531,72 +515,129 @@ fn Walk.remind(edit self, reminder: Reminder, start: Point, cutoff: Cutoff, move
   // unless it has a window of its own.
   claim every id in (old @occurrences).size..@occurrences.size {
     request = @occurrences[id].request
-    if reminder.trigger is :countdown(_, _) and reminder.prompt.window is none {
+    if reminder.trigger is :countdown(_) and reminder.prompt.window is none {
       request.deadline <= request.due + request.length + 3000
     }
   }
 
-  block_end = @now.time
   first_id = @occurrences.size
-  var next = @first_turn(reminder, start, move)
-  spec all = meaning.turns(@route.log, reminder, start, block_end, cutoff, move)
-  spec var since = start
-  while next is some(due) and due.time < block_end {
-    spec done = @occurrences.size - first_id
-
-    invariant 0 <= done <= all.size and adds(old @occurrences, @occurrences, all[..done])
-    invariant if next is none {
-      done == all.size
-    } else {
-      next == meaning.turn_after(@route.log, reminder, since, move)
-        and all[done..] == meaning.turns(@route.log, reminder, since, block_end, cutoff, move)
-    }
-
-    prompt = reminder.prompt
-    var deadline =
-      @window(prompt, due, reminder.trigger.patience()).or_sooner(block_end, :block_end)
-    if reminder.trigger is :countdown(_, limit) and @is_cut_short(limit, start, cutoff, move) {
-      deadline = Deadline { time: due.time, closing: :untrue(block_end) }
-    }
-
-    // Turns that were held up would otherwise be said one straight after another.
-    next = if reminder.trigger is :recurring {
-      @route.log.advance(due, reminder.delay)
-    } else {
-      none
-    }
-
-    if next is some(turn) { deadline = deadline.or_sooner(turn.time, :next_turn) }
-    @list_occurrence(
-      prompt,
-      is_reminder: true,
-      reached: due.time,
-      due: due.time,
-      deadline: deadline,
-    )
-    spec since = due
+  match reminder.trigger {
+    :recurring(interval) => @list_recurring(reminder.prompt, interval, start)
+    :once(delay) => @list_once(reminder.prompt, delay, start)
+    :countdown(countdown) => @list_countdown(reminder.prompt, countdown, start, cutoff, move)
   }
 
   if @occurrences.size == first_id { @list_lapse(reminder.prompt, is_reminder: true) }
 }
 
-fn Walk.first_turn(self, reminder: Reminder, start: Point, move: Move?) -> Point? {
-  if reminder.trigger is :countdown(left, _) and move is some(moved) {
-    @route.log.retreat(try moved.end, left, start)
-  } else {
-    @route.log.advance(start, reminder.delay)
+fn Walk.list_recurring(edit self, prompt: Prompt, interval: Delay, start: Point) {
+  spec all = meaning.recurring_turns(old @route.log, prompt, interval, start, old @now.time)
+  claim adds(old @occurrences, @occurrences, all)
+  claim every id in (old @occurrences).size..@occurrences.size {
+    @occurrences[id].request.is_reminder and @occurrences[id].request.deadline <= @now.time
+  }
+
+  var next = @route.log.advance(start, interval)
+  spec var since = start
+  while next is some(due) and due.time < @now.time {
+    spec done = @occurrences.size - (old @occurrences).size
+
+    invariant 0 <= done <= all.size and adds(old @occurrences, @occurrences, all[..done])
+    invariant next == @route.log.point_after(since, interval)
+    invariant all[done..] == meaning.recurring_turns(@route.log, prompt, interval, since, @now.time)
+
+    next = @route.log.advance(due, interval)
+    var deadline = @window_in_block(prompt, due, workout.default_patience)
+
+    // Turns that were held up would otherwise be said one straight after another.
+    if next is some(turn) { deadline = deadline.or_sooner(turn.time, :next_turn) }
+    @list_turn(prompt, due, deadline)
+    spec since = due
   }
 }
 
-// Whether another limit ends a step before `limit`, or the new end that replaces it, is reached.
-// The end of the log isn't one.
-fn Walk.is_cut_short(self, limit: Amount, start: Point, cutoff: Cutoff, move: Move?) -> Bool {
-  if move is some(moved) {
-    return moved.end is some(end) and end.time > cutoff.point.time
+fn Walk.list_once(edit self, prompt: Prompt, delay: Delay, start: Point) {
+  if @route.log.advance(start, delay) is some(due) and due.time < @now.time {
+    @list_turn(prompt, due, @window_in_block(prompt, due, workout.default_patience))
+  }
+}
+
+// The end of a reminder's window, or of the block that has just ended if that's sooner.
+fn Walk.window_in_block(self, prompt: Prompt, due: Point, patience: Int) -> Deadline {
+  @window(prompt, due, patience).or_sooner(@now.time, :block_end)
+}
+
+fn Walk.list_turn(edit self, prompt: Prompt, due: Point, deadline: Deadline) {
+  @list_occurrence(prompt, due.time, deadline, reached: due.time, is_reminder: true)
+}
+
+// Lists a countdown, if it came due in the step that has just ended.
+fn Walk.list_countdown(
+  edit self,
+  prompt: Prompt,
+  countdown: Countdown,
+  start: Point,
+  cutoff: Cutoff,
+  move: Move?,
+) {
+  count = match move {
+    some(moved) => count_to_new_end(countdown, @route.log, start, cutoff, moved)
+    none => count_to_limit(countdown, @route.log, start, cutoff)
   }
 
-  is_reached = @route.log.advance(start, limit) is some(end) and end.time <= cutoff.point.time
-  cutoff.is_limit and not is_reached
+  Count { due, is_untrue } = count else return
+  if due.time >= @now.time { return }
+  deadline = if is_untrue {
+    Deadline { time: due.time, closing: :untrue(@now.time) }
+  } else {
+    @window_in_block(prompt, due, workout.countdown_patience)
+  }
+
+  @list_turn(prompt, due, deadline)
+}
+
+// Where a countdown is due. It's untrue if another limit ends its step before what it counts to is
+// reached. The end of the log isn't a limit.
+data Count { due: Point, is_untrue: Bool }
+
+// This counts on from the start, since the log may never get to the limit.
+fn count_to_limit(countdown: Countdown, log: PaceLog, start: Point, cutoff: Cutoff) -> Count? {
+  Countdown { left, limit } = countdown
+  due = try log.advance(start, Amount { ..limit, value: limit.value - left.value })
+  is_reached = log.advance(start, limit) is some(end) and end.time <= cutoff.point.time
+  Count { due, is_untrue: cutoff.is_limit and not is_reached }
+}
+
+fn count_to_new_end(
+  countdown: Countdown,
+  log: PaceLog,
+  start: Point,
+  cutoff: Cutoff,
+  move: Move,
+) -> Count? {
+  end = try move.end
+  due = try log.retreat(end, countdown.left, start)
+  Count { due, is_untrue: cutoff.point.time < end.time }
+}
+
+// Whatever the limits are, the runners do get to the end of what a countdown counts, or the log
+// runs out on the way. In a moved step, they get to the new end, and `due` is the first millisecond
+// in which no more than it says is left.
+spec fn is_true_at(
+  due: Int,
+  countdown: Countdown,
+  log: PaceLog,
+  start: Point,
+  cutoff: Cutoff,
+  move: Move?,
+) -> Bool {
+  if move is some(moved) {
+    moved.end is some(end)
+      and end.time <= cutoff.point.time
+      and log.comes_within(countdown.left, end, start, due)
+  } else {
+    log.has_gone_by(countdown.limit, start, cutoff.point.time) or cutoff.point == log.end_point()
+  }
 }
 
 // A step has just ended, so "Sprint" mustn't be heard in the recovery that follows.
@@ -635,13 +676,7 @@ fn Walk.list_cue(edit self, prompt: Prompt) {
 
   due = @due_point(prompt.early)
   deadline = @window(prompt, due, workout.default_patience)
-  @list_occurrence(
-    prompt,
-    is_reminder: false,
-    reached: @now.time,
-    due: due.time,
-    deadline: deadline,
-  )
+  @list_occurrence(prompt, due.time, deadline, reached: @now.time, is_reminder: false)
 }
 
 // A cue that isn't early is due at just the distance where the last step ended. The log can't give
@@ -675,10 +710,10 @@ fn Walk.window(self, prompt: Prompt, due: Point, patience: Int) -> Deadline {
 fn Walk.list_occurrence(
   edit self,
   prompt: Prompt,
-  is_reminder: Bool,
-  reached: Int,
   due: Int,
   deadline: Deadline,
+  reached: Int,
+  is_reminder: Bool,
 ) {
   request = Request {
     id: @occurrences.size,

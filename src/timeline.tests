@@ -169,6 +169,10 @@ test "a step that's extended past the end of the log isn't finished" {
   expect timeline_of(road + "run for 30s trim for 5s clear", "30,120").is_finished
 }
 
+test "a countdown is about its whole run, wherever it's written in the body" {
+  expect dues("run for 60s \{ run for {each("20s", "1h")} with 10s left say \"a\" }") == "a@50"
+}
+
 test "a countdown goes by the new end, whichever limit it was written for" {
   body = ` for 5s clear { with 2s left say "t" with 20m left say "d" }`
   expect dues(road + "run for 30s or 1km extend" + body) == "d@30 t@33"

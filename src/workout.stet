@@ -31,12 +31,18 @@ pub type Kind =
   | repeat(rounds: Rounds?)  // Goes through its body again and again.
 
 // A reminder runs alongside the statements after it, until the block or round that it's in ends.
-pub data Reminder { delay: Amount, trigger: Trigger, prompt: Prompt } where delay.value > 0
+pub data Reminder { trigger: Trigger, prompt: Prompt }
 
 pub type Trigger =
-  | recurring
-  | once
-  | countdown(left: Amount, limit: Amount)  // Comes once, with `left` to go of its run's `limit`.
+  | recurring(Delay)      // `every`
+  | once(Delay)           // `after`
+  | countdown(Countdown)  // `with … left`, which has to stand at the top of its run's body.
+
+pub type Delay = Amount where it.value > 0
+
+// Comes once, with `left` to go of its run's `limit`, or to the new end if the run is moved.
+pub data Countdown { left: Amount, limit: Amount }
+  where left.measure == limit.measure and left.value < limit.value
 
 pub data Prompt {
   line: Int,
@@ -58,11 +64,7 @@ pub const reminder_priority = 3
 
 // How late a prompt may start if it has no window of its own. A countdown soon stops being true.
 pub const default_patience = 10_000
-const countdown_patience = 3000
-
-pub fn Trigger.patience(self) -> Int {
-  if self is :countdown(_, _) { countdown_patience } else { default_patience }
-}
+pub const countdown_patience = 3000
 
 // An unhurried 120 words a minute, and half a second to draw breath.
 pub fn estimated_length(text: Str) -> Length { 500 + 500 * unicode.words(text).size }

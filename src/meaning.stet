@@ -1,7 +1,9 @@
 // What a workout means on a given run, for claims to compare the program with. None of it is built.
 import ./amounts { Amount }
-import ./pace_log { Cutoff, PaceLog, Point, end_of_time }
+import ./cutoff { Cutoff }
+import ./pace_log { PaceLog, Point }
 import ./route { Move, Route }
+import ./times { end_of_time }
 import ./workout {
   Block, Clearance, Countdown, Delay, Prompt, QuietStretch, Reminder, Rounds, Statement, Workout,
 }

@@ -2,10 +2,7 @@
 // last one they stand still.
 import ./amounts { Measure, Thousandths, Unit }
 import ./mistake { Mistake }
-import ./voice { Span }
-
-// Later than anything that can happen in a run.
-pub const end_of_time = 1 << 60
+import ./times { Span, end_of_time }
 
 // Milliseconds and millimetres from the start.
 pub data Point { time: Int, distance: Int }
@@ -15,15 +12,6 @@ pub fn Point.along(self, measure: Measure) -> Int {
     :time => @time
     :distance => @distance
   }
-}
-
-// Where a block has to end. That's at a limit, its own or one around it, or else where the log
-// does.
-pub data Cutoff { point: Point, is_limit: Bool }
-
-// A limit is one that the log gets to, and anything else is just where the log ends.
-pub spec fn Cutoff.is_within(self, log: PaceLog) -> Bool {
-  if @is_limit { @point.time <= log.end_point().time } else { @point == log.end_point() }
 }
 
 data Sample { time: Thousandths, distance: Thousandths }

@@ -2,7 +2,7 @@
 import scan
 import ./amounts { Amount, Measure, Thousandths, Unit }
 import ./mistake { Mistake }
-import ./voice { Length }
+import ./times { Length }
 import ./workout {
   Block, Clearance, Countdown, Kind, Prompt, QuietStretch, Remedy, Reminder, Rounds, Statement,
   Trigger, Wording, Workout, round_marker,

@@ -3,10 +3,11 @@
 import unicode
 import ./amounts { clock }
 import ./meaning { Agenda, Call }
-import ./pace_log { PaceLog, end_of_time }
+import ./pace_log { PaceLog }
 import ./rehearsal { Rehearsal }
 import ./timeline { Lapse, Occurrence, Shift, Timeline }
-import ./voice { Decision, Holdup, Obstacle, Span }
+import ./times { Span, end_of_time }
+import ./voice { Decision, Holdup, Obstacle }
 import ./workout { Workout }
 
 type Verdict = spoken | shortened | dropped | cancelled

@@ -8,10 +8,12 @@ part timeline/countdowns
 part timeline/specs
 
 import ./amounts { Amount, Thousandths }
+import ./cutoff { Cutoff }
 import ./meaning { Agenda, Call, Ending }
-import ./pace_log { Cutoff, PaceLog, Point, end_of_time }
+import ./pace_log { PaceLog, Point }
 import ./route { Move, Route }
-import ./voice { Request, Span }
+import ./times { Span, end_of_time }
+import ./voice { Request }
 import ./workout {
   Block, Clearance, Countdown, Delay, Prompt, QuietStretch, Reminder, Rounds, Statement, Wording,
   Workout,

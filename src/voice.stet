@@ -3,11 +3,7 @@
 // Prompts are placed one at a time, most important first, and a prompt that has been placed never
 // moves. That order is what keeps a reminder from displacing a cue of higher priority. A cue
 // only has room where it keeps its order with the cues that have been placed.
-
-// The time from `start` up to, but not including, `end`.
-pub data Span { start: Int, end: Int }
-
-pub type Length = Int where it > 0
+import ./times { Length, Span }
 
 pub data Request {
   id: Size,  // The caller's name for the prompt. It also orders those that are due together.

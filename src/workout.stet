@@ -1,7 +1,7 @@
 // A workout as it's written, before it meets a pace log.
 import unicode
 import ./amounts { Amount, Thousandths }
-import ./voice { Length }
+import ./times { Length }
 
 pub data Workout { gap: Thousandths, quiet: List<QuietStretch>, body: List<Statement> }
 

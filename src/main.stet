@@ -2,8 +2,8 @@
 import cli
 import io
 import system
+import ./log_file
 import ./mistake { Mistake }
-import ./pace_log
 import ./parser
 import ./script
 import ./text_file
@@ -37,7 +37,7 @@ fn load<T: Owned>(path: Path?, name: Str, parse: fn(Str) -> T fails Mistake) -> 
 
 fn run(options: Options) {
   plan = load(options.workout.path(), "{options.workout}", text => parser.parse(text))
-  log = load(options.log.path(), options.log.text(), text => pace_log.parse(text))
+  log = load(options.log.path(), options.log.text(), text => log_file.parse(text))
   io.with_stdout(add => add(script.write(plan, log))) catch e {
     fail Failure { problem: :output_lost, message: "the script is incomplete: {e}" }
   }

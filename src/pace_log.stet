@@ -1,7 +1,8 @@
 // Where the runners were at each moment. Between two samples they keep a steady pace, and after the
 // last one they stand still.
-import ./amounts { Measure, Thousandths, Unit }
-import ./mistake { Mistake }
+part pace_log/specs, pace_log/lemmas
+
+import ./amounts { Measure, Thousandths }
 import ./times { Span, end_of_time }
 
 // Milliseconds and millimetres from the start.
@@ -14,7 +15,9 @@ pub fn Point.along(self, measure: Measure) -> Int {
   }
 }
 
-data Sample { time: Thousandths, distance: Thousandths }
+pub data Sample { time: Thousandths, distance: Thousandths }
+
+pub const first_sample = Sample { time: 0, distance: 0 }
 
 pub type PaceLog { samples: List<Sample> }
   claim @samples.size > 0 and @samples[0] == Sample { time: 0, distance: 0 }
@@ -24,61 +27,22 @@ pub type PaceLog { samples: List<Sample> }
     }
   }
 
-// Reads lines of `time,distance`. The start, at `0,0`, may be left out.
-pub fn parse(text: Str) -> PaceLog {
-  var log = PaceLog { samples: [Sample { time: 0, distance: 0 }] }
-  lines = text.lines()
-  for index, line in lines {
-    row = line.cut('#').0.trim()
-    if row.is_empty() { continue }
-    if log.samples.size == 1 and row.replace(" ", "").lower_ascii() == "time,distance" { continue }
-
-    sample = parse_sample(row, index + 1)
-    if log.samples.size == 1 and sample == log.last() { continue }
-    log.add(sample, index + 1)
-  }
-
-  if log.samples.size == 1 {
-    fail Mistake { line: max(lines.size, 1), message: "the log has no samples after the start" }
-  }
-
-  log
+pub table Problem | message: Str {
+  false_start     | "the distance at time 0 has to be 0"
+  time_stalls     | "the time has to go up"
+  distance_falls  | "the distance goes down, but it's the total since the start"
 }
 
-fn PaceLog.add(edit self, sample: Sample, line: Int) {
-  if sample.time == 0 and @samples.size == 1 {
-    fail Mistake { line, message: "the distance at time 0 has to be 0" }
-  }
+pub fn PaceLog.new() -> PaceLog { PaceLog { samples: [first_sample] } }
 
-  if sample.time <= @last().time { fail Mistake { line, message: "the time has to go up" } }
-  if sample.distance < @last().distance {
-    fail Mistake { line, message: "the distance goes down, but it's the total since the start" }
-  }
-
+pub fn PaceLog.add(edit self, sample: Sample) {
+  if sample.time == 0 and @has_only_start() { fail Problem.false_start }
+  if sample.time <= @last().time { fail Problem.time_stalls }
+  if sample.distance < @last().distance { fail Problem.distance_falls }
   @samples.push(sample)
 }
 
-fn parse_sample(row: Str, line: Int) -> Sample {
-  [time, distance] = row.split(',').list()
-    else fail Mistake { line, message: "expected a time and a distance, such as 1:30,400" }
-
-  Sample {
-    time: parse_cell(time.trim(), :s, line),
-    distance: parse_cell(distance.trim(), :m, line),
-  }
-}
-
-fn parse_cell(cell: Str, unit: Unit, line: Int) -> Thousandths {
-  amount = amounts.parse(cell, unit) catch problem {
-    fail Mistake { line, message: "`{cell}` {problem.message}" }
-  }
-
-  if amount.measure != unit.measure {
-    fail Mistake { line, message: "`{cell}` isn't a {unit.measure.name}" }
-  }
-
-  amount.value
-}
+pub fn PaceLog.has_only_start(self) -> Bool { @samples.size == 1 }
 
 fn PaceLog.last(self) -> Sample { @samples[@samples.size - 1] }
 
@@ -256,193 +220,4 @@ pub fn PaceLog.time_between(self, near: Thousandths, far: Thousandths) -> Span? 
   }
 
   Span { start: try @arrival(near, :floor), end: @departure(far) }
-}
-
-// Positive if a steady pace from `before` to `after` puts the runners beyond `distance` at `time`,
-// and zero if it puts them just there. It's multiplied by the duration, so that nothing is rounded.
-spec fn lead(before: Sample, after: Sample, time: Int, distance: Int) -> Int {
-  (after.distance - before.distance) * (time - before.time)
-    - (distance - before.distance) * (after.time - before.time)
-}
-
-// The further the distance, the smaller the lead.
-proof fn lead_falls(before: Sample, after: Sample, time: Int, mark: Int) {
-  require before.time < after.time
-  claim every distance: Int {
-    if distance < mark {
-      lead(before, after, time, distance) >= lead(before, after, time, mark - 1)
-    }
-  }
-
-  claim every distance: Int {
-    if distance > mark {
-      lead(before, after, time, distance) <= lead(before, after, time, mark + 1)
-    }
-  }
-}
-
-// The same, at any time. After the last sample, the runners stand still.
-pub spec fn PaceLog.lead(self, time: Int, distance: Int) -> Int {
-  next =
-    @samples.find_where(sample => sample.time > time) else return @end_point().distance - distance
-  if next == 0 { -distance } else { lead(@samples[next - 1], @samples[next], time, distance) }
-}
-
-// How far the runners have gone at `time`, rounded down to a millimetre.
-pub spec fn PaceLog.position(self, time: Int) -> Int {
-  claim 0 <= result <= @end_point().distance
-
-  next = @samples.find_where(sample => sample.time > time) else return @end_point().distance
-  if next == 0 { return 0 }
-  (before, after) = (@samples[next - 1], @samples[next])
-  before.distance
-    + (after.distance - before.distance) * (time - before.time) / (after.time - before.time)
-}
-
-pub spec fn PaceLog.end_point(self) -> Point {
-  last = @samples[@samples.size - 1]
-  Point { time: last.time, distance: last.distance }
-}
-
-// The point that's `amount` further on than `start`, found by trying every millisecond.
-pub spec fn PaceLog.point_after(self, start: Point, amount: amounts.Amount) -> Point? {
-  opaque
-
-  claim if result is some(point) {
-    point.time >= start.time and point.distance >= start.distance and match amount.measure {
-      :time => point.time == start.time + amount.value
-      :distance =>
-        point.distance == start.distance + amount.value and point.distance <= @end_point().distance
-    }
-  }
-
-  match amount.measure {
-    :time => {
-      time = start.time + amount.value
-      if time > Int.max_value() { return none }
-      Point { time, distance: max(start.distance, @position(time)) }
-    }
-    :distance => {
-      distance = start.distance + amount.value
-      if distance > @end_point().distance { return none }
-      first =
-        try range_list(0, @end_point().time + 1).find_where(time => @lead(time, distance) >= 0)
-      Point { time: max(start.time, first), distance }
-    }
-  }
-}
-
-// The point that's `amount` before `end`, if that's after `start`.
-pub spec fn PaceLog.point_before(self, end: Point, amount: amounts.Amount, start: Point) -> Point? {
-  rest = end.along(amount.measure) - start.along(amount.measure) - amount.value
-  if rest <= 0 { return none }
-  @point_after(start, amounts.Amount { ..amount, value: try Thousandths.of(rest) })
-}
-
-// These two are the ends of a stretch, found by trying every millisecond.
-pub spec fn PaceLog.entry_point(self, near: Thousandths) -> Point {
-  opaque
-
-  claim result.distance == near
-  claim every time: Int {
-    if time >= 0 and @gets_to(near, time) { result.time <= time }
-  }
-
-  time = range_list(0, @end_point().time + 1).find_where(time => @gets_to(near, time))
-  Point { time: time else end_of_time, distance: near }
-}
-
-pub spec fn PaceLog.exit_point(self, far: Thousandths) -> Point? {
-  opaque
-
-  claim if result is none {
-    every time in 0..=@end_point().time { @stays_within(far, time) }
-  }
-
-  claim if result is some(exit) {
-    0 <= exit.time <= @end_point().time
-      and exit.distance == far
-      and not @stays_within(far, exit.time)
-  }
-
-  claim every time: Int {
-    if result is some(exit) and @stays_within(far, time) { time < exit.time }
-  }
-
-  time = range_list(0, @end_point().time + 1).find_where(time => not @stays_within(far, time))
-  if time is some(left) { proof @stays_out(far, left) }
-  Point { time: try time, distance: far }
-}
-
-// Whether the runners have gone `amount` further than `start` by `time`.
-pub spec fn PaceLog.has_gone_by(self, amount: amounts.Amount, start: Point, time: Int) -> Bool {
-  time >= start.time and match amount.measure {
-    :time => time - start.time >= amount.value
-    :distance => @lead(time, start.distance + amount.value) >= 0
-  }
-}
-
-// Whether `due` is the first millisecond since `start` with no more than `left` to go to `end`.
-pub spec fn PaceLog.comes_within(
-  self,
-  left: amounts.Amount,
-  end: Point,
-  start: Point,
-  due: Int,
-) -> Bool {
-  due >= start.time and every time in max(start.time, 0)..end_of_time {
-    (time >= due) == match left.measure {
-      :time => end.time - time <= left.value
-      :distance => @lead(time, end.distance - left.value) >= 0
-    }
-  }
-}
-
-// These three are about the instants between `time` and the next millisecond. At one of those, the
-// runners are at least as far as `near`, no further than `far`, or both.
-pub spec fn PaceLog.gets_to(self, near: Int, time: Int) -> Bool {
-  @lead(time, near) >= 0 or @lead(time + 1, near) > 0
-}
-
-pub spec fn PaceLog.stays_within(self, far: Int, time: Int) -> Bool {
-  @lead(time, far) < 0 or @lead(time + 1, far) <= 0
-}
-
-pub spec fn PaceLog.is_between(self, near: Int, far: Int, time: Int) -> Bool {
-  @gets_to(near, time) and @stays_within(far, time)
-}
-
-// Where the runners are before, during and after the leg that ends at the sample `next`.
-proof fn PaceLog.passes(self, next: Int, distance: Int) {
-  require 0 <= next <= @samples.size
-  claim every time in 0..=end_of_time {
-    if next > 0 and (next == @samples.size or time <= @samples[next - 1].time) {
-      (@samples[next - 1].distance >= distance or @lead(time, distance) < 0)
-        and (@samples[next - 1].distance > distance or @lead(time, distance) <= 0)
-    }
-  }
-
-  claim every time in 0..=end_of_time {
-    if next < @samples.size and time >= @samples[next].time {
-      (@samples[next].distance < distance or @lead(time, distance) >= 0)
-        and (@samples[next].distance <= distance or @lead(time, distance) > 0)
-    }
-  }
-
-  claim every time in 0..=end_of_time {
-    if 0 < next < @samples.size and @samples[next - 1].time <= time < @samples[next].time {
-      @lead(time, distance) == lead(@samples[next - 1], @samples[next], time, distance)
-    }
-  }
-}
-
-// Once the runners have left a stretch, they're never in it again.
-proof fn PaceLog.stays_out(self, far: Thousandths, left: Int) {
-  require 0 <= left <= @end_point().time and not @stays_within(far, left)
-  claim every time: Int {
-    if time >= left { not @stays_within(far, time) }
-  }
-
-  prove @departure(far) <= left
-  prove not @stays_within(far, @end_point().time)
 }

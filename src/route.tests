@@ -1,9 +1,10 @@
+import ./log_file
 import ./parser
 
 // Says where a step goes, in milliseconds and millimetres, if it's the whole workout. By default
 // the runners cover 3 m a second, for 200 s.
 fn new_end(quiet: Str, step: Str, samples: Str = "200,600") -> Text {
-  (plan, log) = (parser.parse("{quiet} run for {step} clear"), pace_log.parse(samples))
+  (plan, log) = (parser.parse("{quiet} run for {step} clear"), log_file.parse(samples))
   :block(block) = plan.body[0] else panic("the workout is a step")
   clearance = block.clearance else panic("the step has an option")
   planned = log.advance(meaning.start_line, block.limits[0]) else panic("the log is long enough")

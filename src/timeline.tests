@@ -1,8 +1,9 @@
+import ./log_file
 import ./parser
 import ./tests/helpers { road, steady }
 
 fn timeline_of(source: Str, log: Str = steady) -> Timeline {
-  build(parser.parse(source), pace_log.parse(log))
+  build(parser.parse(source), log_file.parse(log))
 }
 
 // Lists each prompt in order of time, with the second at which it's due.

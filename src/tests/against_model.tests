@@ -1,6 +1,6 @@
 // Compares the program with the slow model, on generated sessions.
 import ../amounts
-import ../pace_log
+import ../log_file
 import ../parser
 import ../rehearsal { Rehearsal }
 import ../timeline { Timeline }
@@ -9,7 +9,7 @@ import ./model
 import ./sessions { Grain, Session }
 
 fn timings_of(source: Str, log: Str) -> List<Text> {
-  Rehearsal { events, decisions } = rehearsal.rehearse(parser.parse(source), pace_log.parse(log))
+  Rehearsal { events, decisions } = rehearsal.rehearse(parser.parse(source), log_file.parse(log))
   decisions.map(decision => {
     request = decision.request
     said: Text = if decision.outcome.span() is some(span) {
@@ -38,7 +38,7 @@ test "`early` moves no step, and changes no other prompt's times" (seed: u32) {
   grain = each(Grain.all)
   session = Session(seed, grain, has_early_cues: true)
   twin = Session(seed, grain, has_early_cues: false)
-  log = pace_log.parse(session.log())
+  log = log_file.parse(session.log())
   events = timeline.build(parser.parse(session.workout()), log)
   plain = timeline.build(parser.parse(twin.workout()), log)
   expect Timeline { ..events, occurrences: [] } == Timeline { ..plain, occurrences: [] }

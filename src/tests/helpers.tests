@@ -1,7 +1,7 @@
 // What the tests of several modules share.
 import ../amounts { Amount, Thousandths }
 import ../mistake { Mistake }
-import ../pace_log
+import ../log_file
 import ../parser
 import ../script
 
@@ -15,7 +15,7 @@ pub fn time(value: Thousandths) -> Amount { Amount { measure: :time, value } }
 pub fn distance(value: Thousandths) -> Amount { Amount { measure: :distance, value } }
 
 pub fn script_of(source: Str, log: Str = steady) -> Text {
-  script.write(parser.parse(source), pace_log.parse(log))
+  script.write(parser.parse(source), log_file.parse(log))
 }
 
 // The rows, with single spaces, of a workout that has the road on its first line.

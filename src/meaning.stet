@@ -84,9 +84,12 @@ pub spec fn trimmed(route: Route, margin: Amount, start: Point, point: Point) ->
   near = obstacles(route, margin, point).map(stretch => stretch.near).min() else return point
   if point.time + margin.value <= 0 { return none }  // That's before any run begins.
   prove if margin.measure is :time { route.log.gets_to(near, point.time + margin.value - 1) }
-  prove route.log.entry_point(near).along(margin.measure)
-    <= max(point.along(margin.measure) + margin.value - 1, 0)
-  back = try route.log.point_before(route.log.entry_point(near), margin, start)
+  edge = match margin.measure {
+    :time => (try route.log.entry_point(near)).time
+    :distance => near
+  }
+
+  back = try route.log.point_before(edge, margin, start)
   trimmed(route, margin, start, back)
 }
 
@@ -297,7 +300,10 @@ pub spec fn countdown_point(
   move: Move?,
 ) -> Point? {
   Countdown { left, limit } = countdown
-  if move is some(moved) { return log.point_before(try moved.end, left, start) }
+  if move is some(moved) {
+    return log.point_before((try moved.end).along(left.measure), left, start)
+  }
+
   log.point_after(start, Amount { measure: left.measure, value: limit.value - left.value })
 }
 

@@ -1,5 +1,5 @@
 // Where the runners were at each moment. Between two samples they keep a steady pace, and after the
-// last one they stand still.
+// last one they stand still. A time or a point that they never get to is none.
 part pace_log/specs, pace_log/lemmas
 
 import ./amounts { Measure, Thousandths }
@@ -84,18 +84,27 @@ fn PaceLog.rounded_distance(self, time: Int, rounding: Round) -> Int {
   rounded
 }
 
-// By `time`, the runners have entered each stretch that begins at or before this distance.
+// Before the millisecond that begins at `time` is over, the runners have entered each stretch that
+// begins at or before this distance.
 pub fn PaceLog.furthest_entered(self, time: Int) -> Int {
   claim every near: Int { @gets_to(near, time) == (near <= result) }
 
-  max(@rounded_distance(time, :floor), @rounded_distance(time + 1, :ceiling) - 1)
+  max(@rounded_distance(time, :floor), @furthest_passed(time))
 }
 
-// By `time`, the runners have left each stretch that ends at or before this distance.
+// For all of the millisecond that begins at `time`, the runners have left each stretch that ends at
+// or before this distance. They have to be there when it begins, and not stand there throughout.
 pub fn PaceLog.furthest_left(self, time: Int) -> Int {
   claim every far: Int { @stays_within(far, time) == (far > result) }
 
-  min(@rounded_distance(time, :floor), @rounded_distance(time + 1, :ceiling) - 1)
+  min(@rounded_distance(time, :floor), @furthest_passed(time))
+}
+
+// The last whole millimetre that the runners are beyond, and not merely at, when the millisecond
+// that begins at `time` is over.
+fn PaceLog.furthest_passed(self, time: Int) -> Int {
+  first_not_passed = @rounded_distance(time + 1, :ceiling)
+  first_not_passed - 1
 }
 
 // When the runners pass `distance` on their way from one sample to the next.
@@ -142,15 +151,17 @@ fn PaceLog.arrival(self, distance: Int, rounding: Round) -> Int? {
   crossing(@samples[next - 1], try @samples.get(next), distance, rounding)
 }
 
-// When the runners move beyond `distance`, which is later than their arrival if they stop there.
-fn PaceLog.departure(self, distance: Thousandths) -> Int {
-  claim result == end_of_time or 0 <= result <= @last().time
-  claim every time in 0..end_of_time { @stays_within(distance, time) == (time < result) }
+// When the runners move beyond `distance`, if they ever do. That's later than their arrival if they
+// stop there.
+fn PaceLog.departure(self, distance: Thousandths) -> Int? {
+  claim if result is some(left) { 0 <= left <= @last().time }
+  claim every time in 0..end_of_time {
+    @stays_within(distance, time) == not (result is some(left) and left <= time)
+  }
 
   next = @samples.partition_point(sample => sample.distance <= distance)
   proof @passes(next, distance)
-  after = @samples.get(next) else return end_of_time
-  crossing(@samples[next - 1], after, distance, :ceiling)
+  crossing(@samples[next - 1], try @samples.get(next), distance, :ceiling)
 }
 
 // The point that's `amount` further on than `start`, or none for a distance that's never covered.
@@ -177,33 +188,37 @@ pub fn PaceLog.advance(self, start: Point, amount: amounts.Amount) -> Point? {
   }
 }
 
-// The point that's `amount` before `end`, or none if that's at or before `start`.
-pub fn PaceLog.retreat(self, end: Point, amount: amounts.Amount, start: Point) -> Point? {
-  claim result == @point_before(end, amount, start)
-  claim if result is some(point) { @comes_within(amount, end, start, point.time) }
+// The point that's `amount` before `mark`, or none if that's at or before `start`. The mark is a
+// time if the amount is, and otherwise a distance, which may be beyond the log.
+pub fn PaceLog.retreat(self, mark: Int, amount: amounts.Amount, start: Point) -> Point? {
+  claim result == @point_before(mark, amount, start)
+  claim every end: Point {
+    if result is some(point) and end.along(amount.measure) == mark {
+      @comes_within(amount, end, start, point.time)
+    }
+  }
 
-  rest = end.along(amount.measure) - amount.value - start.along(amount.measure)
+  rest = mark - amount.value - start.along(amount.measure)
   if rest <= 0 { return none }
   @advance(start, amounts.Amount { ..amount, value: rest })
 }
 
-// Where the runners enter a stretch that begins at `near`. That's at the end of time if they don't.
-pub fn PaceLog.entry(self, near: Thousandths) -> Point {
+// Where the runners enter a stretch that begins at `near`, if they ever do.
+pub fn PaceLog.entry(self, near: Thousandths) -> Point? {
   claim result == @entry_point(near)
 
-  Point { time: @arrival(near, :floor) else end_of_time, distance: near }
+  Point { time: try @arrival(near, :floor), distance: near }
 }
 
 // Where the runners leave a stretch that ends at `far`, if they ever do.
 pub fn PaceLog.exit(self, far: Thousandths) -> Point? {
   claim result == @exit_point(far)
 
-  time = @departure(far)
-  if time == end_of_time { none } else { Point { time, distance: far } }
+  Point { time: try @departure(far), distance: far }
 }
 
 // All the time that the runners spend from one distance to another, including any that they spend
-// standing at either end. It's rounded outward.
+// standing at either end. It's rounded outward, and lasts to the end of time if they never leave.
 pub fn PaceLog.time_between(self, near: Thousandths, far: Thousandths) -> Span? {
   claim every time in 0..end_of_time {
     @is_between(near, far, time) == (result is some(span) and span.start <= time < span.end)
@@ -219,5 +234,5 @@ pub fn PaceLog.time_between(self, near: Thousandths, far: Thousandths) -> Span? 
     0 <= span.start and span.end <= end_of_time and (near >= far or span.start < span.end)
   }
 
-  Span { start: try @arrival(near, :floor), end: @departure(far) }
+  Span { start: try @arrival(near, :floor), end: @departure(far) else end_of_time }
 }

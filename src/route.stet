@@ -66,6 +66,11 @@ fn Route.trim(self, margin: Amount, start: Point, planned: Point) -> Point? {
       == meaning.trimmed(self, margin, start, planned)
 
     near = @obstacles(margin, end).map(stretch => stretch.near).min() else return end
-    end = try @log.retreat(@log.entry(near), margin, start)
+    edge = match margin.measure {
+      :time => @log.entry(near)?.time else panic("a stretch that's in the way of a time is entered")
+      :distance => near
+    }
+
+    end = try @log.retreat(edge, margin, start)
   }
 }

@@ -48,6 +48,6 @@ proof fn PaceLog.stays_out(self, far: Thousandths, left: Int) {
     if time >= left { not @stays_within(far, time) }
   }
 
-  prove @departure(far) <= left
+  prove @departure(far) is some(departed) and departed <= left
   prove not @stays_within(far, @end_point().time)
 }

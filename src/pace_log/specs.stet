@@ -59,24 +59,24 @@ pub spec fn PaceLog.point_after(self, start: Point, amount: amounts.Amount) -> P
   }
 }
 
-// The point that's `amount` before `end`, if that's after `start`.
-pub spec fn PaceLog.point_before(self, end: Point, amount: amounts.Amount, start: Point) -> Point? {
-  rest = end.along(amount.measure) - start.along(amount.measure) - amount.value
+// The point that's `amount` before the time or distance `mark`, if that's after `start`.
+pub spec fn PaceLog.point_before(self, mark: Int, amount: amounts.Amount, start: Point) -> Point? {
+  rest = mark - start.along(amount.measure) - amount.value
   if rest <= 0 { return none }
   @point_after(start, amounts.Amount { ..amount, value: try Thousandths.of(rest) })
 }
 
 // These two are the ends of a stretch, found by trying every millisecond.
-pub spec fn PaceLog.entry_point(self, near: Thousandths) -> Point {
+pub spec fn PaceLog.entry_point(self, near: Thousandths) -> Point? {
   opaque
 
-  claim result.distance == near
+  claim if result is some(entry) { entry.distance == near }
   claim every time: Int {
-    if time >= 0 and @gets_to(near, time) { result.time <= time }
+    if time >= 0 and @gets_to(near, time) { result is some(entry) and entry.time <= time }
   }
 
   time = range_list(0, @end_point().time + 1).find_where(time => @gets_to(near, time))
-  Point { time: time else end_of_time, distance: near }
+  Point { time: try time, distance: near }
 }
 
 pub spec fn PaceLog.exit_point(self, far: Thousandths) -> Point? {

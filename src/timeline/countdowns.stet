@@ -46,7 +46,7 @@ fn count_to_new_end(
   move: Move,
 ) -> Count? {
   end = try move.end
-  due = try log.retreat(end, countdown.left, start)
+  due = try log.retreat(end.along(countdown.left.measure), countdown.left, start)
   Count { due, is_untrue: cutoff.point.time < end.time }
 }
 

@@ -13,14 +13,26 @@ import ./workout { Workout }
 type Verdict = spoken | shortened | dropped | cancelled
 
 // A row is a landmark of the run, or says what became of the prompt on a line of the workout.
-type Subject = extended | trimmed | begin | quiet | end | prompt(line: Int, verdict: Verdict)
+type Subject =
+  | extended(line: Int)
+  | trimmed(line: Int)
+  | begin
+  | quiet
+  | end
+  | prompt(line: Int, verdict: Verdict)
 
-data Row {
-  time: Int,
-  subject: Subject,
-  detail: Text,
-  goes_last: Bool = false,  // It follows the other kinds of row at its time.
-}
+// Rows that have the same time stand in this order. Those of one rank keep the order of the list
+// that they come from, which is given beside it.
+type Rank =
+  | shift    // Outer steps come first.
+  | heading  // Outer blocks come first.
+  | quiet    // They're in the order written.
+  | end
+  | decision         // They're in the order that the voice placed them.
+  | lapsed_reminder  // Inner blocks come first, and a block's are in the order started.
+  | cut_off_cue      // Inner blocks come first, and a block's are in the order written.
+
+data Row { time: Int, rank: Rank, subject: Subject, detail: Text }
 
 pub fn write(plan: Workout, log: PaceLog) -> Text {
   rows = rows_of(plan, log)
@@ -51,7 +63,7 @@ fn rows_of(plan: Workout, log: PaceLog) -> List<Row> {
   var rows = outline + decided + lapsed
   prove listed(rows) == listing(decisions, agenda)
   spec unsorted = rows
-  rows.sort_by(row => (row.time, row.goes_last))
+  rows.sort_by(row => (row.time, Int(row.rank)))
   proof permutation_filter(rows, unsorted, row => row.subject is :prompt(_, _))
   proof permutation_map(
     rows.filter(row => row.subject is :prompt(_, _)),
@@ -89,19 +101,22 @@ spec fn entry(decision: Decision, calls: [Call]) -> (Int, Subject) {
 
 fn cells_of(take row: Row, log: PaceLog) -> List<Text> {
   (time, distance) = (clock(row.time), amounts.metres(log.distance_at(row.time)))
-  match row.subject {
-    :prompt(line, verdict) => [time, distance, verdict.name, "{row.detail} (line {line})"]
-    else => [time, distance, row.subject.name, row.detail]
+  label = if row.subject is :prompt(_, verdict) { verdict.name } else { row.subject.name }
+  detail: Text = match row.subject {
+    :extended(line) | :trimmed(line) | :prompt(line, _) => "{row.detail} (line {line})"
+    :begin | :quiet | :end => row.detail
   }
+
+  [time, distance, label, detail]
 }
 
-// Rows that have the same time stay in this order.
 fn outline_rows(events: Timeline) -> List<Row> {
   claim every row in result { row.subject is not :prompt(_, _) }
 
   var rows = events.shifts.map(shift => shift_row(shift))
   rows += events.headings.map(heading => Row {
     time: heading.time,
+    rank: :heading,
     subject: :begin,
     detail: heading.title,
   })
@@ -116,6 +131,7 @@ fn outline_rows(events: Timeline) -> List<Row> {
 
     rows.push(Row {
       time: stretch.span.start,
+      rank: :quiet,
       subject: :quiet,
       detail: "{stretch.name}, until {end}",
     })
@@ -127,7 +143,7 @@ fn outline_rows(events: Timeline) -> List<Row> {
     "The log ends before the workout does"
   }
 
-  rows.push(Row { time: events.end, subject: :end, detail: ending })
+  rows.push(Row { time: events.end, rank: :end, subject: :end, detail: ending })
   rows
 }
 
@@ -135,8 +151,9 @@ fn shift_row(shift: Shift) -> Row {
   times = "{clock(shift.end)} instead of {clock(shift.old_end)}"
   Row {
     time: min(shift.end, shift.old_end),
-    subject: if shift.end > shift.old_end { :extended } else { :trimmed },
-    detail: "Ends at {times}, for quiet stretch \"{shift.stretch}\" (line {shift.line})",
+    rank: :shift,
+    subject: if shift.end > shift.old_end { :extended(shift.line) } else { :trimmed(shift.line) },
+    detail: "Ends at {times}, for quiet stretch \"{shift.stretch}\"",
   }
 }
 
@@ -171,6 +188,7 @@ fn prompt_row(decision: Decision, events: Timeline) -> Row {
 
   Row {
     time: decision.outcome.span()?.start else due,
+    rank: :decision,
     subject: :prompt(occurrence.line, verdict(decision, events)),
     detail: story,
   }
@@ -180,9 +198,9 @@ fn lapse_row(lapse: Lapse) -> Row {
   reason = if lapse.is_reminder { "hadn't come due when" } else { "wasn't reached before" }
   Row {
     time: lapse.block_end,
+    rank: if lapse.is_reminder { :lapsed_reminder } else { :cut_off_cue },
     subject: :prompt(lapse.line, :cancelled),
     detail: "\"{lapse.text}\" {reason} its block ended",
-    goes_last: not lapse.is_reminder,
   }
 }
 

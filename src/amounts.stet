@@ -24,7 +24,7 @@ pub table Problem | message: Str {
   too_large       | "is too large"
 }
 
-const number_bytes = ascii_set("0123456789.:")
+pub const number_bytes = ascii_set("0123456789.:")
 
 // Reads an amount such as `400m`, `1.5 km` or `1:30`. A bare number is in `default_unit`.
 pub fn parse(text: Str, default_unit: Unit? = none) -> Amount {

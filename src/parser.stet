@@ -1,6 +1,6 @@
 // Reads the workout language, which README.md describes.
 import scan
-import ./amounts { Amount, Measure, Thousandths, Unit }
+import ./amounts { Amount, Measure, Thousandths, Unit, number_bytes }
 import ./mistake { Mistake }
 import ./times { Length }
 import ./workout {
@@ -9,7 +9,6 @@ import ./workout {
 }
 
 const letters = ascii_set_where(c => c is 'a'..='z' | 'A'..='Z')
-const number_bytes = ascii_set("0123456789.:")
 const text_ends = ascii_set("\"\r\n")
 
 type Parser { input: scan.Scanner, lines: scan.LineIndex, is_in_repeat: Bool = false }
@@ -29,7 +28,7 @@ fn Parser.workout(edit self) -> Workout {
   while @input.skip_to_token() is not none {
     if @eat("gap") {
       if gap is not none { fail @mistake("the gap is set twice") }
-      gap = @measured(:time)
+      gap = @measured(:time).value
     } else if @eat("quiet") {
       quiet.push(@quiet_stretch())
     } else {
@@ -47,9 +46,9 @@ fn Parser.workout(edit self) -> Workout {
 fn Parser.quiet_stretch(edit self) -> QuietStretch {
   name = @quoted()
   @require_word("from")
-  near = @measured(:distance)
+  near = @measured(:distance).value
   @require_word("to")
-  far = @measured(:distance)
+  far = @measured(:distance).value
   if far <= near { fail @mistake("a quiet stretch has to end after it begins") }
   QuietStretch { name, near, far }
 }
@@ -112,12 +111,12 @@ fn Parser.block(edit self, kind: Kind) -> Block {
     @is_in_repeat = was_in_repeat
   }
 
-  if flaw(block) is some(message) { fail Mistake { line, message } }
+  if block_flaw(block) is some(message) { fail Mistake { line, message } }
   block
 }
 
 // Every block has to take some time and have an end, or a repeat could go round forever.
-fn flaw(block: Block) -> Text? {
+fn block_flaw(block: Block) -> Text? {
   has_step = block.body.any(statement => statement.takes_time())
   match block.kind {
     :run if block.limits.is_empty() and not has_step =>
@@ -192,41 +191,64 @@ fn Parser.countdown(edit self, limits: [Amount]) -> Reminder {
 fn Parser.prompt(edit self, is_reminder: Bool) -> Prompt {
   line = @line()
   text = @spoken_text()
-  var length: Length? = none, short: Wording? = none, priority: Int? = none, window: Amount? = none
-  var early: Thousandths = 0
+  Options { length, short, priority, window, early } = @options(is_reminder)
+  default_priority = if is_reminder { workout.reminder_priority } else { workout.cue_priority }
+  prompt = Prompt {
+    line,
+    full: wording(text, length),
+    short,
+    priority: priority else default_priority,
+    window,
+    early: early?.value else 0,
+  }
+
+  if prompt_flaw(prompt) is some(message) { fail Mistake { line, message } }
+  prompt
+}
+
+// The options of a `say`, as they're written.
+data Options {
+  length: Length? = none,
+  short: Wording? = none,
+  priority: Int? = none,
+  window: Amount? = none,
+  early: Amount? = none,
+}
+
+fn Parser.options(edit self, is_reminder: Bool) -> Options {
+  var given = Options {}
   loop {
-    if short is none and @eat_option("takes", length is not none) {
-      length = @length()
-    } else if @eat_option("short", short is not none) {
-      short = wording(@spoken_text(), if @eat("takes") { @length() } else { none })
-    } else if @eat_option("priority", priority is not none) {
-      priority = @whole_number()
-    } else if @eat_option("within", window is not none) {
-      window = @positive_amount()
-    } else if @eat_option("early", early > 0) {
+    if given.short is none and @eat_option("takes", given.length is not none) {
+      given.length = @length()
+    } else if @eat_option("short", given.short is not none) {
+      given.short = wording(@spoken_text(), if @eat("takes") { @length() } else { none })
+    } else if @eat_option("priority", given.priority is not none) {
+      given.priority = @whole_number()
+    } else if @eat_option("within", given.window is not none) {
+      given.window = @positive_amount()
+    } else if @eat_option("early", given.early is not none) {
       if is_reminder {
         fail @mistake("only a cue can be `early`, and this is a reminder")
       }
 
-      early = @positive_time() catch mistake { fail after_option("early", mistake) }
+      given.early = @positive(@measured(:time)) catch e { fail after_option("early", e) }
     } else {
-      break
+      return given
     }
   }
+}
 
-  full = wording(text, length)
-  if short is some(form) and form.length >= full.length {
-    fail Mistake { line, message: "the short form has to take less time than the full one" }
+fn prompt_flaw(prompt: Prompt) -> Text? {
+  if prompt.short is some(short) and short.length >= prompt.full.length {
+    return "the short form has to take less time than the full one"
   }
 
-  if window is some(amount)
-      and amount.measure == :time
-      and amount.value < (short?.length else full.length) {
-    fail Mistake { line, message: "this prompt takes longer to say than its window lasts" }
+  shortest = prompt.short?.length else prompt.full.length
+  if prompt.window is some(window) and window.measure == :time and window.value < shortest {
+    return "this prompt takes longer to say than its window lasts"
   }
 
-  default_priority = if is_reminder { workout.reminder_priority } else { workout.cue_priority }
-  Prompt { line, full, short, priority: priority else default_priority, window, early }
+  none
 }
 
 fn wording(text: Str, length: Length?) -> Wording {
@@ -234,7 +256,7 @@ fn wording(text: Str, length: Length?) -> Wording {
 }
 
 fn Parser.length(edit self) -> Length {
-  Length.of(@measured(:time)) else fail @mistake("a prompt has to take some time")
+  Length.of(@measured(:time).value) else fail @mistake("a prompt has to take some time")
 }
 
 fn Parser.spoken_text(edit self) -> Text {
@@ -281,8 +303,10 @@ fn Parser.amount(edit self) -> Amount {
   amounts.parse(written) catch problem { fail @mistake("`{written}` {problem.message}") }
 }
 
-fn Parser.positive_amount(edit self) -> Amount {
-  amount = @amount()
+fn Parser.positive_amount(edit self) -> Amount { @positive(@amount()) }
+
+// Checks an amount that has just been read.
+fn Parser.positive(self, amount: Amount) -> Amount {
   if amount.value == 0 {
     fail @mistake("this {amount.measure.name} has to be more than 0")
   }
@@ -290,19 +314,13 @@ fn Parser.positive_amount(edit self) -> Amount {
   amount
 }
 
-fn Parser.positive_time(edit self) -> Thousandths {
-  time = @measured(:time)
-  if time == 0 { fail @mistake("this time has to be more than 0") }
-  time
-}
-
-fn Parser.measured(edit self, measure: Measure) -> Thousandths {
+fn Parser.measured(edit self, measure: Measure) -> Amount {
   amount = @amount()
   if amount.measure != measure {
     fail @mistake("expected a {measure.name}, but found a {amount.measure.name}")
   }
 
-  amount.value
+  amount
 }
 
 fn Parser.next_word(self) -> Text {

@@ -259,14 +259,14 @@ fn Voice.search(self, request: Request, length: Length) -> Search {
 
     clash = @clash(request, order, Span { start, end: start + length })
       else return Search { start, holdup }
-    holdup = extended(holdup, clash.obstacle)
+    holdup = with_obstacle(holdup, clash.obstacle)
     start = clash.clears_at
   }
 
   Search { start: none, holdup }
 }
 
-fn extended(holdup: Holdup?, obstacle: Obstacle) -> Holdup {
+fn with_obstacle(holdup: Holdup?, obstacle: Obstacle) -> Holdup {
   so_far = holdup else return Holdup { first: obstacle, last: obstacle, count: 1 }
   Holdup { first: so_far.first, last: obstacle, count: so_far.count + 1 }
 }

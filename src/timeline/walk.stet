@@ -51,10 +51,7 @@ fn Walk.block(edit self, block: Block, cutoff: Cutoff) -> Bool {
     any limit in block.limits { @route.log.has_gone_by(limit, old @now, @now.time) }
   }
 
-  planned_end = block.limits
-    .filter_map(limit => @route.log.advance(@now, limit))
-    .min_by(end => (end.time, end.distance))
-  prove planned_end == meaning.first_limit(@route.log, block.limits, @now)
+  planned_end = @planned_end(block.limits)
   move = if block.clearance is some(clearance) and planned_end is some(planned) {
     @move(clearance, planned, cutoff)
   } else {
@@ -81,6 +78,20 @@ fn Walk.block(edit self, block: Block, cutoff: Cutoff) -> Bool {
   // A limit can be a little further on within the same millisecond, and the next step starts there.
   if not has_run_out { @now = stop.point }
   has_run_out or reaches_limit
+}
+
+// Where the first of a block's limits is reached if it begins now, or none if that never happens.
+fn Walk.planned_end(self, limits: [Amount]) -> Point? {
+  claim result == meaning.first_limit(@route.log, limits, @now)
+
+  var first: Point? = none
+  for at, limit in limits {
+    invariant first == meaning.first_limit(@route.log, limits[..at], @now)
+
+    if @route.log.advance(@now, limit) is some(end) { first = earlier(first else end, end) }
+  }
+
+  first
 }
 
 fn earlier(a: Point, b: Point) -> Point {

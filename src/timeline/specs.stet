@@ -95,6 +95,14 @@ spec fn Walk.has_gone_on(self, before: Walk, cutoff: Cutoff) -> Bool {
     and @route == before.route
 }
 
+// Whether `first` is in the first millisecond by which one of some limits has gone by.
+spec fn Walk.is_first_to_go_by(self, limits: [Amount], first: Point?) -> Bool {
+  every time in 0..end_of_time {
+    (any limit in limits { @route.log.has_gone_by(limit, @now, time) })
+      == (first is some(end) and end.time <= time)
+  }
+}
+
 // Going on from the statement `at` comes to the same as running the whole body from `start`.
 spec fn Walk.is_on_course(self, body: [Statement], start: Point, at: Int, cutoff: Cutoff) -> Bool {
   meaning.steps_ending(@route, body, at, @now, cutoff)

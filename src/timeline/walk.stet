@@ -83,10 +83,12 @@ fn Walk.block(edit self, block: Block, cutoff: Cutoff) -> Bool {
 // Where the first of a block's limits is reached if it begins now, or none if that never happens.
 fn Walk.planned_end(self, limits: [Amount]) -> Point? {
   claim result == meaning.first_limit(@route.log, limits, @now)
+  claim @is_first_to_go_by(limits, result)
 
   var first: Point? = none
   for at, limit in limits {
     invariant first == meaning.first_limit(@route.log, limits[..at], @now)
+    invariant @is_first_to_go_by(limits[..at], first)
 
     if @route.log.advance(@now, limit) is some(end) { first = earlier(first else end, end) }
   }

@@ -214,10 +214,7 @@ pub fn PaceLog.entry(self, near: Thousandths) -> Point? {
 pub fn PaceLog.exit(self, far: Thousandths) -> Point? {
   claim result == @exit_point(far)
 
-  time = @departure(far)
-  prove if time is some(left) { not @stays_within(far, left) }
-  prove time == @exit_point(far)?.time
-  Point { time: try time, distance: far }
+  Point { time: try @departure(far), distance: far }
 }
 
 // All the time that the runners spend from one distance to another, including any that they spend

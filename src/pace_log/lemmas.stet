@@ -49,5 +49,4 @@ proof fn PaceLog.stays_out(self, far: Thousandths, left: Int) {
   }
 
   prove @departure(far) is some(departed) and departed <= left
-  prove not @stays_within(far, @end_point().time)
 }

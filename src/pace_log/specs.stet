@@ -90,6 +90,7 @@ pub spec fn PaceLog.exit_point(self, far: Thousandths) -> Point? {
     0 <= exit.time <= @end_point().time
       and exit.distance == far
       and not @stays_within(far, exit.time)
+      and every time in 0..exit.time { @stays_within(far, time) }
   }
 
   claim every time: Int {

@@ -11,7 +11,6 @@ fn Walk.list_reminders(edit self, reminders: [(Reminder, Point)], cutoff: Cutoff
   )
 
   for at, (reminder, start) in reminders {
-    invariant @has_gone_on(old self, cutoff) and @now == old @now
     invariant @has_added(
       old self,
       meaning.reminders_agenda(@route.log, reminders[..at], @now.time, cutoff, move),

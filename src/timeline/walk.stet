@@ -88,7 +88,6 @@ fn Walk.planned_end(self, limits: [Amount]) -> Point? {
   var first: Point? = none
   for at, limit in limits {
     invariant first == meaning.first_limit(@route.log, limits[..at], @now)
-    invariant @is_first_to_go_by(limits[..at], first)
 
     if @route.log.advance(@now, limit) is some(end) { first = earlier(first else end, end) }
   }
@@ -198,7 +197,7 @@ fn Walk.steps(edit self, body: [Statement], cutoff: Cutoff, lasts_to_cutoff: Boo
   claim result.first_unreached == meaning.first_unreached(@route, body, 0, start, cutoff)
   claim result.reminders == meaning.started(@route, body, 0, start, cutoff)
 
-  spec var done = Agenda {}
+  spec var done = Agenda {}  // The part of `all` that's behind us.
   last_step = body.find_last_where(statement => statement.takes_time()) else -1
   var progress = Progress {}, announcements = List<Size>()
   for at, statement in body {
@@ -210,6 +209,8 @@ fn Walk.steps(edit self, body: [Statement], cutoff: Cutoff, lasts_to_cutoff: Boo
     invariant done.then(meaning.steps_agenda(@route, body, at, @now, cutoff, lasts_to_cutoff))
       == all
     invariant progress.is_done and progress.first_unreached == at
+
+    // The reminders that have been started, and those still ahead, are all that the body starts.
     invariant progress.reminders + meaning.started(@route, body, at, @now, cutoff)
       == meaning.started(@route, body, 0, start, cutoff)
 

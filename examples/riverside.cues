@@ -15,8 +15,9 @@ repeat "Intervals" for 2 rounds or 10min {
     every 49s say "Tall and relaxed" takes 3s
     with 100m left say "One hundred to go" short "Hundred" priority 6 within 25m
   }
-  say "Ease off" priority 8
-  run for 1min
+  run for 1min { say "Ease off" priority 8 }
 }
 
+# The 10 minutes could run out during an effort, so this step says to ease off too.
+run "Cool-down" for 1min { say "Ease off to a walk" priority 8 }
 say "Well run, both of you"

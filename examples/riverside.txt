@@ -18,7 +18,10 @@
  9:01.6  1610 m  shortened  "Hundred" until 9:02.6, 5.1 s late: "One hundred to go" didn't fit before its window closed at 9:02.8, held up by quiet stretch "Footbridge" (line 16)
  9:18.0  1674 m  cancelled  "Tall and relaxed" didn't fit before its block ended at 9:22.0, held up by "Ease off" at priority 8 (line 15)
  9:22.0  1690 m  spoken     "Ease off" until 9:23.5, on time (line 18)
-10:22.0  1820 m  end        The workout is complete
-10:22.0  1820 m  spoken     "Well run, both of you" until 10:25.0, on time (line 22)
+10:22.0  1820 m  begin      Cool-down
+10:22.0  1820 m  spoken     "Ease off to a walk" until 10:25.0, on time (line 22)
+11:09.2  2000 m  spoken     "Another kilometre done" until 11:11.2, on time (line 5)
+11:22.0  2049 m  end        The workout is complete
+11:22.0  2049 m  spoken     "Well run, both of you" until 11:25.0, on time (line 23)
 
-16 prompts: 12 spoken, 1 shortened, 1 dropped, 2 cancelled.
+18 prompts: 14 spoken, 1 shortened, 1 dropped, 2 cancelled.

@@ -22,19 +22,24 @@
 - A step or a repeat that's ended by a distance ends at just that distance, and the next step counts from there.
 - Rounding can leave a repeat a sliver of one more round. That round begins, so its count-in can be heard.
 - For `extend` and `trim`, a quiet stretch has been left from the millisecond in which a prompt could start again, even if the amount is a distance. So it's in the way while we stand at its far end, and for good if the log ends there. Of several stretches that are in the way at once, `extend` goes to the furthest end.
+- Half of a step counts from its start to its planned end, whatever the blocks around it do. A step that would keep exactly half is still trimmed.
 - A step that's moved within one millisecond, or that's cut off before both of its ends, gets no row. Its countdowns still go by the new end.
-- A limit that's reached in the log's last millisecond does cut a step short, so it makes its countdown untrue, and the cues that it cuts off are listed.
+- A step isn't cut short if another limit is reached in the same millisecond as the one that its countdown counts to, or if the log ends before any is. A limit that's reached in the log's last millisecond does cut it short, so it makes its countdown untrue, and the cues that it cuts off are listed.
 
 ### Cues and reminders
 - When a limit is reached between two steps, the cue between them isn't reached. Cues after a block's last step are given if that step finished.
 - A step that's over within a millisecond still ends the cue that announces it.
-- In rule 7, the `early` cues that would be due before the start are all due together at it. A short form keeps its cue's place in the order while it waits.
+- `early` changes neither a cue's `{round}` nor the step that it announces. If the workout never reaches the cue, it never comes due.
+- In rule 7, the `early` cues that would be due before the start are all due together at it. A short form keeps its cue's place in the order while it waits. A dropped cue holds nothing back, and reminders have no order to keep.
 - A reminder's turn that falls exactly at the end of its block doesn't come due.
-- Whether a countdown in a moved step is at or before the step's start goes by its own measure. So a distance that's a millimetre into the step is after its start, even in the same millisecond.
+- A countdown in a moved step never comes due if the log never reaches the new end, or if it would be at or before the step's start. That goes by its own measure, so a distance that's a millimetre into the step is after its start, even in the same millisecond.
 - Tied cues are placed in the order written. Tied reminders are placed innermost block first, and then in the order written, with `with … left` ahead of the others.
 
 ### The script
-- A reminder that's cut off before it's started isn't listed. Nor is a quiet stretch that begins once the workout is over, though it can hold up a closing cue.
+- An `extended` or `trimmed` row's two times allow for outer limits and the log's end. It stands at the earlier one, ahead of other kinds of row, with outer steps first. It names the first-written stretch that's in the way at the planned end, and the line of the word `run`.
+- A cut-off cue's row stands at its block's end, even if it's `early`, and `{round}` is the round that was cut off. These rows come last among those at their time, innermost block first, and then as written.
+- An untrue countdown is listed when it was due, and takes no time from other prompts.
+- No cue is listed from a step or round that never began, or as cut off by only the log's end. A reminder that's cut off before it's started isn't listed. Nor is a quiet stretch that begins once the workout is over, though it can hold up a closing cue.
 - For a prompt that isn't said, "held up by" names what its shortest wording ran into. For a prompt that's said, it names what the full wording ran into, or the short form if the full one could never have fitted. It calls another prompt by its full wording. Where several things are in the way at once, it names the quiet stretch that's written first, or else the earliest prompt, and goes on to another only once that one is out of the way. A cue that has to be heard later never is.
 - The wait of an `early` cue's short form isn't named after "held up by".
 - The script shows times rounded down to a tenth of a second, delays rounded up to one, and distances to the nearest metre.

@@ -1,11 +1,36 @@
-// The example's files, whole and damaged.
-import ./helpers { script_of }
+// README.md's samples, and the fuller example's files, whole and damaged.
+import ./helpers { script_of, steady }
+
+const readme: [u8] = embed "../../README.md"
+const first_workout: [u8] = embed "../../examples/intervals.cues"
+const first_log: [u8] = embed "../../examples/intervals.csv"
+
+test "README.md shows its first example's files as they are" {
+  expect readme.contains(first_workout) and readme.contains(first_log)
+}
+
+test "each script in README.md is what the workout above it prints" {
+  var workout = "", log = "", scripts = 0
+  for piece in readme.utf8_lossy().split_text("```") {
+    match piece.cut('\n') {
+      ("cues", some(sample)) => (workout, log) = (sample, steady)
+      ("csv", some(sample)) => log = sample
+      ("text", some(sample)) => {
+        expect script_of(workout, log) == sample
+        scripts += 1
+      }
+      else => {}
+    }
+  }
+
+  expect scripts == 4
+}
 
 const example_workout: [u8] = embed "../../examples/riverside.cues"
 const example_log: [u8] = embed "../../examples/riverside.csv"
 const example_script: [u8] = embed "../../examples/riverside.txt"
 
-test "the README's example" {
+test "the fuller example" {
   expect script_of(example_workout.utf8_lossy(), example_log.utf8_lossy()).bytes == example_script
 }
 

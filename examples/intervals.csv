@@ -1,0 +1,3 @@
+time,distance
+2:00,480
+7:00,1380
